@@ -1,0 +1,44 @@
+// Reads a CSV file that a person keeps in a spreadsheet.
+import csv
+import system
+import unicode
+
+// `number` is the one that a spreadsheet shows beside the row.
+pub data Row { number: Size, cells: List<Text> }
+
+// Every row has as many cells as the header.
+pub data Sheet { header: Row, rows: List<Row> }
+
+// Something that the file's author has to correct.
+pub data Mistake { message: Text }
+
+pub Mistake is Shown {
+  fn text(self) -> LogLine { system.unquoted_line(@message) }
+}
+
+pub fn Row.mistake(self, problem: Str) -> Mistake {
+  Mistake { message: "row {@number}: {problem}" }
+}
+
+// Trims each cell, and leaves out the rows that are blank.
+pub fn read(text: Str) -> Sheet {
+  // A bar separates the values within a cell, so it mustn't be taken for the file's separator.
+  var reader = csv.reader(text, csv.guess_separator(text.replace("|", " ")))
+  var rows = List<Row>()
+  while (reader.next() catch e { fail Mistake { message: "{e}" } }) {
+    cells: List<Text> = reader.row.map(cell => Text(unicode.trim(cell)))
+    if cells.any(cell => not cell.is_empty()) {
+      rows.push(Row { number: reader.row_number, cells })
+    }
+  }
+
+  if rows.is_empty() { fail Mistake { message: "it's empty" } }
+  header = rows.remove(0)
+  if rows.first_where(row => row.cells.size != header.cells.size) is some(row) {
+    fail row.mistake(
+      "it has {row.cells.size.with_noun("cell", "cells")}, and the header has {header.cells.size}"
+    )
+  }
+
+  Sheet { header, rows }
+}

@@ -1,0 +1,79 @@
+// Reads the type table, which has a row for each type and a column for each trait. README.md
+// describes its format.
+import unicode { name_key }
+import ./sheet { Mistake, Row }
+import ./typology { Choice, PotType, Question, Typology }
+
+pub fn read(text: Str) -> Typology {
+  source = sheet.read(text)
+  var questions = read_header(source.header), types = List<PotType>(), seen = Set<Text>()
+  for row in source.rows {
+    (name, cells) = (row.cells[0], row.cells[1..])
+    key = name_key(name)
+    if key.is_empty() { fail row.mistake("the type has no name") }
+    if not seen.add(key) { fail row.mistake("{name} is in the table twice") }
+
+    match key {
+      "(question)" => for column, cell in cells {
+        if not cell.is_empty() { questions[column].prompt = cell }
+      }
+      "(needs)" => for column, cell in cells {
+        if not cell.is_empty() { questions[column].needs = name_key(cell) }
+      }
+      _ if key.starts_with("(") and key.ends_with(")") => {
+        fail row.mistake("{name} should be (question) or (needs)")
+      }
+      else => types.push(read_type(row, edit questions))
+    }
+  }
+
+  if types.is_empty() { fail Mistake { message: "it has no types" } }
+  Typology { questions, types }
+}
+
+fn read_header(header: Row) -> List<Question> {
+  var questions = List<Question>(), seen = Set<Text>()
+  for title in header.cells[1..] {
+    key = name_key(title)
+    if key.is_empty() {
+      fail header.mistake("column {questions.size + 2} has no name")
+    }
+
+    if not seen.add(key) { fail header.mistake("there are two columns called {title}") }
+
+    // This lets a table that has no (needs) row skip its rim questions too.
+    is_about_rim = key.split_in(ascii_set(" _-:/()")).has("rim")
+    questions.push(Question {
+      topic: :feature(key),
+      title,
+      prompt: "{title}?",
+      choices: [],
+      needs: if is_about_rim { "rim" } else { none },
+    })
+  }
+
+  questions
+}
+
+// Also adds each value that's new to its question's choices.
+fn read_type(row: Row, edit questions: List<Question>) -> PotType {
+  var values = Map<Text, List<Text>>()
+  for column, cell in row.cells[1..] {
+    if cell.is_empty() or cell == "?" { continue }
+    edit question = questions[column]
+    :feature(feature) = question.topic else panic("every column is a feature")
+    for label in cell.split('|') {
+      key = name_key(label)
+      if key.is_empty() or key == "?" {
+        fail row.mistake("{question.title} has a | without a value on each side")
+      }
+
+      values.get_or_insert(feature, []).push_unique(key)
+      if not question.choices.any(choice => choice.key == key) {
+        question.choices.push(Choice { key, label: unicode.trim(label) })
+      }
+    }
+  }
+
+  PotType { name: row.cells[0], values }
+}

@@ -1,0 +1,62 @@
+test "a table gives a question for each column, and a type for each row" {
+  typology = read("""
+    Type,Colour,Lip
+    (question),What colour is it?,
+    (needs),,Rim
+    Samian, Red ,bead|Plain
+    Greyware,grey|RED,?
+    """)
+  expect typology.questions == [
+    Question {
+      topic: :feature("colour"),
+      title: "Colour",
+      prompt: "What colour is it?",
+      choices: [Choice { key: "red", label: "Red" }, Choice { key: "grey", label: "grey" }],
+    },
+    Question {
+      topic: :feature("lip"),
+      title: "Lip",
+      prompt: "Lip?",
+      choices: [Choice { key: "bead", label: "bead" }, Choice { key: "plain", label: "Plain" }],
+      needs: "rim",
+    },
+  ]
+  expect typology.types.map(pot => pot.name) == ["Samian", "Greyware"]
+  expect typology.types[0].values.values() == [["red"], ["bead", "plain"]]
+  expect typology.types[1].values.values() == [["grey", "red"]]
+}
+
+test "a column with the word rim in its name needs a rim" {
+  typology = read("Type,Rim form,rim_size,Trim\nA,a,b,c")
+  expect typology.questions.map(question => question.needs else "") == ["rim", "rim", ""]
+}
+
+test "a spreadsheet's export reads like a plain file" {
+  plain = read("Type,Colour\nA,red|grey|buff\nB,red|grey")
+  expect read("\u{feff}Type;Colour\r\nA;red|grey|buff\r\n;\r\nB;\"red|grey\"\r\n") == plain
+}
+
+fn mistake_in(text: Str) -> Text {
+  _ = read(text) catch e { return e.message }
+  ""
+}
+
+test "a mistake in the table is reported with its row" {
+  expect mistake_in("") == "it's empty"
+  expect mistake_in("Type,Colour\n(needs),rim") == "it has no types"
+  expect mistake_in("Type,,Rim\nA,a,b") == "row 1: column 2 has no name"
+  expect mistake_in("Type,Rim,RIM\nA,a,b") == "row 1: there are two columns called RIM"
+  expect mistake_in("Type,Colour\nA,red\n\na,grey") == "row 4: a is in the table twice"
+  expect mistake_in("Type,Colour\n,red") == "row 2: the type has no name"
+  expect mistake_in("Type,Colour\nA") == "row 2: it has 1 cell, and the header has 2"
+  expect mistake_in("Type,Colour\nA,red|") == "row 2: Colour has a | without a value on each side"
+  expect mistake_in("Type,Colour\n(need),rim") == "row 2: (need) should be (question) or (needs)"
+  expect mistake_in("Type,Colour\nA,\"red").contains("line 2")
+}
+
+test "a damaged table is read or refused, and never panics" (position: u8, byte: u8?) {
+  var bytes = copy "Type,Colour,Rim\n(needs),,rim\nA,red|grey,\"bead\"\nB,?,\n".bytes
+  index = Int(position) % bytes.size
+  if byte is some(new) { bytes[index] = new } else { bytes.truncate(index) }
+  _ = mistake_in(bytes.utf8_lossy())
+}
