@@ -22,3 +22,7 @@ pub fn saw(feature: Str, value: Str) -> Observation {
 pub fn cant_tell(feature: Str) -> Observation {
   Observation { topic: :feature(feature), answer: :cant_tell }
 }
+
+pub fn has_part(part: Str, yes_or_no: Str) -> Observation {
+  Observation { topic: :part(part), answer: :saw(yes_or_no) }
+}

@@ -1,0 +1,153 @@
+// Chooses the question to ask next.
+import ./matching { Answer, Observation, rules_out }
+import ./typology { Choice, PotType, Question, Topic, Typology }
+
+pub fn is_answered(topic: Topic, observations: [Observation]) -> Bool {
+  observations.any(observation => observation.topic == topic)
+}
+
+// True if she was asked about the part that the question needs, and didn't say that it's there.
+pub fn lacks_part_for(question: Question, observations: [Observation]) -> Bool {
+  part = question.needs else return false
+  observations.any(
+    observation => observation.topic == :part(part) and observation.answer != :saw("yes")
+  )
+}
+
+fn is_open(question: Question, observations: [Observation]) -> Bool {
+  not is_answered(question.topic, observations) and not lacks_part_for(question, observations)
+}
+
+pub fn part_question(part: Str) -> Question {
+  Question {
+    topic: :part(part),
+    title: "Has {part}",
+    prompt: "Does the fragment include any of the {part}?",
+    choices: [Choice { key: "yes", label: "yes" }, Choice { key: "no", label: "no" }],
+  }
+}
+
+pub fn none_of_these(question: Question) -> Answer {
+  :none_of(question.choices.map(choice => copy choice.key))
+}
+
+// Every answer but "can't tell", which leaves all of the candidates.
+fn possible_answers(question: Question) -> List<Answer> {
+  question.choices.map(choice => Answer.saw(choice.key)) + [none_of_these(question)]
+}
+
+spec fn left_by(answer: Answer, question: Question, candidates: [PotType]) -> Int {
+  candidates.count(pot => not rules_out(Observation { topic: question.topic, answer }, pot))
+}
+
+// Returns how many of the candidates each possible answer would leave.
+fn outcomes(question: Question, candidates: [PotType]) -> List<Int> {
+  claim result.size > 0
+  claim result == possible_answers(question).map(answer => left_by(answer, question, candidates))
+
+  possible_answers(question).map(answer => {
+    observation = Observation { topic: question.topic, answer }
+    candidates.count(pot => not rules_out(observation, pot))
+  })
+}
+
+fn divides(question: Question, candidates: [PotType]) -> Bool {
+  // Some answer would keep one candidate and rule out another.
+  claim result == any answer in possible_answers(question) {
+    0 < left_by(answer, question, candidates) < candidates.size
+  }
+
+  outcomes(question, candidates).any(left => 0 < left < candidates.size)
+}
+
+// Returns how many of the candidates the least helpful answer would leave.
+fn worst_outcome(question: Question, candidates: [PotType]) -> Int {
+  claim every answer in possible_answers(question) {
+    left_by(answer, question, candidates) <= result
+  }
+
+  claim any answer in possible_answers(question) { left_by(answer, question, candidates) == result }
+
+  outcomes(question, candidates).max() else panic("none of these is always a possible answer")
+}
+
+// Lower is better, so a tie on the worst outcome is settled by the next worst, and so on.
+fn tie_breaker(question: Question, candidates: [PotType]) -> List<Int> {
+  outcomes(question, candidates).filter(left => left > 0).sorted().reversed()
+}
+
+// Of two that divide the candidates equally well, this chooses the one that's further left in the
+// table.
+fn best_question(
+  questions: [Question],
+  candidates: [PotType],
+  observations: [Observation],
+) -> Question? {
+  claim (result is none) == every question in questions {
+    not (is_open(question, observations) and divides(question, candidates))
+  }
+
+  claim if result is some(best) {
+    questions.has(best) and is_open(best, observations) and divides(best, candidates)
+  }
+
+  claim if result is some(best) {
+    every other in questions {
+      if is_open(other, observations) and divides(other, candidates) {
+        worst_outcome(best, candidates) <= worst_outcome(other, candidates)
+      }
+    }
+  }
+
+  useful =
+    questions.filter(question => is_open(question, observations) and divides(question, candidates))
+  leader = try useful.min_by(question => worst_outcome(question, candidates))
+  fewest = worst_outcome(leader, candidates)
+  useful
+    .filter(question => worst_outcome(question, candidates) == fewest)
+    .min_by(question => tie_breaker(question, candidates))
+}
+
+// Returns the best question for these candidates, or first the one about the part that it needs.
+fn question_for(
+  questions: [Question],
+  candidates: [PotType],
+  observations: [Observation],
+) -> Question? {
+  // She's never asked the same thing twice, or about a part that she hasn't said is there.
+  claim if result is some(question) {
+    every observation in observations { observation.topic != question.topic }
+  }
+
+  claim if result is some(question) and question.needs is some(part) {
+    any observation in observations {
+      observation.topic == :part(part) and observation.answer == :saw("yes")
+    }
+  }
+
+  best = try best_question(questions, candidates, observations)
+  if best.needs is some(part) and not is_answered(:part(part), observations) {
+    return part_question(part)
+  }
+
+  best
+}
+
+// Returns none when nothing that she can observe would divide the remaining types. If nothing
+// matches, an answer may be wrong, so the near misses are the ones that remain.
+pub fn next_question(typology: Typology, observations: [Observation]) -> Question? {
+  var candidates = matching.matches(typology.types, observations)
+  if candidates.is_empty() {
+    candidates = matching.near_misses(typology.types, observations)
+  }
+
+  question_for(typology.questions, candidates, observations)
+}
+
+// Returns a question that could expose a wrong answer, because it divides the matches and the near
+// misses taken together.
+pub fn checking_question(typology: Typology, observations: [Observation]) -> Question? {
+  candidates = matching.matches(typology.types, observations)
+    + matching.near_misses(typology.types, observations)
+  question_for(typology.questions, candidates, observations)
+}
