@@ -1,4 +1,6 @@
 // A small type table and some shorthand, for the other tests.
+import ./dig { Dig }
+import ./fragment { Tag }
 import ./matching { Observation }
 import ./types_csv
 import ./typology { Typology }
@@ -25,4 +27,16 @@ pub fn cant_tell(feature: Str) -> Observation {
 
 pub fn has_part(part: Str, yes_or_no: Str) -> Observation {
   Observation { topic: :part(part), answer: :saw(yes_or_no) }
+}
+
+pub fn tag(label: Str, layer: Str = "1", grams: Str = "10") -> Tag {
+  Tag.read(label, layer, grams) catch e { panic("the test's tag is wrong: {e}") }
+}
+
+// Adds a fragment with these answers, and records it.
+pub fn add_recorded(edit site: Dig, new: Tag, observations: [Observation]) {
+  site.add([new]) catch e { panic("the test's label is wrong: {e}") }
+  index = site.fragments.size - 1
+  for observation in observations { site.answer(index, observation) }
+  site.record(index)
 }

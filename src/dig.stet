@@ -1,0 +1,124 @@
+// The type table and every fragment. All changes to them go through here.
+import unicode { name_key }
+import ./fragment { Fragment, Tag }
+import ./matching { Observation, fits, match_names }
+import ./sheet { Mistake }
+import ./typology { PotType, Topic, Typology }
+
+pub type Dig { pub readonly typology: Typology, pub readonly fragments: List<Fragment> }
+  // **True records.** A recorded fragment names exactly the types that fit its answers.
+  claim every find in @fragments {
+    if find.status is :recorded(names) {
+      are_the_matches(names, @typology.types, find.observations)
+    }
+  }
+
+spec fn are_the_matches(names: Set<Text>, types: [PotType], observations: [Observation]) -> Bool {
+  (every name in names {
+    any pot in types { pot.name == name and fits(pot, observations) }
+  })
+    and every pot in types {
+      if fits(pot, observations) { names.has(pot.name) }
+    }
+}
+
+pub fn Dig.new(take typology: Typology) -> Dig { Dig { typology, fragments: [] } }
+
+fn check_distinct(labels: [Str]) {
+  var seen = Set<Text>()
+  for label in labels {
+    if not seen.add(name_key(label)) {
+      fail Mistake { message: "{label} is already in use as a label" }
+    }
+  }
+}
+
+// Puts new fragments at the end of the queue, or none of them if a label would be used twice.
+pub fn Dig.add(edit self, tags: [Tag]) {
+  check_distinct(@fragments.map(find => find.tag.label[..]) + tags.map(tag => tag.label[..]))
+  for tag in tags { @fragments.push(Fragment { tag }) }
+}
+
+pub fn Dig.retag(edit self, index: Size, take tag: Tag) {
+  require index < @fragments.size
+
+  var labels = @fragments.map(find => find.tag.label[..])
+  labels[index] = tag.label
+  check_distinct(labels)
+  @fragments[index].tag = tag
+}
+
+pub fn Dig.remove(edit self, index: Size) {
+  require index < @fragments.size
+
+  @fragments.remove(index)
+}
+
+// Adds an answer, or replaces the earlier one to that question.
+pub fn Dig.answer(edit self, index: Size, observation: Observation) {
+  require index < @fragments.size
+
+  var observations = copy @fragments[index].observations
+  if observations.find_where(earlier => earlier.topic == observation.topic) is some(at) {
+    observations[at] = observation
+  } else {
+    observations.push(observation)
+  }
+
+  if observation.answer != :saw("yes") {
+    drop_dependents(edit observations, observation.topic, @typology)
+  }
+
+  @set_observations(index, observations)
+}
+
+pub fn Dig.take_back(edit self, index: Size, topic: Topic) {
+  require index < @fragments.size
+
+  var observations =
+    @fragments[index].observations.filter(observation => observation.topic != topic)
+  drop_dependents(edit observations, topic, @typology)
+  @set_observations(index, observations)
+}
+
+// If there's no rim after all, what she said about the rim can't stand.
+fn drop_dependents(edit observations: List<Observation>, topic: Topic, typology: Typology) {
+  :part(part) = topic else return
+  observations.retain(observation => not typology.questions.any(question => {
+    question.topic == observation.topic and question.needs == some(part)
+  }))
+}
+
+// A fragment whose answers change has to be recorded again.
+fn Dig.set_observations(edit self, index: Size, take observations: List<Observation>) {
+  require index < @fragments.size
+
+  edit find = @fragments[index]
+  if observations == find.observations { return }
+  if find.status is :recorded(_) { find.status = :waiting }
+  find.observations = observations
+}
+
+// Records the fragment as all of the types that match it, which takes it off the queue.
+pub fn Dig.record(edit self, index: Size) {
+  require index < @fragments.size
+
+  claim @fragments.size == old @fragments.size and @fragments[index].status is :recorded(_)
+
+  names = match_names(@typology.types, @fragments[index].observations)
+  @fragments[index].status = :recorded(names)
+}
+
+// Returns the first fragment in the queue from `start` on, going round to the top if need be.
+pub fn Dig.next_queued(self, start: Size) -> Size? {
+  require start <= @fragments.size
+
+  claim if result is some(index) { index < @fragments.size and @fragments[index].is_queued() }
+  claim (result is none) == every find in @fragments { not find.is_queued() }
+
+  if @fragments[start..].find_where(find => find.is_queued()) is some(offset) {
+    return start + offset
+  }
+
+  @fragments.find_where(find => find.is_queued())
+}

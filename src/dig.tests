@@ -1,0 +1,64 @@
+import ./fragment { Status }
+import ./samples { add_recorded, cant_tell, has_part, sample_table, saw, tag, typology_of }
+
+fn sample_dig() -> Dig { Dig.new(typology_of(sample_table)) }
+
+fn recorded_as(take names: List<Text>) -> Status { :recorded(Set.of(names)) }
+
+test "a fragment is recorded as one type, several or none" {
+  var site = sample_dig()
+  add_recorded(edit site, tag("a"), [saw("temper", "sand")])
+  add_recorded(edit site, tag("b"), [saw("colour", "red"), cant_tell("temper")])
+  add_recorded(edit site, tag("c"), [saw("colour", "red"), saw("temper", "sand")])
+  expect site.fragments.map(find => find.status)
+    == [recorded_as(["Greyware"]), recorded_as(["Oxford", "Samian"]), recorded_as([])]
+}
+
+test "a label can't be used twice, in any capitals" {
+  var site = sample_dig()
+  site.add([tag("a"), tag("b")])
+  expect site.add([tag("c"), tag("A")]) fails Mistake { message: "A is already in use as a label" }
+  expect site.add([tag("c"), tag("c")]) fails Mistake { .. }
+  expect site.retag(1, tag("a")) fails Mistake { .. }
+  site.retag(1, tag("B", "2", "5"))
+  site.remove(0)
+  expect site.fragments == [Fragment { tag: tag("B", "2", "5") }]
+}
+
+test "a new answer replaces the old one, and puts the fragment back in the queue" {
+  var site = sample_dig()
+  add_recorded(edit site, tag("a"), [saw("colour", "red"), saw("temper", "sand")])
+  site.answer(0, saw("colour", "red"))
+  expect not site.fragments[0].is_queued()
+  site.answer(0, saw("colour", "grey"))
+  expect site.fragments[0]
+    == Fragment { tag: tag("a"), observations: [saw("colour", "grey"), saw("temper", "sand")] }
+}
+
+test "what she said about the rim goes when the rim does" {
+  var site = sample_dig()
+  for label in ["a", "b", "c"] {
+    add_recorded(edit site, tag(label), [
+      has_part("rim", "yes"),
+      saw("rim form", "bead"),
+      saw("colour", "red"),
+    ])
+  }
+
+  site.answer(0, has_part("rim", "no"))
+  site.take_back(1, :part("rim"))
+  site.answer(2, has_part("rim", "yes"))
+  expect site.fragments[0].observations == [has_part("rim", "no"), saw("colour", "red")]
+  expect site.fragments[1].observations == [saw("colour", "red")]
+  expect site.fragments[2].observations.size == 3
+}
+
+test "the queue goes round, and passes over what's recorded" {
+  var site = sample_dig()
+  site.add([tag("a"), tag("b"), tag("c")])
+  site.record(1)
+  expect [0, 1, 2, 3].map(start => site.next_queued(start) else -1) == [0, 2, 2, 0]
+  site.record(0)
+  site.record(2)
+  expect site.next_queued(0) is none
+}
