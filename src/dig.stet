@@ -122,3 +122,62 @@ pub fn Dig.next_queued(self, start: Size) -> Size? {
 
   @fragments.find_where(find => find.is_queued())
 }
+
+// Puts a revised table in force, and requeues each recorded fragment whose matches it changes.
+pub fn Dig.revise(edit self, take typology: Typology) {
+  claim identical(@typology, old typology) and @fragments.size == old @fragments.size
+  claim every index, was in old @fragments {
+    @fragments[index].tag == was.tag and @fragments[index].observations == was.observations
+  }
+
+  // A record names exactly the old matches, so it's lost just when the new ones are different.
+  claim every index, was in old @fragments {
+    @fragments[index].is_queued()
+      == not (was.status is :recorded(names)
+        and are_the_matches(names, @typology.types, was.observations))
+  }
+
+  self = Dig.reconciled(typology, replace(edit @fragments, []))
+}
+
+// Makes a dig of saved fragments. The table may have been revised since they were saved.
+pub fn Dig.restore(take typology: Typology, take fragments: List<Fragment>) -> Dig {
+  claim if succeeds {
+    identical(result.typology, old typology) and result.fragments.size == old fragments.size
+  }
+
+  claim if succeeds {
+    every index, was in old fragments {
+      is_reconciled(was, result.fragments[index], result.typology.types)
+    }
+  }
+
+  check_distinct(fragments.map(find => find.tag.label[..]))
+  Dig.reconciled(typology, fragments)
+}
+
+fn Dig.reconciled(take typology: Typology, take fragments: List<Fragment>) -> Dig {
+  claim identical(result.typology, old typology) and result.fragments.size == old fragments.size
+  claim every index, was in old fragments {
+    is_reconciled(was, result.fragments[index], result.typology.types)
+  }
+
+  for edit find in fragments { requeue_if_changed(edit find, typology.types) }
+  Dig { typology, fragments }
+}
+
+spec fn is_reconciled(was: Fragment, now: Fragment, types: [PotType]) -> Bool {
+  now.tag == was.tag and now.observations == was.observations and match was.status {
+    :recorded(names) if not are_the_matches(names, types, was.observations) =>
+      now.status is :requeued(_)
+    else => identical(now.status, was.status)
+  }
+}
+
+fn requeue_if_changed(edit find: Fragment, types: [PotType]) {
+  claim is_reconciled(old find, find, types)
+
+  if find.status is :recorded(names) and names != match_names(types, find.observations) {
+    find.status = :requeued(names)
+  }
+}

@@ -62,3 +62,54 @@ test "the queue goes round, and passes over what's recorded" {
   site.record(2)
   expect site.next_queued(0) is none
 }
+
+// Returns the labels that are requeued when this edit is made to the sample table.
+fn requeued_by(before: Str, after: Str) -> Text {
+  var site = sample_dig()
+  add_recorded(edit site, tag("sandy"), [saw("temper", "sand")])
+  add_recorded(edit site, tag("red"), [saw("colour", "red")])
+  add_recorded(edit site, tag("odd"), [saw("colour", "orange"), saw("temper", "shell")])
+  saved = site.fragments
+  expect sample_table.contains(before)
+  revised = typology_of(sample_table.replace(before, after))
+  site.revise(revised)
+  expect site == (Dig.restore(revised, saved) catch e { panic("{e}") })
+  site.fragments.filter(find => find.is_queued()).map(find => find.tag.label).join(" ")
+}
+
+test "a revision requeues a fragment that gains, loses or swaps a match" {
+  expect requeued_by("Shelly,grey,shell", "Shelly,grey,shell|sand") == "sandy"
+  expect requeued_by("Oxford,red|orange", "Oxford,orange") == "red"
+  expect requeued_by("Samian", "Arretine") == "red"
+  expect requeued_by("Shelly,grey", "Shelly,grey|orange") == "odd"
+  expect requeued_by("Temper", "Fabric") == "sandy odd"
+}
+
+test "a revision that leaves the matches alone requeues nothing" {
+  expect requeued_by("bead", "plain") == ""
+  expect requeued_by("Type,Colour", "Ware,COLOUR") == ""
+  expect requeued_by(
+    "Samian,red,fine,bead\nOxford,red|orange,fine,flanged",
+    "Oxford,orange|Red,fine,flanged\nSamian,red,fine,bead",
+  ) == ""
+}
+
+test "a requeued fragment keeps its answers and its old record, until it's recorded again" {
+  var site = sample_dig()
+  add_recorded(edit site, tag("a"), [saw("temper", "sand")])
+  site.revise(typology_of(sample_table + "\nBurnished,black,sand,everted"))
+  site.revise(typology_of(sample_table))
+  expect site.fragments[0] == Fragment {
+    tag: tag("a"),
+    observations: [saw("temper", "sand")],
+    status: :requeued(Set.of(["Greyware"])),
+  }
+
+  site.record(0)
+  expect site.fragments[0].status == recorded_as(["Greyware"])
+}
+
+test "saved fragments that share a label are refused" {
+  twins = [Fragment { tag: tag("a") }, Fragment { tag: tag("A") }]
+  expect Dig.restore(typology_of(sample_table), twins) fails Mistake { .. }
+}
