@@ -1,4 +1,5 @@
 // One piece of pottery, and how far its identification has got.
+import json { Json }
 import unicode
 import ./matching { Observation }
 import ./sheet { Mistake }
@@ -16,6 +17,7 @@ pub data Tag { label: Name, layer: Name, grams: Grams }
 pub type Status = waiting | recorded(Set<Text>) | requeued(Set<Text>)
 
 pub data Fragment { tag: Tag, observations: List<Observation> = [], status: Status = :waiting }
+pub Fragment is Json { is_saved = true }
 
 pub fn Fragment.is_queued(self) -> Bool { @status is not :recorded(_) }
 

@@ -9,12 +9,14 @@ pub data Row { number: Size, cells: List<Text> }
 // Every row has as many cells as the header.
 pub data Sheet { header: Row, rows: List<Row> }
 
-// Something that the file's author has to correct.
+// Something that the user has to correct.
 pub data Mistake { message: Text }
 
 pub Mistake is Shown {
   fn text(self) -> LogLine { system.unquoted_line(@message) }
 }
+
+pub fn Mistake.within(self, place: Str) -> Mistake { Mistake { message: "{place}: {@message}" } }
 
 pub fn Row.mistake(self, problem: Str) -> Mistake {
   Mistake { message: "row {@number}: {problem}" }
