@@ -2,7 +2,7 @@
 import ./matching { Answer, Observation, rules_out }
 import ./typology { Choice, PotType, Question, Topic, Typology }
 
-pub fn is_answered(topic: Topic, observations: [Observation]) -> Bool {
+fn is_answered(topic: Topic, observations: [Observation]) -> Bool {
   observations.any(observation => observation.topic == topic)
 }
 
@@ -18,13 +18,19 @@ fn is_open(question: Question, observations: [Observation]) -> Bool {
   not is_answered(question.topic, observations) and not lacks_part_for(question, observations)
 }
 
-pub fn part_question(part: Str) -> Question {
+fn part_question(part: Str) -> Question {
   Question {
     topic: :part(part),
     title: "Has {part}",
-    prompt: "Does the fragment include any of the {part}?",
+    prompt: "Is any of the {part} there?",
     choices: [Choice { key: "yes", label: "yes" }, Choice { key: "no", label: "no" }],
   }
+}
+
+// Returns none if the table has no such column.
+pub fn question_about(topic: Topic, typology: Typology) -> Question? {
+  if topic is :part(part) { return part_question(part) }
+  typology.questions.first_where(question => question.topic == topic)
 }
 
 pub fn none_of_these(question: Question) -> Answer {

@@ -6,7 +6,7 @@ import ./sheet { Mistake }
 
 pub type Name = Text where not it.is_blank(), "can't be blank"
 
-type Hundredths = Decimal(2)
+pub type Hundredths = Decimal(2)
 pub type Grams = Hundredths where 0 <= it
 
 // What's written on the fragment's bag.

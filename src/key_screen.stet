@@ -1,0 +1,123 @@
+// The screen on which a fragment is identified: the question, her answers, the matches and the
+// types that are one answer away.
+import extra/term_ui as ui
+import extra/tui { Run, Style }
+import ./app { App, Prompt, choices_per_page }
+import ./asking
+import ./fragment { Fragment }
+import ./matching { Observation }
+import ./typology { PotType, Question, Typology }
+import ./wording
+
+const bold = Style { bold: true }
+const muted = Style { dim: true }
+
+pub fn show(edit app: App) {
+  find = copy app.fragment() else {
+    ui.panel("Queue", height: :fill, padding: (1, 1), () => ui.text("The queue is empty."))
+    return
+  }
+
+  matches = matching.matches(app.site.typology.types, find.observations)
+  near_misses = matching.near_misses(app.site.typology.types, find.observations)
+  ui.row(height: :fill, () => {
+    ui.column(width: :fill, () => {
+      ui.panel(wording.tag(find.tag), padding: (1, 0), () => {
+        if find.status is :requeued(names) {
+          ui.label("Requeued. It was {wording.record(names)}", style: Style { color: :yellow })
+        }
+
+        if app.prompt is some(prompt) {
+          question(edit app, prompt)
+        } else {
+          conclusion(find, matches)
+        }
+      })
+
+      answer_list(edit app, find.observations)
+    })
+
+    ui.column(width: :fill, () => {
+      match_list(matches)
+      near_miss_list(near_misses, find.observations, app.site.typology)
+    })
+  })
+
+  shortcuts(edit app, has_answers: not find.observations.is_empty())
+}
+
+fn shortcuts(edit app: App, has_answers: Bool) {
+  if app.can_record() and ui.is_pressed(:enter, help: "record") { app.record() }
+  if app.prompt is none and ui.is_pressed(:char('c'), help: "check") { app.check() }
+  is_optional = app.prompt is some(prompt) and prompt.reason is not :needed
+  if is_optional and ui.is_pressed(:escape, help: "never mind") { app.ask_next() }
+  if has_answers and ui.is_pressed(:char('a'), help: "ask again") { app.look_again() }
+  if has_answers and ui.is_pressed(:backspace, help: "take back") { app.take_back() }
+  if ui.is_pressed(:char('s'), help: "skip") { app.skip() }
+}
+
+fn question(edit app: App, prompt: Prompt) {
+  ui.text(prompt.question.prompt, style: bold)
+  page = prompt.question.choices[prompt.page * choices_per_page..].first_items(choices_per_page)
+  for at, choice in page {
+    if option(Char(u8('1' + at)), choice.label) { app.answer(:saw(choice.key)) }
+  }
+
+  if prompt.question.choices.size > choices_per_page and option('m', "more choices…") {
+    app.turn_page()
+  }
+
+  if prompt.question.topic is :feature(_) and option('0', "none of these") {
+    app.answer(asking.none_of_these(prompt.question))
+  }
+
+  if option('?', "can't tell") or ui.is_pressed(:char(' ')) { app.answer(:cant_tell) }
+}
+
+// Draws one way to answer, and returns true when its key is pressed.
+fn option(key: Char, label: Str) -> Bool {
+  ui.styled_text(
+    [Run { text: "{key}  ", style: Style { color: :cyan, bold: true } }, Run { text: label }],
+    wraps: false,
+  )
+  ui.is_pressed(:char(key))
+}
+
+fn conclusion(find: Fragment, matches: [PotType]) {
+  match matches {
+    [] => ui.text("No type fits every answer.", style: Style { color: :red, bold: true })
+    [only] => ui.text(only.name, style: Style { color: :green, bold: true })
+    else =>
+      ui.text("Ambiguous: {matches.size} types fit.", style: Style { color: :yellow, bold: true })
+  }
+
+  ui.text(
+    if find.is_queued() { "Press Enter to record that." } else { "That's how it's recorded." }
+  )
+}
+
+fn answer_list(edit app: App, observations: [Observation]) {
+  ui.panel("Your answers", height: :fill, padding: (1, 0), () => {
+    app.selected_answer = ui.list("answers", observations.size, app.selected_answer, at => {
+      ui.label(wording.observation(observations[at], app.site.typology))
+    })
+  })
+}
+
+fn match_list(matches: [PotType]) {
+  ui.panel("Matches ({matches.size})", height: :fill, padding: (1, 0), () => {
+    ui.scroll_list("matches", matches.size, at => ui.label(matches[at].name))
+  })
+}
+
+fn near_miss_list(near_misses: [PotType], observations: [Observation], typology: Typology) {
+  ui.panel("One answer away ({near_misses.size})", height: :fill, padding: (1, 0), () => {
+    ui.scroll_list("near misses", near_misses.size, at => {
+      pot = near_misses[at]
+      ui.styled_text([
+        Run { text: "{pot.name} " },
+        Run { text: wording.condition(pot, observations, typology), style: muted },
+      ])
+    })
+  })
+}

@@ -1,0 +1,49 @@
+// How tags, answers and records are put into words.
+import ./asking
+import ./fragment { Tag }
+import ./matching { Observation, rules_out }
+import ./totals
+import ./typology { PotType, Topic, Typology }
+
+pub fn tag(of: Tag) -> Text {
+  "{of.label}, layer {of.layer}, {of.grams.text().without_trailing_zeros()} g"
+}
+
+pub fn record(names: Set<Text>) -> Text {
+  verdict = totals.verdict_of(:recorded(names))
+  match verdict.kind {
+    :identified => verdict.type_names
+    :ambiguous => "ambiguous: {verdict.type_names}"
+    :unidentified | :waiting => verdict.kind.name
+  }
+}
+
+pub fn observation(made: Observation, typology: Typology) -> Text {
+  answer = match made.answer {
+    :saw(key) => values([key], made.topic, typology)
+    :none_of(keys) => "not {values(keys, made.topic, typology)}"
+    :cant_tell => "can't tell"
+  }
+
+  "{title(made.topic, typology)}: {answer}"
+}
+
+// Says which answer would have to change for a near miss to match.
+pub fn condition(pot: PotType, observations: [Observation], typology: Typology) -> Text {
+  objection =
+    observations.first_where(made => rules_out(made, pot)) else panic("an answer rules it out")
+  :feature(feature) = objection.topic else panic("only a feature rules out a type")
+  "if {title(objection.topic, typology)} is {values(pot.values[feature], objection.topic, typology)}"
+}
+
+fn title(topic: Topic, typology: Typology) -> Text {
+  if asking.question_about(topic, typology) is some(question) { return question.title }
+  (:feature(key) | :part(key)) = topic
+  "{key} (not in the table)"
+}
+
+// A value that has left the table is shown by its key.
+fn values(keys: [Text], topic: Topic, typology: Typology) -> Text {
+  choices = asking.question_about(topic, typology)?.choices else []
+  keys.map(key => choices.first_where(choice => choice.key == key)?.label else key).join(" or ")
+}
