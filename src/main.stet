@@ -1,4 +1,4 @@
-// potsherd FOLDER
+// potsherd FOLDER [--add TRAY] [--totals]
 //
 // Identifies pottery fragments from the type table in FOLDER, and keeps the results there.
 import cli
@@ -9,12 +9,18 @@ import extra/term_ui as ui
 import ./app { App }
 import ./folder
 import ./sheet { Mistake }
+import ./totals
+import ./tray
 import ./view
 
 // Identifies pottery fragments. FOLDER holds the type table, types.csv, and the results.
-data Options { folder: cli.File }
+data Options {
+  folder: cli.File,
+  add: cli.File?,  // queue the fragments in a CSV file with the columns label, layer and grams
+  totals: Bool,    // print the counts and weights for each layer, as CSV
+} where add is none or not totals, "choose --add or --totals"
 
-Options is cli.Cli { folder as "FOLDER" }
+Options is cli.Cli { folder as "FOLDER", add as "--add TRAY" }
 
 // How long the program has to finish after a signal such as SIGTERM.
 const time_to_stop = 5s
@@ -56,7 +62,41 @@ fn identify(path: Path) -> u8 {
   }
 }
 
+fn add_tray(path: Path, tray_path: Path) {
+  text = io.read_text(tray_path) catch e { fail Mistake { message: "{e.unquoted()}" } }
+  tags = tray.read(text) catch e { fail e.within("{tray_path.display()}") }
+
+  _lock = folder.lock(path)
+  var site = folder.load(path)
+  added = tray.new_tags(tags, site.fragments)
+  site.add(added)
+  folder.save(path, site)
+  Console.print("Queued {added.size.with_noun("fragment", "fragments")}.")
+  if added.size < tags.size {
+    Console.print("Left out {tags.size - added.size} that the dig already has.")
+  }
+}
+
+// This takes no lock and saves nothing, so it can run while the dig is open.
+fn print_totals(path: Path) {
+  report = totals.to_csv(totals.by_layer(folder.load(path).fragments))
+  io.write_stdout(report) catch e { fail Mistake { message: "the totals weren't printed: {e}" } }
+}
+
+fn run(options: Options) -> u8 {
+  path = options.folder.path()
+  if options.add is some(file) {
+    add_tray(path, file.path())
+  } else if options.totals {
+    print_totals(path)
+  } else {
+    return identify(path)
+  }
+
+  0
+}
+
 fn main() -> u8 {
   options = cli.read<Options>("potsherd") catch e { return cli.report(e) }
-  identify(options.folder.path()) catch e { io.report(1, "potsherd: {e}") }
+  run(options) catch e { io.report(1, "potsherd: {e}") }
 }

@@ -1,8 +1,8 @@
 // These tests run the real main on a simulated machine.
 import extra/tui
 import server/scenarios {
-  CommandResult, HostProcess, becomes_true, main_host, read_file, run_command, start_command,
-  write_file,
+  CommandResult, HostProcess, becomes_true, check_all_or_nothing, check_concurrent, main_host,
+  read_file, run_command, start_command, write_file,
 }
 import ./samples { sample_table }
 
@@ -93,5 +93,59 @@ test "it says so if there's no folder or no terminal" with scenarios {
   with_dig(() => {
     expect run_command("nowhere").stderr.contains("no such file or folder")
     expect run_command("dig").stderr.contains("can't use the terminal")
+  })
+}
+
+const totals_header = "layer,status,type,count,grams\n"
+
+test "a tray is queued once, however often it's added" with scenarios {
+  with_dig(() => {
+    write_file("tray.csv", "label,layer,grams\nA-1,1,10\nB-1,2,4")
+    expect run_command("dig --add tray.csv")
+      == CommandResult { stdout: "Queued 1 fragment.\nLeft out 1 that the dig already has.\n" }
+    expect run_command("dig --add tray.csv").stdout.starts_with("Queued 0 fragments.")
+    expect run_command("dig --totals")
+      == CommandResult { stdout: totals_header + "1,waiting,,2,12.50\n2,waiting,,1,4.00\n" }
+  })
+}
+
+test "a tray that has a mistake or reuses a label adds nothing" with scenarios {
+  with_dig(() => {
+    write_file("tray.csv", "label,layer,grams\nB-1,2,4\nA-1,1,11")
+    expect run_command("dig --add tray.csv")
+      == CommandResult { exit_code: 1, stderr: "potsherd: A-1 is already in use as a label\n" }
+    write_file("tray.csv", "label,layer,grams\nB-1,2,4\n,1,11")
+    expect run_command("dig --add tray.csv")
+      == CommandResult { exit_code: 1, stderr: "potsherd: tray.csv: row 3: the label is blank\n" }
+    expect run_command("dig --add tray.csv --totals").exit_code == 2
+    expect read_file("dig/finds.json") == two_finds
+  })
+}
+
+test "the totals can be printed while the dig is open, but a tray can't be added" with scenarios {
+  with_dig(() => {
+    write_file("tray.csv", "label,layer,grams\nB-1,2,4")
+    process = open_dig()
+    press(process, "2\r", "Recorded A-1.")
+    expect run_command("dig --totals").stdout
+      == totals_header + "1,identified,Greyware,1,10.00\n1,waiting,,1,2.50\n"
+    expect run_command("dig --add tray.csv").stderr.contains("already open")
+    quit(process)
+  })
+}
+
+test "whatever fails, all of a tray is added or none of it" with scenarios {
+  with_dig(() => {
+    write_file("tray.csv", "label,layer,grams\nB-1,2,4\nB-2,3,5")
+    check_all_or_nothing("dig --add tray.csv", reads: ["dig --totals"])
+  })
+}
+
+test "two commands at once act as if one ran after the other" with scenarios {
+  other = each("dig --add two.csv", "dig --totals")
+  with_dig(() => {
+    write_file("one.csv", "label,layer,grams\nB-1,2,4")
+    write_file("two.csv", "label,layer,grams\nB-2,3,5")
+    check_concurrent("dig --add one.csv", other, busy: ["already open"])
   })
 }

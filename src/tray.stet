@@ -1,0 +1,30 @@
+// Reads a tray, which is a CSV file that lists fragments to identify.
+import unicode { name_key }
+import ./fragment { Fragment, Tag }
+import ./sheet { Row }
+
+// Other columns are ignored.
+pub fn read(text: Str) -> List<Tag> {
+  source = sheet.read(text)
+  label = find_column(source.header, "label")
+  layer = find_column(source.header, "layer")
+  grams = find_column(source.header, "grams")
+  source.rows.map(row => Tag.read(row.cells[label], row.cells[layer], row.cells[grams]) catch e {
+    fail row.mistake(e.message)
+  })
+}
+
+fn find_column(header: Row, name: Str) -> Size {
+  if header.cells.count(cell => name_key(cell) == name) > 1 {
+    fail header.mistake("there are two columns called {name}")
+  }
+
+  header.cells.find_where(cell => name_key(cell) == name)
+    else fail header.mistake("there's no column called {name}")
+}
+
+// Leaves out the tags that the dig already has, so that adding a tray again counts nothing twice.
+pub fn new_tags(tags: [Tag], fragments: [Fragment]) -> List<Tag> {
+  known = Set.of(fragments.map(find => copy find.tag))
+  tags.filter(tag => not known.has(tag))
+}
