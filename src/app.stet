@@ -3,7 +3,8 @@ import ./asking
 import ./dig { Dig }
 import ./fragment { Fragment }
 import ./matching { Answer, Observation }
-import ./typology { Question }
+import ./totals { Layer }
+import ./typology { Question, Typology }
 
 // Each choice is answered by a digit from 1 to 9, so a longer list comes in pages.
 pub const choices_per_page = 9
@@ -15,15 +16,19 @@ pub data Prompt { question: Question, reason: Reason, page: Size = 0 }
 
 pub type Notice = info(Text) | warning(Text)
 
+pub type Screen = key | fragments | totals(Frozen<List<Layer>>)
+
 pub type App {
   // This is shared, since the App is copied for each key.
   pub readonly site: Frozen<Dig>,
   // Goes up whenever `site` changes, so that main knows when to save.
   pub readonly version: Size = 0,
+  pub readonly screen: Screen = :key,
   // The index of the fragment that she's looking at.
   pub readonly in_hand: Size? = none,
   pub readonly prompt: Prompt? = none,
   pub selected_answer: Size = 0,
+  pub selected_fragment: Size = 0,
   pub notice: Notice? = none,
 }
 
@@ -38,6 +43,7 @@ pub fn App.fragment(self) -> read Fragment? { @site.fragments[try @in_hand] }
 fn App.change<E>(edit self, edit_dig: nonblocking fn(edit Dig) fails E) {
   @site.edit_value(edit_dig)
   @version += 1
+  if @screen is :totals(_) { @show_totals() }
 }
 
 fn App.pick_up(edit self, index: Size?) {
@@ -119,6 +125,37 @@ pub fn App.record(edit self) {
 // Moves on to the next fragment in the queue.
 pub fn App.skip(edit self) {
   @pick_up(@site.next_queued(if @in_hand is some(index) { index + 1 } else { 0 }))
+}
+
+pub fn App.revise(edit self, typology: Typology) {
+  if typology == @site.typology { return @inform("The type table hasn't changed.") }
+  queued_before = @queued_count()
+  @change((edit site) => site.revise(typology))
+  requeued = @queued_count() - queued_before
+  @inform(
+    "The type table is revised, which requeued {requeued.with_noun("fragment", "fragments")}."
+  )
+  @pick_up(@in_hand else @site.next_queued(0))
+}
+
+pub fn App.queued_count(self) -> Size { @site.fragments.count(find => find.is_queued()) }
+
+pub fn App.show_key(edit self) { @screen = :key }
+
+pub fn App.show_fragments(edit self) {
+  @screen = :fragments
+  if @in_hand is some(index) { @selected_fragment = index }
+}
+
+pub fn App.show_totals(edit self) {
+  @screen = :totals(Frozen.of(totals.by_layer(@site.fragments)))
+}
+
+pub fn App.open_selected(edit self) {
+  require @selected_fragment < @site.fragments.size
+
+  @pick_up(@selected_fragment)
+  @show_key()
 }
 
 pub fn App.inform(edit self, message: Str) { @notice = :info(message) }

@@ -23,8 +23,8 @@ pub fn show(edit app: App) {
   ui.row(height: :fill, () => {
     ui.column(width: :fill, () => {
       ui.panel(wording.tag(find.tag), padding: (1, 0), () => {
-        if find.status is :requeued(names) {
-          ui.label("Requeued. It was {wording.record(names)}", style: Style { color: :yellow })
+        if find.status is :requeued(_) {
+          ui.label(wording.status(find.status), style: Style { color: :yellow })
         }
 
         if app.prompt is some(prompt) {

@@ -25,11 +25,19 @@ Options is cli.Cli { folder as "FOLDER", add as "--add TRAY" }
 // How long the program has to finish after a signal such as SIGTERM.
 const time_to_stop = 5s
 
+fn reload_types(edit app: App, path: Path) {
+  typology = folder.read_types(path) catch e {
+    return app.warn("The table wasn't reloaded: {e.message}")
+  }
+
+  app.revise(typology)
+}
+
 // Each change is saved before it's drawn. If that fails, it's undone, so that the screen never
 // shows work that could be lost.
 fn show_and_save(edit app: App, path: Path) {
   before = copy app
-  view.show(edit app)
+  view.show(edit app, (edit current) => reload_types(edit current, path))
   if app.version == before.version { return }
   folder.save(path, app.site.value) catch e {
     app = before

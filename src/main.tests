@@ -149,3 +149,19 @@ test "two commands at once act as if one ran after the other" with scenarios {
     check_concurrent("dig --add one.csv", other, busy: ["already open"])
   })
 }
+
+test "r reloads the table, unless it has a mistake" with scenarios {
+  with_dig(() => {
+    process = open_dig()
+    press(process, "2\r", "1 waiting, 1 recorded")
+    write_file("dig/types.csv", sample_table + "\nBurnished,black")
+    press(process, "r", "The table wasn't reloaded: types.csv: row 6")
+    write_file("dig/types.csv", sample_table + "\nBurnished,black,sand,everted")
+    press(process, "r", "2 waiting, 0 recorded")
+    quit(process)
+
+    // The requeuing was saved, so putting the old table back doesn't undo it.
+    write_file("dig/types.csv", sample_table)
+    expect run_command("dig --totals").stdout == totals_header + "1,waiting,,2,12.50\n"
+  })
+}

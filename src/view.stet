@@ -3,9 +3,10 @@ import extra/term_ui as ui
 import extra/tui { Run, Style }
 import ./app { App }
 import ./key_screen
+import ./list_screens
 
 // This runs again after every key, so change the state only inside a handler.
-pub fn show(edit app: App) {
+pub fn show(edit app: App, reload_types: fn(edit App)) {
   // A notice lasts until the next key.
   ui.intercept_keys(_ => {
     app.notice = none
@@ -13,14 +14,37 @@ pub fn show(edit app: App) {
   })
 
   title_bar(app)
-  key_screen.show(edit app)
-  if ui.is_pressed(:char('q'), help: "quit") { ui.quit() }
+  match copy app.screen {
+    :key => key_screen.show(edit app)
+    :fragments => list_screens.fragments(edit app)
+    :totals(layers) => list_screens.totals(layers.value)
+  }
+
   notice_line(app)
   ui.key_help()
+  ui.row(gap: 2, () => {
+    if menu_item('k', "key", app.screen is :key) { app.show_key() }
+    if menu_item('f', "fragments", app.screen is :fragments) { app.show_fragments() }
+    if menu_item('t', "totals", app.screen is :totals(_)) { app.show_totals() }
+    if menu_item('r', "reload types") { reload_types(edit app) }
+    if menu_item('q', "quit") { ui.quit() }
+  })
+}
+
+// Draws a key that works on every screen, and returns true when it's pressed.
+fn menu_item(key: Char, title: Str, is_current: Bool = false) -> Bool {
+  ui.styled_text(
+    [
+      Run { text: "{key} ", style: Style { bold: true } },
+      Run { text: title, style: Style { dim: not is_current, underline: is_current } },
+    ],
+    wraps: false,
+  )
+  ui.is_pressed(:char(key))
 }
 
 fn title_bar(app: App) {
-  waiting = app.site.fragments.count(find => find.is_queued())
+  waiting = app.queued_count()
   ui.row(padding: (1, 0), style: Style { reverse: true }, () => {
     ui.label("Key Out the Potsherd", style: Style { bold: true })
     ui.spacer()

@@ -3,6 +3,9 @@ import ./dig { Dig }
 import ./matching
 import ./samples { sample_table, tag, typology_of }
 
+// This is what r loads.
+const revised_table = sample_table + "\nBurnished,black,sand,everted"
+
 type Desk { app: App, session: ui.Session }
 
 fn desk_with(labels: [Str], source: Str = sample_table) -> Desk {
@@ -14,7 +17,11 @@ fn desk_with(labels: [Str], source: Str = sample_table) -> Desk {
 // Returns the text on the screen after these keys.
 fn Desk.press(edit self, keys: Str) -> ignorable Text {
   @session.send_keys(keys, uses_alt: false)
-  @session.render((edit provider) => with ui.View = edit provider { show(edit @app) }).text()
+  @session
+    .render((edit provider) => with ui.View = edit provider {
+      show(edit @app, (edit app) => app.revise(typology_of(revised_table)))
+    })
+    .text()
 }
 
 const up = "\x1b[A"
@@ -78,4 +85,32 @@ test "any keys on a screen of any size leave true records" (
       }
     }
   }
+}
+
+// Returns the screen's lines with single spaces and no borders.
+fn rows_of(screen: Str) -> List<Text> {
+  screen.lines().map(line => line.replace("│", " ").words().list().join(" "))
+}
+
+test "the list shows every fragment, and opens one that's recorded" {
+  var desk = desk_with(["A-1", "A-2", "A-3"])
+  rows = rows_of(desk.press("2\r12?\rf"))
+  expect rows[3..6] == [
+    "A-1 104 12.50 Greyware",
+    "A-2 104 12.50 ambiguous: Oxford / Samian",
+    "A-3 104 12.50 waiting",
+  ]
+  expect shows(desk.press("{up}\r"), ["A-2, layer 104", "That's how it's recorded."])
+  expect shows(desk.press("a2\r"), ["Recorded A-2.", "A-3, layer 104"])
+}
+
+test "the totals follow a revision, and the requeued fragment comes up again" {
+  var desk = desk_with(["A-1", "A-2"])
+  expect rows_of(desk.press("2\r12?\rt"))[3..6]
+    == ["104 all fragments 2 25.00", "Greyware 1 12.50", "ambiguous: Oxford / Samian 1 12.50"]
+  expect rows_of(desk.press("r"))[3..6]
+    == ["104 all fragments 2 25.00", "ambiguous: Oxford / Samian 1 12.50", "waiting 1 12.50"]
+  expect shows(desk.press(""), ["which requeued 1 fragment."])
+  expect shows(desk.press("k"), ["requeued, was Greyware", "Temper: sand", "Colour?"])
+  expect shows(desk.press("r"), ["The type table hasn't changed."])
 }

@@ -1,21 +1,28 @@
 // How tags, answers and records are put into words.
 import ./asking
-import ./fragment { Tag }
+import ./fragment { Grams, Status, Tag }
 import ./matching { Observation, rules_out }
-import ./totals
+import ./totals { Verdict, verdict_of }
 import ./typology { PotType, Topic, Typology }
 
-pub fn tag(of: Tag) -> Text {
-  "{of.label}, layer {of.layer}, {of.grams.text().without_trailing_zeros()} g"
+pub fn grams(weight: Grams) -> Text { weight.text().without_trailing_zeros() }
+
+pub fn tag(of: Tag) -> Text { "{of.label}, layer {of.layer}, {grams(of.grams)} g" }
+
+pub fn verdict(of: Verdict) -> Text {
+  match of.kind {
+    :identified => of.type_names
+    :ambiguous => "ambiguous: {of.type_names}"
+    :unidentified | :waiting => of.kind.name
+  }
 }
 
-pub fn record(names: Set<Text>) -> Text {
-  verdict = totals.verdict_of(:recorded(names))
-  match verdict.kind {
-    :identified => verdict.type_names
-    :ambiguous => "ambiguous: {verdict.type_names}"
-    :unidentified | :waiting => verdict.kind.name
+pub fn status(of: Status) -> Text {
+  if of is :requeued(names) {
+    return "requeued, was {verdict(verdict_of(:recorded(names)))}"
   }
+
+  verdict(verdict_of(of))
 }
 
 pub fn observation(made: Observation, typology: Typology) -> Text {

@@ -1,0 +1,80 @@
+// The list of fragments, and the totals for each layer.
+import extra/term_ui as ui
+import extra/tui { Style }
+import ./app { App }
+import ./totals { Layer, Tally }
+import ./wording
+
+const fragment_columns = [
+  ui.TableColumn { title: "Label", width: :at_most(20) },
+  ui.TableColumn { title: "Layer", width: :at_most(16) },
+  ui.TableColumn { title: "Grams", width: :fit, align: :right },
+  ui.TableColumn { title: "Type" },
+]
+
+pub fn fragments(edit app: App) {
+  count = app.site.fragments.size
+  ui.panel("Fragments", height: :fill, padding: (1, 0), () => {
+    app.selected_fragment = ui.table_list(
+      "fragments",
+      fragment_columns,
+      count,
+      app.selected_fragment,
+      (row, column) => {
+        find = app.site.fragments[row]
+        match column {
+          0 => ui.label(find.tag.label)
+          1 => ui.label(find.tag.layer)
+          2 => ui.label(find.tag.grams.text(), align: :right)
+          else => ui.label(wording.status(find.status), style: Style {
+            color: if find.is_queued() { :yellow } else { :usual },
+          })
+        }
+      },
+    )
+  })
+
+  if count == 0 { return }
+  if ui.is_pressed(:enter, help: "open") { app.open_selected() }
+}
+
+pub fn totals(layers: [Layer]) {
+  // Each row is a layer's total, or one of its lines.
+  var rows = List<(Size, Size?)>()
+  for at, layer in layers {
+    rows.push((at, none))
+    for line in 0..layer.lines.size { rows.push((at, line)) }
+  }
+
+  ui.panel("Totals by layer", height: :fill, padding: (1, 0), () => {
+    totals_row("Layer", "Type", "Count", "Grams", Style { bold: true })
+    ui.scroll_list("totals", rows.size, row => {
+      layer = layers[rows[row].0]
+      if rows[row].1 is some(at) {
+        line = layer.lines[at]
+        totals_row(
+          "",
+          wording.verdict(line.verdict),
+          "{line.tally.count}",
+          line.tally.grams(),
+          Style {},
+        )
+      } else {
+        totals_row(layer.name, "all fragments", "{layer.total.count}", layer.total.grams(), Style {
+          color: :cyan,
+          bold: true,
+        })
+      }
+    })
+  })
+}
+
+// A long list of types wraps, so that two ambiguous lines can be told apart.
+fn totals_row(layer: Str, kind: Str, count: Str, grams: Str, style: Style) {
+  ui.row(gap: 1, style: style, () => {
+    ui.text(layer, width: :fixed(12))
+    ui.text(kind, width: :fill)
+    ui.label(count, align: :right, width: :fixed(7))
+    ui.label(grams, align: :right, width: :fixed(12))
+  })
+}
