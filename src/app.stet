@@ -1,7 +1,8 @@
 // The state of the interface, and what the user can do to it. There are no ports here.
 import ./asking
 import ./dig { Dig }
-import ./fragment { Fragment }
+import ./form { Form }
+import ./fragment { Fragment, Tag }
 import ./matching { Answer, Observation }
 import ./totals { Layer }
 import ./typology { Question, Typology }
@@ -29,6 +30,8 @@ pub type App {
   pub readonly prompt: Prompt? = none,
   pub selected_answer: Size = 0,
   pub selected_fragment: Size = 0,
+  pub form: Form? = none,
+  pub is_confirming_removal: Bool = false,
   pub notice: Notice? = none,
 }
 
@@ -156,6 +159,50 @@ pub fn App.open_selected(edit self) {
 
   @pick_up(@selected_fragment)
   @show_key()
+}
+
+pub fn App.start_adding(edit self) { @form = Form.following(@site.fragments) }
+
+pub fn App.start_correcting(edit self) {
+  require @selected_fragment < @site.fragments.size
+
+  @form = Form.correcting(@selected_fragment, @site.fragments[@selected_fragment].tag)
+}
+
+// A form that has a mistake stays as it was typed.
+pub fn App.submit_form(edit self) {
+  typed = copy @form else return
+  {
+    tag = Tag.read(typed.label, typed.layer, typed.grams)
+    if typed.editing is some(index) { @correct(index, tag) } else { @add(tag) }
+  } catch mistake {
+    @warn("That wasn't done, because {mistake.message}.")
+  }
+}
+
+fn App.correct(edit self, index: Size, tag: Tag) {
+  @change((edit site) => site.retag(index, tag))
+  @form = none
+}
+
+// The form stays open for the next fragment in the tray.
+fn App.add(edit self, tag: Tag) {
+  @change((edit site) => site.add([tag]))
+  @inform("Queued {tag.label}.")
+  @start_adding()
+  if @in_hand is none { @skip() }
+}
+
+pub fn App.remove_selected(edit self) {
+  require @selected_fragment < @site.fragments.size
+
+  removed = @selected_fragment
+  @is_confirming_removal = false
+  @inform("Removed {@site.fragments[removed].tag.label}.")
+  @change((edit site) => site.remove(removed))
+  held = @in_hand else return
+  if held == removed { @pick_up(@site.next_queued(removed)) }
+  if held > removed { @in_hand = held - 1 }
 }
 
 pub fn App.inform(edit self, message: Str) { @notice = :info(message) }

@@ -14,7 +14,12 @@ const muted = Style { dim: true }
 
 pub fn show(edit app: App) {
   find = copy app.fragment() else {
-    ui.panel("Queue", height: :fill, padding: (1, 1), () => ui.text("The queue is empty."))
+    ui.panel(
+      "Queue",
+      height: :fill,
+      padding: (1, 1),
+      () => ui.text("The queue is empty. Press n to add fragments, or t to see the totals."),
+    )
     return
   }
 

@@ -2,6 +2,7 @@
 import extra/term_ui as ui
 import extra/tui { Run, Style }
 import ./app { App }
+import ./dialogs
 import ./key_screen
 import ./list_screens
 
@@ -26,9 +27,12 @@ pub fn show(edit app: App, reload_types: fn(edit App)) {
     if menu_item('k', "key", app.screen is :key) { app.show_key() }
     if menu_item('f', "fragments", app.screen is :fragments) { app.show_fragments() }
     if menu_item('t', "totals", app.screen is :totals(_)) { app.show_totals() }
+    if menu_item('n', "new fragment") { app.start_adding() }
     if menu_item('r', "reload types") { reload_types(edit app) }
     if menu_item('q', "quit") { ui.quit() }
   })
+
+  dialogs.show(edit app)
 }
 
 // Draws a key that works on every screen, and returns true when it's pressed.

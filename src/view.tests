@@ -1,5 +1,6 @@
 // A Session runs the view with no terminal.
 import ./dig { Dig }
+import ./fragment { Tag }
 import ./matching
 import ./samples { sample_table, tag, typology_of }
 
@@ -113,4 +114,48 @@ test "the totals follow a revision, and the requeued fragment comes up again" {
   expect shows(desk.press(""), ["which requeued 1 fragment."])
   expect shows(desk.press("k"), ["requeued, was Greyware", "Temper: sand", "Colour?"])
   expect shows(desk.press("r"), ["The type table hasn't changed."])
+}
+
+fn Desk.tags(self) -> List<Tag> { @app.site.fragments.map(find => copy find.tag) }
+
+test "after the first fragment of a tray, only the weights need typing" {
+  var desk = desk_with([])
+  expect shows(desk.press("nq-1\r104\r12.5\r"), ["Queued q-1.", "q-2"])
+  desk.press("3\r0,25\r")
+  expect shows(desk.press(escape), ["q-1, layer 104", "Temper?", "3 waiting"])
+  desk.press("n8\r")
+  expect desk.tags() == [
+    tag("q-1", "104", "12.5"),
+    tag("q-2", "104", "3"),
+    tag("q-3", "104", "0.25"),
+    tag("q-4", "104", "8"),
+  ]
+}
+
+test "a label with no number has to be typed each time" {
+  var desk = desk_with([])
+  desk.press("nrim\r7\r1\rbase\r\r2\r")
+  expect desk.tags() == [tag("rim", "7", "1"), tag("base", "7", "2")]
+}
+
+test "a bad weight or a label that's taken stays in the form" {
+  var desk = desk_with(["A-2", "A-1"])
+  expect shows(desk.press("n5x\r"), ["the weight should be in grams", "5x"])
+  expect shows(desk.press("{backspace}\r"), ["A-2 is already in use as a label"])
+  expect desk.app.version == 0
+}
+
+test "correcting a tag keeps the fragment's record" {
+  var desk = desk_with(["A-1"])
+  rows = rows_of(desk.press("2\rfeb\r{backspace}9\r5\r"))
+  expect rows[3] == "A-1b 109 12.55 Greyware"
+}
+
+test "a fragment is removed only after y, and the one in hand stays in hand" {
+  var desk = desk_with(["A-1", "A-2", "A-3"])
+  expect shows(desk.press("s1f{up}d"), ["Remove this fragment", "A-1, layer 104"])
+  expect shows(desk.press("n"), ["3 waiting"])
+  expect shows(desk.press("dyk"), ["2 waiting", "A-2, layer 104", "Temper: fine"])
+  expect shows(desk.press("fdyk"), ["1 waiting", "A-3, layer 104"])
+  expect shows(desk.press("fdydk"), ["0 waiting", "The queue is empty."])
 }

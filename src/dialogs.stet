@@ -1,0 +1,50 @@
+// The dialogs in which a fragment is entered, corrected or removed.
+import extra/term_ui as ui
+import ./app { App }
+import ./wording
+
+pub fn show(edit app: App) {
+  if app.form is not none { tag_dialog(edit app) }
+  if app.is_confirming_removal { removal_dialog(edit app) }
+}
+
+fn tag_dialog(edit app: App) {
+  is_new = app.form?.editing is none
+  ui.dialog("tag", if is_new { "New fragment" } else { "Correct the tag" }, () => {
+    edit form = app.form else return
+    ui.autofocus(if form.starts_at_grams { "Grams" } else { "Label" })
+    if field("Label", edit form.label) { ui.focus("Layer") }
+    if field("Layer", edit form.layer) { ui.focus("Grams") }
+    if field("Grams", edit form.grams) {
+      app.submit_form()
+      if app.form is some(next) and next.label.is_empty() { ui.focus("Label") }
+    }
+
+    if ui.is_pressed(:escape) { app.form = none }
+    ui.label("")
+    ui.label("enter accept  tab next field  esc close", style: ui.theme().muted)
+  })
+}
+
+// Returns true when Enter is pressed in the field.
+fn field(name: Str, edit value: Text) -> Bool {
+  var is_entered = false
+  ui.row(gap: 2, () => {
+    ui.label(name)
+    is_entered = ui.text_input(name, edit value)
+  })
+
+  is_entered
+}
+
+fn removal_dialog(edit app: App) {
+  ui.dialog("remove", "Remove this fragment and its answers?", () => {
+    ui.text(wording.tag(app.site.fragments[app.selected_fragment].tag))
+    ui.label("")
+    ui.key_help()
+    if ui.is_pressed(:char('y'), help: "remove") { app.remove_selected() }
+    if ui.is_pressed(:char('n'), help: "keep") or ui.is_pressed(:escape) {
+      app.is_confirming_removal = false
+    }
+  })
+}

@@ -1,0 +1,34 @@
+// A fragment's tag while it's being typed.
+import ./fragment { Fragment, Tag }
+import ./wording
+
+pub data Form {
+  // The index of the fragment that's being corrected, or none for a new one.
+  editing: Size? = none,
+  label: Text = "",
+  layer: Text = "",
+  grams: Text = "",
+  // True if the label and the layer were filled in for her.
+  starts_at_grams: Bool = false,
+}
+
+// A tray is usually all from one layer, with labels that count up.
+pub fn Form.following(fragments: [Fragment]) -> Form {
+  last = fragments.last() else return Form {}
+  label = next_label(last.tag.label) else return Form { layer: last.tag.layer }
+  Form { label, layer: last.tag.layer, starts_at_grams: true }
+}
+
+pub fn Form.correcting(index: Size, tag: Tag) -> Form {
+  Form { editing: index, label: tag.label, layer: tag.layer, grams: wording.grams(tag.grams) }
+}
+
+// Adds one to the number at the end of the label, if it has one.
+fn next_label(label: Str) -> Text? {
+  start = (label.bytes.find_last_where(byte => not byte.is_digit()) else -1) + 1
+  number = try label[start..].to_int()
+  "{label[..start]}{(try number.checked_add(1)).zero_pad(label.size - start)}"
+}
+
+expect next_label("A-9") == "A-10" and next_label("é009") == "é010" and next_label("7") == "8"
+expect next_label("12a") is none and next_label("9223372036854775807") is none
