@@ -104,14 +104,14 @@ fn conclusion(find: Fragment, matches: [PotType]) {
 fn answer_list(edit app: App, observations: [Observation]) {
   ui.panel("Your answers", height: :fill, padding: (1, 0), () => {
     app.selected_answer = ui.list("answers", observations.size, app.selected_answer, at => {
-      ui.label(wording.observation(observations[at], app.site.typology))
+      ui.text(wording.observation(observations[at], app.site.typology))
     })
   })
 }
 
 fn match_list(matches: [PotType]) {
   ui.panel("Matches ({matches.size})", height: :fill, padding: (1, 0), () => {
-    ui.scroll_list("matches", matches.size, at => ui.label(matches[at].name))
+    ui.scroll_list("matches", matches.size, at => ui.text(matches[at].name))
   })
 }
 

@@ -49,7 +49,11 @@ pub fn totals(layers: [Layer]) {
   }
 
   ui.panel("Totals by layer", height: :fill, padding: (1, 0), () => {
-    totals_row("Layer", "Type", "Count", "Grams", Style { bold: true })
+    ui.row(() => {
+      totals_row("Layer", "Type", "Count", "Grams", Style { bold: true })
+      ui.label(" ")  // The list keeps this column for its scrollbar.
+    })
+
     ui.scroll_list("totals", rows.size, row => {
       layer = layers[rows[row].0]
       if rows[row].1 is some(at) {

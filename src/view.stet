@@ -22,9 +22,15 @@ pub fn show(edit app: App, reload_types: fn(edit App)) {
   }
 
   notice_line(app)
-  ui.key_help()
   ui.row(gap: 2, () => {
-    if menu_item('k', "key", app.screen is :key) { app.show_key() }
+    ui.key_help()
+    if app.screen is :key and app.in_hand is not none {
+      ui.label("tab next list", style: Style { dim: true })
+    }
+  })
+
+  ui.row(gap: 2, () => {
+    if menu_item('i', "identify", app.screen is :key) { app.show_key() }
     if menu_item('f', "fragments", app.screen is :fragments) { app.show_fragments() }
     if menu_item('t', "totals", app.screen is :totals(_)) { app.show_totals() }
     if menu_item('n', "new fragment") { app.start_adding() }

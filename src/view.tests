@@ -112,7 +112,7 @@ test "the totals follow a revision, and the requeued fragment comes up again" {
   expect rows_of(desk.press("r"))[3..6]
     == ["104 all fragments 2 25.00", "ambiguous: Oxford / Samian 1 12.50", "waiting 1 12.50"]
   expect shows(desk.press(""), ["which requeued 1 fragment."])
-  expect shows(desk.press("k"), ["requeued, was Greyware", "Temper: sand", "Colour?"])
+  expect shows(desk.press("i"), ["requeued, was Greyware", "Temper: sand", "Colour?"])
   expect shows(desk.press("r"), ["The type table hasn't changed."])
 }
 
@@ -155,7 +155,7 @@ test "a fragment is removed only after y, and the one in hand stays in hand" {
   var desk = desk_with(["A-1", "A-2", "A-3"])
   expect shows(desk.press("s1f{up}d"), ["Remove this fragment", "A-1, layer 104"])
   expect shows(desk.press("n"), ["3 waiting"])
-  expect shows(desk.press("dyk"), ["2 waiting", "A-2, layer 104", "Temper: fine"])
-  expect shows(desk.press("fdyk"), ["1 waiting", "A-3, layer 104"])
-  expect shows(desk.press("fdydk"), ["0 waiting", "The queue is empty."])
+  expect shows(desk.press("dyi"), ["2 waiting", "A-2, layer 104", "Temper: fine"])
+  expect shows(desk.press("fdyi"), ["1 waiting", "A-3, layer 104"])
+  expect shows(desk.press("fdydi"), ["0 waiting", "The queue is empty."])
 }
