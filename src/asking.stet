@@ -120,6 +120,12 @@ fn question_for(
   candidates: [PotType],
   observations: [Observation],
 ) -> Question? {
+  claim match best_question(questions, candidates, observations) {
+    some(best) => result is some(asked)
+      and (asked == best or (best.needs is some(part) and asked.topic == :part(part)))
+    none => result is none
+  }
+
   // She's never asked the same thing twice, or about a part that she hasn't said is there.
   claim if result is some(question) {
     every observation in observations { observation.topic != question.topic }
