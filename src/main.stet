@@ -81,7 +81,7 @@ fn add_tray(path: Path, tray_path: Path) {
   folder.save(path, site)
   Console.print("Queued {added.size.with_noun("fragment", "fragments")}.")
   if added.size < tags.size {
-    Console.print("Left out {tags.size - added.size} that the dig already has.")
+    Console.print("Left out {(tags.size - added.size).with_commas()} that the dig already has.")
   }
 }
 
