@@ -13,3 +13,21 @@
 5. Every fragment and every gram is counted exactly once, in its own layer.
 6. Revising the type table requeues every fragment whose matches change, and no other, and keeps my answers.
 7. Work that the screen shows as done is on the disk.
+
+## Other rules
+- Every choice in a column is offered, even one that no remaining type has, so that the list doesn't lead her and the keys stay the same.
+- Questions that tie on their worst answer are compared on the next worst, and so on. After that, the leftmost column wins.
+- When nothing matches, the questions go on to divide the types that are one answer away.
+- She's asked whether there's a rim, or any other part, only when the best question needs it. "Can't tell" skips that part's questions, as "no" does. Withdrawing a "yes" removes her answers about that part.
+- "None of these" rules out only the values that were offered at the time, so a type with a value that's added later can match.
+- Changing a recorded fragment's answers puts it back in the queue. Changing its tag doesn't.
+- The queue is in the order that fragments were added, and a requeued one keeps its place.
+- A requeued fragment stays in the queue until she records it, even if the old table is put back. Until then it's totalled as waiting.
+- Labels, layers, traits, parts and values are compared without regard to capitals. A type is known by its exact name, so renaming one requeues its fragments.
+- An answer to a column that has left the table is kept, and rules out nothing.
+- A table with a mistake is refused whole. At `r`, the old one stays in force.
+- No two fragments in a dig have the same label. A tray's row that's exactly the same as a fragment's tag is left out, and any other clash or mistake refuses the whole tray.
+- A weight is in grams, with at most two decimal places after a point or a comma. It may be 0.
+- A change that can't be saved is undone, and she's told.
+- One run at a time may change a dig. `--totals` can run beside it, and changes nothing.
+- The exit code is 1 for a problem with a file or the terminal, 2 for a wrong command line and 130 after Ctrl-C.
