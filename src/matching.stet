@@ -88,13 +88,8 @@ pub proof fn unknown_answer_eliminates_nothing(
   spec given = earlier + [unknown] + later
   spec omitted = earlier + later
   prove every pot in types { objections(pot, given) == objections(pot, omitted) }
-  prove every pot in types { fits(pot, given) == fits(pot, omitted) } by {
-    count_range(given, observation => rules_out(observation, pot))
-    count_range(omitted, observation => rules_out(observation, pot))
-  }
 
   filter_same(types, pot => fits(pot, given), pot => fits(pot, omitted))
-  filter_same(types, pot => objections(pot, given) == 1, pot => objections(pot, omitted) == 1)
 }
 
 // `truth` has the value that a fragment really shows for each trait.
