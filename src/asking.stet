@@ -15,6 +15,14 @@ pub fn lacks_part_for(question: Question, observations: [Observation]) -> Bool {
 }
 
 fn is_open(question: Question, observations: [Observation]) -> Bool {
+  // Only its own answer, or anything but a yes about its part, closes a question.
+  claim result == every observation in observations {
+    observation.topic != question.topic
+      and not (question.needs is some(part)
+        and observation.topic == :part(part)
+        and observation.answer != :saw("yes"))
+  }
+
   not is_answered(question.topic, observations) and not lacks_part_for(question, observations)
 }
 
