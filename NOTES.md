@@ -1,9 +1,7 @@
 # Notes
 
 ## Open questions
-- **A revision that leaves a fragment's matches alone doesn't requeue it,** even if a new column could now settle an ambiguous fragment. SPEC.md only asks for those whose matches change. She can open such a fragment from the list and answer the new question.
-- **SPEC.md doesn't say where an ambiguous fragment's weight goes.** It goes whole into a row for its set of types, such as "A / B", and is never shared out among them.
-- **SPEC.md doesn't say what "best divides" means.** Here it's the question whose least helpful answer leaves the fewest types.
+None.
 
 ## Rules that must always hold
 1. Saying "can't tell" never rules out a type.
@@ -16,17 +14,20 @@
 
 ## Other rules
 - Every choice in a column is offered, even one that no remaining type has, so that the list doesn't lead her and the keys stay the same.
+- The best question is the one whose least helpful answer leaves the fewest types.
 - Questions that tie on their worst answer are compared on the next worst, and so on. After that, the leftmost column wins.
 - When nothing matches, the questions go on to divide the types that are one answer away.
 - She's asked whether there's a rim, or any other part, only when the best question needs it. "Can't tell" skips that part's questions, as "no" does. Withdrawing a "yes" removes her answers about that part.
 - "None of these" rules out only the values that were offered at the time, so a type with a value that's added later can match.
 - Changing a recorded fragment's answers puts it back in the queue. Changing its tag doesn't.
 - The queue is in the order that fragments were added, and a requeued one keeps its place.
+- A revision that leaves a fragment's matches alone doesn't requeue it, even if a new column could now settle an ambiguous one. She can open it from the list and press `c`.
 - A requeued fragment stays in the queue until she records it, even if the old table is put back. Until then it's totalled as waiting.
 - Labels, layers, traits, parts and values are compared without regard to capitals. A type is known by its exact name, so renaming one requeues its fragments.
 - An answer to a column that has left the table is kept, and rules out nothing.
 - A table with a mistake is refused whole. At `r`, the old one stays in force.
 - No two fragments in a dig have the same label. A tray's row that's exactly the same as a fragment's tag is left out, and any other clash or mistake refuses the whole tray.
+- An ambiguous fragment's weight goes whole on the line for its set of types, such as "A / B", and is never shared out among them.
 - A weight is in grams, with at most two decimal places after a point or a comma. It may be 0.
 - A change that can't be saved is undone, and she's told.
 - One run at a time may change a dig. `--totals` can run beside it, and changes nothing.
