@@ -4,7 +4,7 @@ import server/scenarios {
   CommandResult, HostProcess, becomes_true, check_all_or_nothing, check_concurrent, main_host,
   read_file, run_command, start_command, write_file,
 }
-import ./samples { sample_table }
+import ./samples { demo_table, sample_table }
 
 const two_finds = `[{"tag":{"label":"A-1","layer":"1","grams":10}},`
   + `{"tag":{"label":"A-2","layer":"1","grams":2.5}}]`
@@ -18,11 +18,13 @@ fn with_dig(scene: fn()) {
   )
 }
 
-fn screen(process: HostProcess) -> Text {
+fn frame(process: HostProcess) -> tui.Frame {
   var pane = tui.Pane.new(80, 24, 0)
   _ = pane.push(process.terminal_output().bytes)
-  pane.frame(0).text()
+  pane.frame(0)
 }
+
+fn screen(process: HostProcess) -> Text { frame(process).text() }
 
 // Types the keys, and waits for the screen to show the text.
 fn press(process: HostProcess, keys: Str, expected: Str) {
@@ -53,6 +55,35 @@ test "what the screen showed is still there after a kill" with scenarios {
     press(second, "", "Temper: fine")
     second.type_text("\x03")
     expect second.wait_for_exit(5s) == 130
+  })
+}
+
+test "four answers and four Backspaces in one burst leave nothing" with scenarios {
+  with_dig(() => {
+    write_file("dig/types.csv", demo_table())
+    process = open_dig()
+    unanswered = screen(process)
+    process.type_text("1111\x7f\x7f\x7f\x7f")
+    quit(process)
+
+    reopened = open_dig()
+    expect screen(reopened) == unanswered
+    quit(reopened)
+  })
+}
+
+test "a Backspace is saved, and the last answer is highlighted at the next start" with scenarios {
+  with_dig(() => {
+    write_file("dig/types.csv", demo_table())
+    first = open_dig()
+    press(first, "12c2", "Surface: matt slip")
+    first.type_text("\x7f")
+    quit(first)
+
+    second = open_dig()
+    expect screen(second).contains("Colour: red") and not screen(second).contains("Surface: ")
+    expect ui.highlighted_text(frame(second)).cut('\n').1 == "Inclusions: mica"
+    quit(second)
   })
 }
 

@@ -13,6 +13,10 @@ pub const sample_table = """
   Shelly,grey,shell,?
   """
 
+const demo_types: [u8] = embed "../demo/types.csv"
+
+pub fn demo_table() -> Text { demo_types.utf8() else panic("the demo's table is UTF-8") }
+
 pub fn typology_of(text: Str) -> Typology {
   types_csv.read(text) catch e { panic("the test's table is wrong: {e}") }
 }

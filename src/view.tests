@@ -1,8 +1,10 @@
 // A Session runs the view with no terminal.
+import extra/tui
 import ./dig { Dig }
 import ./fragment { Tag }
 import ./matching
-import ./samples { sample_table, tag, typology_of }
+import ./samples { demo_table, sample_table, tag, typology_of }
+import ./wording
 
 // This is what r loads.
 const revised_table = sample_table + "\nBurnished,black,sand,everted"
@@ -15,14 +17,16 @@ fn desk_with(labels: [Str], source: Str = sample_table) -> Desk {
   Desk { app: App.new(site), session: ui.Session.new((80, 24)) }
 }
 
+fn Desk.draw(edit self) -> tui.Frame {
+  @session.render((edit provider) => with ui.View = edit provider {
+    show(edit @app, (edit app) => app.revise(typology_of(revised_table)))
+  })
+}
+
 // Returns the text on the screen after these keys.
 fn Desk.press(edit self, keys: Str) -> ignorable Text {
   @session.send_keys(keys, uses_alt: false)
-  @session
-    .render((edit provider) => with ui.View = edit provider {
-      show(edit @app, (edit app) => app.revise(typology_of(revised_table)))
-    })
-    .text()
+  @draw().text()
 }
 
 const up = "\x1b[A"
@@ -158,4 +162,73 @@ test "a fragment is removed only after y, and the one in hand stays in hand" {
   expect shows(desk.press("dyi"), ["2 waiting", "A-2, layer 104", "Temper: fine"])
   expect shows(desk.press("fdyi"), ["1 waiting", "A-3, layer 104"])
   expect shows(desk.press("fdydi"), ["0 waiting", "The queue is empty."])
+}
+
+fn demo_desk() -> Desk { desk_with(["A-1", "A-2", "A-3"], demo_table()) }
+
+fn Desk.answers(self) -> List<Text> {
+  find = @app.fragment() else return []
+  find.observations.map(made => wording.observation(made, @app.site.typology))
+}
+
+// Returns the answer that the screen highlights. The title bar is in reverse video too.
+fn Desk.highlighted(edit self) -> Text? { ui.highlighted_text(@draw()).cut('\n').1 }
+
+const clay_question = "What can you see in the clay?"
+
+test "Backspace takes back the slip, and keeps the answer before it" {
+  var desk = demo_desk()
+  expect shows(desk.press("54{backspace}"), [clay_question, "Matches (4)"])
+  expect desk.answers() == ["Colour: grey"]
+}
+
+test "Backspace after a rim question keeps the rim, and then takes back one answer at a time" {
+  var desk = demo_desk()
+  for _ in 0..4 { desk.press("1") }
+  expect desk.highlighted() == "Rim form: bead"
+  expect shows(desk.press(backspace), ["What shape is the rim?", "Matches (2)"])
+  kept: List<Text> = ["Colour: red", "Inclusions: nothing", "Has rim: yes"]
+  expect desk.answers() == kept
+  for left in reverse 0..3 {
+    desk.press(backspace)
+    expect desk.answers() == kept[..left]
+  }
+}
+
+test "a asks the latest question again" {
+  var desk = demo_desk()
+  expect shows(desk.press("11a"), [clay_question])
+  expect shows(desk.press("2"), ["Matches (1)", "Oxford red-slip bowl  "])
+  expect desk.answers() == ["Colour: red", "Inclusions: mica"]
+}
+
+test "Up moves from the latest answer" {
+  var desk = demo_desk()
+  expect shows(desk.press("1111{up}a"), ["Is any of the rim there?"])
+}
+
+test "Backspace takes back a can't tell, and a none of these" {
+  var desk = demo_desk()
+  desk.press("1")
+  for key in ["?", "0"] {
+    expect shows(desk.press("{key}{backspace}"), [clay_question, "Matches (3)"])
+    expect desk.answers() == ["Colour: red"]
+  }
+}
+
+test "a new answer to an old question keeps its place, and is highlighted" {
+  var desk = demo_desk()
+  desk.press("1111{up}{up}{up}a2")
+  expect desk.answers()[0] == "Colour: orange" and desk.highlighted() == "Colour: orange"
+  expect shows(desk.press(backspace), ["Matches (1)", "Samian bowl  "])
+  expect desk.answers() == ["Inclusions: nothing", "Has rim: yes", "Rim form: bead"]
+  expect desk.highlighted() == "Rim form: bead"
+}
+
+test "Backspace takes back the answer to a check" {
+  var desk = demo_desk()
+  desk.press("12c2")
+  expect desk.highlighted() == "Surface: matt slip"
+  desk.press(backspace)
+  expect desk.answers() == ["Colour: red", "Inclusions: mica"]
 }
