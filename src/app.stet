@@ -69,6 +69,12 @@ pub fn App.ask_next(edit self) {
 }
 
 pub fn App.answer(edit self, take answer: Answer) {
+  // The answer that she has just given is the selected one, wherever it is in her list.
+  claim if old @in_hand is some(index) and old @prompt is some(prompt) {
+    @site.fragments[index].observations.get(@selected_answer)
+      == Observation { topic: prompt.question.topic, answer: old answer }
+  }
+
   (some(index), some(prompt)) = (@in_hand, @prompt) else return
   observation = Observation { topic: prompt.question.topic, answer }
   @change((edit site) => site.answer(index, observation))

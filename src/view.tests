@@ -4,6 +4,7 @@ import ./dig { Dig }
 import ./fragment { Tag }
 import ./matching
 import ./samples { demo_table, sample_table, tag, typology_of }
+import ./typology { Topic }
 import ./wording
 
 // This is what r loads.
@@ -231,4 +232,77 @@ test "Backspace takes back the answer to a check" {
   expect desk.highlighted() == "Surface: matt slip"
   desk.press(backspace)
   expect desk.answers() == ["Colour: red", "Inclusions: mica"]
+}
+
+table Step      | keys: Str {
+  first_choice  | "1"
+  second_choice | "2"
+  none_of_these | "0"
+  cant_tell     | "?"
+  check         | "c"
+  ask_again     | "a"
+  take_back     | backspace
+  move_up       | up
+  move_down     | "\x1b[B"
+  skip          | "s"
+  reopen        | "f\r"
+}
+
+fn Desk.topics(self) -> List<Topic> {
+  (@app.fragment()?.observations else []).map(made => copy made.topic)
+}
+
+// Returns the position in her answers of the one that the screen highlights.
+fn Desk.highlighted_at(edit self) -> Size? { @answers().find(try @highlighted()) }
+
+// Takes the step, and expects the highlight to go where it should, and the key to act on it.
+fn Desk.check_step(edit self, step: Step) {
+  (answers, topics, at) = (@answers(), @topics(), @highlighted_at())
+  (asked, version) = (copy @app.prompt, @app.version)
+  @press(step.keys)
+  last = Size.of(@answers().size - 1)
+  match step {
+    :first_choice | :second_choice | :none_of_these | :cant_tell => {
+      if @app.version == version { return }  // That key wasn't offered.
+      topic = asked?.question.topic else panic("only a question can be answered")
+      expect @highlighted_at() == (topics.find(topic) else topics.size)
+    }
+    :check => { expect @highlighted_at() == at }
+    :ask_again => if at is some(row) {
+      expect @app.prompt?.question.topic == topics[row] and @highlighted_at() == row
+    }
+    :take_back => if at is some(row) {
+      // The demo's questions about a part are named after it, as "Rim form" is.
+      part = if topics[row] is :part(name) { "{name} form" } else { "" }
+      kept = answers.filter(line => line != answers[row] and line.lower_ascii().cut(':').0 != part)
+      expect @answers() == kept and @highlighted_at() == last
+    }
+    :move_up => { expect @highlighted_at() == at.map(row => max(row - 1, 0)) }
+    :move_down => {
+      expect @highlighted_at() == at.map(row => min(row + 1, answers.size - 1))
+    }
+    :skip | :reopen => { expect @highlighted_at() == last }
+  }
+}
+
+test "the highlight follows her answers, and Backspace and a act on it" (steps: List<Step>) {
+  var desk = demo_desk()
+
+  // The longer opening reaches the rim, which random steps seldom do.
+  for _ in 0..each(0, 4) { desk.check_step(:first_choice) }
+  for step in steps.first_items(30) { desk.check_step(step) }
+}
+
+test "keys in a burst do the same as keys typed slowly" (choices: List<u8>) {
+  var slow = demo_desk(), quick = demo_desk()
+  slow.press("11")
+  quick.session.send_keys("11")
+  for choice in choices.first_items(30) {
+    keys = slow.session.active_events().filter(event => event is :key(key, _) and key != :char('q'))
+    slow.session.send_event(keys[choice % keys.size])
+    quick.session.send_event(keys[choice % keys.size])
+    slow.press("")
+  }
+
+  expect quick.draw().runs() == slow.draw().runs() and quick.app == slow.app
 }
