@@ -11,6 +11,8 @@ None.
 5. Every fragment and every gram is counted exactly once, in its own layer.
 6. Revising the type table requeues every fragment whose matches change, and no other, and keeps my answers.
 7. Work that the screen shows as done is on the disk.
+8. If I answer a new question and press Backspace straight away, the fragment has just the answers that it had before.
+9. Backspace and `a` act on the answer that the screen highlights.
 
 ## Other rules
 - Every choice in a column is offered, even one that no remaining type has, so that the list doesn't lead her and the keys stay the same.
@@ -19,6 +21,8 @@ None.
 - When nothing matches, the questions go on to divide the types that are one answer away.
 - She's asked whether there's a rim, or any other part, only when the best question needs it. "Can't tell" skips that part's questions, as "no" does. Withdrawing a "yes" removes her answers about that part.
 - "None of these" rules out only the values that were offered at the time, so a type with a value that's added later can match.
+- Keys typed in a quick burst do the same as keys typed slowly.
+- Passing over a question with Esc, or putting a revised table in force, highlights the last answer.
 - Changing a recorded fragment's answers puts it back in the queue. Changing its tag doesn't.
 - The queue is in the order that fragments were added, and a requeued one keeps its place.
 - A revision that leaves a fragment's matches alone doesn't requeue it, even if a new column could now settle an ambiguous one. She can open it from the list and press `c`.

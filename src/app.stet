@@ -79,6 +79,8 @@ pub fn App.answer(edit self, take answer: Answer) {
   observation = Observation { topic: prompt.question.topic, answer }
   @change((edit site) => site.answer(index, observation))
   @ask_next()
+  @selected_answer =
+    @site.fragments[index].observations.find(observation) else panic("her answer was kept")
 
   // A question about a part only leads up to the check that she asked for.
   if prompt.reason is :checking and observation.topic is :part(_) { @check() }

@@ -39,7 +39,7 @@ pub fn show(edit app: App) {
         }
       })
 
-      answer_list(edit app, find.observations)
+      answer_list(edit app)
     })
 
     ui.column(width: :fill, () => {
@@ -101,7 +101,10 @@ fn conclusion(find: Fragment, matches: [PotType]) {
   )
 }
 
-fn answer_list(edit app: App, observations: [Observation]) {
+// The list keeps the selection within its size, so it has to have her answers as they are now,
+// including one that `question` took earlier in this pass.
+fn answer_list(edit app: App) {
+  observations = copy (app.fragment() else panic("a fragment is in hand")).observations
   ui.panel("Your answers", height: :fill, padding: (1, 0), () => {
     app.selected_answer = ui.list("answers", observations.size, app.selected_answer, at => {
       ui.text(wording.observation(observations[at], app.site.typology))

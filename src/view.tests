@@ -31,6 +31,7 @@ fn Desk.press(edit self, keys: Str) -> ignorable Text {
 }
 
 const up = "\x1b[A"
+const down = "\x1b[B"
 const escape = "\x1b"
 const backspace = "\x7f"
 
@@ -61,7 +62,7 @@ test "none of these leaves the near misses, and an earlier answer can be asked a
   expect shows(desk.press("{up}{up}a"), ["Temper?", "never mind"])
   expect shows(desk.press(escape), ["No type fits every answer."])
   expect shows(desk.press("{up}{up}a1"), ["Temper: fine", "Matches (1)", "Press Enter"])
-  expect shows(desk.press(backspace), ["Matches (2)"])
+  expect shows(desk.press("{down}{down}{backspace}"), ["Matches (2)"])
 }
 
 test "more than nine choices come in pages" {
@@ -172,8 +173,11 @@ fn Desk.answers(self) -> List<Text> {
   find.observations.map(made => wording.observation(made, @app.site.typology))
 }
 
-// Returns the answer that the screen highlights. The title bar is in reverse video too.
-fn Desk.highlighted(edit self) -> Text? { ui.highlighted_text(@draw()).cut('\n').1 }
+// Returns the answer that the screen highlights, which may wrap.
+fn Desk.highlighted(edit self) -> Text? {
+  (_title_bar, rows) = ui.highlighted_text(@draw()).cut('\n')
+  (try rows).lines().join(" ")
+}
 
 const clay_question = "What can you see in the clay?"
 
@@ -234,6 +238,24 @@ test "Backspace takes back the answer to a check" {
   expect desk.answers() == ["Colour: red", "Inclusions: mica"]
 }
 
+test "the latest answer is in view under a long question" {
+  var source = "Type,A,B,C,D,E,F,G"
+  for number in 1..=11 { source.add("\nPotter {number}" + ",{number}".repeat(7)) }
+  var desk = desk_with(["A-1"], source)
+  expect not desk.press("??????").contains("A: can't tell")
+  expect desk.highlighted() == "F: can't tell"
+}
+
+test "while another list has Up and Down, the latest answer is underlined" {
+  var desk = demo_desk()
+  desk.press("5\t4{up}")
+  runs = desk.draw().runs().flat_map(row => copy row)
+  expect runs.filter(run => run.style.underline).map(run => run.text.trim()).join(", ")
+    == "Inclusions: shell, identify"
+  desk.press(backspace)
+  expect desk.answers() == ["Colour: grey"]
+}
+
 table Step      | keys: Str {
   first_choice  | "1"
   second_choice | "2"
@@ -243,7 +265,7 @@ table Step      | keys: Str {
   ask_again     | "a"
   take_back     | backspace
   move_up       | up
-  move_down     | "\x1b[B"
+  move_down     | down
   skip          | "s"
   reopen        | "f\r"
 }
@@ -293,6 +315,18 @@ test "the highlight follows her answers, and Backspace and a act on it" (steps: 
   for step in steps.first_items(30) { desk.check_step(step) }
 }
 
+// A list estimates the length of its scrollbar, and that varies with the frames that it has drawn.
+fn without_scrollbars(frame: tui.Frame) -> List<(Char, tui.Style)> {
+  var cells = List<(Char, tui.Style)>()
+  for run in frame.runs().flat_map(row => copy row) {
+    for char in run.text.chars {
+      cells.push(if char == '┃' { (' ', tui.Style {}) } else { (char, run.style) })
+    }
+  }
+
+  cells
+}
+
 test "keys in a burst do the same as keys typed slowly" (choices: List<u8>) {
   var slow = demo_desk(), quick = demo_desk()
   slow.press("11")
@@ -304,5 +338,6 @@ test "keys in a burst do the same as keys typed slowly" (choices: List<u8>) {
     slow.press("")
   }
 
-  expect quick.draw().runs() == slow.draw().runs() and quick.app == slow.app
+  expect without_scrollbars(quick.draw()) == without_scrollbars(slow.draw())
+  expect quick.app == slow.app
 }
