@@ -59,3 +59,14 @@ test "taking back an answer asks its question again" {
   app.take_back()
   expect app.observations().is_empty() and app.asked() == "Temper"
 }
+
+test "taking back a new answer about the rim keeps one from before its column needed a rim" {
+  source = "Type,Lip,Rim form\nA,x,a\nB,x,b\nC,y,a\nD,y,b"
+  var app = app_with(["a"], source)
+  app.answer(:saw("x"))
+  app.revise(typology_of(source + "\n(needs),rim,rim"))
+  expect app.asked() == "Has rim"
+  app.answer(each(Answer.saw("yes"), :saw("no"), :cant_tell))
+  app.take_back()
+  expect app.observations() == [saw("lip", "x")]
+}
