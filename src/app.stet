@@ -99,6 +99,19 @@ pub fn App.take_back(edit self) {
   @ask_next()
 }
 
+// **Undoing a slip.** Answering a new question and taking that straight back leaves the fragment
+// with just the answers that it had. This is only here to be proved.
+pub fn new_answer_can_be_undone(take app: App, answer: Answer) -> Bool {
+  claim result
+
+  (some(index), some(prompt)) = (app.in_hand, copy app.prompt) else return true
+  before = copy app.site.fragments[index].observations
+  if before.any(earlier => earlier.topic == prompt.question.topic) { return true }
+  app.answer(answer)
+  app.take_back()
+  app.site.fragments[index].observations == before
+}
+
 pub fn App.look_again(edit self) {
   find = @fragment() else return
   observation = find.observations.get(@selected_answer) else return
