@@ -1,7 +1,7 @@
 # Notes
 
 ## Open questions
-None.
+- **Should a first "no rim" remove an earlier answer whose column has since come to need a rim?** That takes a revised table. Here the earlier answer stays, and still rules out types until she takes it back, since otherwise Backspace couldn't undo the "no" (rule 8).
 
 ## Rules that must always hold
 1. Saying "can't tell" never rules out a type.
@@ -19,7 +19,8 @@ None.
 - The best question is the one whose least helpful answer leaves the fewest types.
 - Questions that tie on their worst answer are compared on the next worst, and so on. After that, the leftmost column wins.
 - When nothing matches, the questions go on to divide the types that are one answer away.
-- She's asked whether there's a rim, or any other part, only when the best question needs it. "Can't tell" skips that part's questions, as "no" does. Withdrawing a "yes" removes her answers about that part.
+- She's asked whether there's a rim, or any other part, only when the best question needs it. "Can't tell" skips that part's questions, as "no" does.
+- Changing her answer about a part to anything but "yes" removes her answers that need that part. Taking it back removes only those that she gave after it.
 - "None of these" rules out only the values that were offered at the time, so a type with a value that's added later can match.
 - Keys typed in a quick burst do the same as keys typed slowly.
 - Passing over a question with Esc, or putting a revised table in force, highlights the last answer.

@@ -94,8 +94,9 @@ pub fn App.turn_page(edit self) {
 
 pub fn App.take_back(edit self) {
   index = @in_hand else return
-  topic = copy (@site.fragments[index].observations.get(@selected_answer) else return).topic
-  @change((edit site) => site.take_back(index, topic))
+  at = @selected_answer
+  if at >= @site.fragments[index].observations.size { return }
+  @change((edit site) => site.take_back(index, at))
   @ask_next()
 }
 

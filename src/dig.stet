@@ -61,24 +61,25 @@ pub fn Dig.answer(edit self, index: Size, observation: Observation) {
   var observations = copy @fragments[index].observations
   if observations.find_where(earlier => earlier.topic == observation.topic) is some(at) {
     observations[at] = observation
+    if observation.answer != :saw("yes") {
+      drop_dependents(edit observations, observation.topic, @typology)
+    }
   } else {
     observations.push(observation)
-  }
-
-  if observation.answer != :saw("yes") {
-    drop_dependents(edit observations, observation.topic, @typology)
   }
 
   @set_observations(index, observations)
 }
 
-pub fn Dig.take_back(edit self, index: Size, topic: Topic) {
-  require index < @fragments.size
+// Removes the answer at `at`, and those that it led to. An earlier one stays, even if a revised
+// table has since made it depend on this one.
+pub fn Dig.take_back(edit self, index: Size, at: Size) {
+  require index < @fragments.size and at < @fragments[index].observations.size
 
-  var observations =
-    @fragments[index].observations.filter(observation => observation.topic != topic)
-  drop_dependents(edit observations, topic, @typology)
-  @set_observations(index, observations)
+  observations = @fragments[index].observations
+  var later = copy observations[at + 1..]
+  drop_dependents(edit later, observations[at].topic, @typology)
+  @set_observations(index, observations[..at] + later)
 }
 
 // If there's no rim after all, what she said about the rim can't stand.

@@ -46,7 +46,7 @@ test "what she said about the rim goes when the rim does" {
   }
 
   site.answer(0, has_part("rim", "no"))
-  site.take_back(1, :part("rim"))
+  site.take_back(1, 0)
   site.answer(2, has_part("rim", "yes"))
   expect site.fragments[0].observations == [has_part("rim", "no"), saw("colour", "red")]
   expect site.fragments[1].observations == [saw("colour", "red")]
