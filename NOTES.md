@@ -34,6 +34,6 @@
 - No two fragments in a dig have the same label. A tray's row that's exactly the same as a fragment's tag is left out, and any other clash or mistake refuses the whole tray.
 - An ambiguous fragment's weight goes whole on the line for its set of types, such as "A / B", and is never shared out among them.
 - A weight is in grams, with at most two decimal places after a point or a comma. It may be 0.
-- A change that can't be saved is undone, and she's told.
+- A change that can't be saved is undone, on the disk too, and she's told. If the disk fails that as well, she's told that the file may have the change, which lasts until the next save.
 - One run at a time may change a dig. `--totals` can run beside it, and changes nothing.
 - The exit code is 1 for a problem with a file or the terminal, 2 for a wrong command line and 130 after Ctrl-C.

@@ -44,3 +44,8 @@ pub fn load(folder: Path) -> Dig {
 pub fn save(folder: Path, site: Dig) {
   io.save("{folder}/finds.json", json.encode(site.fragments)) catch e { fail file_mistake(e) }
 }
+
+// A save can fail after it has replaced the file, so undoing its change may take another one.
+pub fn put_back(folder: Path, site: Dig) {
+  if read_fragments(folder) != site.fragments { save(folder, site) }
+}

@@ -1,9 +1,12 @@
 // These tests run the real main on a simulated machine.
+import json
 import extra/tui
 import server/scenarios {
   CommandResult, HostProcess, becomes_true, check_all_or_nothing, check_concurrent, main_host,
-  read_file, run_command, start_command, write_file,
+  power_loss, read_file, run_command, start_command, write_file,
 }
+import system { FakeDisk }
+import ./fragment { Fragment }
 import ./samples { demo_table, sample_table }
 
 const two_finds = `[{"tag":{"label":"A-1","layer":"1","grams":10}},`
@@ -195,4 +198,111 @@ test "r reloads the table, unless it has a mistake" with scenarios {
     write_file("dig/types.csv", sample_table)
     expect run_command("dig --totals").stdout == totals_header + "1,waiting,,2,12.50\n"
   })
+}
+
+// A-1 is in hand, and is ready to be recorded as Greyware. `saved` is the totals after the edit.
+table Edit    | keys: Str    | shown: Str      | saved: Str {
+  take_back   | "\x7f"       | "Matches (4)"   | "1,waiting,,2,12.50\n"
+  record      | "\r"         | "Recorded A-1." | "1,identified,Greyware,1,10.00\n1,waiting,,1,2.50\n"
+  add         | "n4\r"       | "Queued A-3."   | "1,waiting,,3,16.50\n"
+  correct_tag | "fe\rb\r0\r" | "100.00"        | "1,waiting,,1,2.50\n1b,waiting,,1,100.00\n"
+  remove      | "fdy"        | "Removed A-1."  | "1,waiting,,1,2.50\n"
+}
+
+test "each kind of edit that the screen showed survives a power cut" with scenarios {
+  made = each(Edit.all)
+  with_dig(() => {
+    process = open_dig()
+    press(process, "2", "Temper: sand")
+    press(process, made.keys, made.shown)
+    power_loss()
+    expect run_command("dig --totals").stdout == totals_header + made.saved
+    expect read_file("dig/finds.json")?.contains("sand") == (made is not :take_back | :remove)
+  })
+}
+
+// The view as main runs it, but with no terminal, so that a test can see the App.
+type Desk { app: App, session: ui.Session }
+
+fn disk_with_dig() -> FakeDisk {
+  var disk = FakeDisk.new()
+  disk.files["dig/types.csv"] = copy sample_table.bytes
+  disk.files["dig/finds.json"] = copy two_finds.bytes
+  disk
+}
+
+fn Desk.open() -> Desk {
+  Desk { app: App.new(folder.load("dig")), session: ui.Session.new((80, 24)) }
+}
+
+fn Desk.press(edit self, keys: Str) -> ignorable Text {
+  @session.send_keys(keys, uses_alt: false)
+  @session
+    .render((edit provider) => with ui.View = edit provider { show_and_save(edit @app, "dig") })
+    .text()
+}
+
+// This reads the file itself, since loading it would hide a requeuing that wasn't saved.
+fn Desk.is_saved(self) -> Bool {
+  json.decode_saved<List<Fragment>>(io.read("dig/finds.json")) == @app.site.fragments
+}
+
+const escape = "\x1b"
+
+// Each of these starts and ends on the screen for identifying.
+table Action  | keys: List<Text> {
+  answer      | ["2"]
+  cant_tell   | ["?"]
+  take_back   | ["\x7f"]
+  record      | ["\r"]
+  skip        | ["s"]
+  reopen      | ["f\x1b[H\r", "i"]
+  add         | ["n4\r", escape]
+  correct_tag | ["fe\r\r0\r", escape, "i"]
+  remove      | ["fdy", escape, "i"]
+  revise      | ["r"]
+}
+
+// With a number, the disk allows that many more operations, and then fails one.
+type Operations = Int where 0 <= it <= 8
+type Actions = List<(Action, Operations?)> where it.size <= 20
+
+test "the disk has just what the screen shows, whichever saves fail" (actions: Actions)
+    with Fs, Disk, FileInfo, FileControl = disk_with_dig() {
+  var desk = Desk.open()
+  desk.press("2\r")
+  for at, (action, fault) in actions {
+    if action is :revise {
+      io.save("dig/types.csv", sample_table + "\nNew {at},grey,sand,?")
+    }
+
+    Disk.failing_changes = if fault is some(allowed) { [allowed] } else { [] }
+    for keys in action.keys {
+      desk.press(keys)
+      expect desk.is_saved()
+    }
+
+    Disk.failing_changes = []
+  }
+
+  Disk.restart(0)
+  expect desk.is_saved()
+}
+
+test "a removal that wasn't done is undone on the disk, though it had replaced the file"
+    with Fs, Disk, FileInfo, FileControl = disk_with_dig() {
+  var desk = Desk.open()
+  Disk.failing_changes = [5]  // That's the last step of a save, which syncs the folder.
+  expect desk.press("fdy").contains("That wasn't done")
+  Disk.restart(0)
+  expect desk.is_saved() and desk.app.site.fragments.size == 2
+}
+
+test "she's told if a failed save can't be undone, and the next save mends it"
+    with Fs, Disk, FileInfo, FileControl = disk_with_dig() {
+  var desk = Desk.open()
+  Disk.syncs_before_failure = 1
+  expect desk.press("2").contains("finds.json may have it")
+  Disk.syncs_before_failure = none
+  expect desk.press("1").contains("Temper: fine") and desk.is_saved()
 }
