@@ -13,6 +13,19 @@ pub type Dig { pub readonly typology: Typology, pub readonly fragments: List<Fra
     }
   }
 
+  // **One label each.** So no fragment can be entered, and counted, twice.
+  claim has_distinct_labels(@fragments)
+
+spec fn has_label(find: Fragment, label: Str) -> Bool {
+  name_key(find.tag.label) == name_key(label)
+}
+
+spec fn has_distinct_labels(fragments: [Fragment]) -> Bool {
+  every later, find in fragments {
+    every earlier in 0..later { not has_label(fragments[earlier], find.tag.label) }
+  }
+}
+
 spec fn are_the_matches(names: Set<Text>, types: [PotType], observations: [Observation]) -> Bool {
   (every name in names {
     any pot in types { pot.name == name and fits(pot, observations) }
@@ -22,11 +35,33 @@ spec fn are_the_matches(names: Set<Text>, types: [PotType], observations: [Obser
     }
 }
 
+// True if the table and all of the other fragments are as they were.
+spec fn changes_only(index: Int, was: Dig, now: Dig) -> Bool {
+  identical(now.typology, was.typology)
+    and now.fragments.size == was.fragments.size
+    and every other, find in was.fragments {
+      other == index or identical(now.fragments[other], find)
+    }
+}
+
 pub fn Dig.new(take typology: Typology) -> Dig { Dig { typology, fragments: [] } }
 
 fn check_distinct(labels: [Str]) {
+  claim succeeds == every later, label in labels {
+    every earlier in 0..later { name_key(labels[earlier]) != name_key(label) }
+  }
+
   var seen = Set<Text>()
-  for label in labels {
+  for at, label in labels {
+    invariant every key in seen {
+      any earlier in 0..at { name_key(labels[earlier]) == key }
+    }
+
+    invariant every earlier in 0..at { seen.has(name_key(labels[earlier])) }
+    invariant every later in 0..at {
+      every earlier in 0..later { name_key(labels[earlier]) != name_key(labels[later]) }
+    }
+
     if not seen.add(name_key(label)) {
       fail Mistake { message: "{label} is already in use as a label" }
     }
@@ -35,12 +70,25 @@ fn check_distinct(labels: [Str]) {
 
 // Puts new fragments at the end of the queue, or none of them if a label would be used twice.
 pub fn Dig.add(edit self, tags: [Tag]) {
+  spec extended = old @fragments + tags.map(tag => Fragment { tag })
+  claim succeeds == has_distinct_labels(extended)
+  claim identical(@typology, old @typology)
+  claim identical(@fragments, if succeeds { extended } else { old @fragments })
+
   check_distinct(@fragments.map(find => find.tag.label[..]) + tags.map(tag => tag.label[..]))
   for tag in tags { @fragments.push(Fragment { tag }) }
 }
 
 pub fn Dig.retag(edit self, index: Size, take tag: Tag) {
   require index < @fragments.size
+
+  claim fails
+    == any other, find in old @fragments { other != index and has_label(find, (old tag).label) }
+  claim if fails { identical(self, old self) }
+  claim changes_only(index, old self, self)
+  claim if succeeds {
+    identical(@fragments[index], Fragment { ..old @fragments[index], tag: old tag })
+  }
 
   var labels = @fragments.map(find => find.tag.label[..])
   labels[index] = tag.label
@@ -50,6 +98,9 @@ pub fn Dig.retag(edit self, index: Size, take tag: Tag) {
 
 pub fn Dig.remove(edit self, index: Size) {
   require index < @fragments.size
+
+  claim identical(@typology, old @typology)
+    and identical(@fragments, (old @fragments).without(index))
 
   @fragments.remove(index)
 }
@@ -104,7 +155,9 @@ fn Dig.set_observations(edit self, index: Size, take observations: List<Observat
 pub fn Dig.record(edit self, index: Size) {
   require index < @fragments.size
 
-  claim @fragments.size == old @fragments.size and @fragments[index].status is :recorded(_)
+  claim changes_only(index, old self, self) and @fragments[index].status is :recorded(_)
+  claim @fragments[index].tag == old @fragments[index].tag
+  claim @fragments[index].observations == old @fragments[index].observations
 
   names = match_names(@typology.types, @fragments[index].observations)
   @fragments[index].status = :recorded(names)
@@ -158,6 +211,8 @@ pub fn Dig.restore(take typology: Typology, take fragments: List<Fragment>) -> D
 }
 
 fn Dig.reconciled(take typology: Typology, take fragments: List<Fragment>) -> Dig {
+  proved require has_distinct_labels(fragments)
+
   claim identical(result.typology, old typology) and result.fragments.size == old fragments.size
   claim every index, was in old fragments {
     is_reconciled(was, result.fragments[index], result.typology.types)
