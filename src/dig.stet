@@ -109,6 +109,24 @@ pub fn Dig.remove(edit self, index: Size) {
 pub fn Dig.answer(edit self, index: Size, observation: Observation) {
   require index < @fragments.size
 
+  spec was = old @fragments[index].observations
+  claim changes_only(index, old self, self)
+  claim changes_only_answers(old @fragments[index], @fragments[index])
+  claim @fragments[index].observations
+    == match was.find_where(earlier => earlier.topic == observation.topic) {
+      none => was + [observation]
+      some(at) if observation.answer == :saw("yes") => was.with_item_at(at, observation)
+      some(at) => was.with_item_at(at, observation)
+        .filter(kept => not depends_on(kept, observation.topic, @typology))
+    }
+
+  // **No answer is lost,** unless it's to this question, or needs the very part that this denies.
+  claim every earlier in was {
+    @fragments[index].observations.has(earlier)
+      or earlier.topic == observation.topic
+      or (observation.answer != :saw("yes") and depends_on(earlier, observation.topic, @typology))
+  }
+
   var observations = copy @fragments[index].observations
   if observations.find_where(earlier => earlier.topic == observation.topic) is some(at) {
     observations[at] = observation
@@ -127,14 +145,39 @@ pub fn Dig.answer(edit self, index: Size, observation: Observation) {
 pub fn Dig.take_back(edit self, index: Size, at: Size) {
   require index < @fragments.size and at < @fragments[index].observations.size
 
+  spec was = old @fragments[index].observations
+  claim changes_only(index, old self, self)
+  claim changes_only_answers(old @fragments[index], @fragments[index])
+  claim @fragments[index].observations
+    == was[..at] + was[at + 1..].filter(kept => not depends_on(kept, was[at].topic, @typology))
+
   observations = @fragments[index].observations
   var later = copy observations[at + 1..]
   drop_dependents(edit later, observations[at].topic, @typology)
   @set_observations(index, observations[..at] + later)
 }
 
+// True if `topic` asks about a part, and the observation is from a column that needs that part.
+spec fn depends_on(observation: Observation, topic: Topic, typology: Typology) -> Bool {
+  topic is :part(part) and any question in typology.questions {
+    question.topic == observation.topic and question.needs == some(part)
+  }
+}
+
+// True if the tag is the same, and so is the status, except that other answers lose it its record.
+spec fn changes_only_answers(was: Fragment, now: Fragment) -> Bool {
+  now.tag == was.tag
+    and if was.status is :recorded(_) and now.observations != was.observations {
+      now.status is :waiting
+    } else {
+      identical(now.status, was.status)
+    }
+}
+
 // If there's no rim after all, what she said about the rim can't stand.
 fn drop_dependents(edit observations: List<Observation>, topic: Topic, typology: Typology) {
+  claim observations == (old observations).filter(kept => not depends_on(kept, topic, typology))
+
   :part(part) = topic else return
   observations.retain(observation => not typology.questions.any(question => {
     question.topic == observation.topic and question.needs == some(part)

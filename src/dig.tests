@@ -53,6 +53,22 @@ test "what she said about the rim goes when the rim does" {
   expect site.fragments[2].observations.size == 3
 }
 
+test "what she said about the base stays when the rim goes" {
+  var site = Dig.new(typology_of("Type,Lip,Foot\n(needs),rim,base\nA,bead,ring\nB,plain,flat"))
+  about_base: List<Observation> = [has_part("base", "yes"), saw("foot", "ring")]
+  for label in ["a", "b", "c"] {
+    add_recorded(edit site, tag(label), [has_part("rim", "yes"), saw("lip", "bead")] + about_base)
+  }
+
+  unsure = Observation { topic: :part("rim"), answer: :cant_tell }
+  site.answer(0, has_part("rim", "no"))
+  site.answer(1, unsure)
+  site.take_back(2, 0)
+  expect site.fragments[0].observations == [has_part("rim", "no")] + about_base
+  expect site.fragments[1].observations == [unsure] + about_base
+  expect site.fragments[2].observations == about_base
+}
+
 test "the queue goes round, and passes over what's recorded" {
   var site = sample_dig()
   site.add([tag("a"), tag("b"), tag("c")])
