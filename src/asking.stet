@@ -1,5 +1,5 @@
 // Chooses the question to ask next.
-import ./matching { Answer, Observation, rules_out }
+import ./matching { Answer, Observation, fits, objections, rules_out }
 import ./typology { Choice, PotType, Question, Topic, Typology }
 
 fn is_answered(topic: Topic, observations: [Observation]) -> Bool {
@@ -7,21 +7,29 @@ fn is_answered(topic: Topic, observations: [Observation]) -> Bool {
 }
 
 // True if she was asked about the part that the question needs, and didn't say that it's there.
+pub spec fn needs_missing_part(question: Question, observations: [Observation]) -> Bool {
+  question.needs is some(part) and any observation in observations {
+    observation.topic == :part(part) and observation.answer != :saw("yes")
+  }
+}
+
 pub fn lacks_part_for(question: Question, observations: [Observation]) -> Bool {
+  claim result == needs_missing_part(question, observations)
+
   part = question.needs else return false
   observations.any(
     observation => observation.topic == :part(part) and observation.answer != :saw("yes")
   )
 }
 
+// Only its own answer, or anything but a yes about its part, closes a question.
+spec fn can_be_asked(question: Question, observations: [Observation]) -> Bool {
+  not needs_missing_part(question, observations)
+    and every observation in observations { observation.topic != question.topic }
+}
+
 fn is_open(question: Question, observations: [Observation]) -> Bool {
-  // Only its own answer, or anything but a yes about its part, closes a question.
-  claim result == every observation in observations {
-    observation.topic != question.topic
-      and not (question.needs is some(part)
-        and observation.topic == :part(part)
-        and observation.answer != :saw("yes"))
-  }
+  claim result == can_be_asked(question, observations)
 
   not is_answered(question.topic, observations) and not lacks_part_for(question, observations)
 }
@@ -37,16 +45,27 @@ fn part_question(part: Str) -> Question {
 
 // Returns none if the table has no such column.
 pub fn question_about(topic: Topic, typology: Typology) -> Question? {
+  claim if result is some(question) { question.topic == topic }
+  claim match topic {
+    :part(_) => result is some(question) and question.needs is none
+    :feature(_) => result == typology.questions.first_where(question => question.topic == topic)
+  }
+
   if topic is :part(part) { return part_question(part) }
   typology.questions.first_where(question => question.topic == topic)
 }
 
 pub fn none_of_these(question: Question) -> Answer {
+  claim result is :none_of(offered) and offered == question.choices.map(choice => choice.key)
+
   :none_of(question.choices.map(choice => copy choice.key))
 }
 
 // Every answer but "can't tell", which leaves all of the candidates.
 fn possible_answers(question: Question) -> List<Answer> {
+  claim result.size == question.choices.size + 1 and result.last() == none_of_these(question)
+  claim every at, choice in question.choices { result[at] == :saw(choice.key) }
+
   question.choices.map(choice => Answer.saw(choice.key)) + [none_of_these(question)]
 }
 
@@ -122,28 +141,50 @@ fn best_question(
     .min_by(question => tie_breaker(question, candidates))
 }
 
+spec fn is_useful(question: Question, candidates: [PotType], observations: [Observation]) -> Bool {
+  can_be_asked(question, observations) and divides(question, candidates)
+}
+
+// **The best question.** It's none just when no question is useful. Otherwise it's a useful one
+// whose worst outcome no other beats, or asks first about the part that such a one needs.
+spec fn is_best(
+  asked: Question?,
+  questions: [Question],
+  candidates: [PotType],
+  observations: [Observation],
+) -> Bool {
+  question = asked
+    else return every other in questions { not is_useful(other, candidates, observations) }
+  any best in questions {
+    is_useful(best, candidates, observations)
+      and (question == best or (best.needs is some(part) and question.topic == :part(part)))
+      and every other in questions {
+        if is_useful(other, candidates, observations) {
+          worst_outcome(best, candidates) <= worst_outcome(other, candidates)
+        }
+      }
+  }
+}
+
+// **Never a needless question.** She's not asked the same thing twice, or about a part that she
+// hasn't said is there.
+pub spec fn is_answerable(question: Question, observations: [Observation]) -> Bool {
+  can_be_asked(question, observations)
+    and if question.needs is some(part) {
+      any observation in observations {
+        observation.topic == :part(part) and observation.answer == :saw("yes")
+      }
+    }
+}
+
 // Returns the best question for these candidates, or first the one about the part that it needs.
 fn question_for(
   questions: [Question],
   candidates: [PotType],
   observations: [Observation],
 ) -> Question? {
-  claim match best_question(questions, candidates, observations) {
-    some(best) => result is some(asked)
-      and (asked == best or (best.needs is some(part) and asked.topic == :part(part)))
-    none => result is none
-  }
-
-  // She's never asked the same thing twice, or about a part that she hasn't said is there.
-  claim if result is some(question) {
-    every observation in observations { observation.topic != question.topic }
-  }
-
-  claim if result is some(question) and question.needs is some(part) {
-    any observation in observations {
-      observation.topic == :part(part) and observation.answer == :saw("yes")
-    }
-  }
+  claim is_best(result, questions, candidates, observations)
+  claim if result is some(question) { is_answerable(question, observations) }
 
   best = try best_question(questions, candidates, observations)
   if best.needs is some(part) and not is_answered(:part(part), observations) {
@@ -156,6 +197,16 @@ fn question_for(
 // Returns none when nothing that she can observe would divide the remaining types. If nothing
 // matches, an answer may be wrong, so the near misses are the ones that remain.
 pub fn next_question(typology: Typology, observations: [Observation]) -> Question? {
+  spec fitting = typology.types.filter(pot => fits(pot, observations))
+  spec one_away = typology.types.filter(pot => objections(pot, observations) == 1)
+  claim is_best(
+    result,
+    typology.questions,
+    if fitting.size > 0 { fitting } else { one_away },
+    observations,
+  )
+  claim if result is some(question) { is_answerable(question, observations) }
+
   var candidates = matching.matches(typology.types, observations)
   if candidates.is_empty() {
     candidates = matching.near_misses(typology.types, observations)
@@ -167,6 +218,11 @@ pub fn next_question(typology: Typology, observations: [Observation]) -> Questio
 // Returns a question that could expose a wrong answer, because it divides the matches and the near
 // misses taken together.
 pub fn checking_question(typology: Typology, observations: [Observation]) -> Question? {
+  spec fitting = typology.types.filter(pot => fits(pot, observations))
+  spec one_away = typology.types.filter(pot => objections(pot, observations) == 1)
+  claim is_best(result, typology.questions, fitting + one_away, observations)
+  claim if result is some(question) { is_answerable(question, observations) }
+
   candidates = matching.matches(typology.types, observations)
     + matching.near_misses(typology.types, observations)
   question_for(typology.questions, candidates, observations)

@@ -84,3 +84,94 @@ test "true answers end with the real type, and one slip leaves it on the screen"
     expect cells.all(cell => cell == cells[0])
   }
 }
+
+// The model below is written from the rules in NOTES.md, and uses none of the program's code.
+type Part = rim | base
+type Said = value(Value) | none_listed | unsure
+type Presence = yes | no | unsure
+type Rows = List<Row> where 1 <= it.size <= 8
+
+data Case {
+  rows: Rows,
+  needs: [Part?; 3],
+  answers: [Said?; 3],
+  // What she said about each Part.
+  parts: [Presence?; 2],
+}
+
+fn Case.choices(self, column: Size) -> List<Value> {
+  Value.all.filter(value => @rows.any(row => row[column].has(value)))
+}
+
+fn allows(cell: [Value], said: Said?) -> Bool {
+  cell.is_empty() or match said {
+    some(:value(value)) => cell.has(value)
+    some(:none_listed) => false
+    some(:unsure) | none => true
+  }
+}
+
+// Returns the rows that are at odds with exactly this many answers.
+fn Case.rows_off_by(self, count: Size) -> List<Row> {
+  @rows.filter(row => [0, 1, 2].count(column => not allows(row[column], @answers[column])) == count)
+}
+
+fn Case.best_title(self, candidates: [Row]) -> Text? {
+  var best: (List<Int>, Size)? = none
+  for column, needed in @needs {
+    is_lacking = needed is some(part) and @parts[Int(part)] is some(:no | :unsure)
+    if @answers[column] is not none or is_lacking { continue }
+    answers = @choices(column).map(value => Said.value(value)) + [Said.none_listed]
+    left = answers.map(said => Int(candidates.count(row => allows(row[column], said))))
+    if not left.any(count => 0 < count < candidates.size) { continue }
+
+    // Every question is given four answers, so that they can be compared from the worst down.
+    score = (left + List.filled(4 - left.size, 0)).sorted().reversed()
+    if best is not some((leading, _)) or score < leading { best = (score, column) }
+  }
+
+  (_, chosen) = try best
+  if @needs[chosen] is some(part) and @parts[Int(part)] is none { return "Has {part.name}" }
+  "{chosen}"
+}
+
+fn Case.source(self) -> Text {
+  var source = "Type,0,1,2\n(needs),{@needs.map(part => Text(part?.name else "")).join(",")}"
+  for at, row in @rows {
+    source.add("\nT{at},{row.map(cell => cell.map(value => Text(value.name)).join("|")).join(",")}")
+  }
+
+  source
+}
+
+fn Case.observations(self) -> List<Observation> {
+  var observations = List<Observation>()
+  for column, said in @answers {
+    answer: Answer = match said else continue {
+      :value(value) => :saw(value.name)
+      :none_listed => :none_of(@choices(column).map(value => Text(value.name)))
+      :unsure => :cant_tell
+    }
+
+    observations.push(Observation { topic: :feature("{column}"), answer })
+  }
+
+  for part in Part.all {
+    said = @parts[Int(part)] else continue
+    answer: Answer = if said is :unsure { :cant_tell } else { :saw(said.name) }
+    observations.push(Observation { topic: :part(part.name), answer })
+  }
+
+  observations
+}
+
+test "the next question and the check agree with a plain model, ties included" (case: Case) {
+  // Random answers close most of the questions, so each case is also tried with few or none.
+  var tried = copy case
+  for column in 0..each(0..=3) { tried.answers[column] = none }
+  (typology, observations) = (typology_of(tried.source()), tried.observations())
+  (fitting, one_away) = (tried.rows_off_by(0), tried.rows_off_by(1))
+  expect next_question(typology, observations)?.title
+    == tried.best_title(if fitting.is_empty() { one_away } else { fitting })
+  expect checking_question(typology, observations)?.title == tried.best_title(fitting + one_away)
+}

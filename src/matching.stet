@@ -30,12 +30,13 @@ pub spec fn fits(pot: PotType, observations: [Observation]) -> Bool {
   every observation in observations { not rules_out(observation, pot) }
 }
 
-spec fn objections(pot: PotType, observations: [Observation]) -> Int {
+pub spec fn objections(pot: PotType, observations: [Observation]) -> Int {
   observations.count(observation => rules_out(observation, pot))
 }
 
 // Returns the types that no answer rules out.
 pub fn matches(types: [PotType], observations: [Observation]) -> List<PotType> {
+  claim identical(result, types.filter(pot => fits(pot, observations)))
   claim every pot in result { types.has(pot) and fits(pot, observations) }
   claim every pot in types {
     if fits(pot, observations) { result.has(pot) }
