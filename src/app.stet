@@ -34,6 +34,10 @@ pub type App {
   pub is_confirming_removal: Bool = false,
   pub notice: Notice? = none,
 }
+  // **Every change is noticed.** `change` is proved along with each method that calls it.
+  claim every method except [change] {
+    @version > old @version or (@version == old @version and identical(@site, old @site))
+  }
 
 pub fn App.new(take site: Dig) -> App {
   var app = App { site: Frozen.of(site) }

@@ -42,6 +42,13 @@ pub fn load(folder: Path) -> Dig {
 }
 
 pub fn save(folder: Path, site: Dig) {
+  // It only succeeds once these very fragments have been written and synced.
+  claim if succeeds {
+    any io.save(_, contents, is_durable) returned _ {
+      is_durable and json.spells(contents, site.fragments)
+    }
+  }
+
   io.save("{folder}/finds.json", json.encode(site.fragments)) catch e { fail file_mistake(e) }
 }
 

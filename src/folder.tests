@@ -54,3 +54,11 @@ test "a mistake names its file" {
   io.remove("dig/types.csv")
   expect load("dig") fails Mistake { message: "dig/types.csv: no such file or folder" }
 }
+
+test "any fragments are read back as they were saved" (fragments: List<Fragment>) {
+  var numbered = copy fragments
+  for at, edit find in numbered { find.tag.label = "{at}: {find.tag.label}" }
+  site = Dig.restore(read_types("dig"), numbered)
+  save("dig", site)
+  expect load("dig") == site
+}

@@ -25,19 +25,19 @@ Options is cli.Cli { folder as "FOLDER", add as "--add TRAY" }
 // How long the program has to finish after a signal such as SIGTERM.
 const time_to_stop = 5s
 
-fn reload_types(edit app: App, path: Path) {
-  typology = folder.read_types(path) catch e {
-    return app.warn("The table wasn't reloaded: {e.message}")
-  }
-
-  app.revise(typology)
-}
+// Keys are only handled where their changes are saved, and only a run that has the lock saves.
+claim never uses view.show except [show_and_save]
+claim never uses files except [files.read, folder.lock, folder.save]
+claim before folder.save(_, _) { folder.lock returned _ }
 
 // Each change is saved before it's drawn. If that fails, it's undone, so that the screen never
 // shows work that could be lost.
 fn show_and_save(edit app: App, path: Path) {
+  claim identical(app.site, old app.site)
+    or (last folder.save(_, saved) returned _ and identical(saved, app.site.value))
+
   before = copy app
-  view.show(edit app, (edit current) => reload_types(edit current, path))
+  view.show(edit app, () => folder.read_types(path))
   if app.version == before.version { return }
   folder.save(path, app.site.value) catch e {
     app = before
@@ -74,6 +74,9 @@ fn identify(path: Path) -> u8 {
 }
 
 fn add_tray(path: Path, tray_path: Path) {
+  // Nothing is reported as queued until it has been saved.
+  claim before Console.print(_) { folder.save returned _ }
+
   text = io.read_text(tray_path) catch e { fail Mistake { message: "{e.unquoted()}" } }
   tags = tray.read(text) catch e { fail e.within("{tray_path.display()}") }
 
@@ -90,6 +93,8 @@ fn add_tray(path: Path, tray_path: Path) {
 
 // This takes no lock and saves nothing, so it can run while the dig is open.
 fn print_totals(path: Path) {
+  claim never uses files except [files.read]
+
   report = totals.to_csv(totals.by_layer(folder.load(path).fragments))
   io.write_stdout(report) catch e { fail Mistake { message: "the totals weren't printed: {e}" } }
 }

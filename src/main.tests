@@ -200,6 +200,22 @@ test "r reloads the table, unless it has a mistake" with scenarios {
   })
 }
 
+test "a fragment that's requeued at the start stays so, though she changes nothing" with scenarios {
+  with_dig(() => {
+    first = open_dig()
+    press(first, "2\r", "1 waiting, 1 recorded")
+    quit(first)
+
+    write_file("dig/types.csv", sample_table + "\nBurnished,black,sand,everted")
+    second = open_dig()
+    press(second, "", "2 waiting, 0 recorded")
+    quit(second)
+
+    write_file("dig/types.csv", sample_table)
+    expect run_command("dig --totals").stdout == totals_header + "1,waiting,,2,12.50\n"
+  })
+}
+
 // A-1 is in hand, and is ready to be recorded as Greyware. `saved` is the totals after the edit.
 table Edit    | keys: Str    | shown: Str      | saved: Str {
   take_back   | "\x7f"       | "Matches (4)"   | "1,waiting,,2,12.50\n"

@@ -5,9 +5,15 @@ import ./app { App }
 import ./dialogs
 import ./key_screen
 import ./list_screens
+import ./sheet { Mistake }
+import ./typology { Typology }
 
 // This runs again after every key, so change the state only inside a handler.
-pub fn show(edit app: App, reload_types: fn(edit App)) {
+pub fn show(edit app: App, read_types: fn() -> Typology fails Mistake) {
+  // Main relies on the version to know when to save.
+  claim app.version > old app.version
+    or (app.version == old app.version and identical(app.site, old app.site))
+
   // A notice lasts until the next key.
   ui.intercept_keys(_ => {
     app.notice = none
@@ -34,11 +40,16 @@ pub fn show(edit app: App, reload_types: fn(edit App)) {
     if menu_item('f', "fragments", app.screen is :fragments) { app.show_fragments() }
     if menu_item('t', "totals", app.screen is :totals(_)) { app.show_totals() }
     if menu_item('n', "new fragment") { app.start_adding() }
-    if menu_item('r', "reload types") { reload_types(edit app) }
+    if menu_item('r', "reload types") { reload_types(edit app, read_types) }
     if menu_item('q', "quit") { ui.quit() }
   })
 
   dialogs.show(edit app)
+}
+
+fn reload_types(edit app: App, read_types: fn() -> Typology fails Mistake) {
+  typology = read_types() catch e { return app.warn("The table wasn't reloaded: {e.message}") }
+  app.revise(typology)
 }
 
 // Draws a key that works on every screen, and returns true when it's pressed.

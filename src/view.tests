@@ -20,7 +20,7 @@ fn desk_with(labels: [Str], source: Str = sample_table) -> Desk {
 
 fn Desk.draw(edit self) -> tui.Frame {
   @session.render((edit provider) => with ui.View = edit provider {
-    show(edit @app, (edit app) => app.revise(typology_of(revised_table)))
+    show(edit @app, () => typology_of(revised_table))
   })
 }
 
