@@ -39,7 +39,39 @@ pub type App {
     @version > old @version or (@version == old @version and identical(@site, old @site))
   }
 
+  // **Nothing on the screen is stale.** A new App starts that way, and no action spoils it.
+  claim every pub method {
+    if has_right_prompt(old @prompt, old @in_hand, old @site.value) {
+      has_right_prompt(@prompt, @in_hand, @site.value)
+    }
+  }
+
+  claim every pub method {
+    if has_current_totals(old @screen, old @site.value) { has_current_totals(@screen, @site.value) }
+  }
+
+// The question on the screen never needs a part that the fragment in hand lacks. Unless she chose
+// it, it's the best one, and a queued fragment only goes without one when they've run out.
+spec fn has_right_prompt(prompt: Prompt?, in_hand: Size?, site: Dig) -> Bool {
+  index = in_hand else return prompt is none
+  find = site.fragments.get(index) else return false
+  shown = prompt else return not find.is_queued()
+    or asking.is_next_question(none, site.typology, find.observations)
+  not asking.needs_missing_part(shown.question, find.observations) and match shown.reason {
+    :needed => asking.is_next_question(shown.question, site.typology, find.observations)
+    :checking => asking.is_checking_question(shown.question, site.typology, find.observations)
+    :second_look => true
+  }
+}
+
+spec fn has_current_totals(screen: Screen, site: Dig) -> Bool {
+  if screen is :totals(layers) { identical(layers.value, totals.by_layer(site.fragments)) }
+}
+
 pub fn App.new(take site: Dig) -> App {
+  claim has_right_prompt(result.prompt, result.in_hand, result.site.value)
+  claim result.screen is :key and identical(result.site.value, old site)
+
   var app = App { site: Frozen.of(site) }
   app.pick_up(app.site.next_queued(0))
   app
@@ -64,6 +96,8 @@ fn App.ask(edit self, question: Question?, reason: Reason) {
 
 // A recorded fragment is left as it is, unless she asks for more questions.
 pub fn App.ask_next(edit self) {
+  claim has_right_prompt(@prompt, @in_hand, @site.value)
+
   @prompt = none
   find = @site.fragments[@in_hand else return]
   @selected_answer = max(find.observations.size - 1, 0)
@@ -177,6 +211,8 @@ pub fn App.show_fragments(edit self) {
 }
 
 pub fn App.show_totals(edit self) {
+  claim @screen is :totals(_) and has_current_totals(@screen, @site.value)
+
   @screen = :totals(Frozen.of(totals.by_layer(@site.fragments)))
 }
 

@@ -194,17 +194,25 @@ fn question_for(
   best
 }
 
-// Returns none when nothing that she can observe would divide the remaining types. If nothing
-// matches, an answer may be wrong, so the near misses are the ones that remain.
-pub fn next_question(typology: Typology, observations: [Observation]) -> Question? {
-  spec fitting = typology.types.filter(pot => fits(pot, observations))
-  spec one_away = typology.types.filter(pot => objections(pot, observations) == 1)
-  claim is_best(
-    result,
+pub spec fn is_next_question(
+  asked: Question?,
+  typology: Typology,
+  observations: [Observation],
+) -> Bool {
+  fitting = typology.types.filter(pot => fits(pot, observations))
+  one_away = typology.types.filter(pot => objections(pot, observations) == 1)
+  is_best(
+    asked,
     typology.questions,
     if fitting.size > 0 { fitting } else { one_away },
     observations,
   )
+}
+
+// Returns none when nothing that she can observe would divide the remaining types. If nothing
+// matches, an answer may be wrong, so the near misses are the ones that remain.
+pub fn next_question(typology: Typology, observations: [Observation]) -> Question? {
+  claim is_next_question(result, typology, observations)
   claim if result is some(question) { is_answerable(question, observations) }
 
   var candidates = matching.matches(typology.types, observations)
@@ -215,12 +223,20 @@ pub fn next_question(typology: Typology, observations: [Observation]) -> Questio
   question_for(typology.questions, candidates, observations)
 }
 
+pub spec fn is_checking_question(
+  asked: Question?,
+  typology: Typology,
+  observations: [Observation],
+) -> Bool {
+  fitting = typology.types.filter(pot => fits(pot, observations))
+  one_away = typology.types.filter(pot => objections(pot, observations) == 1)
+  is_best(asked, typology.questions, fitting + one_away, observations)
+}
+
 // Returns a question that could expose a wrong answer, because it divides the matches and the near
 // misses taken together.
 pub fn checking_question(typology: Typology, observations: [Observation]) -> Question? {
-  spec fitting = typology.types.filter(pot => fits(pot, observations))
-  spec one_away = typology.types.filter(pot => objections(pot, observations) == 1)
-  claim is_best(result, typology.questions, fitting + one_away, observations)
+  claim is_checking_question(result, typology, observations)
   claim if result is some(question) { is_answerable(question, observations) }
 
   candidates = matching.matches(typology.types, observations)

@@ -341,3 +341,17 @@ test "keys in a burst do the same as keys typed slowly" (choices: List<u8>) {
   expect without_scrollbars(quick.draw()) == without_scrollbars(slow.draw())
   expect quick.app == slow.app
 }
+
+test "a doesn't ask again about a column that needs a missing part, or has left the table" {
+  source = "Type,Lip,Rim form\nA,x,a\nB,x,b\nC,y,a\nD,y,b"
+  var desk = desk_with(["A-1"], source)
+  desk.press("1")
+  desk.app.revise(typology_of(source + "\n(needs),rim,rim"))
+  desk.press(each("2", "?"))
+  expect shows(desk.press("{up}a"), ["That question needs a part that this fragment lacks."])
+  expect desk.app.prompt is none and desk.highlighted() == "Lip: x"
+
+  desk.app.revise(typology_of(source.replace("Lip", "Rim edge")))
+  expect shows(desk.press("{up}a"), ["That question is no longer in the table."])
+  expect desk.app.prompt is none
+}
