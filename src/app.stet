@@ -1,6 +1,6 @@
 // The state of the interface, and what the user can do to it. There are no ports here.
 import ./asking
-import ./dig { Dig }
+import ./dig { Dig, without_answer }
 import ./form { Form }
 import ./fragment { Fragment, Tag }
 import ./matching { Answer, Observation }
@@ -131,6 +131,17 @@ pub fn App.turn_page(edit self) {
 }
 
 pub fn App.take_back(edit self) {
+  // It's the selected answer that goes, from the fragment in hand.
+  claim if old @in_hand is some(index)
+      and old @selected_answer < (old @site).fragments[index].observations.size {
+    @in_hand == index
+      and @site.fragments[index].observations == without_answer(
+        (old @site).fragments[index].observations,
+        old @selected_answer,
+        @site.typology,
+      )
+  }
+
   index = @in_hand else return
   at = @selected_answer
   if at >= @site.fragments[index].observations.size { return }
@@ -152,6 +163,16 @@ pub fn new_answer_can_be_undone(take app: App, answer: Answer) -> Bool {
 }
 
 pub fn App.look_again(edit self) {
+  // The selected answer's question is asked, unless it has left the table or needs a missing part.
+  claim identical(@site, old @site) and @selected_answer == old @selected_answer
+  claim if @fragment() is some(find) and find.observations.get(@selected_answer) is some(selected) {
+    @prompt == match asking.question_about(selected.topic, @site.typology) {
+      some(question) if not asking.needs_missing_part(question, find.observations) =>
+        some(Prompt { question, reason: :second_look })
+      else => old @prompt
+    }
+  }
+
   find = @fragment() else return
   observation = find.observations.get(@selected_answer) else return
   question = asking.question_about(observation.topic, @site.typology)
@@ -179,6 +200,8 @@ pub fn App.can_record(self) -> Bool {
 pub fn App.record(edit self) {
   require @can_record()
 
+  claim old @in_hand is some(index) and not @site.fragments[index].is_queued()
+
   index = @in_hand else panic("there's a fragment to record")
   @change((edit site) => site.record(index))
   @inform("Recorded {@site.fragments[index].tag.label}.")
@@ -191,6 +214,8 @@ pub fn App.skip(edit self) {
 }
 
 pub fn App.revise(edit self, typology: Typology) {
+  claim @site.typology == typology
+
   if typology == @site.typology { return @inform("The type table hasn't changed.") }
   queued_before = @queued_count()
   @change((edit site) => site.revise(typology))
@@ -257,6 +282,15 @@ fn App.add(edit self, tag: Tag) {
 
 pub fn App.remove_selected(edit self) {
   require @selected_fragment < @site.fragments.size
+
+  claim identical(@site.fragments, (old @site).fragments.without(old @selected_fragment))
+
+  // Her next answer mustn't go to the neighbour of the fragment that she's holding.
+  claim if old @in_hand is some(was)
+      and was != old @selected_fragment
+      and was < (old @site).fragments.size {
+    @in_hand is some(now) and identical(@site.fragments[now], (old @site).fragments[was])
+  }
 
   removed = @selected_fragment
   @is_confirming_removal = false

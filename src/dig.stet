@@ -145,16 +145,25 @@ pub fn Dig.answer(edit self, index: Size, observation: Observation) {
 pub fn Dig.take_back(edit self, index: Size, at: Size) {
   require index < @fragments.size and at < @fragments[index].observations.size
 
-  spec was = old @fragments[index].observations
   claim changes_only(index, old self, self)
   claim changes_only_answers(old @fragments[index], @fragments[index])
   claim @fragments[index].observations
-    == was[..at] + was[at + 1..].filter(kept => not depends_on(kept, was[at].topic, @typology))
+    == without_answer(old @fragments[index].observations, at, @typology)
 
   observations = @fragments[index].observations
   var later = copy observations[at + 1..]
   drop_dependents(edit later, observations[at].topic, @typology)
   @set_observations(index, observations[..at] + later)
+}
+
+pub spec fn without_answer(
+  observations: [Observation],
+  at: Int,
+  typology: Typology,
+) -> [Observation] {
+  removed = observations.get(at) else return observations
+  observations[..at]
+    + observations[at + 1..].filter(kept => not depends_on(kept, removed.topic, typology))
 }
 
 // True if `topic` asks about a part, and the observation is from a column that needs that part.
