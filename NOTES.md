@@ -32,7 +32,7 @@
 - An answer to a column that has left the table is kept, and rules out nothing.
 - A table with a mistake is refused whole. At `r`, the old one stays in force.
 - No two fragments in a dig have the same label. A tray's row that's exactly the same as a fragment's tag is left out, and any other clash or mistake refuses the whole tray.
-- An ambiguous fragment's weight goes whole on the line for its set of types, such as "A / B", and is never shared out among them.
+- An ambiguous fragment's weight goes whole on the line for its set of types, such as "A / B", and is never shared out among them. There, a name that has " / " in it is bracketed, as in "(18 / 31) / 37".
 - A weight is in grams, with at most two decimal places after a point or a comma. It may be 0.
 - A change that can't be saved is undone, on the disk too, and she's told. If the disk fails that as well, she's told that the file may have the change, which lasts until the next save.
 - One run at a time may change a dig. `--totals` can run beside it, and changes nothing.

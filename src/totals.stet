@@ -7,7 +7,15 @@ import ./fragment { Fragment, Status }
 pub type Kind = identified | ambiguous | unidentified | waiting
 
 // The line of its layer that a fragment is counted in.
-pub data Verdict { kind: Kind, type_names: Text = "" }
+pub data Verdict { kind: Kind, types: List<Text> = [] }
+
+const separator = " / "
+
+// A name such as "18 / 31" is bracketed among others, or it would read as two types.
+pub fn Verdict.type_names(self) -> Text {
+  if @types is [only] { return only }
+  @types.map(name => if name.contains(separator) { "({name})" } else { name }).join(separator)
+}
 
 pub fn verdict_of(status: Status) -> Verdict {
   claim (result.kind is :waiting) == (status is not :recorded(_))
@@ -23,7 +31,7 @@ pub fn verdict_of(status: Status) -> Verdict {
       1 => :identified
       else => :ambiguous
     },
-    type_names: names.keys().sorted().join(" / "),
+    types: names.keys().sorted(),
   }
 }
 
@@ -86,7 +94,7 @@ fn layer_of(fragments: [Fragment]) -> Layer {
     is_tally_of(line.tally, with_verdict(fragments, line.verdict))
   }
 
-  lines.sort_by(line => (Int(line.verdict.kind), natural_order(line.verdict.type_names)))
+  lines.sort_by(line => (Int(line.verdict.kind), natural_order(line.verdict.type_names())))
   Layer { name: fragments[0].tag.layer, lines, total: tally_of(fragments) }
 }
 
@@ -134,7 +142,7 @@ pub fn to_csv(layers: [Layer]) -> Text {
       writer.write_row([
         layer.name,
         line.verdict.kind.name,
-        line.verdict.type_names,
+        line.verdict.type_names(),
         "{line.tally.count}",
         line.tally.grams(),
       ])

@@ -27,6 +27,21 @@ test "an ambiguous fragment is weighed once, on a line of its own" {
     == [(6, "36.55"), (1, "7.00")]
 }
 
+test "two sets of types don't share a line, though their names run together the same way" {
+  layers = by_layer([
+    recorded("1", "1", ["18", "31", "37"]),
+    recorded("1", "2", ["18 / 31", "37"]),
+    recorded("1", "4", ["18 / 31"]),
+  ])
+  expect to_csv(layers) == """
+    layer,status,type,count,grams
+    1,identified,18 / 31,1,4.00
+    1,ambiguous,18 / 31 / 37,1,1.00
+    "1","ambiguous","(18 / 31) / 37","1","2.00"
+
+    """
+}
+
 test "layers come in natural order, and capitals don't split one" {
   names = ["Pit 10", "10", "pit 9", "9", "PIT 9", "9a", "008"]
   layers = by_layer(names.map(name => recorded(name, "1", [])))
@@ -52,7 +67,7 @@ test "each line agrees with a count by hand" (finds: List<(Letter, List<Letter>,
     for line in layer.lines {
       counted = finds.filter(
         ((home, types, _)) => home.name == layer.name
-          and Letter.all.all(pot => types.has(pot) == line.verdict.type_names.contains(pot.name))
+          and Letter.all.all(pot => types.has(pot) == line.verdict.type_names().contains(pot.name))
       )
       expect line.tally
         == Tally { count: counted.size, weight: counted.sum(find => i128(find.2) * 100) }

@@ -11,8 +11,8 @@ pub fn tag(of: Tag) -> Text { "{of.label}, layer {of.layer}, {grams(of.grams)} g
 
 pub fn verdict(of: Verdict) -> Text {
   match of.kind {
-    :identified => of.type_names
-    :ambiguous => "ambiguous: {of.type_names}"
+    :identified => of.type_names()
+    :ambiguous => "ambiguous: {of.type_names()}"
     :unidentified | :waiting => of.kind.name
   }
 }
