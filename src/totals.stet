@@ -24,6 +24,14 @@ pub fn verdict_of(status: Status) -> Verdict {
       and (result.kind is :identified) == (names.size == 1)
   }
 
+  // A line names just the types in the record, and none for a fragment that's in the queue.
+  claim match status {
+    :recorded(names) => result.types.size == names.size
+      and (every name in result.types { names.has(name) })
+      and every name in names { result.types.has(name) }
+    else => result.types.is_empty()
+  }
+
   :recorded(names) = status else return Verdict { kind: :waiting }
   Verdict {
     kind: match names.size {
@@ -64,20 +72,32 @@ spec fn with_verdict(fragments: [Fragment], verdict: Verdict) -> [Fragment] {
   fragments.filter(find => verdict_of(find.status) == verdict)
 }
 
+spec fn in_layer(fragments: [Fragment], name: Str) -> [Fragment] {
+  fragments.filter(find => name_key(find.tag.layer) == name_key(name))
+}
+
+// True if the total is of just these fragments, and each line is of just those with its verdict.
+spec fn is_layer_of(layer: Layer, fragments: [Fragment]) -> Bool {
+  is_tally_of(layer.total, fragments)
+    and (every line in layer.lines {
+      is_tally_of(line.tally, with_verdict(fragments, line.verdict))
+    })
+    and every find in fragments {
+      any line in layer.lines { line.verdict == verdict_of(find.status) }
+    }
+}
+
 fn layer_of(fragments: [Fragment]) -> Layer {
   require fragments.size > 0
 
-  claim is_tally_of(result.total, fragments) and adds_up_to(result.lines, result.total)
-
-  // Each line has just the fragments with its verdict.
-  claim every line in result.lines {
-    is_tally_of(line.tally, with_verdict(fragments, line.verdict))
-  }
+  claim result.name == fragments[0].tag.layer
+  claim is_layer_of(result, fragments) and adds_up_to(result.lines, result.total)
 
   var tallies = Map<Verdict, Tally>()
   for at, find in fragments {
     invariant tallies.values().sum(tally => tally.count) == at
     invariant tallies.values().sum(tally => tally.weight) == weight_of(fragments[..at])
+    invariant every done in fragments[..at] { tallies.has(verdict_of(done.status)) }
     invariant every verdict: Verdict {
       is_tally_of(tallies.get(verdict) else Tally {}, with_verdict(fragments[..at], verdict))
     }
@@ -105,6 +125,12 @@ pub fn by_layer(fragments: [Fragment]) -> List<Layer> {
   claim result.sum(layer => layer.total.count) == fragments.size
   claim result.sum(layer => layer.total.weight) == weight_of(fragments)
 
+  // **In its own layer.** A layer counts just its own fragments, and every fragment has a layer.
+  claim every layer in result { is_layer_of(layer, in_layer(fragments, layer.name)) }
+  claim every find in fragments {
+    any layer in result { name_key(layer.name) == name_key(find.tag.layer) }
+  }
+
   groups = fragments.group_by(find => name_key(find.tag.layer))
   proof sum_by_groups(fragments, find => name_key(find.tag.layer), groups, _ => 1)
   proof sum_by_groups(
@@ -113,10 +139,22 @@ pub fn by_layer(fragments: [Fragment]) -> List<Layer> {
     groups,
     find => find.tag.grams.units,
   )
-  var layers = List<Layer>()
-  for _, group in groups { layers.push(layer_of(group)) }
+  prove every key, group in groups {
+    name_key(group[0].tag.layer) == key
+      and identical(group[..], in_layer(fragments, group[0].tag.layer))
+  }
+
+  var layers = groups.map((_, group) => layer_of(group))
+  prove layers.sum(layer => layer.total.count) == groups.entry_list().sum(entry => entry.value.size)
+  prove groups.entry_list().sum(entry => entry.value.size)
+    == groups.entry_list().sum(entry => entry.value.sum(_ => 1))
   prove layers.sum(layer => layer.total.count) == fragments.size
   prove layers.sum(layer => layer.total.weight) == weight_of(fragments)
+  prove every layer in layers { is_layer_of(layer, in_layer(fragments, layer.name)) }
+  prove every find in fragments {
+    any layer in layers { name_key(layer.name) == name_key(find.tag.layer) }
+  }
+
   layers.sort_by(layer => natural_order(layer.name))
   layers
 }
