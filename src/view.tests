@@ -355,3 +355,62 @@ test "a doesn't ask again about a column that needs a missing part, or has left 
   expect shows(desk.press("{up}a"), ["That question is no longer in the table."])
   expect desk.app.prompt is none
 }
+
+// The sample table, written out so that the model below uses none of the program's code.
+table Ware | title: Str | colour: Str  | temper: Str | rim: Str {
+  samian   | "Samian"   | "red"        | "fine"      | "bead"
+  oxford   | "Oxford"   | "red orange" | "fine"      | "flanged"
+  greyware | "Greyware" | "grey"       | "sand"      | "everted"
+  shelly   | "Shelly"   | "grey"       | "shell"     | ""
+}
+
+// Returns the types that are at odds with exactly this many answers, as the screen words them.
+fn wares_off_by(count: Size, answers: [Text]) -> List<Text> {
+  Ware.all
+    .filter(
+      ware => count == answers.count(line => {
+        (title, some(said)) = line.cut_text(": ") else panic("an answer has a title")
+        cell = match title {
+          "Colour" => ware.colour
+          "Temper" => ware.temper
+          "Rim form" => ware.rim
+          else => ""
+        }
+
+        not cell.is_empty() and said != "can't tell" and not cell.words().has(said)
+      })
+    )
+    .map(ware => Text(ware.title))
+}
+
+// Returns the types in the panel with this title, which is in the right half of the screen.
+fn listed_under(title: Str, screen: Str) -> List<Text> {
+  (_, some(below)) = screen.cut_text(title) else panic("there's no panel called {title}")
+  var names = List<Text>()
+  for line in below.lines()[1..] {
+    right = line.char_list()[40..].map(char => "{char}").join("")
+    if right.starts_with("╰") { break }
+    if Ware.all.first_where(ware => right.contains(ware.title)) is some(ware) {
+      names.push(ware.title)
+    }
+  }
+
+  names
+}
+
+test "the screen lists just the matches and the near misses, and Enter records those matches" (
+  steps: List<Step?>,
+) {
+  var desk = desk_with(["A-1", "A-2"])
+  for step in steps.first_items(30) {
+    (held, fitting) = (desk.app.in_hand, wares_off_by(0, desk.answers()))
+    screen = desk.press(step?.keys else "\r")
+    if held is some(index) and screen.contains("Recorded ") {
+      expect desk.app.site.fragments[index].status == :recorded(Set.of(fitting))
+    }
+
+    if desk.app.in_hand is none { continue }
+    expect listed_under("Matches (", screen) == wares_off_by(0, desk.answers())
+    expect listed_under("One answer away (", screen) == wares_off_by(1, desk.answers())
+  }
+}
