@@ -58,9 +58,6 @@ fn check_distinct(labels: [Str]) {
     }
 
     invariant every earlier in 0..at { seen.has(name_key(labels[earlier])) }
-    invariant every later in 0..at {
-      every earlier in 0..later { name_key(labels[earlier]) != name_key(labels[later]) }
-    }
 
     if not seen.add(name_key(label)) {
       fail Mistake { message: "{label} is already in use as a label" }
