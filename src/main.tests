@@ -274,7 +274,7 @@ table Action  | keys: List<Text> {
   skip        | ["s"]
   reopen      | ["f\x1b[H\r", "i"]
   add         | ["n4\r", escape]
-  correct_tag | ["fe\r\r0\r", escape, "i"]
+  correct_tag | ["fe\rb\r\r", escape, "i"]
   remove      | ["fdy", escape, "i"]
   revise      | ["r"]
 }
