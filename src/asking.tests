@@ -37,6 +37,12 @@ test "without a rim, the next best question is asked" {
   expect next_title(source, [has_part("rim", "no")]) == "Colour"
 }
 
+test "a rim question is skipped though its heading ends in a question mark" {
+  source = "Type,Everted rim?\nJar,yes\nBowl,no"
+  expect next_title(source, [has_part("rim", "no")]) == "done"
+  expect next_title(source, []) == "Has rim"
+}
+
 test "when nothing matches, the questions divide the near misses" {
   expect next_title(sample_table, [saw("colour", "orange"), saw("temper", "sand")]) == "Has rim"
 }
