@@ -31,6 +31,22 @@ test "a column with the word rim in its name needs a rim" {
   expect typology.questions.map(question => question.needs else "") == ["rim", "rim", ""]
 }
 
+fn part_needed_by(title: Str) -> Text? {
+  read("Type,\"{title.replace("\"", "\"\"")}\"\nA,x").questions[0].needs
+}
+
+test "any space, sign or digit sets off the word rim, and no letter does" (drawn: Char) {
+  for char in "{drawn}?,.%[\"\n\u{a0}–2sé".chars {
+    for title in ["Rim{char}form", "Everted{char}rim"] {
+      if char.is_space() or char.is_digit() or unicode.is_punctuation_or_symbol(char) {
+        expect part_needed_by(title) == "rim"
+      } else if unicode.is_letter(char) {
+        expect part_needed_by(title) is none
+      }
+    }
+  }
+}
+
 test "a spreadsheet's export reads like a plain file" {
   plain = read("Type,Colour\nA,red|grey|buff\nB,red|grey")
   expect read("\u{feff}Type;Colour\r\nA;red|grey|buff\r\n;\r\nB;\"red|grey\"\r\n") == plain
