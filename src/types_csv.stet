@@ -42,7 +42,7 @@ fn read_header(header: Row) -> List<Question> {
     if not seen.add(key) { fail header.mistake("there are two columns called {title}") }
 
     // This lets a table that has no (needs) row skip its rim questions too.
-    is_about_rim = key.split_in(ascii_set(" _-:/()")).has("rim")
+    is_about_rim = unicode.split_where(key, ends_word).has("rim")
     questions.push(Question {
       topic: :feature(key),
       title,
@@ -53,6 +53,11 @@ fn read_header(header: Row) -> List<Question> {
   }
 
   questions
+}
+
+// An accent may be a character of its own, so not everything that isn't a letter does.
+fn ends_word(char: Char) -> Bool {
+  char.is_space() or char.is_digit() or unicode.is_punctuation_or_symbol(char)
 }
 
 // Also adds each value that's new to its question's choices.

@@ -27,8 +27,8 @@ test "a table gives a question for each column, and a type for each row" {
 }
 
 test "a column with the word rim in its name needs a rim" {
-  typology = read("Type,Rim form,rim_size,Trim\nA,a,b,c")
-  expect typology.questions.map(question => question.needs else "") == ["rim", "rim", ""]
+  typology = read("Type,Rim form,rim_size,Trim,Inte\u{301}rim,İrim\nA,a,b,c,d,e")
+  expect typology.questions.map(question => question.needs else "") == ["rim", "rim", "", "", ""]
 }
 
 fn part_needed_by(title: Str) -> Text? {
