@@ -65,13 +65,23 @@ test "none of these leaves the near misses, and an earlier answer can be asked a
   expect shows(desk.press("{down}{down}{backspace}"), ["Matches (2)"])
 }
 
-test "more than nine choices come in pages" {
+fn desk_with_stamps(count: Size) -> Desk {
   var source = "Type,Stamp"
-  for number in 1..=11 { source.add("\nPotter {number},stamp {number}") }
-  var desk = desk_with(["A-1"], source)
+  for number in 1..=count { source.add("\nPotter {number},stamp {number}") }
+  desk_with(["A-1"], source)
+}
+
+test "more than nine choices come in pages" {
+  var desk = desk_with_stamps(11)
   expect shows(desk.press(""), ["9  stamp 9", "m  more choices", "?  can't tell"])
   expect shows(desk.press("m"), ["1  stamp 10", "2  stamp 11"])
   expect shows(desk.press("mm2"), ["Stamp: stamp 11", "Matches (1)"])
+}
+
+test "none of these on the first page doesn't rule out the second" {
+  var desk = desk_with_stamps(11)
+  expect shows(desk.press("0"), ["2  stamp 11", "Matches (11)"])
+  expect shows(desk.press("0"), ["Matches (0)", "One answer away (11)"])
 }
 
 test "any keys on a screen of any size leave true records" (
