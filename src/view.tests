@@ -325,6 +325,32 @@ test "the highlight follows her answers, and Backspace and a act on it" (steps: 
   for step in steps.first_items(30) { desk.check_step(step) }
 }
 
+type Stamps = Size where 2 <= it <= 30
+
+// A step that's none turns the page, and she ends with "none of these".
+test "an answer only names values that she was shown as choices" (
+  count: Stamps,
+  steps: List<Step?>,
+) {
+  var desk = desk_with_stamps(count)
+  var shown = desk.press("")
+  for keys in steps.first_items(20).map(step => step?.keys else "m") + ["0"] {
+    screen = desk.press(keys)
+    for made in desk.app.site.fragments[0].observations {
+      named: List<Text> = match made.answer {
+        :saw(value) => [value]
+        :none_of(values) => values
+        :cant_tell => []
+      }
+
+      // Only a choice has two spaces before it.
+      expect named.filter(value => not shown.contains("  {value} ")) == []
+    }
+
+    shown.add(screen)
+  }
+}
+
 // A list estimates the length of its scrollbar, and that varies with the frames that it has drawn.
 fn without_scrollbars(frame: tui.Frame) -> List<(Char, tui.Style)> {
   var cells = List<(Char, tui.Style)>()
