@@ -15,6 +15,10 @@ pub type Reason = needed | checking | second_look
 
 pub data Prompt { question: Question, reason: Reason, page: Size = 0 }
 
+pub fn Prompt.is_on_last_page(self) -> Bool {
+  (@page + 1) * choices_per_page >= @question.choices.size
+}
+
 pub type Notice = info(Text) | warning(Text)
 
 pub type Screen = key | fragments | totals(Frozen<List<Layer>>)
@@ -126,8 +130,7 @@ pub fn App.answer(edit self, take answer: Answer) {
 
 pub fn App.turn_page(edit self) {
   edit prompt = @prompt else return
-  is_last = (prompt.page + 1) * choices_per_page >= prompt.question.choices.size
-  prompt.page = if is_last { 0 } else { prompt.page + 1 }
+  prompt.page = if prompt.is_on_last_page() { 0 } else { prompt.page + 1 }
 }
 
 pub fn App.take_back(edit self) {

@@ -73,7 +73,12 @@ fn question(edit app: App, prompt: Prompt) {
   }
 
   if prompt.question.topic is :feature(_) and option('0', "none of these") {
-    app.answer(asking.none_of_these(prompt.question))
+    // That answer rules out every page, so she has to have seen them all.
+    if prompt.is_on_last_page() {
+      app.answer(asking.none_of_these(prompt.question))
+    } else {
+      app.turn_page()
+    }
   }
 
   if option('?', "can't tell") or ui.is_pressed(:char(' ')) { app.answer(:cant_tell) }
