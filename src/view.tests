@@ -84,6 +84,17 @@ test "none of these on the first page doesn't rule out the second" {
   expect shows(desk.press("0"), ["Matches (0)", "One answer away (11)"])
 }
 
+test "two long choices can be told apart" {
+  fabric = "hard sandy fabric with abundant fine"
+  var desk = desk_with(["A-1"], "Type,Fabric\nA,{fabric} quartz\nB,{fabric} flint")
+  expect shows(desk.press(""), ["quartz", "flint"])
+}
+
+test "two long labels can be told apart in the list" {
+  var desk = desk_with(["WINCM-AY2026-TR4-104-0012", "WINCM-AY2026-TR4-104-0013"])
+  expect shows(desk.press("f"), ["0012", "0013"])
+}
+
 test "any keys on a screen of any size leave true records" (
   choices: List<u8>,
   columns: u8,
