@@ -3,7 +3,7 @@ import extra/tui
 import ./dig { Dig }
 import ./fragment { Tag }
 import ./matching
-import ./samples { demo_table, sample_table, tag, typology_of }
+import ./samples { add_recorded, cant_tell, demo_table, sample_table, tag, typology_of }
 import ./typology { Topic }
 import ./wording
 
@@ -460,4 +460,47 @@ test "the screen lists just the matches and the near misses, and Enter records t
     expect listed_under("Matches (", screen) == wares_off_by(0, desk.answers())
     expect listed_under("One answer away (", screen) == wares_off_by(1, desk.answers())
   }
+}
+
+// No word is like another, or is a part of one.
+fn words_for(name: Str, count: Size) -> List<Text> { List.filled_by(count, at => "{name}w{at}x") }
+
+type Words = Size where 1 <= it <= 24
+type ChoiceLengths = List<Words> where 2 <= it.size <= 14
+
+test "every word of a question and its choices is shown, beside her last answer" (
+  prompt_length: Words,
+  choice_lengths: ChoiceLengths,
+) {
+  prompt = words_for("q", prompt_length)
+  var source = "Type,First,Fabric\n(question),,{prompt.join(" ")}", unseen = List<Text>()
+  for at, length in choice_lengths {
+    choice = words_for("c{at}", length)
+    source.add("\nT{at},{at},{choice.join(" ")}")
+    unseen.extend(choice)
+  }
+
+  // A requeued fragment has the least room.
+  var site = Dig.new(typology_of(sample_table))
+  add_recorded(edit site, tag("A-1"), [cant_tell("first")])
+  site.revise(typology_of(source))
+  var desk = Desk { app: App.new(site), session: ui.Session.new((80, 24)) }
+  for _ in choice_lengths {
+    screen = desk.press("m")
+    expect shows(screen, prompt + ["0  none of these", "?  can't tell", "First: can't tell"])
+    unseen.retain(word => not screen.contains(word))
+  }
+
+  expect unseen == []
+}
+
+test "every word of a label and a layer is shown in the list" (
+  label_length: Words,
+  layer_length: Words,
+) {
+  (label, layer) = (words_for("a", label_length), words_for("b", layer_length))
+  var desk = desk_with([])
+  desk.press("n{label.join(" ")}\r{layer.join(" ")}\r1\r")
+  desk.press(escape)
+  expect shows(desk.press("f"), label + layer)
 }
