@@ -16,6 +16,7 @@
 
 ## Other rules
 - Every choice in a column is offered, even one that no remaining type has, so that the list doesn't lead her and the keys stay the same.
+- A page has up to nine choices, or fewer if they wrap. The pages are the same on a screen of any size.
 - The best question is the one whose least helpful answer leaves the fewest types.
 - Questions that tie on their worst answer are compared on the next worst, and so on. After that, the leftmost column wins.
 - When nothing matches, the questions go on to divide the types that are one answer away.

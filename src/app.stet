@@ -4,20 +4,16 @@ import ./dig { Dig, without_answer }
 import ./form { Form }
 import ./fragment { Fragment, Tag }
 import ./matching { Answer, Observation }
+import ./paging
 import ./totals { Layer }
 import ./typology { Question, Typology }
-
-// Each choice is answered by a digit from 1 to 9, so a longer list comes in pages.
-pub const choices_per_page = 9
 
 // Why a question is being asked. She can pass over one that isn't `needed`.
 pub type Reason = needed | checking | second_look
 
 pub data Prompt { question: Question, reason: Reason, page: Size = 0 }
 
-pub fn Prompt.is_on_last_page(self) -> Bool {
-  (@page + 1) * choices_per_page >= @question.choices.size
-}
+pub fn Prompt.is_on_last_page(self) -> Bool { @page == paging.pages(@question).size - 1 }
 
 pub type Notice = info(Text) | warning(Text)
 

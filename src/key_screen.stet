@@ -2,10 +2,11 @@
 // types that are one answer away.
 import extra/term_ui as ui
 import extra/tui { Run, Style }
-import ./app { App, Prompt, choices_per_page }
+import ./app { App, Prompt }
 import ./asking
 import ./fragment { Fragment }
 import ./matching { Observation }
+import ./paging
 import ./typology { PotType, Question, Typology }
 import ./wording
 
@@ -63,14 +64,12 @@ fn shortcuts(edit app: App, has_answers: Bool) {
 
 fn question(edit app: App, prompt: Prompt) {
   ui.text(prompt.question.prompt, style: bold)
-  page = prompt.question.choices[prompt.page * choices_per_page..].first_items(choices_per_page)
-  for at, choice in page {
+  pages = paging.pages(prompt.question)
+  for at, choice in pages[prompt.page] {
     if option(Char(u8('1' + at)), choice.label) { app.answer(:saw(choice.key)) }
   }
 
-  if prompt.question.choices.size > choices_per_page and option('m', "more choices…") {
-    app.turn_page()
-  }
+  if pages.size > 1 and option('m', "more choices…") { app.turn_page() }
 
   if prompt.question.topic is :feature(_) and option('0', "none of these") {
     // That answer rules out every page, so she has to have seen them all.
@@ -86,10 +85,11 @@ fn question(edit app: App, prompt: Prompt) {
 
 // Draws one way to answer, and returns true when its key is pressed.
 fn option(key: Char, label: Str) -> Bool {
-  ui.styled_text(
-    [Run { text: "{key}  ", style: Style { color: :cyan, bold: true } }, Run { text: label }],
-    wraps: false,
-  )
+  ui.row(gap: 2, () => {
+    ui.label("{key}", style: Style { color: :cyan, bold: true })
+    ui.text(label, width: :fill)
+  })
+
   ui.is_pressed(:char(key))
 }
 

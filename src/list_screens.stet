@@ -23,8 +23,8 @@ pub fn fragments(edit app: App) {
       (row, column) => {
         find = app.site.fragments[row]
         match column {
-          0 => ui.label(find.tag.label)
-          1 => ui.label(find.tag.layer)
+          0 => ui.text(find.tag.label)
+          1 => ui.text(find.tag.layer)
           2 => ui.label(find.tag.grams.text(), align: :right)
           else => ui.label(wording.status(find.status), style: Style {
             color: if find.is_queued() { :yellow } else { :usual },
