@@ -175,6 +175,16 @@ test "whatever fails, all of a tray is added or none of it" with scenarios {
   })
 }
 
+test "a tray that couldn't be saved isn't in the dig, though it had replaced the file"
+    with scenarios {
+  with_dig(() => {
+    write_file("tray.csv", "label,layer,grams\nB-1,2,4")
+    main_host().edit_disk(disk => disk.failing_changes = [5])  // That step syncs the folder.
+    expect run_command("dig --add tray.csv").exit_code == 1
+    expect run_command("dig --totals").stdout == totals_header + "1,waiting,,2,12.50\n"
+  })
+}
+
 test "two commands at once act as if one ran after the other" with scenarios {
   other = each("dig --add two.csv", "dig --totals")
   with_dig(() => {
