@@ -185,6 +185,26 @@ test "a tray that couldn't be saved isn't in the dig, though it had replaced the
   })
 }
 
+// Loading requeues this, so even starting the program has something to save.
+const stale_find = `[{"tag":{"label":"A-1","layer":"1","grams":10},"status":{"recorded":["Gone"]}}]`
+
+test "whichever call to the disk fails, a command that fails leaves the finds as they were"
+    with scenarios {
+  (command, allowed) = (each("dig --add tray.csv", "dig"), each(0..50))
+  with_dig(() => {
+    write_file("dig/finds.json", stale_find)
+    write_file("tray.csv", "label,layer,grams\nB-1,2,4")
+    main_host().edit_disk(disk => disk.failing_calls = [allowed])
+    process = start_command(command, has_terminal: true)
+    if process.wait_for_exit(1s) is none { quit(process) }
+    if process.exit_code() == 0 {
+      expect read_file("dig/finds.json")?.contains(`{"requeued":["Gone"]}`) == true
+    } else {
+      expect process.exit_code() == 1 and read_file("dig/finds.json") == stale_find
+    }
+  })
+}
+
 test "two commands at once act as if one ran after the other" with scenarios {
   other = each("dig --add two.csv", "dig --totals")
   with_dig(() => {
