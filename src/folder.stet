@@ -1,6 +1,7 @@
 // A dig's folder. types.csv belongs to the project and is only read, and finds.json is ours.
 import io
 import json
+import system
 import ./dig { Dig }
 import ./fragment { Fragment }
 import ./sheet { Mistake }
@@ -25,12 +26,13 @@ pub fn read_types(folder: Path) -> Typology {
   types_csv.read(text) catch e { fail e.within("types.csv") }
 }
 
-fn read_fragments(folder: Path) -> List<Fragment> {
-  bytes = io.read("{folder}/finds.json") catch e {
-    if e.reason is :missing { return [] }
-    fail file_mistake(e)
-  }
+// A new dig has no file yet, which is the same as an empty list.
+fn read_finds(folder: Path) -> List<u8> {
+  io.read("{folder}/finds.json") catch io.Error { reason: :missing, .. } { copy "[]".bytes }
+}
 
+fn read_fragments(folder: Path) -> List<Fragment> {
+  bytes = read_finds(folder) catch e { fail file_mistake(e) }
   json.decode_saved<List<Fragment>>(bytes) catch e { fail Mistake { message: "finds.json: {e}" } }
 }
 
@@ -41,6 +43,17 @@ pub fn load(folder: Path) -> Dig {
   Dig.restore(typology, fragments) catch e { fail e.within("finds.json") }
 }
 
+// A save that failed. If it `is_undone`, finds.json has what it had before.
+pub data Unsaved { cause: Text, is_undone: Bool }
+
+pub Unsaved is Shown {
+  fn text(self) -> LogLine {
+    system.unquoted_line(
+      if @is_undone { @cause } else { "{@cause}, and the file may have the change" }
+    )
+  }
+}
+
 pub fn save(folder: Path, site: Dig) {
   // It only succeeds once these very fragments have been written and synced.
   claim if succeeds {
@@ -49,10 +62,22 @@ pub fn save(folder: Path, site: Dig) {
     }
   }
 
-  io.save("{folder}/finds.json", json.encode(site.fragments)) catch e { fail file_mistake(e) }
+  // And then nothing is written over them.
+  claim if succeeds { io.save.calls.size == 1 }
+
+  before = read_finds(folder) catch e { fail Unsaved { cause: "{e.unquoted()}", is_undone: true } }
+  io.save("{folder}/finds.json", json.encode(site.fragments)) catch e {
+    fail Unsaved { cause: "{e.unquoted()}", is_undone: put_back(folder, before) }
+  }
 }
 
-// A save can fail after it has replaced the file, so undoing its change may take another one.
-pub fn put_back(folder: Path, site: Dig) {
-  if read_fragments(folder) != site.fragments { save(folder, site) }
+// A save can fail after it has replaced the file, so undoing it may take another one. Returns false
+// if that fails too.
+fn put_back(folder: Path, before: [u8]) -> Bool {
+  {
+    if read_finds(folder) != before { io.save("{folder}/finds.json", before) }
+    true
+  } catch _ {
+    false
+  }
 }

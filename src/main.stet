@@ -41,9 +41,10 @@ fn show_and_save(edit app: App, path: Path) {
   if app.version == before.version { return }
   folder.save(path, app.site.value) catch e {
     app = before
-    app.warn("That wasn't done, because it couldn't be saved: {e.message}")
-    folder.put_back(path, app.site.value) catch _ {
-      app.warn("That couldn't be saved or undone, so finds.json may have it: {e.message}")
+    if e.is_undone {
+      app.warn("That wasn't done, because it couldn't be saved: {e.cause}")
+    } else {
+      app.warn("That couldn't be saved or undone, so finds.json may have it: {e.cause}")
     }
   }
 }

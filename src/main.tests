@@ -185,6 +185,18 @@ test "a tray that couldn't be saved isn't in the dig, though it had replaced the
   })
 }
 
+test "she's told if a tray that couldn't be saved may be in the dig" with scenarios {
+  with_dig(() => {
+    write_file("tray.csv", "label,layer,grams\nB-1,2,4")
+    main_host().edit_disk(disk => disk.syncs_before_failure = 1)
+    expect run_command("dig --add tray.csv") == CommandResult {
+      exit_code: 1,
+      stderr: "potsherd: dig/finds.json: the system reported an error, "
+        + "and the file may have the change\n",
+    }
+  })
+}
+
 // Loading requeues this, so even starting the program has something to save.
 const stale_find = `[{"tag":{"label":"A-1","layer":"1","grams":10},"status":{"recorded":["Gone"]}}]`
 
