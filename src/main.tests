@@ -242,6 +242,17 @@ test "r reloads the table, unless it has a mistake" with scenarios {
   })
 }
 
+test "a table whose columns have run together requeues nothing" with scenarios {
+  with_dig(() => {
+    process = open_dig()
+    press(process, "2\r", "1 waiting, 1 recorded")
+    write_file("dig/types.csv", sample_table.replace(",", "|"))
+    press(process, "r", "The table wasn't reloaded")
+    expect screen(process).contains("1 waiting, 1 recorded")
+    quit(process)
+  })
+}
+
 test "a fragment that's requeued at the start stays so, though she changes nothing" with scenarios {
   with_dig(() => {
     first = open_dig()
