@@ -52,6 +52,17 @@ test "a spreadsheet's export reads like a plain file" {
   expect read("\u{feff}Type;Colour\r\nA;red|grey|buff\r\n;\r\nB;\"red|grey\"\r\n") == plain
 }
 
+test "whatever separates its cells, a table is read as it was meant or is refused" {
+  plain = "Type,Colour,Lip\nSamian,red|buff,bead\nGreyware,grey,plain"
+  separator = Char(u8(each(0..256)))
+  typology = read(plain.replace(",", "{separator}")) catch _ {
+    expect separator is not ',' | ';' | '\t'
+    return
+  }
+
+  expect typology == read(plain)
+}
+
 fn mistake_in(text: Str) -> Text {
   _ = read(text) catch e { return e.message }
   ""
