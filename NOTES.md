@@ -31,7 +31,7 @@
 - A requeued fragment stays in the queue until she records it, even if the old table is put back. Until then it's totalled as waiting.
 - Labels, layers, traits, parts and values are compared without regard to capitals. A type is known by its exact name, so renaming one requeues its fragments.
 - An answer to a column that has left the table is kept, and rules out nothing.
-- A table with a mistake is refused whole. At `r`, the old one stays in force.
+- A table with a mistake, or with no types or no traits, is refused whole. At `r`, the old one stays in force.
 - No two fragments in a dig have the same label. A tray's row that's exactly the same as a fragment's tag is left out, and any other clash or mistake refuses the whole tray.
 - An ambiguous fragment's weight goes whole on the line for its set of types, such as "A / B", and is never shared out among them. There, a name that has " / " in it is bracketed, as in "(18 / 31) / 37".
 - A weight is in grams, with at most two decimal places after a point or a comma. It may be 0.

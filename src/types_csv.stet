@@ -32,6 +32,10 @@ pub fn read(text: Str) -> Typology {
 }
 
 fn read_header(header: Row) -> List<Question> {
+  if header.cells.size < 2 {
+    fail header.mistake("it has no traits, which should follow commas, semicolons or tabs")
+  }
+
   var questions = List<Question>(), seen = Set<Text>()
   for title in header.cells[1..] {
     key = name_key(title)
