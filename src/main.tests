@@ -197,6 +197,19 @@ test "she's told if a tray that couldn't be saved may be in the dig" with scenar
   })
 }
 
+test "output that can't be written is reported, with exit code 1" with scenarios {
+  (command, message) = each(
+    ("dig --totals", "the totals weren't printed"),
+    ("dig --add tray.csv", "the tray was queued, but that wasn't printed"),
+  )
+  with_dig(() => {
+    write_file("tray.csv", "label,layer,grams\nB-1,2,4")
+    process = start_command(command)
+    process.close_output()
+    expect process.wait_for_exit(5s) == 1 and process.stderr().contains(message)
+  })
+}
+
 // Loading requeues this, so even starting the program has something to save.
 const stale_find = `[{"tag":{"label":"A-1","layer":"1","grams":10},"status":{"recorded":["Gone"]}}]`
 
