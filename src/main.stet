@@ -76,7 +76,8 @@ fn identify(path: Path) -> u8 {
 
 fn add_tray(path: Path, tray_path: Path) {
   // Nothing is reported as queued until it has been saved.
-  claim before Console.print(_) { folder.save returned _ }
+  claim before io.write_stdout(_) { folder.save returned _ }
+  claim Console.print never called
 
   text = io.read_text(tray_path) catch e { fail Mistake { message: "{e.unquoted()}" } }
   tags = tray.read(text) catch e { fail e.within("{tray_path.display()}") }
@@ -86,9 +87,14 @@ fn add_tray(path: Path, tray_path: Path) {
   added = tray.new_tags(tags, site.fragments)
   site.add(added)
   folder.save(path, site)
-  Console.print("Queued {added.size.with_noun("fragment", "fragments")}.")
+
+  var report = "Queued {added.size.with_noun("fragment", "fragments")}.\n"
   if added.size < tags.size {
-    Console.print("Left out {(tags.size - added.size).with_commas()} that the dig already has.")
+    report.add("Left out {(tags.size - added.size).with_commas()} that the dig already has.\n")
+  }
+
+  io.write_stdout(report) catch e {
+    fail Mistake { message: "the tray was queued, but that wasn't printed: {e}" }
   }
 }
 
