@@ -219,6 +219,19 @@ pub fn Dig.next_queued(self, start: Size) -> Size? {
   claim if result is some(index) { index < @fragments.size and @fragments[index].is_queued() }
   claim (result is none) == every find in @fragments { not find.is_queued() }
 
+  // No queued fragment is passed over, so skipping reaches them all.
+  claim if result is some(index) {
+    every other, find in @fragments {
+      is_passed = if start <= index {
+        start <= other < index
+      } else {
+        start <= other or other < index
+      }
+
+      not (is_passed and find.is_queued())
+    }
+  }
+
   if @fragments[start..].find_where(find => find.is_queued()) is some(offset) {
     return start + offset
   }
@@ -245,6 +258,7 @@ pub fn Dig.revise(edit self, take typology: Typology) {
 
 // Makes a dig of saved fragments. The table may have been revised since they were saved.
 pub fn Dig.restore(take typology: Typology, take fragments: List<Fragment>) -> Dig {
+  claim succeeds == has_distinct_labels(old fragments)
   claim if succeeds {
     identical(result.typology, old typology) and result.fragments.size == old fragments.size
   }
