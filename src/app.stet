@@ -1,6 +1,6 @@
 // The state of the interface, and what the user can do to it. There are no ports here.
 import ./asking
-import ./dig { Dig, without_answer }
+import ./dig { Dig, changes_only, changes_only_answers, is_reconciled, without_answer }
 import ./form { Form }
 import ./fragment { Fragment, Tag }
 import ./matching { Answer, Observation }
@@ -39,6 +39,12 @@ pub type App {
     @version > old @version or (@version == old @version and identical(@site, old @site))
   }
 
+  // **No fragment is lost or reweighed,** except by the form or by a removal.
+  claim every pub method except [submit_form, remove_selected] {
+    @site.fragments.size == (old @site).fragments.size
+      and every index, was in (old @site).fragments { @site.fragments[index].tag == was.tag }
+  }
+
   // **Nothing on the screen is stale.** A new App starts that way, and no action spoils it.
   claim every pub method {
     if has_right_prompt(old @prompt, old @in_hand, old @site.value) {
@@ -66,6 +72,14 @@ spec fn has_right_prompt(prompt: Prompt?, in_hand: Size?, site: Dig) -> Bool {
 
 spec fn has_current_totals(screen: Screen, site: Dig) -> Bool {
   if screen is :totals(layers) { identical(layers.value, totals.by_layer(site.fragments)) }
+}
+
+spec fn changes_only_answers_of(in_hand: Size?, was: Dig, now: Dig) -> Bool {
+  index = in_hand else return identical(now, was)
+  changes_only(index, was, now)
+    and if index < was.fragments.size {
+      changes_only_answers(was.fragments[index], now.fragments[index])
+    }
 }
 
 pub fn App.new(take site: Dig) -> App {
@@ -107,6 +121,8 @@ pub fn App.ask_next(edit self) {
 }
 
 pub fn App.answer(edit self, take answer: Answer) {
+  claim changes_only_answers_of(old @in_hand, old @site.value, @site.value)
+
   // The answer that she has just given is the selected one, wherever it is in her list.
   claim if old @in_hand is some(index) and old @prompt is some(prompt) {
     @site.fragments[index].observations.get(@selected_answer)
@@ -130,6 +146,8 @@ pub fn App.turn_page(edit self) {
 }
 
 pub fn App.take_back(edit self) {
+  claim changes_only_answers_of(old @in_hand, old @site.value, @site.value)
+
   // It's the selected answer that goes, from the fragment in hand.
   claim if old @in_hand is some(index)
       and old @selected_answer < (old @site).fragments[index].observations.size {
@@ -193,6 +211,11 @@ pub fn App.check(edit self) {
 }
 
 pub fn App.can_record(self) -> Bool {
+  // Nothing is recorded while a question could still divide the remaining types.
+  claim if result and has_right_prompt(@prompt, @in_hand, @site.value) {
+    @fragment() is some(find) and asking.is_next_question(none, @site.typology, find.observations)
+  }
+
   @prompt is none and @fragment() is some(find) and find.is_queued()
 }
 
@@ -200,6 +223,9 @@ pub fn App.record(edit self) {
   require @can_record()
 
   claim old @in_hand is some(index) and not @site.fragments[index].is_queued()
+  claim old @in_hand is some(index)
+    and changes_only(index, old @site.value, @site.value)
+    and @site.fragments[index].observations == (old @site).fragments[index].observations
 
   index = @in_hand else panic("there's a fragment to record")
   @change((edit site) => site.record(index))
@@ -213,7 +239,10 @@ pub fn App.skip(edit self) {
 }
 
 pub fn App.revise(edit self, typology: Typology) {
-  claim @site.typology == typology
+  claim @site.typology == typology and @site.fragments.size == (old @site).fragments.size
+  claim every index, was in (old @site).fragments {
+    is_reconciled(was, @site.fragments[index], @site.typology.types)
+  }
 
   if typology == @site.typology { return @inform("The type table hasn't changed.") }
   queued_before = @queued_count()
@@ -267,12 +296,21 @@ pub fn App.submit_form(edit self) {
 }
 
 fn App.correct(edit self, index: Size, tag: Tag) {
+  claim changes_only(index, old @site.value, @site.value)
+  claim if succeeds {
+    identical(@site.fragments[index], Fragment { ..(old @site).fragments[index], tag })
+  }
+
   @change((edit site) => site.retag(index, tag))
   @form = none
 }
 
 // The form stays open for the next fragment in the tray.
 fn App.add(edit self, tag: Tag) {
+  claim if succeeds {
+    identical(@site.fragments, (old @site).fragments + [Fragment { tag }])
+  }
+
   @change((edit site) => site.add([tag]))
   @inform("Queued {tag.label}.")
   @start_adding()

@@ -36,7 +36,7 @@ spec fn are_the_matches(names: Set<Text>, types: [PotType], observations: [Obser
 }
 
 // True if the table and all of the other fragments are as they were.
-spec fn changes_only(index: Int, was: Dig, now: Dig) -> Bool {
+pub spec fn changes_only(index: Int, was: Dig, now: Dig) -> Bool {
   identical(now.typology, was.typology)
     and now.fragments.size == was.fragments.size
     and every other, find in was.fragments {
@@ -171,7 +171,7 @@ spec fn depends_on(observation: Observation, topic: Topic, typology: Typology) -
 }
 
 // True if the tag is the same, and so is the status, except that other answers lose it its record.
-spec fn changes_only_answers(was: Fragment, now: Fragment) -> Bool {
+pub spec fn changes_only_answers(was: Fragment, now: Fragment) -> Bool {
   now.tag == was.tag
     and if was.status is :recorded(_) and now.observations != was.observations {
       now.status is :waiting
@@ -285,7 +285,7 @@ fn Dig.reconciled(take typology: Typology, take fragments: List<Fragment>) -> Di
   Dig { typology, fragments }
 }
 
-spec fn is_reconciled(was: Fragment, now: Fragment, types: [PotType]) -> Bool {
+pub spec fn is_reconciled(was: Fragment, now: Fragment, types: [PotType]) -> Bool {
   now.tag == was.tag and now.observations == was.observations and match was.status {
     :recorded(names) if not are_the_matches(names, types, was.observations) =>
       now.status is :requeued(_)
