@@ -124,6 +124,11 @@ pub fn Dig.answer(edit self, index: Size, observation: Observation) {
       or (observation.answer != :saw("yes") and depends_on(earlier, observation.topic, @typology))
   }
 
+  // Repeating an answer changes nothing.
+  claim if was.first_where(earlier => earlier.topic == observation.topic) == observation {
+    identical(@fragments[index], old @fragments[index])
+  }
+
   var observations = copy @fragments[index].observations
   if observations.find_where(earlier => earlier.topic == observation.topic) is some(at) {
     observations[at] = observation
