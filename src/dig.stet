@@ -112,6 +112,7 @@ pub fn Dig.answer(edit self, index: Size, observation: Observation) {
   claim @fragments[index].observations
     == match was.find_where(earlier => earlier.topic == observation.topic) {
       none => was + [observation]
+      some(at) if was[at] == observation => was
       some(at) if observation.answer == :saw("yes") => was.with_item_at(at, observation)
       some(at) => was.with_item_at(at, observation)
         .filter(kept => not depends_on(kept, observation.topic, @typology))
@@ -131,6 +132,7 @@ pub fn Dig.answer(edit self, index: Size, observation: Observation) {
 
   var observations = copy @fragments[index].observations
   if observations.find_where(earlier => earlier.topic == observation.topic) is some(at) {
+    if observations[at] == observation { return }
     observations[at] = observation
     if observation.answer != :saw("yes") {
       drop_dependents(edit observations, observation.topic, @typology)
