@@ -2,6 +2,9 @@
 
 ## Open questions
 - **Should a first "no rim" remove an earlier answer whose column has since come to need a rim?** That takes a revised table. Here the earlier answer stays, and still rules out types until she takes it back, since otherwise Backspace couldn't undo the "no" (rule 8).
+- **Should putting the old table back restore the records that a revision requeued?** Here it doesn't, so opening the dig once with a misspelt heading means pressing Enter again for each fragment that it requeued. The alternative is to restore a record whose matches are the same again.
+- **Should `--totals` protect names from a spreadsheet?** Here layer 1.10 and type 3-4 are printed as they are, and a spreadsheet may turn them into 1.1 and a date. The alternative is a `'` before each, which Excel shows and other programs would have to strip.
+- **May digs share one `types.csv` through a link?** Here a link that leads out of the dig's folder is refused. Allowing it means letting the program read more than that folder.
 
 ## Rules that must always hold
 1. Saying "can't tell" never rules out a type.
@@ -37,4 +40,5 @@
 - A weight is in grams, with at most two decimal places after a point or a comma. It may be 0.
 - A change that can't be saved is undone, on the disk too, and she's told. If the disk fails that as well, she's told that the file may have the change, which lasts until the next save.
 - One run at a time may change a dig. `--totals` can run beside it, and changes nothing.
-- The exit code is 1 for a problem with a file or the terminal, 2 for a wrong command line and 130 after Ctrl-C.
+- `--totals` puts a `'` before a name that a spreadsheet would run as a formula, such as the layer "+".
+- The exit code is 1 for a problem with a file or the terminal, 2 for a wrong command line and 130 after Ctrl-C. If `--add` only fails to print, the tray stays queued, and the error says so.
