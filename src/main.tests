@@ -282,6 +282,51 @@ test "a fragment that's requeued at the start stays so, though she changes nothi
   })
 }
 
+const one_find = `[{"tag":{"label":"F1","layer":"1","grams":10}}]`
+
+fn table_where_colour_needs(cell: Str) -> Text {
+  "Type,Colour,Lip\n(needs),{cell},rim\nA,red,bead\nB,grey,bead\nC,black,flanged"
+}
+
+test "a dash in the (needs) row isn't taken for a part" with scenarios {
+  cell = each("-", "?", "–", "--", "None", "N/A")
+  with_dig(() => {
+    write_file("dig/types.csv", table_where_colour_needs(cell))
+    write_file("dig/finds.json", one_find)
+    process = open_dig()
+    press(process, "", "Colour?")
+    press(process, "2\r", "Recorded F1.")
+    quit(process)
+    expect run_command("dig --totals").stdout == totals_header + "1,identified,B,1,10.00\n"
+  })
+}
+
+// As it was saved when a dash could name a part.
+const find_with_no_dash = `[{"tag":{"label":"F1","layer":"1","grams":10.00},"observations":[`
+  + `{"topic":{"part":"-"},"answer":{"saw":"no"}},{"topic":{"part":"rim"},"answer":{"saw":"no"}}],`
+  + `"status":{"recorded":["A","B","C"]}}]`
+
+test "a saved answer about a dash keeps its record, and holds back no question" with scenarios {
+  with_dig(() => {
+    write_file("dig/types.csv", table_where_colour_needs("-"))
+    write_file("dig/finds.json", find_with_no_dash)
+    process = open_dig()
+    press(process, "", "0 waiting, 1 recorded")
+    expect run_command("dig --totals").stdout == totals_header + "1,ambiguous,A / B / C,1,10.00\n"
+    press(process, "f\r", "Has -: no")
+    press(process, "", "Has rim: no")
+    press(process, "c", "Colour?")
+    press(process, "2\r", "Recorded F1.")
+    expect run_command("dig --totals").stdout == totals_header + "1,identified,B,1,10.00\n"
+
+    // It stays until she takes it back.
+    press(process, "f\r", "Has -: no")
+    press(process, "\x1b[H\x7f", "1 waiting, 0 recorded")
+    expect not screen(process).contains("Has -") and screen(process).contains("Colour: grey")
+    quit(process)
+  })
+}
+
 // A-1 is in hand, and is ready to be recorded as Greyware. `saved` is the totals after the edit.
 table Edit    | keys: Str    | shown: Str      | saved: Str {
   take_back   | "\x7f"       | "Matches (4)"   | "1,waiting,,2,12.50\n"

@@ -504,3 +504,19 @@ test "every word of a label and a layer is shown in the list" (
   desk.press(escape)
   expect shows(desk.press("f"), label + layer)
 }
+
+fn desk_where_rim_form_needs(cell: Str) -> Desk {
+  desk_with(["F1"], "Type,Colour,Rim form\n(question),,-\n(needs),,{cell}\nA,red,bead\nB,red,plain")
+}
+
+test "a rim column with dashes under it needs a rim, and is asked by its name" {
+  var desk = desk_where_rim_form_needs("-")
+  expect shows(desk.press(""), ["Is any of the rim there?"])
+  expect shows(desk.press("1"), ["Rim form?"])
+}
+
+test "a part's name may have a dash in it, or be in any script" {
+  part = each("foot-ring", "ручка")
+  var desk = desk_where_rim_form_needs(part)
+  expect shows(desk.press(""), ["Is any of the {part} there?"])
+}
