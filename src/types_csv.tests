@@ -31,9 +31,9 @@ test "a column with the word rim in its name needs a rim" {
   expect typology.questions.map(question => question.needs else "") == ["rim", "rim", "", "", ""]
 }
 
-fn part_needed_by(title: Str) -> Text? {
-  read("Type,\"{title.replace("\"", "\"\"")}\"\nA,x").questions[0].needs
-}
+fn quoted(cell: Str) -> Text { "\"{cell.replace("\"", "\"\"")}\"" }
+
+fn part_needed_by(title: Str) -> Text? { read("Type,{quoted(title)}\nA,x").questions[0].needs }
 
 test "any space, sign or digit sets off the word rim, and no letter does" (drawn: Char) {
   for char in "{drawn}?,.%[\"\n\u{a0}–2sé".chars {
@@ -45,6 +45,47 @@ test "any space, sign or digit sets off the word rim, and no letter does" (drawn
       }
     }
   }
+}
+
+// The row has the cell under a plain column, and under one that's named after the rim.
+fn read_with(row: Str, cell: Str) -> Typology {
+  read("Type,Colour,Rim form\n{row},{quoted(cell)},{quoted(cell)}\nA,red,bead\nB,grey,plain")
+}
+
+// Leaves out the letters and the digits.
+fn signs_in(chars: [Char]) -> Text {
+  chars
+    .filter(char => unicode.category(char).label is not "Lu" | "Ll" | "Lt" | "Lm" | "Lo" | "Nd")
+    .map(char => "{char}")
+    .join("")
+}
+
+test "a (needs) or (question) cell with no letter or digit is blank" (drawn: List<Char>) {
+  row = each("(needs)", "(question)")
+  for cell in [signs_in(drawn)[..], "—", "…", "- -", "\"", ";,;", "|", "✗", "\u{200b}"] {
+    expect read_with(row, cell) == read_with(row, "")
+  }
+}
+
+test "a (needs) or (question) cell that says none or n/a is blank, in any capitals" {
+  (row, word) = (each("(needs)", "(question)"), each("none", "n/a"))
+  var cell = ""
+  for char in word.chars { cell.push_char(each(char, unicode.upper_char(char))) }
+  expect read_with(row, " {cell} ") == read_with(row, "")
+}
+
+test "no other (needs) or (question) cell is blank" (drawn: List<Char>) {
+  cells: List<Text> = ["na", "n.a.", "none?", "(none)", "none left", "n / a"]
+  signs = signs_in(drawn)
+  for cell in cells + ["x", "0", "é", "底", "٣"].map(core => "-{signs}{core}{signs}-") {
+    expect read_with("(question)", cell).questions.map(asked => asked.prompt) == [cell, cell]
+    expect read_with("(needs)", cell).questions.all(asked => asked.needs == name_key(cell))
+  }
+}
+
+test "a dash, none or n/a in a type's own row is a value, and isn't blank" {
+  typology = read("Type,Slip\nA,-\nB,None\nC,n/a\nD,?")
+  expect typology.questions[0].choices.map(choice => choice.label) == ["-", "None", "n/a"]
 }
 
 test "a spreadsheet's export reads like a plain file" {
