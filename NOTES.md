@@ -16,6 +16,7 @@
 7. Work that the screen shows as done is on the disk.
 8. If I answer a new question and press Backspace straight away, the fragment has just the answers that it had before.
 9. Backspace and `a` act on the answer that the screen highlights.
+10. A cell that counts as blank in the (needs) or (question) row gives me just the questions that an empty one would.
 
 ## Other rules
 - Every choice in a column is offered, even one that no remaining type has, so that the list doesn't lead her and the keys stay the same.
@@ -34,6 +35,7 @@
 - A requeued fragment stays in the queue until she records it, even if the old table is put back. Until then it's totalled as waiting.
 - Labels, layers, traits, parts and values are compared without regard to capitals. A type is known by its exact name, so renaming one requeues its fragments.
 - An answer to a column that has left the table is kept, and rules out nothing.
+- An answer about a part that no column needs, such as "Has -: no", stays in her list until she takes it back, and holds back no question.
 - A table with a mistake, or with no types or no traits, is refused whole. At `r`, the old one stays in force.
 - No two fragments in a dig have the same label. A tray's row that's exactly the same as a fragment's tag is left out, and any other clash or mistake refuses the whole tray.
 - An ambiguous fragment's weight goes whole on the line for its set of types, such as "A / B", and is never shared out among them. There, a name that has " / " in it is bracketed, as in "(18 / 31) / 37".

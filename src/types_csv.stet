@@ -15,10 +15,10 @@ pub fn read(text: Str) -> Typology {
 
     match key {
       "(question)" => for column, cell in cells {
-        if not cell.is_empty() { questions[column].prompt = cell }
+        if not counts_as_blank(cell) { questions[column].prompt = cell }
       }
       "(needs)" => for column, cell in cells {
-        if not cell.is_empty() { questions[column].needs = name_key(cell) }
+        if not counts_as_blank(cell) { questions[column].needs = name_key(cell) }
       }
       _ if key.starts_with("(") and key.ends_with(")") => {
         fail row.mistake("{name} should be (question) or (needs)")
@@ -29,6 +29,12 @@ pub fn read(text: Str) -> Typology {
 
   if types.is_empty() { fail Mistake { message: "it has no types" } }
   Typology { questions, types }
+}
+
+// This isn't for a type's own row, where "none" or a dash is a value like any other.
+fn counts_as_blank(cell: Str) -> Bool {
+  name_key(cell) is "none" | "n/a"
+    or not cell.chars.any(char => unicode.is_letter(char) or unicode.is_digit(char))
 }
 
 fn read_header(header: Row) -> List<Question> {
