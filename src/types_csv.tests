@@ -104,6 +104,26 @@ test "whatever separates its cells, a table is read as it was meant or is refuse
   expect typology == read(plain)
 }
 
+test "a question may be typed on several lines that have semicolons" {
+  prompt = "Wet it;\ndry it;\nscrape it;\ntilt it;\nlook; what colour is it?"
+  expect read_with("(question)", prompt).questions[0].prompt == prompt
+}
+
+table Mark  | text: Str {
+  comma     | ","
+  semicolon | ";"
+  tab       | "\t"
+  quote     | "\""
+  new_line  | "\n"
+}
+
+test "nothing inside a quoted cell is taken for the separator" (marks: List<Mark>) {
+  line = marks.map(mark => mark.text).join("")
+  source = "Type,Colour\n(needs),CELL\nA,red\nB,grey".replace(",", each(",", ";", "\t"))
+  expect read(source.replace("CELL", quoted("-{line}-\n".repeat(6))))
+    == read(source.replace("CELL", ""))
+}
+
 fn mistake_in(text: Str) -> Text {
   _ = read(text) catch e { return e.message }
   ""
