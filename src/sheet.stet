@@ -22,10 +22,20 @@ pub fn Row.mistake(self, problem: Str) -> Mistake {
   Mistake { message: "row {@number}: {problem}" }
 }
 
+// What's inside a cell mustn't be taken for the file's separator, so this hides all that's in
+// quotes, and the bars that separate a cell's values.
+fn separator_of(text: Str) -> csv.Separator {
+  var outline = ""
+  for at, piece in text.split('"').list() {
+    outline.add(if at % 2 == 0 { piece } else { "x" })
+  }
+
+  csv.guess_separator(outline.replace("|", " "))
+}
+
 // Trims each cell, and leaves out the rows that are blank.
 pub fn read(text: Str) -> Sheet {
-  // A bar separates the values within a cell, so it mustn't be taken for the file's separator.
-  var reader = csv.reader(text, csv.guess_separator(text.replace("|", " ")))
+  var reader = csv.reader(text, separator_of(text))
   var rows = List<Row>()
   while (reader.next() catch e { fail Mistake { message: "{e}" } }) {
     cells: List<Text> = reader.row.map(cell => Text(unicode.trim(cell)))
