@@ -7,20 +7,24 @@ import ./samples { add_recorded, cant_tell, demo_table, sample_table, tag, typol
 import ./typology { Topic }
 import ./wording
 
-// This is what r loads.
 const revised_table = sample_table + "\nBurnished,black,sand,everted"
 
-type Desk { app: App, session: ui.Session }
+// `on_disk` is the table that r loads.
+type Desk { app: App, session: ui.Session, on_disk: Text = revised_table }
+
+fn desk_with_tags(tags: [Tag], source: Str = sample_table) -> Desk {
+  var site = Dig.new(typology_of(source))
+  site.add(tags)
+  Desk { app: App.new(site), session: ui.Session.new((80, 24)) }
+}
 
 fn desk_with(labels: [Str], source: Str = sample_table) -> Desk {
-  var site = Dig.new(typology_of(source))
-  site.add(labels.map(label => tag(label, "104", "12.5")))
-  Desk { app: App.new(site), session: ui.Session.new((80, 24)) }
+  desk_with_tags(labels.map(label => tag(label, "104", "12.5")), source)
 }
 
 fn Desk.draw(edit self) -> tui.Frame {
   @session.render((edit provider) => with ui.View = edit provider {
-    show(edit @app, () => typology_of(revised_table))
+    show(edit @app, () => typology_of(@on_disk))
   })
 }
 
@@ -519,4 +523,30 @@ test "a part's name may have a dash in it, or be in any script" {
   part = each("foot-ring", "ручка")
   var desk = desk_where_rim_form_needs(part)
   expect shows(desk.press(""), ["Is any of the {part} there?"])
+}
+
+const bag = "SILCHESTER-2026-TRENCH-4-BAG-0117"
+const first_sherd = "{bag}-SHERD-01, layer 1042 upper fill, 1234.56 g"
+const colour_and_lip = "Type,Colour,Lip\n(needs),-,rim\nA,red,bead\nB,grey,bead\nC,black,flanged"
+
+fn sherd(number: Str, grams: Str) -> Tag { tag("{bag}-SHERD-{number}", "1042 upper fill", grams) }
+
+test "two sherds from one bag each come up with their whole tag" {
+  var desk = desk_with_tags([sherd("01", "1234.56"), sherd("02", "5")], colour_and_lip)
+  expect shows(desk.press(""), [first_sherd])
+  expect shows(desk.press("s"), ["{bag}-SHERD-02, layer 1042 upper fill, 5 g"])
+}
+
+test "the whole tag pushes nothing off the fullest screen" {
+  var desk = desk_with_tags([sherd("01", "1234.56")], colour_and_lip)
+  desk.press("1\r")
+  var source = "Type,Colour,Stamp\n(question),,Which of these stamps can you see on the inside?"
+  for number in 1..=10 { source.add("\nT{number},red,s{number}") }
+  desk.on_disk = source
+
+  screen = desk.press("r")
+  expect shows(screen, [first_sherd, "requeued, was A", "Colour: red"])
+  expect shows(screen, ["Which of these stamps can you see on", "the inside?"])
+  for number in 1..=9 { expect screen.contains("{number}  s{number}") }
+  expect shows(screen, ["m  more choices", "0  none of these", "?  can't tell"])
 }
