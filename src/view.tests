@@ -1,4 +1,5 @@
 // A Session runs the view with no terminal.
+import unicode
 import extra/tui
 import ./dig { Dig }
 import ./fragment { Tag }
@@ -484,14 +485,16 @@ test "every word of a question and its choices is shown, beside her last answer"
     unseen.extend(choice)
   }
 
-  // A requeued fragment has the least room.
+  // A requeued fragment with a tag of 76 columns has the least room.
+  label = "A".repeat(61)
   var site = Dig.new(typology_of(sample_table))
-  add_recorded(edit site, tag("A-1"), [cant_tell("first")])
+  add_recorded(edit site, tag(label), [cant_tell("first")])
   site.revise(typology_of(source))
   var desk = Desk { app: App.new(site), session: ui.Session.new((80, 24)) }
   for _ in choice_lengths {
     screen = desk.press("m")
     expect shows(screen, prompt + ["0  none of these", "?  can't tell", "First: can't tell"])
+    expect shows(screen, ["{label}, layer 1, 10 g", "requeued, was"])
     unseen.retain(word => not screen.contains(word))
   }
 
@@ -549,4 +552,28 @@ test "the whole tag pushes nothing off the fullest screen" {
   expect shows(screen, ["Which of these stamps can you see on", "the inside?"])
   for number in 1..=9 { expect screen.contains("{number}  s{number}") }
   expect shows(screen, ["m  more choices", "0  none of these", "?  can't tell"])
+}
+
+// The rest of such a tag takes 17 columns, which leaves 59 for its label and its layer.
+type LabelColumns = Size where 1 <= it <= 58
+
+test "whatever she does, all of a tag of 76 columns is on the screen" (
+  label_columns: LabelColumns,
+  steps: List<Step?>,
+) {
+  // Each of these takes two columns.
+  pair = each("ab", " c", "陶", "e\u{301}ж")
+  names = ["1", "2"].map(
+    number => (
+      "-".repeat((label_columns - 1) % 2) + number + pair.repeat((label_columns - 1) / 2),
+      "L".repeat(59 - label_columns),
+    )
+  )
+  var desk = desk_with_tags(names.map(((label, layer)) => tag(label, layer, "12.25")), demo_table())
+  for keys in [Text("")] + steps.first_items(12).map(step => Text(step?.keys else "\r")) + ["r"] {
+    screen = desk.press(keys)
+    (label, layer) = names[desk.app.in_hand else continue]
+    worded = "{label}, layer {layer}, 12.25 g"
+    expect unicode.display_width(worded) == 76 and screen.contains(worded)
+  }
 }
