@@ -17,6 +17,7 @@
 8. If I answer a new question and press Backspace straight away, the fragment has just the answers that it had before.
 9. Backspace and `a` act on the answer that the screen highlights.
 10. A cell that counts as blank in the (needs) or (question) row gives me just the questions that an empty one would.
+11. While I answer, I can read the whole tag of the fragment in hand, up to 76 columns.
 
 ## Other rules
 - Every choice in a column is offered, even one that no remaining type has, so that the list doesn't lead her and the keys stay the same.

@@ -11,6 +11,7 @@ import ./typology { PotType, Question, Typology }
 import ./wording
 
 const bold = Style { bold: true }
+const accent = Style { color: :cyan, bold: true }
 const muted = Style { dim: true }
 
 pub fn show(edit app: App) {
@@ -26,9 +27,11 @@ pub fn show(edit app: App) {
 
   matches = matching.matches(app.site.typology.types, find.observations)
   near_misses = matching.near_misses(app.site.typology.types, find.observations)
+  ui.row(padding: (2, 0), () => ui.label(wording.tag(find.tag), style: accent))
   ui.row(height: :fill, () => {
     ui.column(width: :fill, () => {
-      ui.panel(wording.tag(find.tag), padding: (1, 0), () => {
+      // At 80 by 24, a full page of choices leaves no room for a border.
+      ui.column(padding: (2, 0), () => {
         if find.status is :requeued(_) {
           ui.label(wording.status(find.status), style: Style { color: :yellow })
         }
@@ -86,7 +89,7 @@ fn question(edit app: App, prompt: Prompt) {
 // Draws one way to answer, and returns true when its key is pressed.
 fn option(key: Char, label: Str) -> Bool {
   ui.row(gap: 2, () => {
-    ui.label("{key}", style: Style { color: :cyan, bold: true })
+    ui.label("{key}", style: accent)
     ui.text(label, width: :fill)
   })
 
@@ -124,7 +127,8 @@ fn match_list(matches: [PotType]) {
 }
 
 fn near_miss_list(near_misses: [PotType], observations: [Observation], typology: Typology) {
-  ui.panel("One answer away ({near_misses.size})", height: :fill, padding: (1, 0), () => {
+  // The share rounds down, so an odd row goes to the matches.
+  ui.panel("One answer away ({near_misses.size})", height: :percent(50), padding: (1, 0), () => {
     ui.scroll_list("near misses", near_misses.size, at => {
       pot = near_misses[at]
       ui.styled_text([

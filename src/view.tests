@@ -552,6 +552,7 @@ test "the whole tag pushes nothing off the fullest screen" {
   expect shows(screen, ["Which of these stamps can you see on", "the inside?"])
   for number in 1..=9 { expect screen.contains("{number}  s{number}") }
   expect shows(screen, ["m  more choices", "0  none of these", "?  can't tell"])
+  for number in 1..=8 { expect screen.contains("│ T{number} ") }
 }
 
 // The rest of such a tag takes 17 columns, which leaves 59 for its label and its layer.
