@@ -37,6 +37,7 @@ fn Desk.press(edit self, keys: Str) -> ignorable Text {
 
 const up = "\x1b[A"
 const down = "\x1b[B"
+const end = "\x1b[F"
 const escape = "\x1b"
 const backspace = "\x7f"
 
@@ -435,19 +436,23 @@ fn wares_off_by(count: Size, answers: [Text]) -> List<Text> {
     .map(ware => Text(ware.title))
 }
 
-// Returns the types in the panel with this title, which is in the right half of the screen.
-fn listed_under(title: Str, screen: Str) -> List<Text> {
+// Returns the rows of the panel with this title, which is in the right half of the screen.
+fn rows_under(title: Str, screen: Str) -> List<Text> {
   (_, some(below)) = screen.cut_text(title) else panic("there's no panel called {title}")
-  var names = List<Text>()
+  var rows = List<Text>()
   for line in below.lines()[1..] {
     right = line.char_list()[40..].map(char => "{char}").join("")
     if right.starts_with("╰") { break }
-    if Ware.all.first_where(ware => right.contains(ware.title)) is some(ware) {
-      names.push(ware.title)
-    }
+    rows.extend(rows_of(right))
   }
 
-  names
+  rows
+}
+
+fn listed_under(title: Str, screen: Str) -> List<Text> {
+  rows_under(title, screen).filter_map(
+    row => Ware.all.first_where(ware => row.contains(ware.title)).map(ware => Text(ware.title))
+  )
 }
 
 test "the screen lists just the matches and the near misses, and Enter records those matches" (
@@ -577,4 +582,29 @@ test "whatever she does, all of a tag of 76 columns is on the screen" (
     worded = "{label}, layer {layer}, 12.25 g"
     expect unicode.display_width(worded) == 76 and screen.contains(worded)
   }
+}
+
+// Returns the first type in view among the matches, and among those that are one answer away.
+fn tops(screen: Str) -> List<Text> {
+  ["Matches (", "One answer away ("].map(title => Text(rows_under(title, screen)[0].cut(' ').0))
+}
+
+fn desk_with_forty_types() -> Desk {
+  var source = "Type,Colour"
+  for number in 1..=40 {
+    source.add("\nT{number.zero_pad(2)},{if number <= 20 { "red" } else { "grey" }}")
+  }
+
+  desk_with(["F1", "F2"], source)
+}
+
+test "the lists go back to the top for the next fragment or a new answer, but not for Tab" {
+  var desk = desk_with_forty_types()
+  expect shows(desk.press("\t{end}"), ["T40"])
+  expect tops(desk.press("s")) == ["T01", ""]
+  expect shows(desk.press(end), ["F2, layer", "T40"])
+  expect tops(desk.press("1")) == ["T01", "T21"]
+  expect shows(desk.press("{end}\t{end}"), ["Matches (20)", "away (20)", "T20", "T40"])
+  expect shows(desk.press("\t\t\t"), ["T20", "T40"])
+  expect tops(desk.press("a2")) == ["T21", "T01"]
 }
