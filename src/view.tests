@@ -608,3 +608,92 @@ test "the lists go back to the top for the next fragment or a new answer, but no
   expect shows(desk.press("\t\t\t"), ["T20", "T40"])
   expect tops(desk.press("a2")) == ["T21", "T01"]
 }
+
+// The stamps take two pages. Any answers leave lists that are empty, or long enough to scroll.
+fn crowded_table(prefix: Str) -> Text {
+  var source = "Type,Stamp,Rim form"
+  for number in 0..100 {
+    source.add(
+      "\n{prefix}{number},s{number % 10},{if number < 10 { "bead" } else { "bead|plain" }}"
+    )
+  }
+
+  source
+}
+
+table Move     | keys: Str {
+  choose       | "1"
+  choose_other | "2"
+  none_of_them | "0"
+  cant_tell    | "?"
+  turn_page    | "m"
+  check        | "c"
+  ask_again    | "a"
+  never_mind   | escape
+  take_back    | backspace
+  record       | "\r"
+  skip         | "s"
+  open_first   | "f{up}{up}\r"
+  next_list    | "\t"
+  stay         | "i"
+  add          | "n1\r{escape}"
+  reload       | "r"
+  revise       | "r"
+}
+
+// Scrolls both lists of types to their ends, and leaves the focus where it was. Returns the keys.
+fn Desk.scroll_down(edit self) -> Text {
+  var typed = ""
+  for _ in 0..3 {
+    keys = if @session.focused_name() == "answers" { "\t" } else { "{end}\t" }
+    @press(keys)
+    typed.add(keys)
+  }
+
+  typed
+}
+
+// Scrolls before each move. `quick` gets that and the move as one burst.
+fn check_scrolling(moves: [Move]) {
+  var desk = desk_with(["F1", "F2"], crowded_table("T"))
+  var quick = desk_with(["F1", "F2"], crowded_table("T"))
+  desk.on_disk = crowded_table("T")
+  desk.press("")
+  for at, move in moves {
+    if move is :revise { desk.on_disk = crowded_table("R{at}-") }
+    quick.on_disk = desk.on_disk
+    typed = desk.scroll_down()
+    (scrolled, answers, held) = (desk.press(""), desk.answers(), desk.app.in_hand)
+    var screen = desk.press(move.keys)
+    burst = quick.press(typed + move.keys)
+    find = desk.app.fragment() else continue
+    types = desk.app.site.typology.types
+    firsts = [
+      matching.matches(types, find.observations),
+      matching.near_misses(types, find.observations),
+    ].map(pots => Text(pots.first()?.name else ""))
+    is_new = held is none
+      or move is :skip | :open_first | :revise
+      or screen.contains("Recorded ")
+      or desk.answers() != answers
+    expect tops(screen) == if is_new { firsts } else { tops(scrolled) }
+    expect tops(burst) == tops(screen)
+
+    // A list that was left alone really is scrolled.
+    for list, top in tops(screen) { expect is_new or top.is_empty() or top != firsts[list] }
+  }
+}
+
+type Moves = List<Move> where it.size <= 12
+
+test "scrolled lists restart just when a fragment comes up, or its answers or the table change" (
+  moves: Moves,
+) {
+  check_scrolling(moves)
+}
+
+// Random moves seldom get as far as these.
+test "scrolled lists restart rightly at a second look, and for the last fragment in the queue" {
+  opening: List<Move> = each([Move.choose, :ask_again][..], [Move.choose, :cant_tell, :record][..])
+  check_scrolling(opening + [each(Move.all)])
+}
