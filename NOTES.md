@@ -18,6 +18,7 @@
 9. Backspace and `a` act on the answer that the screen highlights.
 10. A cell that counts as blank in the (needs) or (question) row gives me just the questions that an empty one would.
 11. While I answer, I can read the whole tag of the fragment in hand, up to 76 columns.
+12. Each fragment's lists of types start at the top.
 
 ## Other rules
 - Every choice in a column is offered, even one that no remaining type has, so that the list doesn't lead her and the keys stay the same.

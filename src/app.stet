@@ -28,6 +28,8 @@ pub type App {
   // The index of the fragment that she's looking at.
   pub readonly in_hand: Size? = none,
   pub readonly prompt: Prompt? = none,
+  // Goes up whenever the lists of types should go back to the top.
+  pub readonly list_restarts: Size = 0,
   pub selected_answer: Size = 0,
   pub selected_fragment: Size = 0,
   pub form: Form? = none,
@@ -56,6 +58,14 @@ pub type App {
     if has_current_totals(old @screen, old @site.value) { has_current_totals(@screen, @site.value) }
   }
 
+  // **New lists start at the top.** Unless an action restarts them, they're for the same fragment,
+  // answers and table. A removal may move that fragment, and the form may retag it.
+  claim every pub method {
+    @list_restarts > old @list_restarts
+      or (@list_restarts == old @list_restarts
+        and has_same_lists(old @in_hand, old @site.value, @in_hand, @site.value))
+  }
+
 // The question on the screen never needs a part that the fragment in hand lacks. Unless she chose
 // it, it's the best one, and a queued fragment only goes without one when they've run out.
 spec fn has_right_prompt(prompt: Prompt?, in_hand: Size?, site: Dig) -> Bool {
@@ -72,6 +82,16 @@ spec fn has_right_prompt(prompt: Prompt?, in_hand: Size?, site: Dig) -> Bool {
 
 spec fn has_current_totals(screen: Screen, site: Dig) -> Bool {
   if screen is :totals(layers) { identical(layers.value, totals.by_layer(site.fragments)) }
+}
+
+spec fn has_same_lists(was_in_hand: Size?, was: Dig, in_hand: Size?, now: Dig) -> Bool {
+  index = was_in_hand else return in_hand is none
+  held = was.fragments.get(index) else return true
+  identical(now.typology, was.typology)
+    and in_hand is some(at)
+    and now.fragments.get(at) is some(find)
+    and find.observations == held.observations
+    and if now.fragments.size < was.fragments.size { find.tag == held.tag } else { at == index }
 }
 
 spec fn changes_only_answers_of(in_hand: Size?, was: Dig, now: Dig) -> Bool {
@@ -101,6 +121,7 @@ fn App.change<E>(edit self, edit_dig: nonblocking fn(edit Dig) fails E) {
 
 fn App.pick_up(edit self, index: Size?) {
   @in_hand = index
+  @list_restarts += 1
   @ask_next()
 }
 
@@ -131,7 +152,9 @@ pub fn App.answer(edit self, take answer: Answer) {
 
   (some(index), some(prompt)) = (@in_hand, @prompt) else return
   observation = Observation { topic: prompt.question.topic, answer }
+  before = copy @site.fragments[index].observations
   @change((edit site) => site.answer(index, observation))
+  if @site.fragments[index].observations != before { @list_restarts += 1 }
   @ask_next()
   @selected_answer =
     @site.fragments[index].observations.find(observation) else panic("her answer was kept")
@@ -163,6 +186,7 @@ pub fn App.take_back(edit self) {
   at = @selected_answer
   if at >= @site.fragments[index].observations.size { return }
   @change((edit site) => site.take_back(index, at))
+  @list_restarts += 1
   @ask_next()
 }
 
@@ -235,6 +259,9 @@ pub fn App.record(edit self) {
 
 // Moves on to the next fragment in the queue.
 pub fn App.skip(edit self) {
+  // The lists restart even if the same fragment comes up again.
+  claim @list_restarts > old @list_restarts
+
   @pick_up(@site.next_queued(if @in_hand is some(index) { index + 1 } else { 0 }))
 }
 
@@ -271,6 +298,8 @@ pub fn App.show_totals(edit self) {
 
 pub fn App.open_selected(edit self) {
   require @selected_fragment < @site.fragments.size
+
+  claim @list_restarts > old @list_restarts
 
   @pick_up(@selected_fragment)
   @show_key()

@@ -25,6 +25,12 @@ pub fn show(edit app: App) {
     return
   }
 
+  // Renaming the lists would restart them too, but would lose the focus.
+  if ui.has_changed("list restarts", "{app.list_restarts}") {
+    ui.scroll_to("matches", 0)
+    ui.scroll_to("near misses", 0)
+  }
+
   matches = matching.matches(app.site.typology.types, find.observations)
   near_misses = matching.near_misses(app.site.typology.types, find.observations)
   ui.row(padding: (2, 0), () => ui.label(wording.tag(find.tag), style: accent))

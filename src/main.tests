@@ -433,3 +433,16 @@ test "she's told if a failed save can't be undone, and the next save mends it"
   Disk.syncs_before_failure = none
   expect desk.press("1").contains("Temper: fine") and desk.is_saved()
 }
+
+test "an answer that wasn't saved leaves the matches scrolled, and one that was doesn't"
+    with Fs, Disk, FileInfo, FileControl = disk_with_dig() {
+  var source = "Type,Colour"
+  for number in 10..40 { source.add("\nT{number},red") }
+  io.save("dig/types.csv", source + "\nGreyware,grey")
+  var desk = Desk.open()
+  desk.press("\t\x1b[F")
+  Disk.failing_changes = [0]
+  refused = desk.press("1")
+  expect refused.contains("That wasn't done") and not refused.contains("T10")
+  expect desk.press("1").contains("T10")
+}
