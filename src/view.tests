@@ -697,3 +697,11 @@ test "scrolled lists restart rightly at a second look, and for the last fragment
   opening: List<Move> = each([Move.choose, :ask_again][..], [Move.choose, :cant_tell, :record][..])
   check_scrolling(opening + [each(Move.all)])
 }
+
+test "the lists are at the top when she comes back from another screen, however fast she types" {
+  (away, is_burst) = (each("f", "t"), each(false, true))
+  var desk = desk_with_forty_types()
+  desk.press("\t{end}")
+  if is_burst { desk.session.send_keys(away) } else { desk.press(away) }
+  expect tops(desk.press("i")) == ["T01", ""]
+}
