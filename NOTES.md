@@ -1,11 +1,5 @@
 # Notes
 
-## Open questions
-- **Should a first "no rim" remove an earlier answer whose column has since come to need a rim?** That takes a revised table. Here the earlier answer stays, and still rules out types until she takes it back, since otherwise Backspace couldn't undo the "no" (rule 8).
-- **Should putting the old table back restore the records that a revision requeued?** Here it doesn't, so opening the dig once with a misspelt heading means pressing Enter again for each fragment that it requeued. The alternative is to restore a record whose matches are the same again.
-- **Should `--totals` protect names from a spreadsheet?** Here layer 1.10 and type 3-4 are printed as they are, and a spreadsheet may turn them into 1.1 and a date. The alternative is a `'` before each, which Excel shows and other programs would have to strip.
-- **May digs share one `types.csv` through a link?** Here a link that leads out of the dig's folder is refused. Allowing it means letting the program read more than that folder.
-
 ## Rules that must always hold
 1. Saying "can't tell" never rules out a type.
 2. If I get one answer wrong, the right type is still shown, as a match or as one answer away.
@@ -28,21 +22,25 @@
 - When nothing matches, the questions go on to divide the types that are one answer away.
 - She's asked whether there's a rim, or any other part, only when the best question needs it. "Can't tell" skips that part's questions, as "no" does.
 - Changing her answer about a part to anything but "yes" removes her answers that need that part. Taking it back removes only those that she gave after it.
+- A first "no rim" leaves an earlier answer whose column has since come to need a rim. She really saw that feature, so it counts until she takes it back.
 - "None of these" rules out only the values that were offered at the time, so a type with a value that's added later can match.
 - Keys typed in a quick burst do the same as keys typed slowly.
 - Passing over a question with Esc, or putting a revised table in force, highlights the last answer.
 - Changing a recorded fragment's answers puts it back in the queue. Changing its tag doesn't.
 - The queue is in the order that fragments were added, and a requeued one keeps its place.
 - A revision that leaves a fragment's matches alone doesn't requeue it, even if a new column could now settle an ambiguous one. She can open it from the list and press `c`.
-- A requeued fragment stays in the queue until she records it, even if the old table is put back. Until then it's totalled as waiting.
+- A requeued fragment stays in the queue until she records it. Until then it's totalled as waiting.
+- Putting the old table back restores no record. It's a revision like any other, and only she records a fragment.
 - Labels, layers, traits, parts and values are compared without regard to capitals. A type is known by its exact name, so renaming one requeues its fragments.
 - An answer to a column that has left the table is kept, and rules out nothing.
 - An answer about a part that no column needs, such as "Has -: no", stays in her list until she takes it back, and holds back no question.
 - A table with a mistake, or with no types or no traits, is refused whole. At `r`, the old one stays in force.
+- A `types.csv` that's a link leading out of the dig's folder is refused.
 - No two fragments in a dig have the same label. A tray's row that's exactly the same as a fragment's tag is left out, and any other clash or mistake refuses the whole tray.
 - An ambiguous fragment's weight goes whole on the line for its set of types, such as "A / B", and is never shared out among them. There, a name that has " / " in it is bracketed, as in "(18 / 31) / 37".
 - A weight is in grams, with at most two decimal places after a point or a comma. It may be 0.
 - A change that can't be saved is undone, on the disk too, and she's told. If the disk fails that as well, she's told that the file may have the change, which lasts until the next save.
 - One run at a time may change a dig. `--totals` can run beside it, and changes nothing.
+- `--totals` prints layer 1.10 and type 3-4 as they are, though a spreadsheet may take them for 1.1 and a date.
 - `--totals` puts a `'` before a name that a spreadsheet would run as a formula, such as the layer "+".
 - The exit code is 1 for a problem with a file or the terminal, 2 for a wrong command line and 130 after Ctrl-C. If `--add` only fails to print, the tray stays queued, and the error says so.

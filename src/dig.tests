@@ -69,6 +69,17 @@ test "what she said about the base stays when the rim goes" {
   expect site.fragments[2].observations == about_base
 }
 
+test "a first no rim leaves an answer from before its column needed one, and that still counts" {
+  source = "Type,Lip\nA,bead\nB,plain"
+  var site = Dig.new(typology_of(source))
+  add_recorded(edit site, tag("a"), [saw("lip", "bead")])
+  site.revise(typology_of(source + "\n(needs),rim"))
+  site.answer(0, has_part("rim", "no"))
+  site.record(0)
+  expect site.fragments[0].observations == [saw("lip", "bead"), has_part("rim", "no")]
+  expect site.fragments[0].status == recorded_as(["A"])
+}
+
 test "saying again that there's no rim keeps an answer from before its column needed one" {
   source = "Type,Lip\nA,bead\nB,plain"
   var site = Dig.new(typology_of(source))

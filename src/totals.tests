@@ -42,6 +42,11 @@ test "two sets of types don't share a line, though their names run together the 
     """
 }
 
+test "names that look like a number or a date are printed as they are" {
+  expect to_csv(by_layer([recorded("1.10", "2", ["3-4"])]))
+    == "layer,status,type,count,grams\n1.10,identified,3-4,1,2.00\n"
+}
+
 test "layers come in natural order, and capitals don't split one" {
   names = ["Pit 10", "10", "pit 9", "9", "PIT 9", "9a", "008"]
   layers = by_layer(names.map(name => recorded(name, "1", [])))
