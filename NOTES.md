@@ -5,7 +5,7 @@
 2. If I get one answer wrong, the right type is still shown, as a match or as one answer away.
 3. I'm asked the question that best divides the remaining types, and never one about a part that the fragment lacks.
 4. A fragment is recorded as exactly the types that fit it, so one that fits several is ambiguous.
-5. Every fragment and every gram is counted exactly once, in its own layer.
+5. Every sherd and every gram is counted exactly once, in its own layer.
 6. Revising the type table requeues every fragment whose matches change, and no other, and keeps my answers.
 7. Work that the screen shows as done is on the disk.
 8. If I answer a new question and press Backspace straight away, the fragment has just the answers that it had before.
@@ -13,6 +13,9 @@
 10. A cell that counts as blank in the (needs) or (question) row gives me just the questions that an empty one would.
 11. While I answer, I can read the whole tag of the fragment in hand, up to 76 columns.
 12. Each fragment's lists of types start at the top.
+13. Splitting and joining never change a layer's count of sherds or its weight, and each is saved whole or not at all.
+14. A join never overrides something that I said I saw.
+15. However I've split and joined a tray's bags, adding that tray again adds nothing.
 
 ## Other rules
 - Every choice in a column is offered, even one that no remaining type has, so that the list doesn't lead her and the keys stay the same.
@@ -36,10 +39,16 @@
 - An answer about a part that no column needs, such as "Has -: no", stays in her list until she takes it back, and holds back no question.
 - A table with a mistake, or with no types or no traits, is refused whole. At `r`, the old one stays in force.
 - A `types.csv` that's a link leading out of the dig's folder is refused.
-- No two fragments in a dig have the same label. A tray's row that's exactly the same as a fragment's tag is left out, and any other clash or mistake refuses the whole tray.
+- A fragment is a bag of 1 to 999999 sherds. A count is in digits alone, and is 1 if it's blank or was never saved. The totals count sherds, but the title bar and messages count bags.
+- A split needs an unused label, leaves at least one sherd, and takes at most the bag's weight. The old bag keeps all else. The new one has its layer and answers, is waiting, stands just before it and comes up at once.
+- A join needs another bag in the same layer, with every answer that the one in hand has, apart from "can't tell". That bag gains the count and the weight, unless a sum would be too large to enter, and keeps all else.
+- In a join, two answers of "none of these" are the same if they rule out the same values, in any order. An answer to a column that has left the table has to be matched too.
+- A label is free again once its bag has been joined to another or removed, so `x` may suggest it.
+- No two fragments in a dig have the same label. A tray's row is left out if it's exactly a bag's tag, count included, or the tag that a bag had just before a split or a join, while any bag that came of that one is in the dig. Any other clash or mistake refuses the whole tray.
+- A bag still counts as having come of another after its tag has been corrected. The tag that a correction replaces isn't remembered.
 - An ambiguous fragment's weight goes whole on the line for its set of types, such as "A / B", and is never shared out among them. There, a name that has " / " in it is bracketed, as in "(18 / 31) / 37".
 - A weight is in grams, with at most two decimal places after a point or a comma. It may be 0.
-- A change that can't be saved is undone, on the disk too, and she's told. If the disk fails that as well, she's told that the file may have the change, which lasts until the next save.
+- A change that can't be saved is undone, on the disk too, and she's told. Its form stays open as she typed it. If the disk fails that as well, she's told that the file may have the change, which lasts until the next save.
 - One run at a time may change a dig. `--totals` can run beside it, and changes nothing.
 - `--totals` prints layer 1.10 and type 3-4 as they are, though a spreadsheet may take them for 1.1 and a date.
 - `--totals` puts a `'` before a name that a spreadsheet would run as a formula, such as the layer "+".
