@@ -317,7 +317,7 @@ pub fn App.start_correcting(edit self) {
 pub fn App.submit_form(edit self) {
   typed = copy @form else return
   {
-    tag = Tag.read(typed.label, typed.layer, typed.grams)
+    tag = Tag.read(typed.label, typed.layer, typed.grams, typed.count)
     if typed.editing is some(index) { @correct(index, tag) } else { @add(tag) }
   } catch mistake {
     @warn("That wasn't done, because {mistake.message}.")

@@ -15,9 +15,15 @@ fn tag_dialog(edit app: App) {
     ui.autofocus(if form.starts_at_grams { "Grams" } else { "Label" })
     if field("Label", edit form.label) { ui.focus("Layer") }
     if field("Layer", edit form.layer) { ui.focus("Grams") }
-    if field("Grams", edit form.grams) {
+    is_entered_at_grams = field("Grams", edit form.grams)
+    is_entered_at_count = field("Count", edit form.count)
+    if is_entered_at_grams or is_entered_at_count {
       app.submit_form()
-      if app.form is some(next) and next.label.is_empty() { ui.focus("Label") }
+      if app.form?.label == "" {
+        ui.focus("Label")
+      } else if app.form?.grams == "" {
+        ui.focus("Grams")
+      }
     }
 
     if ui.is_pressed(:escape) { app.form = none }

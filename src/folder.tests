@@ -10,7 +10,7 @@ fn disk_with_table() -> FakeDisk {
 
 with Fs, Disk, FileInfo, FileControl = disk_with_table()
 
-// Later versions have to read this too.
+// This was saved before bags had counts. Later versions have to read it too.
 const saved_finds = `[{"tag":{"label":"a","layer":"1","grams":2.50},"observations":[`
   + `{"topic":{"feature":"colour"},"answer":{"saw":"red"}},`
   + `{"topic":{"part":"rim"},"answer":{"saw":"no"}},`
@@ -29,7 +29,10 @@ test "a new dig is empty, and what's saved is read back" {
     unglazed,
   ])
   save("dig", site)
-  expect io.read_text("dig/finds.json") == saved_finds
+  expect io.read_text("dig/finds.json") == saved_finds.replace("2.50", `2.50,"count":1`)
+  expect load("dig") == site
+
+  io.save("dig/finds.json", saved_finds)
   expect load("dig") == site
 }
 
@@ -40,7 +43,13 @@ test "a table that was revised between runs requeues too" {
 }
 
 test "a damaged file is refused, and isn't taken for an empty one" {
-  damaged = each("", "[", saved_finds.replace("2.50", "-1"), saved_finds.replace("status", "state"))
+  damaged = each(
+    "",
+    "[",
+    saved_finds.replace("2.50", "-1"),
+    saved_finds.replace("2.50", `2.50,"count":0`),
+    saved_finds.replace("status", "state"),
+  )
   io.save("dig/finds.json", damaged)
   expect load("dig") fails Mistake { .. }
 }

@@ -8,6 +8,7 @@ pub data Form {
   label: Text = "",
   layer: Text = "",
   grams: Text = "",
+  count: Text = "",
   // True if the label and the layer were filled in for her.
   starts_at_grams: Bool = false,
 }
@@ -20,7 +21,13 @@ pub fn Form.following(fragments: [Fragment]) -> Form {
 }
 
 pub fn Form.correcting(index: Size, tag: Tag) -> Form {
-  Form { editing: index, label: tag.label, layer: tag.layer, grams: wording.grams(tag.grams) }
+  Form {
+    editing: index,
+    label: tag.label,
+    layer: tag.layer,
+    grams: wording.grams(tag.grams),
+    count: "{tag.count}",
+  }
 }
 
 // Adds one to the number at the end of the label, if it has one.

@@ -1,4 +1,4 @@
-// One piece of pottery, and how far its identification has got.
+// A bag of one or more sherds, and how far its identification has got.
 import json { Json }
 import unicode
 import ./matching { Observation }
@@ -9,8 +9,11 @@ pub type Name = Text where not it.is_blank(), "can't be blank"
 pub type Hundredths = Decimal(2)
 pub type Grams = Hundredths where 0 <= it
 
-// What's written on the fragment's bag.
-pub data Tag { label: Name, layer: Name, grams: Grams }
+const max_count = 999_999
+pub type Count = Int where 1 <= it <= max_count
+
+// What's written on the bag. Its sherds are weighed together.
+pub data Tag { label: Name, layer: Name, grams: Grams, count: Count = 1 }
 
 // A record names every type that matched: one, several if it's ambiguous, or none. A fragment that
 // was `requeued` remembers the record that it lost.
@@ -22,13 +25,20 @@ pub Fragment is Json { is_saved = true }
 pub fn Fragment.is_queued(self) -> Bool { @status is not :recorded(_) }
 
 // Reads a tag as a person types it.
-pub fn Tag.read(label: Str, layer: Str, weight: Str) -> Tag {
+pub fn Tag.read(label: Str, layer: Str, weight: Str, count: Str = "") -> Tag {
   Tag {
     label: Name.of(Text(unicode.trim(label))) else fail Mistake { message: "the label is blank" },
     layer: Name.of(Text(unicode.trim(layer))) else fail Mistake { message: "the layer is blank" },
     grams: read_grams(unicode.trim(weight))
       else fail Mistake { message: "the weight should be in grams, such as 12 or 0.25" },
+    count: read_count(unicode.trim(count))
+      else fail Mistake { message: "the count should be in digits, from 1 to {max_count}" },
   }
+}
+
+fn read_count(text: Str) -> Count? {
+  if text.is_empty() { return 1 }
+  Count.of(try text.parse_digits(10))
 }
 
 fn read_grams(text: Str) -> Grams? {
@@ -48,4 +58,16 @@ test "a blank name or a doubtful weight is refused" {
   expect Tag.read("A-1", "", "1") fails Mistake { message: "the layer is blank" }
   weight = each("", "-1", "1.005", "1,200", "1.200", "1,2,3", "heavy", "99999999999999999999")
   expect Tag.read("A-1", "104", weight) fails Mistake { .. }
+}
+
+test "a count is in digits, and a blank one is 1" {
+  (typed, count) = each(("", 1), (" ", 1), ("1", 1), (" 18 ", 18), ("007", 7), ("999999", 999999))
+  expect Tag.read("B1", "104", "240", typed).count == count
+}
+
+test "any other count is refused" {
+  typed = each("0", "-1", "+1", "2.5", "2.0", "1,000", "1 0", "1e3", "1000000", "many", "٣")
+  expect Tag.read("B1", "104", "240", typed) fails Mistake {
+    message: "the count should be in digits, from 1 to 999999",
+  }
 }

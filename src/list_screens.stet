@@ -8,6 +8,7 @@ import ./wording
 const fragment_columns = [
   ui.TableColumn { title: "Label", width: :at_most(20) },
   ui.TableColumn { title: "Layer", width: :at_most(16) },
+  ui.TableColumn { title: "Count", width: :fit, align: :right },
   ui.TableColumn { title: "Grams", width: :fit, align: :right },
   ui.TableColumn { title: "Type" },
 ]
@@ -25,7 +26,8 @@ pub fn fragments(edit app: App) {
         match column {
           0 => ui.text(find.tag.label)
           1 => ui.text(find.tag.layer)
-          2 => ui.label(find.tag.grams.text(), align: :right)
+          2 => ui.label("{find.tag.count}", align: :right)
+          3 => ui.label(find.tag.grams.text(), align: :right)
           else => ui.label(wording.status(find.status), style: Style {
             color: if find.is_queued() { :yellow } else { :usual },
           })
@@ -48,9 +50,11 @@ pub fn totals(layers: [Layer]) {
     for line in 0..layer.lines.size { rows.push((at, line)) }
   }
 
+  // A few full bags make a count that needs more than the usual room.
+  count_width = max(7, layers.map(layer => "{layer.total.count}".size).max() else 0)
   ui.panel("Totals by layer", height: :fill, padding: (1, 0), () => {
     ui.row(() => {
-      totals_row("Layer", "Type", "Count", "Grams", Style { bold: true })
+      totals_row("Layer", "Type", "Count", "Grams", count_width, Style { bold: true })
       ui.label(" ")  // The list keeps this column for its scrollbar.
     })
 
@@ -63,24 +67,29 @@ pub fn totals(layers: [Layer]) {
           wording.verdict(line.verdict),
           "{line.tally.count}",
           line.tally.grams(),
+          count_width,
           Style {},
         )
       } else {
-        totals_row(layer.name, "all fragments", "{layer.total.count}", layer.total.grams(), Style {
-          color: :cyan,
-          bold: true,
-        })
+        totals_row(
+          layer.name,
+          "all fragments",
+          "{layer.total.count}",
+          layer.total.grams(),
+          count_width,
+          Style { color: :cyan, bold: true },
+        )
       }
     })
   })
 }
 
 // A long list of types wraps, so that two ambiguous lines can be told apart.
-fn totals_row(layer: Str, kind: Str, count: Str, grams: Str, style: Style) {
+fn totals_row(layer: Str, kind: Str, count: Str, grams: Str, count_width: Size, style: Style) {
   ui.row(gap: 1, style: style, () => {
     ui.text(layer, width: :fixed(12))
     ui.text(kind, width: :fill)
-    ui.label(count, align: :right, width: :fixed(7))
+    ui.label(count, align: :right, width: :fixed(count_width))
     ui.label(grams, align: :right, width: :fixed(12))
   })
 }

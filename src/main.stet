@@ -16,7 +16,7 @@ import ./view
 // Identifies pottery fragments. FOLDER holds the type table, types.csv, and the results.
 data Options {
   folder: cli.File,
-  add: cli.File?,  // queue the fragments in a CSV file with the columns label, layer and grams
+  add: cli.File?,  // queue the bags in a CSV file of label, layer, grams and an optional count
   totals: Bool,    // print the counts and weights for each layer, as CSV
 } where add is none or not totals, "choose --add or --totals"
 

@@ -446,3 +446,44 @@ test "an answer that wasn't saved leaves the matches scrolled, and one that was 
   expect refused.contains("That wasn't done") and not refused.contains("T10")
   expect desk.press("1").contains("T10")
 }
+
+const bag_table = "Type,Colour,Lip\n(needs),,rim\nA,red,bead\nB,red,plain\nC,grey,bead"
+const bag_tray = "label,layer,grams,count\nB1,104,240,18\nS1,104,5.5,\nS2,109,7,1"
+
+fn with_bag_table(scene: fn()) {
+  scenarios.run(main, autostart: false, files: [("dig/types.csv", bag_table)], scene)
+}
+
+fn add_bags(text: Str = bag_tray) -> ignorable CommandResult {
+  write_file("tray.csv", text)
+  run_command("dig --add tray.csv")
+}
+
+fn expect_totals(lines: [Str]) {
+  expect run_command("dig --totals").stdout
+    == totals_header + lines.map(line => "{line}\n").join("")
+}
+
+test "a tray's bags are totalled by the sherd, and queued by the bag" with scenarios {
+  with_bag_table(() => {
+    expect add_bags() == CommandResult { stdout: "Queued 3 fragments.\n" }
+    expect_totals(["104,waiting,,19,245.50", "109,waiting,,1,7.00"])
+    process = open_dig()
+    press(process, "", "3 waiting")
+    press(process, "", "B1, layer 104, 18 sherds, 240 g")
+    press(process, "s", "S1, layer 104, 5.5 g")
+    quit(process)
+  })
+}
+
+test "a bad count refuses the tray" with scenarios {
+  count = each("0", "-1", "2.5", `"1,000"`, "1000000", "many")
+  with_bag_table(() => {
+    expect add_bags(bag_tray.replace("18", count)) == CommandResult {
+      exit_code: 1,
+      stderr: "potsherd: tray.csv: row 2: the count should be in digits, from 1 to 999999\n",
+    }
+
+    expect_totals([])
+  })
+}

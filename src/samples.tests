@@ -33,8 +33,8 @@ pub fn has_part(part: Str, yes_or_no: Str) -> Observation {
   Observation { topic: :part(part), answer: :saw(yes_or_no) }
 }
 
-pub fn tag(label: Str, layer: Str = "1", grams: Str = "10") -> Tag {
-  Tag.read(label, layer, grams) catch e { panic("the test's tag is wrong: {e}") }
+pub fn tag(label: Str, layer: Str = "1", grams: Str = "10", count: Int = 1) -> Tag {
+  Tag.read(label, layer, grams, "{count}") catch e { panic("the test's tag is wrong: {e}") }
 }
 
 // Adds a fragment with these answers, and records it.

@@ -43,7 +43,8 @@ pub fn verdict_of(status: Status) -> Verdict {
   }
 }
 
-// The weight is in hundredths of a gram, and is wide enough for any number of any weights.
+// The count is of sherds. The weight is in hundredths of a gram, and is wide enough for any number
+// of any weights.
 pub data Tally { count: Size = 0, weight: i128 = 0 }
 
 pub fn Tally.grams(self) -> Text { "{@weight / 100}.{Int(@weight % 100).zero_pad(2)}" }
@@ -51,16 +52,20 @@ pub fn Tally.grams(self) -> Text { "{@weight / 100}.{Int(@weight % 100).zero_pad
 pub data Line { verdict: Verdict, tally: Tally }
 pub data Layer { name: Text, lines: List<Line>, total: Tally }
 
+spec fn sherds_in(fragments: [Fragment]) -> Int { fragments.sum(find => find.tag.count) }
 spec fn weight_of(fragments: [Fragment]) -> Int { fragments.sum(find => find.tag.grams.units) }
 
 fn tally_of(fragments: [Fragment]) -> Tally {
   claim is_tally_of(result, fragments)
 
-  Tally { count: fragments.size, weight: fragments.sum(find => i128(find.tag.grams.units)) }
+  Tally {
+    count: fragments.sum(find => find.tag.count),
+    weight: fragments.sum(find => i128(find.tag.grams.units)),
+  }
 }
 
 spec fn is_tally_of(tally: Tally, fragments: [Fragment]) -> Bool {
-  tally.count == fragments.size and tally.weight == weight_of(fragments)
+  tally.count == sherds_in(fragments) and tally.weight == weight_of(fragments)
 }
 
 spec fn adds_up_to(lines: [Line], total: Tally) -> Bool {
@@ -95,7 +100,7 @@ fn layer_of(fragments: [Fragment]) -> Layer {
 
   var tallies = Map<Verdict, Tally>()
   for at, find in fragments {
-    invariant tallies.values().sum(tally => tally.count) == at
+    invariant tallies.values().sum(tally => tally.count) == sherds_in(fragments[..at])
     invariant tallies.values().sum(tally => tally.weight) == weight_of(fragments[..at])
     invariant every done in fragments[..at] { tallies.has(verdict_of(done.status)) }
     invariant every verdict: Verdict {
@@ -103,12 +108,12 @@ fn layer_of(fragments: [Fragment]) -> Layer {
     }
 
     edit tally = tallies.get_or_insert(verdict_of(find.status), Tally {})
-    tally.count += 1
+    tally.count += find.tag.count
     tally.weight += i128(find.tag.grams.units)
   }
 
   var lines = tallies.map((verdict, tally) => Line { verdict, tally })
-  prove lines.sum(line => line.tally.count) == fragments.size
+  prove lines.sum(line => line.tally.count) == sherds_in(fragments)
   prove lines.sum(line => line.tally.weight) == weight_of(fragments)
   prove every line in lines {
     is_tally_of(line.tally, with_verdict(fragments, line.verdict))
@@ -119,10 +124,10 @@ fn layer_of(fragments: [Fragment]) -> Layer {
 }
 
 pub fn by_layer(fragments: [Fragment]) -> List<Layer> {
-  // **Counted once.** Each layer's lines add up to its total, and the totals to the fragments,
+  // **Counted once.** Each layer's lines add up to its total, and the totals to the sherds,
   // however many of those are ambiguous.
   claim every layer in result { adds_up_to(layer.lines, layer.total) }
-  claim result.sum(layer => layer.total.count) == fragments.size
+  claim result.sum(layer => layer.total.count) == sherds_in(fragments)
   claim result.sum(layer => layer.total.weight) == weight_of(fragments)
 
   // **In its own layer.** A layer counts just its own fragments, and every fragment has a layer.
@@ -132,7 +137,7 @@ pub fn by_layer(fragments: [Fragment]) -> List<Layer> {
   }
 
   groups = fragments.group_by(find => name_key(find.tag.layer))
-  proof sum_by_groups(fragments, find => name_key(find.tag.layer), groups, _ => 1)
+  proof sum_by_groups(fragments, find => name_key(find.tag.layer), groups, find => find.tag.count)
   proof sum_by_groups(
     fragments,
     find => name_key(find.tag.layer),
@@ -145,10 +150,7 @@ pub fn by_layer(fragments: [Fragment]) -> List<Layer> {
   }
 
   var layers = groups.map((_, group) => layer_of(group))
-  prove layers.sum(layer => layer.total.count) == groups.entry_list().sum(entry => entry.value.size)
-  prove groups.entry_list().sum(entry => entry.value.size)
-    == groups.entry_list().sum(entry => entry.value.sum(_ => 1))
-  prove layers.sum(layer => layer.total.count) == fragments.size
+  prove layers.sum(layer => layer.total.count) == sherds_in(fragments)
   prove layers.sum(layer => layer.total.weight) == weight_of(fragments)
   prove every layer in layers { is_layer_of(layer, in_layer(fragments, layer.name)) }
   prove every find in fragments {

@@ -1,7 +1,8 @@
+import ./fragment { Count }
 import ./samples { tag }
 
-fn recorded(layer: Str, grams: Str, take names: List<Text>) -> Fragment {
-  Fragment { tag: tag("x", layer, grams), status: :recorded(Set.of(names)) }
+fn recorded(layer: Str, grams: Str, take names: List<Text>, count: Int = 1) -> Fragment {
+  Fragment { tag: tag("x", layer, grams, count), status: :recorded(Set.of(names)) }
 }
 
 test "an ambiguous fragment is weighed once, on a line of its own" {
@@ -61,21 +62,28 @@ test "the largest weights add up exactly" {
 
 type Letter = a | b | c
 
-test "each line agrees with a count by hand" (finds: List<(Letter, List<Letter>, u16)>) {
+test "each line agrees with a count by hand" (finds: List<(Letter, List<Letter>, u16, Count)>) {
   layers = by_layer(
     finds.map(
-      ((layer, types, grams)) => recorded(layer.name, "{grams}", types.map(pot => Text(pot.name)))
+      ((layer, types, grams, count)) => recorded(
+        layer.name,
+        "{grams}",
+        types.map(pot => Text(pot.name)),
+        count,
+      )
     )
   )
-  expect layers.sum(layer => layer.lines.sum(line => line.tally.count)) == finds.size
+  expect layers.sum(layer => layer.lines.sum(line => line.tally.count)) == finds.sum(find => find.3)
   for layer in layers {
     for line in layer.lines {
       counted = finds.filter(
-        ((home, types, _)) => home.name == layer.name
+        ((home, types, _, _)) => home.name == layer.name
           and Letter.all.all(pot => types.has(pot) == line.verdict.type_names().contains(pot.name))
       )
-      expect line.tally
-        == Tally { count: counted.size, weight: counted.sum(find => i128(find.2) * 100) }
+      expect line.tally == Tally {
+        count: counted.sum(find => find.3),
+        weight: counted.sum(find => i128(find.2) * 100),
+      }
     }
   }
 }

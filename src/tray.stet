@@ -3,24 +3,31 @@ import unicode { name_key }
 import ./fragment { Fragment, Tag }
 import ./sheet { Row }
 
-// Other columns are ignored.
+// The count's column is optional, and other columns are ignored.
 pub fn read(text: Str) -> List<Tag> {
   source = sheet.read(text)
   label = find_column(source.header, "label")
   layer = find_column(source.header, "layer")
   grams = find_column(source.header, "grams")
-  source.rows.map(row => Tag.read(row.cells[label], row.cells[layer], row.cells[grams]) catch e {
-    fail row.mistake(e.message)
+  count = find_optional_column(source.header, "count")
+  source.rows.map(row => {
+    sherds = if count is some(at) { row.cells[at][..] } else { "" }
+    Tag.read(row.cells[label], row.cells[layer], row.cells[grams], sherds) catch e {
+      fail row.mistake(e.message)
+    }
   })
 }
 
 fn find_column(header: Row, name: Str) -> Size {
+  find_optional_column(header, name) else fail header.mistake("there's no column called {name}")
+}
+
+fn find_optional_column(header: Row, name: Str) -> Size? {
   if header.cells.count(cell => name_key(cell) == name) > 1 {
     fail header.mistake("there are two columns called {name}")
   }
 
   header.cells.find_where(cell => name_key(cell) == name)
-    else fail header.mistake("there's no column called {name}")
 }
 
 // Leaves out the tags that the dig already has, so that adding a tray again counts nothing twice.

@@ -16,3 +16,11 @@ test "a mistake in a tray is reported with its row" {
     message: "row 3: the layer is blank",
   }
 }
+
+test "a tray may have one column of counts" {
+  expect read("Count,label,layer,grams\n18,B1,104,240\n,S1,104,5.5")
+    == [tag("B1", "104", "240", 18), tag("S1", "104", "5.5", 1)]
+  expect read("label,layer,grams,count,COUNT") fails Mistake {
+    message: "row 1: there are two columns called count",
+  }
+}

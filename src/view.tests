@@ -40,6 +40,7 @@ const down = "\x1b[B"
 const end = "\x1b[F"
 const escape = "\x1b"
 const backspace = "\x7f"
+const clear = "\x15"  // Ctrl-U
 
 fn shows(screen: Str, parts: [Str]) -> Bool { parts.all(part => screen.contains(part)) }
 
@@ -130,9 +131,9 @@ test "the list shows every fragment, and opens one that's recorded" {
   var desk = desk_with(["A-1", "A-2", "A-3"])
   rows = rows_of(desk.press("2\r12?\rf"))
   expect rows[3..6] == [
-    "A-1 104 12.50 Greyware",
-    "A-2 104 12.50 ambiguous: Oxford / Samian",
-    "A-3 104 12.50 waiting",
+    "A-1 104 1 12.50 Greyware",
+    "A-2 104 1 12.50 ambiguous: Oxford / Samian",
+    "A-3 104 1 12.50 waiting",
   ]
   expect shows(desk.press("{up}\r"), ["A-2, layer 104", "That's how it's recorded."])
   expect shows(desk.press("a2\r"), ["Recorded A-2.", "A-3, layer 104"])
@@ -181,7 +182,7 @@ test "a bad weight or a label that's taken stays in the form" {
 test "correcting a tag keeps the fragment's record" {
   var desk = desk_with(["A-1"])
   rows = rows_of(desk.press("2\rfeb\r{backspace}9\r5\r"))
-  expect rows[3] == "A-1b 109 12.55 Greyware"
+  expect rows[3] == "A-1b 109 1 12.55 Greyware"
 }
 
 test "a fragment is removed only after y, and the one in hand stays in hand" {
@@ -704,4 +705,41 @@ test "the lists are at the top when she comes back from another screen, however 
   desk.press("\t{end}")
   if is_burst { desk.session.send_keys(away) } else { desk.press(away) }
   expect tops(desk.press("i")) == ["T01", ""]
+}
+
+test "the list shows each count, and the totals show every digit of a large one" {
+  var desk = desk_with_tags(List.filled_by(101, at => tag("B{at}", "104", "1", 999999)))
+  expect rows_of(desk.press("f"))[2..4]
+    == ["Label Layer Count Grams Type", "B0 104 999999 1.00 waiting ┃"]
+  expect rows_of(desk.press("t"))[3..5]
+    == ["104 all fragments 100999899 101.00", "waiting 100999899 101.00"]
+}
+
+test "Enter in Count accepts a bag, and the next one starts at Grams with no count" {
+  var desk = desk_with_tags([tag("F1")])
+  desk.press("n4\r30\t6\r2\r")
+  expect desk.tags()[1..] == [tag("F2", "1", "4"), tag("F3", "1", "30", 6), tag("F4", "1", "2")]
+}
+
+test "after Enter in Count, a label with no number has to be typed again" {
+  var desk = desk_with([])
+  desk.press("nrim\r7\r1\t3\rbase\r\r2\r")
+  expect desk.tags() == [tag("rim", "7", "1", 3), tag("base", "7", "2")]
+}
+
+test "a bad count stays in the form, with the focus" {
+  var desk = desk_with(["A-1"])
+  opening = each("n5\t", "fe\t\t\t\x7f")
+  expect shows(desk.press("{opening}6x\r"), ["the count should be in digits", "Count  6x"])
+  expect desk.app.version == 0
+  desk.press("{backspace}\r")
+  expect desk.tags().last()?.count == 6
+}
+
+test "correcting a tag keeps its count, unless she changes that" {
+  var desk = desk_with_tags([tag("B1", "104", "240", 18)])
+  desk.press("feb\r\r\r")
+  expect desk.tags() == [tag("B1b", "104", "240", 18)]
+  desk.press("e\t\t\t{clear}\r")
+  expect desk.tags() == [tag("B1b", "104", "240", 1)]
 }

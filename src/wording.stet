@@ -7,7 +7,10 @@ import ./typology { PotType, Topic, Typology }
 
 pub fn grams(weight: Grams) -> Text { weight.text().without_trailing_zeros() }
 
-pub fn tag(of: Tag) -> Text { "{of.label}, layer {of.layer}, {grams(of.grams)} g" }
+pub fn tag(of: Tag) -> Text {
+  sherds = if of.count == 1 { "" } else { "{of.count} sherds, " }
+  "{of.label}, layer {of.layer}, {sherds}{grams(of.grams)} g"
+}
 
 pub fn verdict(of: Verdict) -> Text {
   match of.kind {
