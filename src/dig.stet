@@ -1,6 +1,6 @@
 // The type table and every fragment. All changes to them go through here.
 import unicode { name_key }
-import ./fragment { Fragment, Tag }
+import ./fragment { Count, Fragment, Grams, Name, Tag }
 import ./matching { Observation, fits, match_names }
 import ./sheet { Mistake }
 import ./typology { PotType, Topic, Typology }
@@ -100,6 +100,27 @@ pub fn Dig.remove(edit self, index: Size) {
     and identical(@fragments, (old @fragments).without(index))
 
   @fragments.remove(index)
+}
+
+// Takes some sherds out of a bag, and puts them in a new one just before it.
+pub fn Dig.split(edit self, index: Size, label: Name, count: Count, grams: Grams) {
+  require index < @fragments.size
+
+  bag = copy @fragments[index]
+  check_distinct(@fragments.map(find => find.tag.label[..]) + [label[..]])
+  if count >= bag.tag.count {
+    fail Mistake { message: "at least one sherd has to stay in the bag" }
+  }
+
+  if grams > bag.tag.grams {
+    fail Mistake { message: "the weight is more than the bag's" }
+  }
+
+  former_tags = bag.all_tags()
+  left = Tag { ..bag.tag, count: bag.tag.count - count, grams: bag.tag.grams - grams }
+  taken = Tag { label, layer: bag.tag.layer, grams, count }
+  @fragments[index] = Fragment { ..bag, tag: left, former_tags }
+  @fragments.insert(index, Fragment { tag: taken, observations: bag.observations, former_tags })
 }
 
 // Adds an answer, or replaces the earlier one to that question.

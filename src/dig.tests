@@ -1,5 +1,6 @@
 import ./fragment { Status }
 import ./samples { add_recorded, cant_tell, has_part, sample_table, saw, tag, typology_of }
+import ./tray
 
 fn sample_dig() -> Dig { Dig.new(typology_of(sample_table)) }
 
@@ -149,4 +150,37 @@ test "a requeued fragment keeps its answers and its old record, until it's recor
 test "saved fragments that share a label are refused" {
   twins = [Fragment { tag: tag("a") }, Fragment { tag: tag("A") }]
   expect Dig.restore(typology_of(sample_table), twins) fails Mistake { .. }
+}
+
+test "a split leaves the old bag its record, and queues the new one before it with its answers" {
+  var site = sample_dig()
+  add_recorded(edit site, tag("a", "7", "10", 5), [saw("temper", "sand")])
+  site.split(0, "b", 4, 2.5)
+  expect site.fragments.map(find => find.tag) == [tag("b", "7", "2.5", 4), tag("a", "7", "7.5")]
+  expect site.fragments.map(find => find.status) == [:waiting, recorded_as(["Greyware"])]
+  expect site.fragments.all(find => find.observations == [saw("temper", "sand")])
+}
+
+test "a split needs a free label, a sherd to leave and the weight to take" {
+  var site = sample_dig()
+  site.add([tag("a", "1", "10", 5), tag("b")])
+  before = copy site
+  expect site.split(0, each("A", "B"), 1, 1) fails Mistake { .. }
+  expect site.split(0, "c", each(5, 6), 1) fails Mistake { .. }
+  expect site.split(0, "c", 1, 10.01) fails Mistake { .. }
+  expect site == before
+  expect site.split(0, "c", 1, 0) succeeds
+  expect site.split(1, "d", 1, 10) succeeds
+}
+
+test "a split bag's row is left out of a tray until both halves have gone" {
+  rows = [tag("a", "1", "10", 5)]
+  var site = sample_dig()
+  site.add(rows)
+  site.split(0, "b", 2, 4)
+  site.remove(each(0, 1))
+  site.retag(0, tag("corrected"))
+  expect tray.new_tags(rows, site.fragments).is_empty()
+  site.remove(0)
+  expect tray.new_tags(rows, site.fragments) == rows
 }

@@ -29,7 +29,9 @@ test "a new dig is empty, and what's saved is read back" {
     unglazed,
   ])
   save("dig", site)
-  expect io.read_text("dig/finds.json") == saved_finds.replace("2.50", `2.50,"count":1`)
+  expect io.read_text("dig/finds.json") == saved_finds
+    .replace("2.50", `2.50,"count":1`)
+    .replace(`"Oxford"]}`, `"Oxford"]},"former_tags":[]`)
   expect load("dig") == site
 
   io.save("dig/finds.json", saved_finds)

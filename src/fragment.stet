@@ -19,10 +19,20 @@ pub data Tag { label: Name, layer: Name, grams: Grams, count: Count = 1 }
 // was `requeued` remembers the record that it lost.
 pub type Status = waiting | recorded(Set<Text>) | requeued(Set<Text>)
 
-pub data Fragment { tag: Tag, observations: List<Observation> = [], status: Status = :waiting }
+pub data Fragment {
+  tag: Tag,
+  observations: List<Observation> = [],
+  status: Status = :waiting,
+  // The tags that this bag, and every bag that it came of, had just before a split or a join.
+  former_tags: Set<Tag> = Set(),
+}
+
 pub Fragment is Json { is_saved = true }
 
 pub fn Fragment.is_queued(self) -> Bool { @status is not :recorded(_) }
+
+// A bag that comes of this one takes these as its former tags.
+pub fn Fragment.all_tags(self) -> Set<Tag> { @former_tags.union(Set.of([@tag])) }
 
 // Reads a tag as a person types it.
 pub fn Tag.read(label: Str, layer: Str, weight: Str, count: Str = "") -> Tag {

@@ -30,8 +30,10 @@ fn find_optional_column(header: Row, name: Str) -> Size? {
   header.cells.find_where(cell => name_key(cell) == name)
 }
 
-// Leaves out the tags that the dig already has, so that adding a tray again counts nothing twice.
+// Leaves out the tags that the dig already has, or had before a split or a join, so that adding a
+// tray again counts nothing twice.
 pub fn new_tags(tags: [Tag], fragments: [Fragment]) -> List<Tag> {
-  known = Set.of(fragments.map(find => copy find.tag))
+  var known = Set.of(fragments.map(find => copy find.tag))
+  for find in fragments { known.add_all(find.former_tags) }
   tags.filter(tag => not known.has(tag))
 }
