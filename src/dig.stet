@@ -123,6 +123,49 @@ pub fn Dig.split(edit self, index: Size, label: Name, count: Count, grams: Grams
   @fragments.insert(index, Fragment { tag: taken, observations: bag.observations, former_tags })
 }
 
+// Tips the bag at `from` into the one at `into`.
+pub fn Dig.join(edit self, from: Size, into: Size) {
+  require from < @fragments.size and into < @fragments.size
+
+  if from == into { fail Mistake { message: "a bag can't be joined to itself" } }
+  @fragments[into] = joined(@fragments[from], @fragments[into])
+  @fragments.remove(from)
+}
+
+fn joined(tipped: Fragment, bag: Fragment) -> Fragment {
+  if name_key(tipped.tag.layer) != name_key(bag.tag.layer) {
+    fail Mistake { message: "{bag.tag.label} is in another layer" }
+  }
+
+  if not tipped.observations.all(made => is_matched(made, bag.observations)) {
+    fail Mistake { message: "{bag.tag.label} doesn't have all of this bag's answers" }
+  }
+
+  count = Count.of(bag.tag.count + tipped.tag.count)
+    else fail Mistake { message: "the count would be too large" }
+  grams = bag.tag.grams.checked_add(tipped.tag.grams)
+    else fail Mistake { message: "the weight would be too large" }
+  Fragment {
+    ..bag,
+    tag: Tag { ..bag.tag, count, grams },
+    former_tags: bag.all_tags().union(tipped.all_tags()),
+  }
+}
+
+// True if `others` has this answer, or doesn't need to.
+fn is_matched(made: Observation, others: [Observation]) -> Bool {
+  match made.answer {
+    :cant_tell => true
+    :saw(_) => others.has(made)
+    // These are in the table's order, and its rows may have been moved between the two answers.
+    :none_of(offered) => others.any(other => {
+      other.topic == made.topic
+        and other.answer is :none_of(values)
+        and Set.of(values) == Set.of(offered)
+    })
+  }
+}
+
 // Adds an answer, or replaces the earlier one to that question.
 pub fn Dig.answer(edit self, index: Size, observation: Observation) {
   require index < @fragments.size

@@ -184,3 +184,66 @@ test "a split bag's row is left out of a tray until both halves have gone" {
   site.remove(0)
   expect tray.new_tags(rows, site.fragments) == rows
 }
+
+test "a join adds the count and the weight to the other bag, which keeps all else" {
+  var site = sample_dig()
+  site.add([tag("a", "PIT 9", "0.25", 2)])
+  add_recorded(edit site, tag("b", "pit 9", "10", 5), [saw("temper", "sand")])
+  site.add([tag("c", "Pit 9", "1")])
+  rows = site.fragments.map(find => copy find.tag)
+  site.join(2, 1)
+  site.join(0, 1)
+  expect site.fragments.map(find => find.tag) == [tag("b", "pit 9", "11.25", 8)]
+  expect site.fragments[0].status == recorded_as(["Greyware"])
+  expect site.fragments[0].observations == [saw("temper", "sand")]
+  expect tray.new_tags(rows + [tag("b", "pit 9", "11", 6)], site.fragments).is_empty()
+}
+
+test "a join needs another bag in the layer, and sums that could be entered" {
+  var site = sample_dig()
+  site.add([
+    tag("a", "1", "0.02", 2),
+    tag("elsewhere", "2"),
+    tag("full", "1", "1", 999998),
+    tag("heavy", "1", "92233720368547758.06"),
+    tag("roomy", "1", "92233720368547758.05", 999997),
+  ])
+  before = copy site
+  expect site.join(0, 0) fails Mistake { message: "a bag can't be joined to itself" }
+  expect site.join(0, 1) fails Mistake { message: "elsewhere is in another layer" }
+  expect site.join(0, 2) fails Mistake { message: "the count would be too large" }
+  expect site.join(0, 3) fails Mistake { message: "the weight would be too large" }
+  expect site == before
+  site.join(0, 4)
+  expect site.fragments[3].tag == tag("roomy", "1", "92233720368547758.07", 999999)
+}
+
+fn can_join(in_hand: [Observation], other: [Observation]) -> Bool {
+  var site = sample_dig()
+  add_recorded(edit site, tag("a"), in_hand)
+  add_recorded(edit site, tag("b"), other)
+  site.join(0, 1) catch _ { return false }
+  true
+}
+
+test "the other bag needs every answer but a can't tell, in any order" {
+  (red, fine) = (saw("colour", "red"), saw("temper", "fine"))
+  expect can_join([red, fine], [fine, red]) and can_join([red], [fine, red])
+  expect can_join([cant_tell("colour")], []) and can_join([cant_tell("colour")], [red])
+  expect not can_join([red, fine], [red])
+  expect not can_join([red], [each(saw("colour", "grey"), cant_tell("colour"), saw("slip", "red"))])
+  expect not can_join([has_part("rim", "no")], [has_part("rim", "yes")])
+  expect not can_join([each(has_part("rim", "no"), saw("not in the table", "x"))], [])
+}
+
+fn none_of(feature: Str, take values: List<Text>) -> Observation {
+  Observation { topic: :feature(feature), answer: :none_of(values) }
+}
+
+test "none of these is the same answer if it rules out the same values" {
+  made = none_of("colour", ["red", "grey"])
+  expect can_join([made], [none_of("colour", ["grey", "red"])])
+  expect not can_join([made], [none_of("colour", ["red"])])
+  expect not can_join([made], [none_of("colour", ["red", "grey", "buff"])])
+  expect not can_join([made], [none_of("slip", ["red", "grey"])])
+}
