@@ -313,12 +313,21 @@ pub fn App.start_correcting(edit self) {
   @form = Form.correcting(@selected_fragment, @site.fragments[@selected_fragment].tag)
 }
 
+pub fn App.start_splitting(edit self) {
+  index = @in_hand else return
+  if @site.fragments[index].tag.count == 1 { return @warn("A single sherd can't be split.") }
+  @form = Form.splitting(index, @site.fragments)
+}
+
 // A form that has a mistake stays as it was typed.
 pub fn App.submit_form(edit self) {
   typed = copy @form else return
   {
-    tag = Tag.read(typed.label, typed.layer, typed.grams, typed.count)
-    if typed.editing is some(index) { @correct(index, tag) } else { @add(tag) }
+    match typed.purpose {
+      :adding => @add(typed.tag())
+      :correcting(index) => @correct(index, typed.tag())
+      :splitting(index) => @split(index, typed.tag())
+    }
   } catch mistake {
     @warn("That wasn't done, because {mistake.message}.")
   }
@@ -344,6 +353,13 @@ fn App.add(edit self, tag: Tag) {
   @inform("Queued {tag.label}.")
   @start_adding()
   if @in_hand is none { @skip() }
+}
+
+fn App.split(edit self, index: Size, taken: Tag) {
+  @change((edit site) => site.split(index, taken.label, taken.count, taken.grams))
+  @form = none
+  @inform("Split off {taken.label}.")
+  @pick_up(index)
 }
 
 pub fn App.remove_selected(edit self) {

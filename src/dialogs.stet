@@ -1,16 +1,21 @@
-// The dialogs in which a fragment is entered, corrected or removed.
+// The dialogs in which a fragment is entered, corrected, split or removed.
 import extra/term_ui as ui
 import ./app { App }
 import ./wording
 
 pub fn show(edit app: App) {
-  if app.form is not none { tag_dialog(edit app) }
+  match copy app.form?.purpose {
+    some(:adding) => tag_dialog(edit app, "New fragment")
+    some(:correcting(_)) => tag_dialog(edit app, "Correct the tag")
+    some(:splitting(_)) => split_dialog(edit app)
+    none => {}
+  }
+
   if app.is_confirming_removal { removal_dialog(edit app) }
 }
 
-fn tag_dialog(edit app: App) {
-  is_new = app.form?.editing is none
-  ui.dialog("tag", if is_new { "New fragment" } else { "Correct the tag" }, () => {
+fn tag_dialog(edit app: App, title: Str) {
+  ui.dialog("tag", title, () => {
     edit form = app.form else return
     ui.autofocus(if form.starts_at_grams { "Grams" } else { "Label" })
     if field("Label", edit form.label) { ui.focus("Layer") }
@@ -26,10 +31,25 @@ fn tag_dialog(edit app: App) {
       }
     }
 
-    if ui.is_pressed(:escape) { app.form = none }
-    ui.label("")
-    ui.label("enter accept  tab next field  esc close", style: ui.theme().muted)
+    form_footer(edit app)
   })
+}
+
+fn split_dialog(edit app: App) {
+  ui.dialog("split", "What are you taking out?", () => {
+    edit form = app.form else return
+    ui.autofocus("Count")
+    if field("Label", edit form.label) { ui.focus("Count") }
+    if field("Count", edit form.count) { ui.focus("Grams") }
+    if field("Grams", edit form.grams) { app.submit_form() }
+    form_footer(edit app)
+  })
+}
+
+fn form_footer(edit app: App) {
+  if ui.is_pressed(:escape) { app.form = none }
+  ui.label("")
+  ui.label("enter accept  tab next field  esc close", style: ui.theme().muted)
 }
 
 // Returns true when Enter is pressed in the field.

@@ -1,10 +1,13 @@
-// A fragment's tag while it's being typed.
+// A fragment's tag, or a part of one, while it's being typed.
+import unicode { name_key }
 import ./fragment { Fragment, Tag }
 import ./wording
 
+// Each number is the index of the fragment that the form is about.
+pub type Purpose = adding | correcting(Size) | splitting(Size)
+
 pub data Form {
-  // The index of the fragment that's being corrected, or none for a new one.
-  editing: Size? = none,
+  purpose: Purpose = :adding,
   label: Text = "",
   layer: Text = "",
   grams: Text = "",
@@ -12,6 +15,8 @@ pub data Form {
   // True if the label and the layer were filled in for her.
   starts_at_grams: Bool = false,
 }
+
+pub fn Form.tag(self) -> Tag { Tag.read(@label, @layer, @grams, @count) }
 
 // A tray is usually all from one layer, with labels that count up.
 pub fn Form.following(fragments: [Fragment]) -> Form {
@@ -22,12 +27,22 @@ pub fn Form.following(fragments: [Fragment]) -> Form {
 
 pub fn Form.correcting(index: Size, tag: Tag) -> Form {
   Form {
-    editing: index,
+    purpose: :correcting(index),
     label: tag.label,
     layer: tag.layer,
     grams: wording.grams(tag.grams),
     count: "{tag.count}",
   }
+}
+
+pub fn Form.splitting(index: Size, fragments: [Fragment]) -> Form {
+  require index < fragments.size
+
+  bag = fragments[index].tag
+  used = Set.of(fragments.map(find => name_key(find.tag.label)))
+  var number = 2
+  while used.has(name_key("{bag.label}/{number}")) { number += 1 }
+  Form { purpose: :splitting(index), label: "{bag.label}/{number}", layer: bag.layer }
 }
 
 // Adds one to the number at the end of the label, if it has one.

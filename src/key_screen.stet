@@ -58,10 +58,11 @@ pub fn show(edit app: App) {
     })
   })
 
-  shortcuts(edit app, has_answers: not find.observations.is_empty())
+  shortcuts(edit app, find)
 }
 
-fn shortcuts(edit app: App, has_answers: Bool) {
+fn shortcuts(edit app: App, find: Fragment) {
+  has_answers = not find.observations.is_empty()
   if app.can_record() and ui.is_pressed(:enter, help: "record") { app.record() }
   if app.prompt is none and ui.is_pressed(:char('c'), help: "check") { app.check() }
   is_optional = app.prompt is some(prompt) and prompt.reason is not :needed
@@ -69,6 +70,10 @@ fn shortcuts(edit app: App, has_answers: Bool) {
   if has_answers and ui.is_pressed(:char('a'), help: "ask again") { app.look_again() }
   if has_answers and ui.is_pressed(:backspace, help: "take back") { app.take_back() }
   if ui.is_pressed(:char('s'), help: "skip") { app.skip() }
+
+  // A single sherd has no hint, but the key still says why it can't be split.
+  split_help = if find.tag.count > 1 { "split" } else { "" }
+  if ui.is_pressed(:char('x'), help: split_help) { app.start_splitting() }
 }
 
 fn question(edit app: App, prompt: Prompt) {

@@ -7,7 +7,7 @@ import server/scenarios {
 }
 import system { FakeDisk }
 import ./fragment { Fragment }
-import ./samples { demo_table, sample_table }
+import ./samples { bag_table, demo_table, sample_table }
 
 const two_finds = `[{"tag":{"label":"A-1","layer":"1","grams":10}},`
   + `{"tag":{"label":"A-2","layer":"1","grams":2.5}}]`
@@ -447,7 +447,6 @@ test "an answer that wasn't saved leaves the matches scrolled, and one that was 
   expect desk.press("1").contains("T10")
 }
 
-const bag_table = "Type,Colour,Lip\n(needs),,rim\nA,red,bead\nB,red,plain\nC,grey,bead"
 const bag_tray = "label,layer,grams,count\nB1,104,240,18\nS1,104,5.5,\nS2,109,7,1"
 
 fn with_bag_table(scene: fn()) {

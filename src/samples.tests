@@ -13,6 +13,8 @@ pub const sample_table = """
   Shelly,grey,shell,?
   """
 
+pub const bag_table = "Type,Colour,Lip\n(needs),,rim\nA,red,bead\nB,red,plain\nC,grey,bead"
+
 const demo_types: [u8] = embed "../demo/types.csv"
 
 pub fn demo_table() -> Text { demo_types.utf8() else panic("the demo's table is UTF-8") }

@@ -28,20 +28,19 @@ pub fn show(edit app: App, read_types: fn() -> Typology fails Mistake) {
   }
 
   notice_line(app)
-  ui.row(gap: 2, () => {
-    ui.key_help()
-    if app.screen is :key and app.in_hand is not none {
-      ui.label("tab next list", style: Style { dim: true })
-    }
-  })
 
+  // While she's identifying, each of these two rows can take all of 80 columns.
+  ui.key_help()
   ui.row(gap: 2, () => {
     if menu_item('i', "identify", app.screen is :key) { app.show_key() }
     if menu_item('f', "fragments", app.screen is :fragments) { app.show_fragments() }
     if menu_item('t', "totals", app.screen is :totals(_)) { app.show_totals() }
-    if menu_item('n', "new fragment") { app.start_adding() }
+    if menu_item('n', "new") { app.start_adding() }
     if menu_item('r', "reload types") { reload_types(edit app, read_types) }
     if menu_item('q', "quit") { ui.quit() }
+    if app.screen is :key and app.in_hand is not none {
+      ui.label("tab next list", style: Style { dim: true })
+    }
   })
 
   dialogs.show(edit app)
