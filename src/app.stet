@@ -2,9 +2,10 @@
 import ./asking
 import ./dig { Dig, changes_only, changes_only_answers, is_reconciled, without_answer }
 import ./form { Form }
-import ./fragment { Fragment, Tag }
+import ./fragment { Fragment, Tag, read_label }
 import ./matching { Answer, Observation }
 import ./paging
+import ./sheet { Mistake }
 import ./totals { Layer }
 import ./typology { Question, Typology }
 
@@ -319,6 +320,11 @@ pub fn App.start_splitting(edit self) {
   @form = Form.splitting(index, @site.fragments)
 }
 
+pub fn App.start_joining(edit self) {
+  index = @in_hand else return
+  @form = Form.joining(index, @site.fragments[index].tag)
+}
+
 // A form that has a mistake stays as it was typed.
 pub fn App.submit_form(edit self) {
   typed = copy @form else return
@@ -327,6 +333,7 @@ pub fn App.submit_form(edit self) {
       :adding => @add(typed.tag())
       :correcting(index) => @correct(index, typed.tag())
       :splitting(index) => @split(index, typed.tag())
+      :joining(index) => @join(index, read_label(typed.label))
     }
   } catch mistake {
     @warn("That wasn't done, because {mistake.message}.")
@@ -360,6 +367,15 @@ fn App.split(edit self, index: Size, taken: Tag) {
   @form = none
   @inform("Split off {taken.label}.")
   @pick_up(index)
+}
+
+fn App.join(edit self, index: Size, label: Str) {
+  into = @site.find_label(label) else fail Mistake { message: "no bag has the label {label}" }
+  message = "Joined to {@site.fragments[into].tag.label}."
+  @change((edit site) => site.join(index, into))
+  @form = none
+  @inform(message)
+  @pick_up(@site.next_queued(index))
 }
 
 pub fn App.remove_selected(edit self) {

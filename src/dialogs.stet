@@ -1,4 +1,4 @@
-// The dialogs in which a fragment is entered, corrected, split or removed.
+// The dialogs in which a fragment is entered, corrected, split, joined or removed.
 import extra/term_ui as ui
 import ./app { App }
 import ./wording
@@ -8,6 +8,7 @@ pub fn show(edit app: App) {
     some(:adding) => tag_dialog(edit app, "New fragment")
     some(:correcting(_)) => tag_dialog(edit app, "Correct the tag")
     some(:splitting(_)) => split_dialog(edit app)
+    some(:joining(_)) => join_dialog(edit app)
     none => {}
   }
 
@@ -46,10 +47,18 @@ fn split_dialog(edit app: App) {
   })
 }
 
-fn form_footer(edit app: App) {
+fn join_dialog(edit app: App) {
+  ui.dialog("join", "Which bag does this go into?", () => {
+    edit form = app.form else return
+    if field("Label", edit form.label) { app.submit_form() }
+    form_footer(edit app, "enter accept  esc close")
+  })
+}
+
+fn form_footer(edit app: App, hints: Str = "enter accept  tab next field  esc close") {
   if ui.is_pressed(:escape) { app.form = none }
   ui.label("")
-  ui.label("enter accept  tab next field  esc close", style: ui.theme().muted)
+  ui.label(hints, style: ui.theme().muted)
 }
 
 // Returns true when Enter is pressed in the field.

@@ -283,6 +283,11 @@ pub fn Dig.record(edit self, index: Size) {
   @fragments[index].status = :recorded(names)
 }
 
+pub fn Dig.find_label(self, label: Str) -> Size? {
+  key = name_key(label)
+  @fragments.find_where(find => name_key(find.tag.label) == key)
+}
+
 // Returns the first fragment in the queue from `start` on, going round to the top if need be.
 pub fn Dig.next_queued(self, start: Size) -> Size? {
   require start <= @fragments.size

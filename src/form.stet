@@ -4,7 +4,7 @@ import ./fragment { Fragment, Tag }
 import ./wording
 
 // Each number is the index of the fragment that the form is about.
-pub type Purpose = adding | correcting(Size) | splitting(Size)
+pub type Purpose = adding | correcting(Size) | splitting(Size) | joining(Size)
 
 pub data Form {
   purpose: Purpose = :adding,
@@ -44,6 +44,21 @@ pub fn Form.splitting(index: Size, fragments: [Fragment]) -> Form {
   while used.has(name_key("{bag.label}/{number}")) { number += 1 }
   Form { purpose: :splitting(index), label: "{bag.label}/{number}", layer: bag.layer }
 }
+
+pub fn Form.joining(index: Size, tag: Tag) -> Form {
+  Form { purpose: :joining(index), label: label_before_split(tag.label) else "" }
+}
+
+// Drops the slash and the digits at the end of the label, if it has them.
+fn label_before_split(label: Str) -> Str? {
+  (stem, some(number)) = label.cut_last('/') else return none
+  if number.is_empty() or not number.bytes.all(byte => byte.is_digit()) { return none }
+  stem
+}
+
+expect label_before_split("B1/2") == "B1" and label_before_split("é/2/10") == "é/2"
+expect label_before_split("B1/99999999999999999999") == "B1"
+expect ["B1", "12", "B1/", "B1/2a", "B1/-2"].all(label => label_before_split(label) is none)
 
 // Adds one to the number at the end of the label, if it has one.
 fn next_label(label: Str) -> Text? {

@@ -37,13 +37,17 @@ pub fn Fragment.all_tags(self) -> Set<Tag> { @former_tags.union(Set.of([@tag])) 
 // Reads a tag as a person types it.
 pub fn Tag.read(label: Str, layer: Str, weight: Str, count: Str = "") -> Tag {
   Tag {
-    label: Name.of(Text(unicode.trim(label))) else fail Mistake { message: "the label is blank" },
+    label: read_label(label),
     layer: Name.of(Text(unicode.trim(layer))) else fail Mistake { message: "the layer is blank" },
     grams: read_grams(unicode.trim(weight))
       else fail Mistake { message: "the weight should be in grams, such as 12 or 0.25" },
     count: read_count(unicode.trim(count))
       else fail Mistake { message: "the count should be in digits, from 1 to {max_count}" },
   }
+}
+
+pub fn read_label(text: Str) -> Name {
+  Name.of(Text(unicode.trim(text))) else fail Mistake { message: "the label is blank" }
 }
 
 fn read_count(text: Str) -> Count? {

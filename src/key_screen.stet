@@ -74,6 +74,7 @@ fn shortcuts(edit app: App, find: Fragment) {
   // A single sherd has no hint, but the key still says why it can't be split.
   split_help = if find.tag.count > 1 { "split" } else { "" }
   if ui.is_pressed(:char('x'), help: split_help) { app.start_splitting() }
+  if ui.is_pressed(:char('j'), help: "join") { app.start_joining() }
 }
 
 fn question(edit app: App, prompt: Prompt) {

@@ -835,6 +835,75 @@ test "Esc leaves her at the same question, page, highlight and place in the list
   var desk = bag_desk(crowded_table("T"))
   before = desk.press(each("", "m", "1a", "1?{up}", "\t{end}", "1\t\t{end}"))
   app = copy desk.app
-  expect shows(desk.press("x3"), ["esc close"])
+  expect shows(desk.press(each("x3", "jS1")), ["esc close"])
   expect desk.press(escape) == before and desk.app == app
+}
+
+test "a join undoes a split, and brings up the next bag in the queue" {
+  var desk = split_desk()
+  totals = desk.press("t")
+  expect shows(desk.press("ix\r9.5\rj"), ["Label  B1 "])
+  expect shows(desk.press("\r"), ["Joined to B1.", "S1, layer 104, 5.5 g"])
+  expect desk.press("t") == totals
+  expect shows(desk.press("i?jb1/2\r"), ["Joined to B1/2.", "S2, layer 109, 7 g"])
+  expect rows_of(desk.press("t"))[4..8]
+    == ["B 4 66.00", "ambiguous: A / B 15 179.50", "109 all fragments 1 7.00", "waiting 1 7.00"]
+}
+
+test "a join that's refused says why, and stays in the form" {
+  (to_bag, label, reason) = each(
+    (end, "B1", "B1 is in another layer"),
+    (end, "S2", "a bag can't be joined to itself"),
+    (end, "Z9", "no bag has the label Z9"),
+    (end, "", "the label is blank"),
+    (up, "B1", "B1 doesn't have all of this bag's answers"),
+  )
+  var desk = split_desk()
+  desk.press("f{to_bag}\r")
+  before = copy desk.app
+  expect shows(desk.press("j{clear}{label}\r"), [reason, "Label  {label} "])
+  expect desk.app.site == before.site and desk.app.in_hand == before.in_hand
+}
+
+test "joining the last bag in the queue empties it, and then x and j do nothing" {
+  var desk = desk_with(["A-1", "A-2"])
+  expect shows(desk.press("2\rj a-1 \r"), ["The queue is empty."])
+  expect rows_of(desk.press("xjf"))[3..5] == ["A-1 104 2 25.00 Greyware", ""]
+}
+
+test "x and j are named beside every other hint" {
+  (keys, hints) = each(
+    ("", ""),
+    ("1", "a ask again  backspace take back  "),
+    ("2", "enter record  c check  a ask again  backspace take back  "),
+    ("2a", "escape never mind  a ask again  backspace take back  "),
+    ("2\rf\x1b[H\r", "c check  a ask again  backspace take back  "),
+  )
+  var desk = bag_desk()
+  expect desk.press(keys).lines()[22..] == [
+    "{hints}s skip  x split  j join",
+    "i identify  f fragments  t totals  n new  r reload types  q quit  tab next list",
+  ]
+}
+
+test "the bag that comes up after a split or a join has its lists at the top" {
+  var desk = bag_desk(crowded_table("T"))
+  desk.press("1s1s" + "\t".repeat(each(0..3)) + "s")
+  _ = desk.scroll_down()
+  for key in each("x3\r1\r", "jS1\r").chars { desk.press("{key}") }
+  expect desk.tags().size != 3 and tops(desk.press("")) == ["T0", "T1"]
+}
+
+test "the news of a split or a join pushes nothing off the fullest screen" {
+  (first, second) = ("A".repeat(49), "B".repeat(49))
+  var desk = desk_with_tags([tag(first, count: 3), tag(second)], bag_table)
+  desk.press("2\r")
+  desk.on_disk = "Type,Colour,Stamp\n(question),,Which of these stamps can you see on the inside?"
+  for number in 1..=10 { desk.on_disk.add("\nT{number},grey,s{number}") }
+  fullest = ["9  s9", "?  can't tell", "Colour: grey", "x split  j join", "tab next list"]
+  screen = desk.press("rj{first}\r")
+  expect shows(screen, fullest)
+  expect shows(screen, ["{first}, layer 1, 4 sherds, 20 g", "requeued, was C"])
+  expect shows(desk.press("x2\r10\r"), fullest)
+  expect shows(desk.press(""), ["{first}/2, layer 1, 2 sherds, 10 g"])
 }
