@@ -1,4 +1,5 @@
-import ./samples { has_part, sample_table, saw, tag, typology_of }
+import ./samples { bag_table, has_part, sample_table, saw, tag, typology_of }
+import ./tray
 
 fn app_with(labels: [Str], source: Str = sample_table) -> App {
   var site = Dig.new(typology_of(source))
@@ -69,4 +70,113 @@ test "taking back a new answer about the rim keeps one from before its column ne
   app.answer(each(Answer.saw("yes"), :saw("no"), :cant_tell))
   app.take_back()
   expect app.observations() == [saw("lip", "x")]
+}
+
+// A plain model of the bags. Where the program has each bag remember its past, this keeps a
+// register of old tags, each with the ids of the bags that have come of it.
+data Bag { id: Int, label: Text, layer: Text, count: Int, grams: Int, colour: Answer? = none }
+data Entry { was: Tag, heirs: List<Int> }
+data Shelf { bags: List<Bag>, register: List<Entry> = [] }
+
+fn Bag.tag(self) -> Tag { tag(@label, @layer, "{@grams}", @count) }
+
+fn Shelf.pass_on(edit self, bag: Bag, heir: Int) {
+  @register.push(Entry { was: bag.tag(), heirs: [bag.id] })
+  for edit entry in @register {
+    if entry.heirs.has(bag.id) { entry.heirs.push(heir) }
+  }
+}
+
+fn Shelf.split(edit self, at: Size, id: Int, label: Str, count: Int, grams: Int) {
+  bag = copy @bags[at]
+  if @bags.any(other => other.label == label) or not (0 < count < bag.count) or grams > bag.grams {
+    return
+  }
+
+  @pass_on(bag, id)
+  @bags[at].count -= count
+  @bags[at].grams -= grams
+  @bags.insert(at, Bag { ..bag, id, label, count, grams })
+}
+
+fn Shelf.join(edit self, at: Size, label: Str) {
+  into = @bags.find_where(other => other.label == label) else return
+  (held, other) = (copy @bags[at], copy @bags[into])
+  if into == at or held.layer != other.layer { return }
+  if held.colour is some(:saw(_)) and held.colour != other.colour { return }
+  @pass_on(held, other.id)
+  @pass_on(other, other.id)
+  @bags[into].count += held.count
+  @bags[into].grams += held.grams
+  @bags.remove(at)
+}
+
+fn Shelf.leaves_out(self, row: Tag) -> Bool {
+  @bags.any(bag => {
+    bag.tag() == row or @register.any(entry => entry.was == row and entry.heirs.has(bag.id))
+  })
+}
+
+type Label = a | b | c | d | e | f
+type Few = Int where 0 <= it <= 5
+type Chore = split(Label, Few, Few) | join(Label) | see(Bool) | cant_tell | remove
+
+test "bags are split, joined and left out of a tray as in a plain model" (
+  chores: List<(u8, Chore)>,
+) {
+  var shelf = Shelf {
+    bags: [
+      Bag { id: -1, label: "a", layer: "1", count: 9, grams: 9 },
+      Bag { id: -2, label: "b", layer: "1", count: 4, grams: 4 },
+      Bag { id: -3, label: "c", layer: "2", count: 4, grams: 6 },
+    ],
+  }
+
+  var seen = shelf.bags.map(bag => bag.tag())
+  var site = Dig.new(typology_of(bag_table))
+  site.add(seen)
+  var app = App.new(site)
+  for id, (choice, chore) in chores.first_items(40) {
+    if shelf.bags.is_empty() { break }
+    at = choice % shelf.bags.size
+    app.selected_fragment = at
+    app.open_selected()
+    match chore {
+      :split(label, count, grams) => {
+        shelf.split(at, id, label.name, count, grams)
+        app.start_splitting()
+        app.fill_in(label.name, "{count}", "{grams}")
+      }
+      :join(label) => {
+        shelf.join(at, label.name)
+        app.start_joining()
+        app.fill_in(label.name)
+      }
+      :see(_) | :cant_tell => if shelf.bags[at].colour is none {
+        answer: Answer = match chore {
+          :see(is_red) => :saw(if is_red { "red" } else { "grey" })
+          else => :cant_tell
+        }
+
+        shelf.bags[at].colour = answer
+        app.answer(answer)
+      }
+      :remove => {
+        shelf.bags.remove(at)
+        app.remove_selected()
+      }
+    }
+
+    expect app.site.fragments.map(find => (copy find.tag, copy find.observations.first()?.answer))
+      == shelf.bags.map(bag => (bag.tag(), copy bag.colour))
+    for bag in shelf.bags { seen.push_unique(bag.tag()) }
+    expect tray.new_tags(seen, app.site.fragments) == seen.filter(row => not shelf.leaves_out(row))
+  }
+}
+
+// Submits the form, if one is open, and closes it.
+fn App.fill_in(edit self, label: Str, count: Str = "", grams: Str = "") {
+  @form = @form.map(typed => Form { ..typed, label, count, grams })
+  @submit_form()
+  @form = none
 }

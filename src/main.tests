@@ -328,12 +328,14 @@ test "a saved answer about a dash keeps its record, and holds back no question" 
 }
 
 // A-1 is in hand, and is ready to be recorded as Greyware. `saved` is the totals after the edit.
-table Edit    | keys: Str    | shown: Str      | saved: Str {
-  take_back   | "\x7f"       | "Matches (4)"   | "1,waiting,,2,12.50\n"
-  record      | "\r"         | "Recorded A-1." | "1,identified,Greyware,1,10.00\n1,waiting,,1,2.50\n"
-  add         | "n4\r"       | "Queued A-3."   | "1,waiting,,3,16.50\n"
-  correct_tag | "fe\rb\r0\r" | "100.00"        | "1,waiting,,1,2.50\n1b,waiting,,1,100.00\n"
-  remove      | "fdy"        | "Removed A-1."  | "1,waiting,,1,2.50\n"
+table Edit    | keys: Str               | shown: Str        | saved: Str {
+  take_back   | "\x7f"                  | "Matches (4)"     | "1,waiting,,2,12.50\n"
+  record      | "\r"                    | "Recorded A-1."   | "1,identified,Greyware,1,10.00\n1,waiting,,1,2.50\n"
+  add         | "n4\r"                  | "Queued A-3."     | "1,waiting,,3,16.50\n"
+  correct_tag | "fe\rb\r0\r"            | "100.00"          | "1,waiting,,1,2.50\n1b,waiting,,1,100.00\n"
+  split       | "fe\t\t\t0\rix3\r4\r\r" | "Recorded A-1/2." | "1,identified,Greyware,3,4.00\n1,waiting,,8,8.50\n"
+  join        | "\rjA-1\r"              | "Joined to A-1."  | "1,identified,Greyware,2,12.50\n"
+  remove      | "fdy"                   | "Removed A-1."    | "1,waiting,,1,2.50\n"
 }
 
 test "each kind of edit that the screen showed survives a power cut" with scenarios {
@@ -386,6 +388,9 @@ table Action  | keys: List<Text> {
   reopen      | ["f\x1b[H\r", "i"]
   add         | ["n4\r", escape]
   correct_tag | ["fe\rb\r\r", escape, "i"]
+  recount     | ["fe\t\t\t0\r", escape, "i"]
+  split       | ["x\r0\r", escape]
+  join        | ["j\x15A-1\r", escape]
   remove      | ["fdy", escape, "i"]
   revise      | ["r"]
 }
@@ -397,7 +402,7 @@ type Actions = List<(Action, Operations?)> where it.size <= 20
 test "the disk has just what the screen shows, whichever saves fail" (actions: Actions)
     with Fs, Disk, FileInfo, FileControl = disk_with_dig() {
   var desk = Desk.open()
-  desk.press("2\r")
+  desk.press("2\rfe\t\t\t0\ri")  // A-1 is recorded, and A-2 has ten sherds.
   for at, (action, fault) in actions {
     if action is :revise {
       io.save("dig/types.csv", sample_table + "\nNew {at},grey,sand,?")
@@ -485,4 +490,94 @@ test "a bad count refuses the tray" with scenarios {
 
     expect_totals([])
   })
+}
+
+// Splits B1 twice, and leaves B1/3 in hand.
+const split_twice = "1x3\r60.5\r12\r2\rf\x1b[A\rx\r9.5\r"
+
+fn remove_bag(row: Size, label: Str) {
+  process = open_dig()
+  press(process, "f\x1b[H{"\x1b[B".repeat(row)}dy", "Removed {label}.")
+  quit(process)
+}
+
+test "a tray adds nothing again, while any bag that came of its bags is left" with scenarios {
+  with_bag_table(() => {
+    add_bags()
+    process = open_dig()
+    press(process, split_twice, "B1/3, layer 104, 9.5 g")
+    expect_totals([
+      "104,identified,B,3,60.50",
+      "104,ambiguous,A / B,14,170.00",
+      "104,waiting,,2,15.00",
+      "109,waiting,,1,7.00",
+    ])
+    press(process, "j\r?jb1/2\r", "Joined to B1/2.")
+    quit(process)
+    expect_totals([
+      "104,identified,B,4,66.00",
+      "104,ambiguous,A / B,15,179.50",
+      "109,waiting,,1,7.00",
+    ])
+
+    nothing = CommandResult {
+      stdout: "Queued 0 fragments.\nLeft out 3 that the dig already has.\n",
+    }
+
+    expect add_bags() == nothing
+    expect add_bags(bag_tray.replace("18", "17"))
+      == CommandResult { exit_code: 1, stderr: "potsherd: B1 is already in use as a label\n" }
+    remove_bag(1, "B1")
+    expect add_bags() == nothing
+    remove_bag(0, "B1/2")
+    expect add_bags().stdout == "Queued 2 fragments.\nLeft out 1 that the dig already has.\n"
+    expect_totals(["104,waiting,,19,245.50", "109,waiting,,1,7.00"])
+  })
+}
+
+// As it was saved before bags had counts.
+const find_with_no_count = `[{"tag":{"label":"F1","layer":"1","grams":10.00},"observations":[`
+  + `{"topic":{"feature":"colour"},"answer":{"saw":"grey"}}],"status":{"recorded":["C"]}}]`
+
+test "a dig that was saved with no counts opens with counts of 1, and can be given more"
+    with scenarios {
+  with_bag_table(() => {
+    write_file("dig/finds.json", find_with_no_count)
+    process = open_dig()
+    expect_totals(["1,identified,C,1,10.00"])
+    press(process, "n4\r30\t6\r2\r", "Queued F4.")
+    expect_totals(["1,identified,C,1,10.00", "1,waiting,,8,36.00"])
+    press(process, "{escape}f\x1b[He\t\t\t\x7f999999\r", "999999")
+    expect_totals(["1,identified,C,999999,10.00", "1,waiting,,8,36.00"])
+    press(process, "ijF1\r", "the count would be too large")
+    process.type_text(escape)
+    quit(process)
+  })
+}
+
+test "a split or a join that can't be saved leaves the bags as they were, and can be tried again"
+    with Fs, Disk, FileInfo, FileControl = disk_with_dig() {
+  (keys, tag_before, news) = each(
+    ("1x3\r60.5", "B1, layer 104, 18 sherds, 240 g", "Split off B1/2."),
+    (split_twice + "j", "B1/3, layer 104, 9.5 g", "Joined to B1."),
+  )
+  io.save("dig/types.csv", bag_table)
+  io.save("dig/finds.json", json.encode(tray.read(bag_tray).map(tag => Fragment { tag })))
+  var desk = Desk.open()
+  desk.press(keys)
+  before = copy desk.app
+  allowed = each(0..=5)
+  Disk.failing_changes = [allowed]
+  shown = desk.press("\r")
+  Disk.restart(0)
+
+  // `io.save` can do without its second step.
+  if allowed == 1 {
+    expect shown.contains(news) and desk.is_saved()
+    return
+  }
+
+  expect shown.contains("it couldn't be saved") and shown.contains(tag_before)
+  expect desk.app.site == before.site and desk.app.form == before.form and desk.is_saved()
+  expect desk.press("\r").contains(news) and desk.is_saved()
 }
