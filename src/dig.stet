@@ -3,6 +3,7 @@ import unicode { name_key }
 import ./fragment { Count, Fragment, Grams, Name, Tag }
 import ./matching { Observation, fits, match_names }
 import ./sheet { Mistake }
+import ./totals { has_same_layer_totals }
 import ./typology { PotType, Topic, Typology }
 
 pub type Dig { pub readonly typology: Typology, pub readonly fragments: List<Fragment> }
@@ -106,6 +107,20 @@ pub fn Dig.remove(edit self, index: Size) {
 pub fn Dig.split(edit self, index: Size, label: Name, count: Count, grams: Grams) {
   require index < @fragments.size
 
+  spec was = old @fragments[index]
+  claim succeeds
+    == (count < was.tag.count
+      and grams <= was.tag.grams
+      and every find in old @fragments { not has_label(find, label) })
+  claim if fails { identical(self, old self) }
+  claim identical(@typology, old @typology)
+  claim if succeeds {
+    is_split(old @fragments, @fragments, index, Tag { label, layer: was.tag.layer, grams, count })
+  }
+
+  // **No sherd or gram is made or lost.**
+  claim has_same_layer_totals(old @fragments, @fragments)
+
   bag = copy @fragments[index]
   check_distinct(@fragments.map(find => find.tag.label[..]) + [label[..]])
   if count >= bag.tag.count {
@@ -123,16 +138,95 @@ pub fn Dig.split(edit self, index: Size, label: Name, count: Count, grams: Grams
   @fragments.insert(index, Fragment { tag: taken, observations: bag.observations, former_tags })
 }
 
+// True if `taken` has come out of the bag at `index`, which keeps all else, and waits just before
+// it with the same answers. The other bags are as they were.
+pub spec fn is_split(was: [Fragment], now: [Fragment], index: Int, taken: Tag) -> Bool {
+  (some(bag), some(new), some(rest)) =
+    (was.get(index), now.get(index), now.get(index + 1)) else return false
+  identical(now[..index], was[..index])
+    and identical(now[index + 2..], was[index + 1..])
+    and new.tag == taken
+    and new.observations == bag.observations
+    and new.status is :waiting
+    and differs_by(bag, rest, taken)
+}
+
+// True if the two are one bag, with and without the count and the weight of `part`.
+spec fn differs_by(whole: Fragment, rest: Fragment, part: Tag) -> Bool {
+  whole.tag.count == rest.tag.count + part.count
+    and whole.tag.grams.units == rest.tag.grams.units + part.grams.units
+    and whole.tag.label == rest.tag.label
+    and whole.tag.layer == rest.tag.layer
+    and whole.observations == rest.observations
+    and identical(whole.status, rest.status)
+}
+
 // Tips the bag at `from` into the one at `into`.
 pub fn Dig.join(edit self, from: Size, into: Size) {
   require from < @fragments.size and into < @fragments.size
+
+  spec tipped = old @fragments[from]
+  claim succeeds == (from != into and can_be_joined(tipped, old @fragments[into]))
+  claim if fails { identical(self, old self) }
+  claim identical(@typology, old @typology)
+  claim if succeeds { is_join(old @fragments, @fragments, from, into) }
+
+  // **No sherd or gram is made or lost.**
+  claim has_same_layer_totals(old @fragments, @fragments)
+
+  // **Nothing that she saw is overridden,** in either bag.
+  claim if succeeds {
+    every made in tipped.observations + old @fragments[into].observations {
+      if made.answer is :saw(_) {
+        @fragments[if into > from { into - 1 } else { into }].observations.has(made)
+      }
+    }
+  }
 
   if from == into { fail Mistake { message: "a bag can't be joined to itself" } }
   @fragments[into] = joined(@fragments[from], @fragments[into])
   @fragments.remove(from)
 }
 
+spec fn can_be_joined(tipped: Fragment, bag: Fragment) -> Bool {
+  name_key(tipped.tag.layer) == name_key(bag.tag.layer)
+    and tipped.tag.count + bag.tag.count <= 999_999
+    and tipped.tag.grams.units + bag.tag.grams.units <= Int.max_value()
+    and every made in tipped.observations {
+      made.answer is :cant_tell or any other in bag.observations { is_same_answer(made, other) }
+    }
+}
+
+spec fn is_same_answer(one: Observation, other: Observation) -> Bool {
+  one.topic == other.topic and match (one.answer, other.answer) {
+    (:none_of(these), :none_of(those)) => (every value in these { those.has(value) })
+      and every value in those { these.has(value) }
+    else => one.answer == other.answer
+  }
+}
+
+// True if the bag at `from` has gone, and the one at `into` has gained its count and its weight.
+// The other bags are as they were.
+pub spec fn is_join(was: [Fragment], now: [Fragment], from: Int, into: Int) -> Bool {
+  tipped = was.get(from) else return false
+  now.size == was.size - 1 and every at, find in now {
+    place = if at < from { at } else { at + 1 }
+    if place == into {
+      differs_by(find, was[place], tipped.tag)
+    } else {
+      identical(find, was[place])
+    }
+  }
+}
+
 fn joined(tipped: Fragment, bag: Fragment) -> Fragment {
+  // No type that she had ruled out for the tipped sherds can be recorded for them.
+  claim if succeeds {
+    every pot: PotType {
+      if fits(pot, result.observations) { fits(pot, tipped.observations) }
+    }
+  }
+
   if name_key(tipped.tag.layer) != name_key(bag.tag.layer) {
     fail Mistake { message: "{bag.tag.label} is in another layer" }
   }
@@ -154,6 +248,8 @@ fn joined(tipped: Fragment, bag: Fragment) -> Fragment {
 
 // True if `others` has this answer, or doesn't need to.
 fn is_matched(made: Observation, others: [Observation]) -> Bool {
+  claim result == (made.answer is :cant_tell or any other in others { is_same_answer(made, other) })
+
   match made.answer {
     :cant_tell => true
     :saw(_) => others.has(made)

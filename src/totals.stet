@@ -81,6 +81,13 @@ spec fn in_layer(fragments: [Fragment], name: Str) -> [Fragment] {
   fragments.filter(find => name_key(find.tag.layer) == name_key(name))
 }
 
+pub spec fn has_same_layer_totals(was: [Fragment], now: [Fragment]) -> Bool {
+  every name: Text {
+    sherds_in(in_layer(now, name)) == sherds_in(in_layer(was, name))
+      and weight_of(in_layer(now, name)) == weight_of(in_layer(was, name))
+  }
+}
+
 // True if the total is of just these fragments, and each line is of just those with its verdict.
 spec fn is_layer_of(layer: Layer, fragments: [Fragment]) -> Bool {
   is_tally_of(layer.total, fragments)
