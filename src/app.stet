@@ -1,12 +1,14 @@
 // The state of the interface, and what the user can do to it. There are no ports here.
 import ./asking
-import ./dig { Dig, changes_only, changes_only_answers, is_reconciled, without_answer }
+import ./dig {
+  Dig, changes_only, changes_only_answers, is_join, is_reconciled, is_split, without_answer,
+}
 import ./form { Form }
-import ./fragment { Fragment, Tag, read_label }
+import ./fragment { Fragment, Tag, forgets_no_tag, read_label }
 import ./matching { Answer, Observation }
 import ./paging
 import ./sheet { Mistake }
-import ./totals { Layer }
+import ./totals { Layer, has_same_layer_totals }
 import ./typology { Question, Typology }
 
 // Why a question is being asked. She can pass over one that isn't `needed`.
@@ -45,7 +47,10 @@ pub type App {
   // **No fragment is lost or reweighed,** except by the form or by a removal.
   claim every pub method except [submit_form, remove_selected] {
     @site.fragments.size == (old @site).fragments.size
-      and every index, was in (old @site).fragments { @site.fragments[index].tag == was.tag }
+      and every index, was in (old @site).fragments {
+        @site.fragments[index].tag == was.tag
+          and identical(@site.fragments[index].former_tags, was.former_tags)
+      }
   }
 
   // **Nothing on the screen is stale.** A new App starts that way, and no action spoils it.
@@ -327,6 +332,12 @@ pub fn App.start_joining(edit self) {
 
 // A form that has a mistake stays as it was typed.
 pub fn App.submit_form(edit self) {
+  // Whatever she has typed, a split or a join keeps each layer's totals, and lets no tray in twice.
+  claim if old @form is some(open) and open.purpose is :splitting(_) | :joining(_) {
+    has_same_layer_totals((old @site).fragments, @site.fragments)
+      and forgets_no_tag((old @site).fragments, @site.fragments)
+  }
+
   typed = copy @form else return
   {
     match typed.purpose {
@@ -363,6 +374,14 @@ fn App.add(edit self, tag: Tag) {
 }
 
 fn App.split(edit self, index: Size, taken: Tag) {
+  // It's the new bag that comes up.
+  claim if succeeds and (old @site).fragments.get(index) is some(bag) {
+    @in_hand == index and is_split((old @site).fragments, @site.fragments, index, Tag {
+      ..taken,
+      layer: bag.tag.layer,
+    })
+  }
+
   @change((edit site) => site.split(index, taken.label, taken.count, taken.grams))
   @form = none
   @inform("Split off {taken.label}.")
@@ -370,6 +389,11 @@ fn App.split(edit self, index: Size, taken: Tag) {
 }
 
 fn App.join(edit self, index: Size, label: Str) {
+  claim if succeeds {
+    (old @site).find_label(label) is some(other)
+      and is_join((old @site).fragments, @site.fragments, index, other)
+  }
+
   into = @site.find_label(label) else fail Mistake { message: "no bag has the label {label}" }
   message = "Joined to {@site.fragments[into].tag.label}."
   @change((edit site) => site.join(index, into))

@@ -1,6 +1,6 @@
 // The type table and every fragment. All changes to them go through here.
 import unicode { name_key }
-import ./fragment { Count, Fragment, Grams, Name, Tag }
+import ./fragment { Count, Fragment, Grams, Name, Tag, forgets_no_tag, has_had }
 import ./matching { Observation, fits, match_names }
 import ./sheet { Mistake }
 import ./totals { has_same_layer_totals }
@@ -121,6 +121,15 @@ pub fn Dig.split(edit self, index: Size, label: Name, count: Count, grams: Grams
   // **No sherd or gram is made or lost.**
   claim has_same_layer_totals(old @fragments, @fragments)
 
+  // **No row of a tray becomes new again.** Each half remembers just the tags that the bag has had.
+  claim forgets_no_tag(old @fragments, @fragments)
+  claim if succeeds {
+    every tag: Tag {
+      @fragments[index].former_tags.has(tag) == has_had(was, tag)
+        and @fragments[index + 1].former_tags.has(tag) == has_had(was, tag)
+    }
+  }
+
   bag = copy @fragments[index]
   check_distinct(@fragments.map(find => find.tag.label[..]) + [label[..]])
   if count >= bag.tag.count {
@@ -166,6 +175,7 @@ pub fn Dig.join(edit self, from: Size, into: Size) {
   require from < @fragments.size and into < @fragments.size
 
   spec tipped = old @fragments[from]
+  spec place = if into > from { into - 1 } else { into }
   claim succeeds == (from != into and can_be_joined(tipped, old @fragments[into]))
   claim if fails { identical(self, old self) }
   claim identical(@typology, old @typology)
@@ -177,9 +187,16 @@ pub fn Dig.join(edit self, from: Size, into: Size) {
   // **Nothing that she saw is overridden,** in either bag.
   claim if succeeds {
     every made in tipped.observations + old @fragments[into].observations {
-      if made.answer is :saw(_) {
-        @fragments[if into > from { into - 1 } else { into }].observations.has(made)
-      }
+      if made.answer is :saw(_) { @fragments[place].observations.has(made) }
+    }
+  }
+
+  // **No row of a tray becomes new again.** The bag remembers just the tags that either has had.
+  claim forgets_no_tag(old @fragments, @fragments)
+  claim if succeeds {
+    every tag: Tag {
+      @fragments[place].former_tags.has(tag)
+        == (has_had(tipped, tag) or has_had(old @fragments[into], tag))
     }
   }
 
@@ -220,6 +237,12 @@ pub spec fn is_join(was: [Fragment], now: [Fragment], from: Int, into: Int) -> B
 }
 
 fn joined(tipped: Fragment, bag: Fragment) -> Fragment {
+  claim if succeeds {
+    every tag: Tag {
+      result.former_tags.has(tag) == (has_had(tipped, tag) or has_had(bag, tag))
+    }
+  }
+
   // No type that she had ruled out for the tipped sherds can be recorded for them.
   claim if succeeds {
     every pot: PotType {
@@ -337,9 +360,11 @@ spec fn depends_on(observation: Observation, topic: Topic, typology: Typology) -
   }
 }
 
-// True if the tag is the same, and so is the status, except that other answers lose it its record.
+// True if the tags are the same, and so is the status, except that other answers lose it its
+// record.
 pub spec fn changes_only_answers(was: Fragment, now: Fragment) -> Bool {
   now.tag == was.tag
+    and identical(now.former_tags, was.former_tags)
     and if was.status is :recorded(_) and now.observations != was.observations {
       now.status is :waiting
     } else {
@@ -373,6 +398,7 @@ pub fn Dig.record(edit self, index: Size) {
 
   claim changes_only(index, old self, self) and @fragments[index].status is :recorded(_)
   claim @fragments[index].tag == old @fragments[index].tag
+  claim identical(@fragments[index].former_tags, old @fragments[index].former_tags)
   claim @fragments[index].observations == old @fragments[index].observations
 
   names = match_names(@typology.types, @fragments[index].observations)
@@ -380,6 +406,8 @@ pub fn Dig.record(edit self, index: Size) {
 }
 
 pub fn Dig.find_label(self, label: Str) -> Size? {
+  claim result == @fragments.find_where(find => has_label(find, label))
+
   key = name_key(label)
   @fragments.find_where(find => name_key(find.tag.label) == key)
 }
@@ -458,11 +486,14 @@ fn Dig.reconciled(take typology: Typology, take fragments: List<Fragment>) -> Di
 }
 
 pub spec fn is_reconciled(was: Fragment, now: Fragment, types: [PotType]) -> Bool {
-  now.tag == was.tag and now.observations == was.observations and match was.status {
-    :recorded(names) if not are_the_matches(names, types, was.observations) =>
-      now.status is :requeued(_)
-    else => identical(now.status, was.status)
-  }
+  now.tag == was.tag
+    and identical(now.former_tags, was.former_tags)
+    and now.observations == was.observations
+    and match was.status {
+      :recorded(names) if not are_the_matches(names, types, was.observations) =>
+        now.status is :requeued(_)
+      else => identical(now.status, was.status)
+    }
 }
 
 fn requeue_if_changed(edit find: Fragment, types: [PotType]) {

@@ -32,7 +32,25 @@ pub Fragment is Json { is_saved = true }
 pub fn Fragment.is_queued(self) -> Bool { @status is not :recorded(_) }
 
 // A bag that comes of this one takes these as its former tags.
-pub fn Fragment.all_tags(self) -> Set<Tag> { @former_tags.union(Set.of([@tag])) }
+pub fn Fragment.all_tags(self) -> Set<Tag> {
+  claim every tag: Tag { result.has(tag) == has_had(self, tag) }
+
+  @former_tags.union(Set.of([@tag]))
+}
+
+pub spec fn has_had(find: Fragment, tag: Tag) -> Bool {
+  find.tag == tag or find.former_tags.has(tag)
+}
+
+pub spec fn accounts_for(fragments: [Fragment], tag: Tag) -> Bool {
+  any find in fragments { has_had(find, tag) }
+}
+
+pub spec fn forgets_no_tag(was: [Fragment], now: [Fragment]) -> Bool {
+  every tag: Tag {
+    if accounts_for(was, tag) { accounts_for(now, tag) }
+  }
+}
 
 // Reads a tag as a person types it.
 pub fn Tag.read(label: Str, layer: Str, weight: Str, count: Str = "") -> Tag {

@@ -1,6 +1,6 @@
 // Reads a tray, which is a CSV file that lists fragments to identify.
 import unicode { name_key }
-import ./fragment { Fragment, Tag }
+import ./fragment { Fragment, Tag, accounts_for }
 import ./sheet { Row }
 
 // The count's column is optional, and other columns are ignored.
@@ -33,7 +33,15 @@ fn find_optional_column(header: Row, name: Str) -> Size? {
 // Leaves out the tags that the dig already has, or had before a split or a join, so that adding a
 // tray again counts nothing twice.
 pub fn new_tags(tags: [Tag], fragments: [Fragment]) -> List<Tag> {
-  var known = Set.of(fragments.map(find => copy find.tag))
-  for find in fragments { known.add_all(find.former_tags) }
+  claim result == tags.filter(tag => not accounts_for(fragments, tag))
+
+  var known = Set<Tag>()
+  for at, find in fragments {
+    invariant every tag: Tag { known.has(tag) == accounts_for(fragments[..at], tag) }
+
+    known.add(find.tag)
+    known.add_all(find.former_tags)
+  }
+
   tags.filter(tag => not known.has(tag))
 }
