@@ -382,7 +382,9 @@ fn without_scrollbars(frame: tui.Frame) -> List<(Char, tui.Style)> {
 }
 
 test "keys in a burst do the same as keys typed slowly" (choices: List<u8>) {
-  var slow = demo_desk(), quick = demo_desk()
+  count = each(1, 18)
+  bags = ["A-1", "A-2", "A-3"].map(label => tag(label, "104", "12.5", count))
+  var slow = desk_with_tags(bags, demo_table()), quick = desk_with_tags(bags, demo_table())
   slow.press("11")
   quick.session.send_keys("11")
   for choice in choices.first_items(30) {
@@ -906,4 +908,35 @@ test "the news of a split or a join pushes nothing off the fullest screen" {
   expect shows(screen, ["{first}, layer 1, 4 sherds, 20 g", "requeued, was C"])
   expect shows(desk.press("x2\r10\r"), fullest)
   expect shows(desk.press(""), ["{first}/2, layer 1, 2 sherds, 10 g"])
+}
+
+table Errand | keys: Str {
+  split      | "x2\r1\r"
+  join_back  | "j\r"
+  join_other | "j{clear}S1\r"
+  add        | "n3\t4\r"
+  close      | escape
+  choose     | "1"
+  next_list  | "\t"
+  to_end     | end
+  skip       | "s"
+}
+
+type Errands = List<Errand> where it.size <= 10
+
+test "forms that are filled in a burst do the same as when they're filled slowly" (
+  errands: Errands,
+) {
+  var slow = bag_desk(demo_table()), quick = bag_desk(demo_table())
+  for errand in errands {
+    quick.session.send_keys(errand.keys, uses_alt: false)
+    if errand is :to_end {
+      slow.press(errand.keys)
+    } else {
+      for key in errand.keys.chars { slow.press("{key}") }
+    }
+  }
+
+  expect without_scrollbars(quick.draw()) == without_scrollbars(slow.draw())
+  expect quick.app == slow.app
 }

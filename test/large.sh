@@ -38,3 +38,11 @@ test "$(summary)" = "50000 50000 125000"
 grep -v '^Ware 7,' dig/types.csv > revised.csv
 mv revised.csv dig/types.csv
 test "$(summary)" = "49900 50100 125000"
+
+# As many bags again, each as full as a bag can be.
+awk 'BEGIN { print "label,layer,grams,count"; for (n = 0; n < 100000; n++) printf "bag-%d,full,1,999999\n", n }' > bags.csv
+test "$("$PROGRAM" dig --add bags.csv)" = "Queued 100,000 fragments."
+"$PROGRAM" dig --add bags.csv > again.txt
+grep -qx 'Queued 0 fragments.' again.txt
+"$PROGRAM" dig --totals > totals.csv
+grep -qx 'full,waiting,,99999900000,100000.00' totals.csv

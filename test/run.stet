@@ -33,6 +33,10 @@ fn main() {
   wait_for(terminal, edit screen, "Colour?")
   terminal.add("1\r".bytes)
   wait_for(terminal, edit screen, "Recorded A-1.")
+  terminal.add("fe\t\t\t8\r\rx3\r4\r".bytes)
+  wait_for(terminal, edit screen, "A-1/2, layer 1, 3 sherds, 4 g")
+  terminal.add("j\r".bytes)
+  wait_for(terminal, edit screen, "Joined to A-1.")
   terminal.add("q".bytes)
 
   // Read to the end, since it can't end while the terminal's buffer is full.
