@@ -43,6 +43,7 @@
 - A split needs an unused label, leaves at least one sherd, and takes at most the bag's weight. The old bag keeps all else. The new one has its layer and answers, is waiting, stands just before it and comes up at once.
 - A join needs another bag in the same layer, with every answer that the one in hand has, apart from "can't tell". That bag gains the count and the weight, unless a sum would be too large to enter, and keeps all else.
 - In a join, two answers of "none of these" are the same if they rule out the same values, in any order. An answer to a column that has left the table has to be matched too.
+- The hint for `x` is left out for a single sherd, but the key still says why it can't be split.
 - A label is free again once its bag has been joined to another or removed, so `x` may suggest it.
 - No two fragments in a dig have the same label. A tray's row is left out if it's exactly a bag's tag, count included, or the tag that a bag had just before a split or a join, while any bag that came of that one is in the dig. Any other clash or mistake refuses the whole tray.
 - A bag still counts as having come of another after its tag has been corrected. The tag that a correction replaces isn't remembered.
