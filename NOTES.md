@@ -1,5 +1,8 @@
 # Notes
 
+## Open question
+- Should a pick on a reopened bag first ask about a column that was added since it was recorded, if that would tell the picked type from another that fits? For now it's recorded at once, as ambiguous, and she can open it and press `c`.
+
 ## Rules that must always hold
 1. Saying "can't tell" never rules out a type.
 2. If I get one answer wrong, the right type is still shown, as a match or as one answer away.
@@ -16,6 +19,8 @@
 13. Splitting and joining never change a layer's count of sherds or its weight, and each is saved whole or not at all.
 14. A join never overrides something that I said I saw.
 15. However I've split and joined a tray's bags, adding that tray again adds nothing.
+16. A pick changes only the answer against that type, and no other bag.
+17. A pick is saved whole or not at all.
 
 ## Other rules
 - Every choice in a column is offered, even one that no remaining type has, so that the list doesn't lead her and the keys stay the same.
@@ -23,13 +28,16 @@
 - The best question is the one whose least helpful answer leaves the fewest types.
 - Questions that tie on their worst answer are compared on the next worst, and so on. After that, the leftmost column wins.
 - When nothing matches, the questions go on to divide the types that are one answer away.
+- Just while the screen says "No type fits every answer.", the first nine types that are one answer away are numbered, whether the bag is waiting, requeued or recorded. A number picks its type, and any other digit does nothing.
+- A pick makes the answer against that type its value, or "can't tell" if it has several, in the same place in her list. It records the bag, says as what, and brings up the next in the queue.
+- If other types fit the corrected answers too, a pick records the bag as ambiguous, by rule 4.
 - She's asked whether there's a rim, or any other part, only when the best question needs it. "Can't tell" skips that part's questions, as "no" does.
 - Changing her answer about a part to anything but "yes" removes her answers that need that part. Taking it back removes only those that she gave after it.
 - A first "no rim" leaves an earlier answer whose column has since come to need a rim. She really saw that feature, so it counts until she takes it back.
 - "None of these" rules out only the values that were offered at the time, so a type with a value that's added later can match.
 - Keys typed in a quick burst do the same as keys typed slowly.
 - Passing over a question with Esc, or putting a revised table in force, highlights the last answer.
-- Changing a recorded fragment's answers puts it back in the queue. Changing its tag doesn't.
+- Changing a recorded fragment's answers puts it back in the queue, unless it's by a pick. Changing its tag doesn't.
 - The queue is in the order that fragments were added, and a requeued one keeps its place.
 - A revision that leaves a fragment's matches alone doesn't requeue it, even if a new column could now settle an ambiguous one. She can open it from the list and press `c`.
 - A requeued fragment stays in the queue until she records it. Until then it's totalled as waiting.
