@@ -1,7 +1,7 @@
 // The type table and every fragment. All changes to them go through here.
 import unicode { name_key }
 import ./fragment { Count, Fragment, Grams, Name, Tag, forgets_no_tag, has_had }
-import ./matching { Observation, fits, match_names }
+import ./matching { Observation, fits, match_names, put_right, rules_out }
 import ./sheet { Mistake }
 import ./totals { has_same_layer_totals }
 import ./typology { PotType, Topic, Typology }
@@ -403,6 +403,16 @@ pub fn Dig.record(edit self, index: Size) {
 
   names = match_names(@typology.types, @fragments[index].observations)
   @fragments[index].status = :recorded(names)
+}
+
+// Puts right the one answer against a type, and records the fragment. Other types may fit it then
+// too, which makes it ambiguous.
+pub fn Dig.pick(edit self, index: Size, pot: PotType) {
+  require index < @fragments.size and @typology.types.has(pot)
+  require @fragments[index].observations.count(made => rules_out(made, pot)) == 1
+
+  @set_observations(index, @fragments[index].observations.map(made => put_right(made, pot)))
+  @record(index)
 }
 
 pub fn Dig.find_label(self, label: Str) -> Size? {

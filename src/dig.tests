@@ -247,3 +247,46 @@ test "none of these is the same answer if it rules out the same values" {
   expect not can_join([made], [none_of("colour", ["red", "grey", "buff"])])
   expect not can_join([made], [none_of("slip", ["red", "grey"])])
 }
+
+fn Dig.pot(self, name: Str) -> PotType {
+  @typology.types.first_where(pot => pot.name == name) else panic("the table has no {name}")
+}
+
+test "a pick gives the answer against a type its value, in the same place, and records that bag" {
+  slip = each(saw("rim form", "bead"), none_of("rim form", ["bead", "flanged", "everted"]))
+  var site = sample_dig()
+  for label in ["a", "b"] {
+    add_recorded(edit site, tag(label), [has_part("rim", "yes"), slip, saw("temper", "sand")])
+  }
+
+  twin = copy site.fragments[0]
+  site.pick(1, site.pot("Greyware"))
+  expect site.fragments[0] == twin
+  expect site.fragments[1] == Fragment {
+    tag: tag("b"),
+    observations: [has_part("rim", "yes"), saw("rim form", "everted"), saw("temper", "sand")],
+    status: recorded_as(["Greyware"]),
+  }
+}
+
+test "a pick says can't tell for a type with several values, and records every type that then fits" {
+  (name, colour, names) = each(
+    ("A", saw("colour", "red"), "A B"),
+    ("B", cant_tell("colour"), "A B C"),
+    ("C", saw("colour", "grey"), "C"),
+  )
+  var site = Dig.new(typology_of("Type,Colour\nA,red\nB,red|buff\nC,grey|Grey"))
+  add_recorded(edit site, tag("a"), [none_of("colour", ["red", "buff", "grey"])])
+  site.pick(0, site.pot(name))
+  expect site.fragments[0].observations == [colour]
+  expect site.fragments[0].status == recorded_as(names.words().map(word => Text(word)))
+}
+
+test "a pick puts right an answer from before its column needed a rim, though there's none" {
+  var site = Dig.new(typology_of("Type,Lip\nA,bead\nB,plain"))
+  add_recorded(edit site, tag("a"), [saw("lip", "bead"), has_part("rim", "no")])
+  site.revise(typology_of("Type,Lip\n(needs),rim\nB,plain"))
+  site.pick(0, site.pot("B"))
+  expect site.fragments[0].observations == [saw("lip", "plain"), has_part("rim", "no")]
+  expect site.fragments[0].status == recorded_as(["B"])
+}

@@ -70,6 +70,14 @@ pub fn near_misses(types: [PotType], observations: [Observation]) -> List<PotTyp
   types.filter(pot => observations.count(observation => rules_out(observation, pot)) == 1)
 }
 
+// Returns the answer as it would have to be for the type to fit it.
+pub fn put_right(observation: Observation, pot: PotType) -> Observation {
+  if not rules_out(observation, pot) { return observation }
+  :feature(feature) = observation.topic else panic("only a feature rules out a type")
+  answer: Answer = if pot.values[feature] is [only] { :saw(only) } else { :cant_tell }
+  Observation { ..observation, answer }
+}
+
 // **Can't tell.** Wherever such an answer comes among the others, it changes neither the matches
 // nor the near misses.
 pub proof fn unknown_answer_eliminates_nothing(
