@@ -9,7 +9,8 @@ import ./matching { Answer, Observation }
 import ./paging
 import ./sheet { Mistake }
 import ./totals { Layer, has_same_layer_totals }
-import ./typology { Question, Typology }
+import ./typology { PotType, Question, Typology }
+import ./wording
 
 // Why a question is being asked. She can pass over one that isn't `needed`.
 pub type Reason = needed | checking | second_look
@@ -260,6 +261,24 @@ pub fn App.record(edit self) {
   index = @in_hand else panic("there's a fragment to record")
   @change((edit site) => site.record(index))
   @inform("Recorded {@site.fragments[index].tag.label}.")
+  @skip()
+}
+
+// Unlike `can_record`, this holds for a fragment that's already recorded as unidentified.
+pub fn App.can_pick(self) -> Bool {
+  @prompt is none
+    and @fragment() is some(find)
+    and matching.match_names(@site.typology.types, find.observations).is_empty()
+}
+
+// `pot` has to be one answer away from the fragment in hand.
+pub fn App.pick(edit self, pot: PotType) {
+  require @can_pick()
+
+  index = @in_hand else panic("there's a fragment to pick a type for")
+  @change((edit site) => site.pick(index, pot))
+  find = @site.fragments[index]
+  @inform("Recorded {find.tag.label} as {wording.status(find.status)}.")
   @skip()
 }
 

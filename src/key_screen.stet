@@ -14,6 +14,9 @@ const bold = Style { bold: true }
 const accent = Style { color: :cyan, bold: true }
 const muted = Style { dim: true }
 
+// A type is picked by a digit from 1 to 9.
+const max_picks = 9
+
 pub fn show(edit app: App) {
   find = copy app.fragment() else {
     ui.panel(
@@ -33,6 +36,7 @@ pub fn show(edit app: App) {
 
   matches = matching.matches(app.site.typology.types, find.observations)
   near_misses = matching.near_misses(app.site.typology.types, find.observations)
+  picks = near_misses.first_items(if app.can_pick() { max_picks } else { 0 })
   ui.row(padding: (2, 0), () => ui.label(wording.tag(find.tag), style: accent))
   ui.row(height: :fill, () => {
     ui.column(width: :fill, () => {
@@ -46,6 +50,7 @@ pub fn show(edit app: App) {
           question(edit app, prompt)
         } else {
           conclusion(find, matches)
+          if not picks.is_empty() { ui.text("Press a type's number to pick it.") }
         }
       })
 
@@ -54,14 +59,20 @@ pub fn show(edit app: App) {
 
     ui.column(width: :fill, () => {
       match_list(matches)
-      near_miss_list(near_misses, find.observations, app.site.typology)
+      near_miss_list(near_misses, picks.size, find.observations, app.site.typology)
     })
   })
 
-  shortcuts(edit app, find)
+  shortcuts(edit app, find, picks)
 }
 
-fn shortcuts(edit app: App, find: Fragment) {
+fn digit_for(at: Size) -> Char { Char(u8('1' + at)) }
+
+fn shortcuts(edit app: App, find: Fragment, picks: [PotType]) {
+  for at, pot in picks {
+    if ui.is_pressed(:char(digit_for(at))) { app.pick(pot) }
+  }
+
   has_answers = not find.observations.is_empty()
   if app.can_record() and ui.is_pressed(:enter, help: "record") { app.record() }
   if app.prompt is none and ui.is_pressed(:char('c'), help: "check") { app.check() }
@@ -81,7 +92,7 @@ fn question(edit app: App, prompt: Prompt) {
   ui.text(prompt.question.prompt, style: bold)
   pages = paging.pages(prompt.question)
   for at, choice in pages[prompt.page] {
-    if option(Char(u8('1' + at)), choice.label) { app.answer(:saw(choice.key)) }
+    if option(digit_for(at), choice.label) { app.answer(:saw(choice.key)) }
   }
 
   if pages.size > 1 and option('m', "more choices…") { app.turn_page() }
@@ -138,12 +149,18 @@ fn match_list(matches: [PotType]) {
   })
 }
 
-fn near_miss_list(near_misses: [PotType], observations: [Observation], typology: Typology) {
+fn near_miss_list(
+  near_misses: [PotType],
+  numbered: Size,
+  observations: [Observation],
+  typology: Typology,
+) {
   // The share rounds down, so an odd row goes to the matches.
   ui.panel("One answer away ({near_misses.size})", height: :percent(50), padding: (1, 0), () => {
     ui.scroll_list("near misses", near_misses.size, at => {
       pot = near_misses[at]
       ui.styled_text([
+        Run { text: if at < numbered { "{digit_for(at)} " } else { "" }, style: accent },
         Run { text: "{pot.name} " },
         Run { text: wording.condition(pot, observations, typology), style: muted },
       ])

@@ -15,6 +15,14 @@ pub const sample_table = """
 
 pub const bag_table = "Type,Colour,Lip\n(needs),,rim\nA,red,bead\nB,red,plain\nC,grey,bead"
 
+pub const pick_table = """
+  Type,Colour,Fabric,Surface
+  A,red,fine,glossy
+  B,red,sandy,rough
+  C,grey,sandy,burnished
+  D,black|grey,shelly,rough
+  """
+
 const demo_types: [u8] = embed "../demo/types.csv"
 
 pub fn demo_table() -> Text { demo_types.utf8() else panic("the demo's table is UTF-8") }
