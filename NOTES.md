@@ -30,7 +30,7 @@
 - When nothing matches, the questions go on to divide the types that are one answer away.
 - Just while the screen says "No type fits every answer.", the first nine types that are one answer away are numbered, whether the bag is waiting, requeued or recorded. A number picks its type, and any other digit does nothing.
 - A pick makes the answer against that type its value, or "can't tell" if it has several, in the same place in her list. It records the bag, says as what, and brings up the next in the queue.
-- If other types fit the corrected answers too, a pick records the bag as ambiguous, by rule 4.
+- If other types fit the corrected answers too, a pick records the bag as ambiguous, by rule 4. The message names them all, or just counts them if it would pass two rows of 80 columns.
 - She's asked whether there's a rim, or any other part, only when the best question needs it. "Can't tell" skips that part's questions, as "no" does.
 - Changing her answer about a part to anything but "yes" removes her answers that need that part. Taking it back removes only those that she gave after it.
 - A first "no rim" leaves an earlier answer whose column has since come to need a rim. She really saw that feature, so it counts until she takes it back.

@@ -277,8 +277,7 @@ pub fn App.pick(edit self, pot: PotType) {
 
   index = @in_hand else panic("there's a fragment to pick a type for")
   @change((edit site) => site.pick(index, pot))
-  find = @site.fragments[index]
-  @inform("Recorded {find.tag.label} as {wording.status(find.status)}.")
+  @inform(wording.recorded_as(@site.fragments[index]))
   @skip()
 }
 

@@ -11,7 +11,7 @@ const prompt_columns = 36
 const choice_columns = 33
 const rows_per_page = 11
 
-fn rows_for(text: Str, columns: Size) -> Size { tui.wrap([Run { text }], columns).size }
+pub fn rows_for(text: Str, columns: Size) -> Size { tui.wrap([Run { text }], columns).size }
 
 pub fn pages(question: Question) -> List<List<Choice>> {
   // Every choice is on one page, in the table's order, and has a key there.

@@ -5,7 +5,7 @@ import ./dig { Dig }
 import ./fragment { Tag }
 import ./matching
 import ./samples {
-  add_recorded, bag_table, cant_tell, demo_table, pick_table, sample_table, tag, typology_of,
+  add_recorded, bag_table, cant_tell, demo_table, pick_table, sample_table, saw, tag, typology_of,
 }
 import ./typology { Topic }
 import ./wording
@@ -1075,4 +1075,23 @@ test "a pick records a reopened bag at once, and c asks about a column that's ne
   expect shows(desk.press("0\rr"), ["which requeued 0 fragments."])
   expect shows(desk.press("{open_first}2"), ["Recorded B1 as ambiguous: A / B.", "S1, layer 104"])
   expect shows(desk.press("{open_first}c"), ["Slip?"])
+}
+
+test "the news of a pick pushes nothing off the fullest screen, however many types fit" {
+  (count, ending) = each(
+    (24, "T8 / T9."),
+    (25, "Recorded B1 as ambiguous: 25 types fit."),
+    (400, "Recorded B1 as ambiguous: 400 types fit."),
+  )
+  var site = Dig.new(typology_of(sample_table))
+  add_recorded(edit site, tag("B1"), [cant_tell("stamp"), saw("colour", "orange")])
+  add_recorded(edit site, tag("S1"), [cant_tell("colour")])
+  var source = "Type,Colour,Stamp\n(question),,Which of these stamps can you see on the inside?"
+  for number in 1..=count { source.add("\nT{number},red,s{number % 10}") }
+  site.revise(typology_of(source))
+  var desk = Desk { app: App.new(site), session: ui.Session.new((80, 24)) }
+  screen = desk.press("1")
+  expect screen.lines()[21].ends_with(ending)
+  expect shows(screen, ["S1, layer 1, 10 g", "requeued, was", "9  s9", "?  can't tell"])
+  expect desk.highlighted() == "Colour: can't tell"
 }

@@ -1,9 +1,14 @@
 // How tags, answers and records are put into words.
 import ./asking
-import ./fragment { Grams, Status, Tag }
+import ./fragment { Fragment, Grams, Status, Tag }
 import ./matching { Observation, rules_out }
+import ./paging
 import ./totals { Verdict, verdict_of }
 import ./typology { PotType, Topic, Typology }
+
+// The room that's left for a message at 80 by 24, under a full page of choices.
+const message_columns = 80
+const message_rows = 2
 
 pub fn grams(weight: Grams) -> Text { weight.text().without_trailing_zeros() }
 
@@ -26,6 +31,17 @@ pub fn status(of: Status) -> Text {
   }
 
   verdict(verdict_of(of))
+}
+
+// Gives just the number of types, if their names would crowd out the next question.
+pub fn recorded_as(find: Fragment) -> Text {
+  :recorded(names) = find.status else panic("the fragment is recorded")
+  message = "Recorded {find.tag.label} as {status(find.status)}."
+  if names.size > 1 and paging.rows_for(message, message_columns) > message_rows {
+    return "Recorded {find.tag.label} as ambiguous: {names.size} types fit."
+  }
+
+  message
 }
 
 pub fn observation(made: Observation, typology: Typology) -> Text {
