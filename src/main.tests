@@ -7,7 +7,7 @@ import server/scenarios {
 }
 import system { FakeDisk }
 import ./fragment { Fragment }
-import ./samples { bag_table, demo_table, sample_table }
+import ./samples { bag_table, demo_table, pick_table, sample_table }
 
 const two_finds = `[{"tag":{"label":"A-1","layer":"1","grams":10}},`
   + `{"tag":{"label":"A-2","layer":"1","grams":2.5}}]`
@@ -328,14 +328,15 @@ test "a saved answer about a dash keeps its record, and holds back no question" 
 }
 
 // A-1 is in hand, and is ready to be recorded as Greyware. `saved` is the totals after the edit.
-table Edit    | keys: Str               | shown: Str        | saved: Str {
-  take_back   | "\x7f"                  | "Matches (4)"     | "1,waiting,,2,12.50\n"
-  record      | "\r"                    | "Recorded A-1."   | "1,identified,Greyware,1,10.00\n1,waiting,,1,2.50\n"
-  add         | "n4\r"                  | "Queued A-3."     | "1,waiting,,3,16.50\n"
-  correct_tag | "fe\rb\r0\r"            | "100.00"          | "1,waiting,,1,2.50\n1b,waiting,,1,100.00\n"
-  split       | "fe\t\t\t0\rix3\r4\r\r" | "Recorded A-1/2." | "1,identified,Greyware,3,4.00\n1,waiting,,8,8.50\n"
-  join        | "\rjA-1\r"              | "Joined to A-1."  | "1,identified,Greyware,2,12.50\n"
-  remove      | "fdy"                   | "Removed A-1."    | "1,waiting,,1,2.50\n"
+table Edit    | keys: Str               | shown: Str                  | saved: Str {
+  take_back   | "\x7f"                  | "Matches (4)"               | "1,waiting,,2,12.50\n"
+  record      | "\r"                    | "Recorded A-1."             | "1,identified,Greyware,1,10.00\n1,waiting,,1,2.50\n"
+  pick        | "c123"                  | "Recorded A-1 as Greyware." | "1,identified,Greyware,1,10.00\n1,waiting,,1,2.50\n"
+  add         | "n4\r"                  | "Queued A-3."               | "1,waiting,,3,16.50\n"
+  correct_tag | "fe\rb\r0\r"            | "100.00"                    | "1,waiting,,1,2.50\n1b,waiting,,1,100.00\n"
+  split       | "fe\t\t\t0\rix3\r4\r\r" | "Recorded A-1/2."           | "1,identified,Greyware,3,4.00\n1,waiting,,8,8.50\n"
+  join        | "\rjA-1\r"              | "Joined to A-1."            | "1,identified,Greyware,2,12.50\n"
+  remove      | "fdy"                   | "Removed A-1."              | "1,waiting,,1,2.50\n"
 }
 
 test "each kind of edit that the screen showed survives a power cut" with scenarios {
@@ -384,6 +385,7 @@ table Action  | keys: List<Text> {
   cant_tell   | ["?"]
   take_back   | ["\x7f"]
   record      | ["\r"]
+  pick        | ["0", "?", "?", "1"]
   skip        | ["s"]
   reopen      | ["f\x1b[H\r", "i"]
   add         | ["n4\r", escape]
@@ -580,4 +582,76 @@ test "a split or a join that can't be saved leaves the bags as they were, and ca
   expect shown.contains("it couldn't be saved") and shown.contains(tag_before)
   expect desk.app.site == before.site and desk.app.form == before.form and desk.is_saved()
   expect desk.press("\r").contains(news) and desk.is_saved()
+}
+
+const pick_tray = "label,layer,grams,count\nB1,104,240,18\nS1,104,5.5,"
+
+fn with_pick_table(scene: fn()) {
+  scenarios.run(main, autostart: false, files: [("dig/types.csv", pick_table)], scene)
+}
+
+test "a pick is totalled, and its answers are in order after a restart" with scenarios {
+  with_pick_table(() => {
+    add_bags(pick_tray)
+    first = open_dig()
+    press(first, "2321", "Recorded B1 as B.")
+    expect_totals(["104,identified,B,18,240.00", "104,waiting,,1,5.50"])
+    quit(first)
+
+    second = open_dig()
+    press(second, "f\x1b[H\r", "That's how it's recorded.")
+    for row, answer in ["Fabric: sandy", "Colour: red", "Surface: rough"] {
+      expect screen(second).lines()[5 + row].contains(answer)
+    }
+
+    quit(second)
+  })
+}
+
+test "two bags that are picked as one type share its line in the totals" with scenarios {
+  with_pick_table(() => {
+    add_bags(pick_tray)
+    process = open_dig()
+    press(process, "011011", "The queue is empty.")
+    expect_totals(["104,identified,A,19,245.50"])
+    quit(process)
+  })
+}
+
+test "a pick moves an unidentified bag to its type's line in the totals" with scenarios {
+  with_pick_table(() => {
+    add_bags(pick_tray)
+    process = open_dig()
+    press(process, "232\r", "Recorded B1.")
+    expect_totals(["104,unidentified,,18,240.00", "104,waiting,,1,5.50"])
+    press(process, "f\x1b[H\r2", "Recorded B1 as D.")
+    expect_totals(["104,identified,D,18,240.00", "104,waiting,,1,5.50"])
+    quit(process)
+  })
+}
+
+test "a pick that can't be saved leaves the bag as it was, and can be tried again"
+    with Fs, Disk, FileInfo, FileControl = disk_with_dig() {
+  io.save("dig/types.csv", pick_table)
+  io.save("dig/finds.json", json.encode(tray.read(pick_tray).map(tag => Fragment { tag })))
+  var desk = Desk.open()
+  desk.press("232")
+  before = copy desk.app.site
+  allowed = each(0..=5)
+  Disk.failing_changes = [allowed]
+  shown = desk.press("1")
+  Disk.restart(0)
+
+  // `io.save` can do without its second step.
+  if allowed == 1 {
+    expect shown.contains("Recorded B1 as B.") and desk.is_saved()
+    return
+  }
+
+  for part in ["it couldn't be saved", "B1, layer 104", "2 waiting", "Colour: black"] {
+    expect shown.contains(part)
+  }
+
+  expect desk.app.site == before and desk.is_saved()
+  expect desk.press("1").contains("Recorded B1 as B.") and desk.is_saved()
 }

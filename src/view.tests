@@ -422,19 +422,22 @@ table Ware | title: Str | colour: Str  | temper: Str | rim: Str {
   shelly   | "Shelly"   | "grey"       | "shell"     | ""
 }
 
+fn Ware.cell(self, column: Str) -> Text {
+  match column {
+    "Colour" => @colour
+    "Temper" => @temper
+    "Rim form" => @rim
+    else => ""
+  }
+}
+
 // Returns the types that are at odds with exactly this many answers, as the screen words them.
 fn wares_off_by(count: Size, answers: [Text]) -> List<Text> {
   Ware.all
     .filter(
       ware => count == answers.count(line => {
         (title, some(said)) = line.cut_text(": ") else panic("an answer has a title")
-        cell = match title {
-          "Colour" => ware.colour
-          "Temper" => ware.temper
-          "Rim form" => ware.rim
-          else => ""
-        }
-
+        cell = ware.cell(title)
         not cell.is_empty() and said != "can't tell" and not cell.words().has(said)
       })
     )
@@ -1094,4 +1097,71 @@ test "the news of a pick pushes nothing off the fullest screen, however many typ
   expect screen.lines()[21].ends_with(ending)
   expect shows(screen, ["S1, layer 1, 10 g", "requeued, was", "9  s9", "?  can't tell"])
   expect desk.highlighted() == "Colour: can't tell"
+}
+
+// Returns her answers after picking this ware, as the screen words them.
+fn answers_after_picking(ware: Ware, answers: [Text]) -> List<Text> {
+  answers.map(line => {
+    if wares_off_by(0, [line]).has(ware.title) { return copy line }
+    title = line.cut(':').0
+    cell = ware.cell(title)
+    "{title}: {if cell.contains(" ") { "can't tell" } else { cell }}"
+  })
+}
+
+// Expects the screen's numbers, and what this digit does, to be as the plain model has them.
+fn Desk.check_digit(edit self, digit: Size) {
+  index = @app.in_hand else panic("a bag is in hand")
+  (screen, answers, before) = (@press(""), @answers(), copy @app.site.fragments)
+  offered: List<Text> = if screen.contains(no_fit) { wares_off_by(1, answers) } else { [] }
+  numbered = one_away(screen).filter(row => row[0].is_digit())
+  expect numbered.size == offered.size and screen.contains(pick_line) == (offered.size > 0)
+  for at, name in offered { expect numbered[at].starts_with("{at + 1} {name} if ") }
+  if @app.prompt is not none { return }
+
+  news = @press("{digit}")
+  ware = Ware.all.first_where(ware => offered.find(ware.title) == digit - 1) else {
+    expect @app.site.fragments == before and @app.in_hand == index
+    return
+  }
+
+  corrected = answers_after_picking(ware, answers)
+  fitting = wares_off_by(0, corrected)
+  find = @app.site.fragments[index]
+  expect find.observations.map(made => wording.observation(made, @app.site.typology)) == corrected
+  expect find.status == :recorded(Set.of(fitting)) and find.tag == before[index].tag
+  expect shows(news, ["Recorded {find.tag.label} as ", " {fitting.sorted().join(" / ")}."])
+  expect @app.site.fragments[1 - index] == before[1 - index]
+}
+
+test "each digit picks as in a plain model, whatever her answers" {
+  colour = each(saw("colour", "red"), saw("colour", "orange"), saw("colour", "grey"))
+  temper = each(saw("temper", "fine"), saw("temper", "sand"), saw("temper", "shell"))
+  rim = each(saw("rim form", "bead"), saw("rim form", "everted"), cant_tell("rim form"))
+  var site = Dig.new(typology_of(sample_table))
+  add_recorded(edit site, tag("A-1", count: 2), [colour, temper, rim])
+  site.split(0, "A-2", 1, 1)
+  for digit in 0..=4 {
+    // The first bag is waiting, and the second is recorded.
+    for opening in ["", "f{end}\r"] {
+      var desk = Desk { app: App.new(site), session: ui.Session.new((80, 24)) }
+      desk.press(opening)
+      desk.check_digit(digit)
+    }
+  }
+}
+
+type Keys = List<Step?> where it.size <= 15
+
+test "picks in a burst do the same as picks that are typed slowly" (steps: Keys) {
+  var slow = pick_desk(), quick = pick_desk()
+
+  // Both bags start with types to pick.
+  for keys in ["2", "3", "2", "s", "0", "1"] + steps.map(step => step?.keys else "\r") {
+    slow.press(keys)
+    quick.session.send_keys(keys, uses_alt: false)
+  }
+
+  expect without_scrollbars(quick.draw()) == without_scrollbars(slow.draw())
+  expect quick.app == slow.app
 }

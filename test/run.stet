@@ -37,6 +37,10 @@ fn main() {
   wait_for(terminal, edit screen, "A-1/2, layer 1, 3 sherds, 4 g")
   terminal.add("j\r".bytes)
   wait_for(terminal, edit screen, "Joined to A-1.")
+  terminal.add("f\ra0".bytes)
+  wait_for(terminal, edit screen, "2 Greyware if Colour is grey")
+  terminal.add("2".bytes)
+  wait_for(terminal, edit screen, "Recorded A-1 as Greyware.")
   terminal.add("q".bytes)
 
   // Read to the end, since it can't end while the terminal's buffer is full.
