@@ -1,11 +1,12 @@
 // The state of the interface, and what the user can do to it. There are no ports here.
 import ./asking
 import ./dig {
-  Dig, changes_only, changes_only_answers, is_join, is_reconciled, is_split, without_answer,
+  Dig, changes_only, changes_only_answers, is_join, is_pick, is_reconciled, is_split,
+  without_answer,
 }
 import ./form { Form }
 import ./fragment { Fragment, Tag, forgets_no_tag, read_label }
-import ./matching { Answer, Observation }
+import ./matching { Answer, Observation, fits }
 import ./paging
 import ./sheet { Mistake }
 import ./totals { Layer, has_same_layer_totals }
@@ -242,7 +243,7 @@ pub fn App.check(edit self) {
 }
 
 pub fn App.can_record(self) -> Bool {
-  // Nothing is recorded while a question could still divide the remaining types.
+  // Enter records nothing while a question could still divide the remaining types.
   claim if result and has_right_prompt(@prompt, @in_hand, @site.value) {
     @fragment() is some(find) and asking.is_next_question(none, @site.typology, find.observations)
   }
@@ -266,6 +267,19 @@ pub fn App.record(edit self) {
 
 // Unlike `can_record`, this holds for a fragment that's already recorded as unidentified.
 pub fn App.can_pick(self) -> Bool {
+  claim result
+    == (@prompt is none
+      and @fragment() is some(find)
+      and every pot in @site.typology.types { not fits(pot, find.observations) })
+
+  // A pick takes nothing off the queue while a question could still divide the near misses.
+  claim if result and has_right_prompt(@prompt, @in_hand, @site.value) {
+    @fragment() is some(find)
+      and if find.is_queued() {
+        asking.is_next_question(none, @site.typology, find.observations)
+      }
+  }
+
   @prompt is none
     and @fragment() is some(find)
     and matching.match_names(@site.typology.types, find.observations).is_empty()
@@ -274,6 +288,10 @@ pub fn App.can_pick(self) -> Bool {
 // `pot` has to be one answer away from the fragment in hand.
 pub fn App.pick(edit self, pot: PotType) {
   require @can_pick()
+
+  claim old @in_hand is some(index)
+    and changes_only(index, old @site.value, @site.value)
+    and is_pick((old @site).fragments[index], @site.fragments[index], pot)
 
   index = @in_hand else panic("there's a fragment to pick a type for")
   @change((edit site) => site.pick(index, pot))

@@ -1,7 +1,7 @@
 // The type table and every fragment. All changes to them go through here.
 import unicode { name_key }
 import ./fragment { Count, Fragment, Grams, Name, Tag, forgets_no_tag, has_had }
-import ./matching { Observation, fits, match_names, put_right, rules_out }
+import ./matching { Observation, fits, is_put_right, match_names, objections, put_right, rules_out }
 import ./sheet { Mistake }
 import ./totals { has_same_layer_totals }
 import ./typology { PotType, Topic, Typology }
@@ -411,8 +411,32 @@ pub fn Dig.pick(edit self, index: Size, pot: PotType) {
   require index < @fragments.size and @typology.types.has(pot)
   require @fragments[index].observations.count(made => rules_out(made, pot)) == 1
 
+  claim changes_only(index, old self, self)
+  claim is_pick(old @fragments[index], @fragments[index], pot)
+
+  // **Nothing else that she said is overruled,** by any of the types that it's recorded as.
+  claim every other in @typology.types {
+    if fits(other, @fragments[index].observations) {
+      every made in old @fragments[index].observations {
+        rules_out(made, pot) or not rules_out(made, other)
+      }
+    }
+  }
+
   @set_observations(index, @fragments[index].observations.map(made => put_right(made, pot)))
   @record(index)
+}
+
+// True if just one answer was against the type, that one is put right where it stood, and the
+// fragment's record names the type.
+pub spec fn is_pick(was: Fragment, now: Fragment, pot: PotType) -> Bool {
+  now.tag == was.tag
+    and identical(now.former_tags, was.former_tags)
+    and now.status is :recorded(names)
+    and names.has(pot.name)
+    and objections(pot, was.observations) == 1
+    and now.observations.size == was.observations.size
+    and every at, made in was.observations { is_put_right(made, now.observations[at], pot) }
 }
 
 pub fn Dig.find_label(self, label: Str) -> Size? {

@@ -72,10 +72,21 @@ pub fn near_misses(types: [PotType], observations: [Observation]) -> List<PotTyp
 
 // Returns the answer as it would have to be for the type to fit it.
 pub fn put_right(observation: Observation, pot: PotType) -> Observation {
+  claim is_put_right(observation, result, pot) and not rules_out(result, pot)
+
   if not rules_out(observation, pot) { return observation }
   :feature(feature) = observation.topic else panic("only a feature rules out a type")
   answer: Answer = if pot.values[feature] is [only] { :saw(only) } else { :cant_tell }
   Observation { ..observation, answer }
+}
+
+// Only an answer against the type changes. It becomes the type's value, if it has just one.
+pub spec fn is_put_right(was: Observation, now: Observation, pot: PotType) -> Bool {
+  if not rules_out(was, pot) { return now == was }
+  now.topic == was.topic
+    and was.topic is :feature(feature)
+    and pot.values.get(feature) is some(values)
+    and if values.size == 1 { now.answer == :saw(values[0]) } else { now.answer is :cant_tell }
 }
 
 // **Can't tell.** Wherever such an answer comes among the others, it changes neither the matches
