@@ -311,11 +311,17 @@ fn Desk.highlighted_at(edit self) -> Size? { @answers().find(try @highlighted())
 fn Desk.check_step(edit self, step: Step) {
   (answers, topics, at) = (@answers(), @topics(), @highlighted_at())
   (asked, version) = (copy @app.prompt, @app.version)
+  is_picking = step is :first_choice | :second_choice and @press("").contains(no_fit)
   @press(step.keys)
   last = Size.of(@answers().size - 1)
   match step {
     :first_choice | :second_choice | :none_of_these | :cant_tell => {
       if @app.version == version { return }  // That key wasn't offered.
+      if is_picking {
+        expect @highlighted_at() == last  // The next fragment has come up.
+        return
+      }
+
       topic = asked?.question.topic else panic("only a question can be answered")
       expect @highlighted_at() == (topics.find(topic) else topics.size)
     }
@@ -343,6 +349,13 @@ test "the highlight follows her answers, and Backspace and a act on it" (steps: 
   // The longer opening reaches the rim, which random steps seldom do.
   for _ in 0..each(0, 4) { desk.check_step(:first_choice) }
   for step in steps.first_items(30) { desk.check_step(step) }
+}
+
+test "after a pick, the next fragment's last answer is highlighted" {
+  var desk = pick_desk()
+  desk.press("232s01{up}")
+  desk.check_step(:first_choice)
+  expect desk.app.in_hand == 0 and desk.highlighted() == "Surface: rough"
 }
 
 type Stamps = Size where 2 <= it <= 30
@@ -463,12 +476,19 @@ fn listed_under(title: Str, screen: Str) -> List<Text> {
   )
 }
 
-test "the screen lists just the matches and the near misses, and Enter records those matches" (
-  steps: List<Step?>,
-) {
+// Returns the answers that this step would record: hers, put right if it's a pick.
+fn Desk.answers_to_record(self, step: Step?) -> List<Text> {
+  answers = @answers()
+  number = (step?.keys else "").to_int() else return answers
+  near = wares_off_by(1, answers)
+  picked = Ware.all.first_where(ware => near.find(ware.title) == number - 1) else return answers
+  answers_after_picking(picked, answers)
+}
+
+fn check_lists(steps: [Step?]) {
   var desk = desk_with(["A-1", "A-2"])
-  for step in steps.first_items(30) {
-    (held, fitting) = (desk.app.in_hand, wares_off_by(0, desk.answers()))
+  for step in steps {
+    (held, fitting) = (desk.app.in_hand, wares_off_by(0, desk.answers_to_record(step)))
     screen = desk.press(step?.keys else "\r")
     if held is some(index) and screen.contains("Recorded ") {
       expect desk.app.site.fragments[index].status == :recorded(Set.of(fitting))
@@ -478,6 +498,17 @@ test "the screen lists just the matches and the near misses, and Enter records t
     expect listed_under("Matches (", screen) == wares_off_by(0, desk.answers())
     expect listed_under("One answer away (", screen) == wares_off_by(1, desk.answers())
   }
+}
+
+test "the screen lists just the matches and the near misses, and it's the matches that are recorded" (
+  steps: List<Step?>,
+) {
+  check_lists(steps.first_items(30))
+}
+
+// Random steps seldom get as far as this.
+test "a pick records the matches of the corrected answers" {
+  check_lists([Step.none_of_these, :second_choice, :first_choice].map(step => some(step)))
 }
 
 // No word is like another, or is a part of one.
