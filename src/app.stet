@@ -294,6 +294,8 @@ pub fn App.pick(edit self, pot: PotType) {
     and is_pick((old @site).fragments[index], @site.fragments[index], pot)
 
   index = @in_hand else panic("there's a fragment to pick a type for")
+
+  // allow(slow-guard): it reads the table once for each pick, and the save takes far longer.
   @change((edit site) => site.pick(index, pot))
   @inform(wording.recorded_as(@site.fragments[index]))
   @skip()

@@ -70,6 +70,7 @@ fn digit_for(at: Size) -> Char { Char(u8('1' + at)) }
 
 fn shortcuts(edit app: App, find: Fragment, picks: [PotType]) {
   for at, pot in picks {
+    // allow(slow-guard): it reads the table once for each pick, and not for each pass.
     if ui.is_pressed(:char(digit_for(at))) { app.pick(pot) }
   }
 
