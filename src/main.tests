@@ -655,3 +655,51 @@ test "a pick that can't be saved leaves the bag as it was, and can be tried agai
   expect desk.app.site == before and desk.is_saved()
   expect desk.press("1").contains("Recorded B1 as B.") and desk.is_saved()
 }
+
+const both_left_out = CommandResult {
+  stdout: "Queued 0 fragments.\nLeft out 2 that the dig already has.\n",
+}
+
+// Opens the dig, types the keys, waits for the text and quits.
+fn visit(keys: Str, expected: Str) {
+  process = open_dig()
+  press(process, keys, expected)
+  quit(process)
+}
+
+test "a bag whose label was corrected isn't added again, and its old label is free" with scenarios {
+  with_pick_table(() => {
+    add_bags(pick_tray)
+    visit("fe\x15B7\r\r\r", "B7")
+    expect add_bags(pick_tray) == both_left_out
+    expect_totals(["104,waiting,,19,245.50"])
+    expect add_bags("label,layer,grams,count\nB1,104,12,2").stdout == "Queued 1 fragment.\n"
+    expect_totals(["104,waiting,,21,257.50"])
+  })
+}
+
+test "a bag whose weight was corrected isn't added again, until all that came of it has gone"
+    with scenarios {
+  with_pick_table(() => {
+    add_bags(pick_tray)
+    visit("fe\r\r\x15204\r", "204.00")
+    expect add_bags(pick_tray) == both_left_out
+    visit("jS1\r", "Joined to S1.")
+    expect add_bags(pick_tray) == both_left_out
+    expect_totals(["104,waiting,,19,209.50"])
+    remove_bag(0, "S1")
+    expect add_bags(pick_tray).stdout == "Queued 2 fragments.\n"
+    expect_totals(["104,waiting,,19,245.50"])
+  })
+}
+
+test "n takes the very tag that a correction replaced" with scenarios {
+  with_pick_table(() => {
+    add_bags(pick_tray)
+    process = open_dig()
+    press(process, "fe\x15B7\r\r\rn\t\t\x15B1\r\r240\t18\r", "Queued B1.")
+    expect_totals(["104,waiting,,37,485.50"])
+    process.type_text(escape)
+    quit(process)
+  })
+}
