@@ -370,10 +370,12 @@ pub fn App.start_joining(edit self) {
 
 // A form that has a mistake stays as it was typed.
 pub fn App.submit_form(edit self) {
-  // Whatever she has typed, a split or a join keeps each layer's totals, and lets no tray in twice.
+  // **No form lets a tray in twice,** whatever she has typed. So only a removal can.
+  claim forgets_no_tag((old @site).fragments, @site.fragments)
+
+  // A split or a join keeps each layer's totals.
   claim if old @form is some(open) and open.purpose is :splitting(_) | :joining(_) {
     has_same_layer_totals((old @site).fragments, @site.fragments)
-      and forgets_no_tag((old @site).fragments, @site.fragments)
   }
 
   typed = copy @form else return

@@ -111,6 +111,14 @@ fn Shelf.join(edit self, at: Size, label: Str) {
   @bags.remove(at)
 }
 
+fn Shelf.correct(edit self, at: Size, corrected: Bag) {
+  bag = copy @bags[at]
+  is_taken = @bags.any(other => other.id != bag.id and other.label == corrected.label)
+  if is_taken or corrected.count == 0 { return }
+  @pass_on(bag, bag.id)
+  @bags[at] = corrected
+}
+
 fn Shelf.leaves_out(self, row: Tag) -> Bool {
   @bags.any(bag => {
     bag.tag() == row or @register.any(entry => entry.was == row and entry.heirs.has(bag.id))
@@ -119,9 +127,19 @@ fn Shelf.leaves_out(self, row: Tag) -> Bool {
 
 type Label = a | b | c | d | e | f
 type Few = Int where 0 <= it <= 5
-type Chore = split(Label, Few, Few) | join(Label) | see(Bool) | cant_tell | remove
 
-test "bags are split, joined and left out of a tray as in a plain model" (
+// What's none is left as it was.
+data Correction { label: Label?, layer: Few?, count: Few?, grams: Few? }
+
+type Chore =
+  | split(Label, Few, Few)
+  | join(Label)
+  | correct(Correction)
+  | see(Bool)
+  | cant_tell
+  | remove
+
+test "bags are corrected, split, joined and left out of a tray as in a plain model" (
   chores: List<(u8, Chore)>,
 ) {
   var shelf = Shelf {
@@ -151,6 +169,17 @@ test "bags are split, joined and left out of a tray as in a plain model" (
         shelf.join(at, label.name)
         app.start_joining()
         app.fill_in(label.name)
+      }
+      :correct(change) => {
+        var bag = copy shelf.bags[at]
+        if change.label is some(label) { bag.label = label.name }
+        if change.layer is some(layer) { bag.layer = "{layer}" }
+        if change.count is some(count) { bag.count = count }
+        if change.grams is some(grams) { bag.grams = grams }
+        shelf.correct(at, bag)
+        app.start_correcting()
+        app.form = app.form.map(typed => Form { ..typed, layer: bag.layer })
+        app.fill_in(bag.label, "{bag.count}", "{bag.grams}")
       }
       :see(_) | :cant_tell => if shelf.bags[at].colour is none {
         answer: Answer = match chore {
