@@ -18,7 +18,7 @@
 12. Each fragment's lists of types start at the top.
 13. Splitting and joining never change a layer's count of sherds or its weight, and each is saved whole or not at all.
 14. A join never overrides something that I said I saw.
-15. However I've split and joined a tray's bags, adding that tray again adds nothing.
+15. However I've corrected, split and joined a tray's bags, adding that tray again adds nothing.
 16. A pick changes only the answer against that type, and no other bag.
 17. A pick is saved whole or not at all.
 
@@ -52,9 +52,8 @@
 - A join needs another bag in the same layer, with every answer that the one in hand has, apart from "can't tell". That bag gains the count and the weight, unless a sum would be too large to enter, and keeps all else.
 - In a join, two answers of "none of these" are the same if they rule out the same values, in any order. An answer to a column that has left the table has to be matched too.
 - The hint for `x` is left out for a single sherd, but the key still says why it can't be split.
-- A label is free again once its bag has been joined to another or removed, so `x` may suggest it.
-- No two fragments in a dig have the same label. A tray's row is left out if it's exactly a bag's tag, count included, or the tag that a bag had just before a split or a join, while any bag that came of that one is in the dig. Any other clash or mistake refuses the whole tray.
-- A bag still counts as having come of another after its tag has been corrected. The tag that a correction replaces isn't remembered.
+- A label is free again once it has been corrected, or its bag has been joined to another or removed. So `x` may suggest it, and `n` takes it, even with the rest of the old tag.
+- No two fragments in a dig have the same label. A tray's row is left out if it's exactly a bag's tag, count included, or the tag that a bag had just before a correction, a split or a join, while any bag that came of that one is in the dig. Any other clash or mistake refuses the whole tray.
 - An ambiguous fragment's weight goes whole on the line for its set of types, such as "A / B", and is never shared out among them. There, a name that has " / " in it is bracketed, as in "(18 / 31) / 37".
 - A weight is in grams, with at most two decimal places after a point or a comma. It may be 0.
 - A change that can't be saved is undone, on the disk too, and she's told. Its form stays open as she typed it. If the disk fails that as well, she's told that the file may have the change, which lasts until the next save.

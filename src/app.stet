@@ -1,7 +1,7 @@
 // The state of the interface, and what the user can do to it. There are no ports here.
 import ./asking
 import ./dig {
-  Dig, changes_only, changes_only_answers, is_join, is_pick, is_reconciled, is_split,
+  Dig, changes_only, changes_only_answers, is_correction, is_join, is_pick, is_reconciled, is_split,
   without_answer,
 }
 import ./form { Form }
@@ -394,7 +394,7 @@ pub fn App.submit_form(edit self) {
 fn App.correct(edit self, index: Size, tag: Tag) {
   claim changes_only(index, old @site.value, @site.value)
   claim if succeeds {
-    identical(@site.fragments[index], Fragment { ..(old @site).fragments[index], tag })
+    is_correction((old @site).fragments[index], @site.fragments[index], tag)
   }
 
   @change((edit site) => site.retag(index, tag))

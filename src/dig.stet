@@ -85,13 +85,25 @@ pub fn Dig.retag(edit self, index: Size, take tag: Tag) {
   claim if fails { identical(self, old self) }
   claim changes_only(index, old self, self)
   claim if succeeds {
-    identical(@fragments[index], Fragment { ..old @fragments[index], tag: old tag })
+    is_correction(old @fragments[index], @fragments[index], old tag)
   }
 
+  // **No row of a tray becomes new again.**
+  claim forgets_no_tag(old @fragments, @fragments)
+
+  if tag == @fragments[index].tag { return }
   var labels = @fragments.map(find => find.tag.label[..])
   labels[index] = tag.label
   check_distinct(labels)
-  @fragments[index].tag = tag
+  edit find = @fragments[index]
+  find.former_tags = find.all_tags()
+  find.tag = tag
+}
+
+// True if the bag has the new tag, remembers just the tags that it has had, and keeps all else.
+pub spec fn is_correction(was: Fragment, now: Fragment, new: Tag) -> Bool {
+  identical(now, Fragment { ..was, tag: new, former_tags: now.former_tags })
+    and every tag: Tag { has_had(now, tag) == (tag == new or has_had(was, tag)) }
 }
 
 pub fn Dig.remove(edit self, index: Size) {

@@ -23,7 +23,14 @@ test "a label can't be used twice, in any capitals" {
   expect site.retag(1, tag("a")) fails Mistake { .. }
   site.retag(1, tag("B", "2", "5"))
   site.remove(0)
-  expect site.fragments == [Fragment { tag: tag("B", "2", "5") }]
+  expect site.fragments == [Fragment { tag: tag("B", "2", "5"), former_tags: Set.of([tag("b")]) }]
+}
+
+test "accepting a tag as it is changes nothing" {
+  var site = sample_dig()
+  site.add([tag("a")])
+  site.retag(0, tag("a"))
+  expect site.fragments == [Fragment { tag: tag("a") }]
 }
 
 test "a new answer replaces the old one, and puts the fragment back in the queue" {

@@ -23,7 +23,8 @@ pub data Fragment {
   tag: Tag,
   observations: List<Observation> = [],
   status: Status = :waiting,
-  // The tags that this bag, and every bag that it came of, had just before a split or a join.
+  // The tags that this bag, and every bag that it came of, had just before a correction, a split
+  // or a join.
   former_tags: Set<Tag> = Set(),
 }
 

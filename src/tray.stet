@@ -30,8 +30,8 @@ fn find_optional_column(header: Row, name: Str) -> Size? {
   header.cells.find_where(cell => name_key(cell) == name)
 }
 
-// Leaves out the tags that the dig already has, or had before a split or a join, so that adding a
-// tray again counts nothing twice.
+// Leaves out the tags that the dig already has, or had before a correction, a split or a join, so
+// that adding a tray again counts nothing twice.
 pub fn new_tags(tags: [Tag], fragments: [Fragment]) -> List<Tag> {
   claim result == tags.filter(tag => not accounts_for(fragments, tag))
 
