@@ -703,3 +703,48 @@ test "n takes the very tag that a correction replaced" with scenarios {
     quit(process)
   })
 }
+
+fn fill_disk() { main_host().edit_disk(disk => disk.free_bytes = 0) }
+fn free_disk() { main_host().edit_disk(disk => disk.free_bytes = 1 << 30) }
+
+const disk_full = "couldn't be saved: dig/finds.json: the disk is full"
+
+// B1 is ready for a pick, which can't be saved.
+fn open_on_full_disk() -> HostProcess {
+  add_bags(pick_tray)
+  process = open_dig()
+  press(process, "232", "No type fits every answer.")
+  fill_disk()
+  process
+}
+
+test "she's told of a failed save when she leaves, however fast she types" with scenarios {
+  (key, code) = each(("q", 1), ("\x03", 130))
+  is_slow = each(false, true)
+  with_pick_table(() => {
+    process = open_on_full_disk()
+    if is_slow { press(process, "1", disk_full) }
+    process.type_text(if is_slow { key } else { "1{key}" })
+    expect process.wait_for_exit(5s) == code
+    expect process.stderr() == "potsherd: a change {disk_full}\n"
+    expect_totals(["104,waiting,,19,245.50"])
+  })
+}
+
+test "the warning stays until a later change is saved, and she's still told when she quits"
+    with scenarios {
+  with_pick_table(() => {
+    process = open_on_full_disk()
+    for (keys, shown) in [("1s", "S1, layer 104"), ("t", "Totals by layer"), ("i", "Fabric?")] {
+      press(process, keys, shown)
+      expect screen(process).contains(disk_full)
+    }
+
+    free_disk()
+    press(process, "1", "Fabric: fine")
+    expect not screen(process).contains("saved")
+    process.type_text("q")
+    expect process.wait_for_exit(5s) == 1
+    expect process.stderr() == "potsherd: a change {disk_full}\n"
+  })
+}
