@@ -1,5 +1,6 @@
 // These tests run the real main on a simulated machine.
 import json
+import tasks
 import extra/tui
 import server/scenarios {
   CommandResult, HostProcess, becomes_true, check_all_or_nothing, check_concurrent, main_host,
@@ -746,5 +747,79 @@ test "the warning stays until a later change is saved, and she's still told when
     process.type_text("q")
     expect process.wait_for_exit(5s) == 1
     expect process.stderr() == "potsherd: a change {disk_full}\n"
+  })
+}
+
+// These change the dig, leave a message, move about, open a form or do nothing.
+table Stroke  | keys: Str {
+  choose      | "1"
+  take_back   | "\x7f"
+  record      | "\r"
+  same_answer | "a1"
+  same_tag    | "fe\r\r\r"
+  remove      | "fdy"
+  add         | "n4\r"
+  split       | "x2\r1\r"
+  join        | "j\r"
+  check       | "c"
+  reload      | "r"
+  skip        | "s"
+  totals      | "t"
+  identify    | "i"
+  next_list   | "\t"
+  close       | escape
+}
+
+type Burst = List<Stroke> where it.size <= 4
+type Spell = working(Stroke) | failing(Burst)
+type Spells = List<Spell> where it.size <= 6
+
+// Types the keys all at once, and returns true if that made the program try to write.
+fn send(process: HostProcess, keys: Str) -> ignorable Bool {
+  before = writes_tried()
+  process.type_text(keys)
+  _ = tasks.sleep(1s)
+  writes_tried() > before
+}
+
+fn writes_tried() -> Int {
+  var tried = 0
+  main_host().edit_disk(disk => tried = disk.changes_tried)
+  tried
+}
+
+fn keys_of(burst: Burst) -> Text { burst.map(stroke => stroke.keys).join("") }
+
+// It's the disk that says whether a change failed or was saved, and not the program.
+test "she's told just if a change couldn't be saved, whatever she types" (
+  spells: Spells,
+  last: Burst,
+  quits: Bool,
+) with scenarios {
+  with_pick_table(() => {
+    add_bags(pick_tray)
+    process = open_dig()
+    var has_failed = false, is_warned = false
+    for spell in spells {
+      match spell {
+        :working(stroke) => {
+          free_disk()
+          before = read_file("dig/finds.json")
+          send(process, stroke.keys)
+          if read_file("dig/finds.json") != before { is_warned = false }
+        }
+        :failing(burst) => {
+          fill_disk()
+          if send(process, keys_of(burst)) { (has_failed, is_warned) = (true, true) }
+        }
+      }
+
+      expect screen(process).contains(disk_full) == is_warned
+    }
+
+    fill_disk()
+    if send(process, keys_of(last) + if quits { "{escape}q" } else { "\x03" }) { has_failed = true }
+    expect process.exit_code() == if not quits { 130 } else if has_failed { 1 } else { 0 }
+    expect process.stderr() == if has_failed { "potsherd: a change {disk_full}\n" } else { "" }
   })
 }
