@@ -21,6 +21,7 @@
 15. However I've corrected, split and joined a tray's bags, adding that tray again adds nothing.
 16. A pick changes only the answer against that type, and no other bag.
 17. A pick is saved whole or not at all.
+18. However fast I type, I'm told if a change couldn't be saved.
 
 ## Other rules
 - Every choice in a column is offered, even one that no remaining type has, so that the list doesn't lead her and the keys stay the same.
@@ -56,7 +57,9 @@
 - No two fragments in a dig have the same label. A tray's row is left out if it's exactly a bag's tag, count included, or the tag that a bag had just before a correction, a split or a join, while any bag that came of that one is in the dig. Any other clash or mistake refuses the whole tray.
 - An ambiguous fragment's weight goes whole on the line for its set of types, such as "A / B", and is never shared out among them. There, a name that has " / " in it is bracketed, as in "(18 / 31) / 37".
 - A weight is in grams, with at most two decimal places after a point or a comma. It may be 0.
-- A change that can't be saved is undone, on the disk too, and she's told. Its form stays open as she typed it. If the disk fails that as well, she's told that the file may have the change, which lasts until the next save.
+- A change that can't be saved is undone, on the disk too, and she's told. Its form stays open as she typed it. If the disk fails that as well, she's told that the file may have the change, which lasts until the next save, even if another change fails meanwhile.
+- While another message is shown, the warning of a failed save is above it, cut to one row. Repeating an answer, or accepting a tag as it was, is no change, and leaves the warning.
+- Standard error gives the cause of the run's last failed save, even if a signal such as SIGTERM ended it.
 - One run at a time may change a dig. `--totals` can run beside it, and changes nothing.
 - `--totals` prints layer 1.10 and type 3-4 as they are, though a spreadsheet may take them for 1.1 and a date.
 - `--totals` puts a `'` before a name that a spreadsheet would run as a formula, such as the layer "+".

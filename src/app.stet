@@ -4,6 +4,7 @@ import ./dig {
   Dig, changes_only, changes_only_answers, is_correction, is_join, is_pick, is_reconciled, is_split,
   without_answer,
 }
+import ./folder { Unsaved }
 import ./form { Form }
 import ./fragment { Fragment, Tag, forgets_no_tag, read_label }
 import ./matching { Answer, Observation, fits }
@@ -22,6 +23,10 @@ pub fn Prompt.is_on_last_page(self) -> Bool { @page == paging.pages(@question).s
 
 pub type Notice = info(Text) | warning(Text)
 
+// How this run's saves have gone. They're `failing` until a later change is saved, and `recovered`
+// keeps the cause for when she quits.
+pub type Saves = all_saved | failing(Unsaved) | recovered(Text)
+
 pub type Screen = key | fragments | totals(Frozen<List<Layer>>)
 
 pub type App {
@@ -35,6 +40,7 @@ pub type App {
   pub readonly prompt: Prompt? = none,
   // Goes up whenever the lists of types should go back to the top.
   pub readonly list_restarts: Size = 0,
+  pub readonly saves: Saves = :all_saved,
   pub selected_answer: Size = 0,
   pub selected_fragment: Size = 0,
   pub form: Form? = none,
@@ -465,3 +471,15 @@ pub fn App.remove_selected(edit self) {
 
 pub fn App.inform(edit self, message: Str) { @notice = :info(message) }
 pub fn App.warn(edit self, message: Str) { @notice = :warning(message) }
+
+pub fn App.note_failed_save(edit self, failure: Unsaved) {
+  // Undoing this change doesn't take an earlier one out of the file.
+  is_file_in_doubt = @saves is :failing(earlier) and not earlier.is_undone
+  @saves = :failing(Unsaved { ..failure, is_undone: failure.is_undone and not is_file_in_doubt })
+  @notice = none
+}
+
+// Repeating an answer is saved too, but it's no change, so it leaves the warning.
+pub fn App.note_save(edit self, before: Dig) {
+  if @saves is :failing(failure) and @site.value != before { @saves = :recovered(failure.cause) }
+}

@@ -4,9 +4,10 @@
 import cli
 import io
 import screen_io { ScreenIo }
+import system
 import terminal
 import extra/term_ui as ui
-import ./app { App }
+import ./app { App, Saves }
 import ./folder
 import ./sheet { Mistake }
 import ./totals
@@ -41,11 +42,19 @@ fn show_and_save(edit app: App, path: Path) {
   if app.version == before.version { return }
   folder.save(path, app.site.value) catch e {
     app = before
-    if e.is_undone {
-      app.warn("That wasn't done, because it couldn't be saved: {e.cause}")
-    } else {
-      app.warn("That couldn't be saved or undone, so finds.json may have it: {e.cause}")
-    }
+    return app.note_failed_save(e)
+  }
+
+  app.note_save(before.site.value)
+}
+
+// She may have left before the warning was drawn, and it goes with the screen.
+fn report_failed_save(saves: Saves) {
+  match saves {
+    :all_saved => {}
+    :failing(failure) => Log.line("potsherd: a change couldn't be saved: {failure}")
+    :recovered(cause) =>
+      Log.line("potsherd: a change couldn't be saved: {system.unquoted_line(cause)}")
   }
 }
 
@@ -63,13 +72,16 @@ fn identify(path: Path) -> u8 {
       show_and_save(edit draft, path)
     })
   }) catch e {
+    report_failed_save(app.saves)
     fail Mistake { message: "can't use the terminal: {e}" }
   }
+
+  report_failed_save(app.saves)
 
   // If a signal stopped the program, it exits by that signal once main has returned.
   if received is some(signal) { Signals.exit_with_signal(signal) }
   match ending {
-    :quit => 0
+    :quit => if app.saves is :all_saved { 0 } else { 1 }
     :interrupted => 130  // as a shell reports Ctrl-C
   }
 }

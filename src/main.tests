@@ -99,7 +99,8 @@ test "an answer that can't be saved is refused, and can be given again" with sce
     expect screen(process).contains("Matches (4)")
     main_host().edit_disk(disk => disk.free_bytes = 1 << 30)
     press(process, "2", "Matches (1)")
-    quit(process)
+    process.type_text("q")
+    expect process.wait_for_exit(5s) == 1
   })
 }
 
@@ -822,4 +823,41 @@ test "she's told just if a change couldn't be saved, whatever she types" (
     expect process.exit_code() == if not quits { 130 } else if has_failed { 1 } else { 0 }
     expect process.stderr() == if has_failed { "potsherd: a change {disk_full}\n" } else { "" }
   })
+}
+
+test "she's told of a failed save when a signal stops the program" with scenarios {
+  with_pick_table(() => {
+    process = open_on_full_disk()
+    press(process, "1", disk_full)
+    process.signal(:term)
+    expect process.wait_for_exit(5s) == 143
+    expect process.stderr() == "potsherd: a change {disk_full}\n"
+  })
+}
+
+test "she's told that the file may have a change, until a save has mended it" with scenarios {
+  is_mended = each(false, true)
+  with_pick_table(() => {
+    add_bags(pick_tray)
+    process = open_dig()
+    main_host().edit_disk(disk => disk.syncs_before_failure = 1)
+    press(process, "1", "finds.json may have it")
+    main_host().edit_disk(disk => disk.syncs_before_failure = none)
+    fill_disk()
+    press(process, "2", "disk is full")
+    expect screen(process).contains("finds.json may have it")
+    free_disk()
+    process.type_text(if is_mended { "3q" } else { "q" })
+    expect process.wait_for_exit(5s) == 1
+    doubt = if is_mended { "" } else { ", and the file may have the change" }
+    expect process.stderr() == "potsherd: a change {disk_full}{doubt}\n"
+  })
+}
+
+test "a failed save doesn't bring back the message before it"
+    with Fs, Disk, FileInfo, FileControl = disk_with_dig() {
+  var desk = Desk.open()
+  expect desk.press("2\r").contains("Recorded A-1.")
+  Disk.failing_changes = [0]
+  expect not desk.press("1").contains("Recorded")
 }

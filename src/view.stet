@@ -7,6 +7,9 @@ import ./key_screen
 import ./list_screens
 import ./sheet { Mistake }
 import ./typology { Typology }
+import ./wording
+
+const alarm = Style { color: :red, bold: true }
 
 // This runs again after every key, so change the state only inside a handler.
 pub fn show(edit app: App, read_types: fn() -> Typology fails Mistake) {
@@ -27,7 +30,7 @@ pub fn show(edit app: App, read_types: fn() -> Typology fails Mistake) {
     :totals(layers) => list_screens.totals(layers.value)
   }
 
-  notice_line(app)
+  messages(app)
 
   // While she's identifying, each of these two rows can take all of 80 columns.
   ui.key_help()
@@ -72,10 +75,18 @@ fn title_bar(app: App) {
   })
 }
 
-fn notice_line(app: App) {
+fn messages(app: App) {
+  if app.saves is :failing(failure) {
+    warning = wording.failed_save(failure)
+    if app.notice is none { return ui.text(warning, style: alarm) }
+
+    // It's cut to one row, to leave room for the notice.
+    ui.label(warning, style: alarm)
+  }
+
   match app.notice {
     some(:info(message)) => ui.text(message, style: Style { color: :green })
-    some(:warning(message)) => ui.text(message, style: Style { color: :red, bold: true })
+    some(:warning(message)) => ui.text(message, style: alarm)
     none => ui.label("")
   }
 }

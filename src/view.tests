@@ -2,6 +2,7 @@
 import unicode
 import extra/tui
 import ./dig { Dig }
+import ./folder { Unsaved }
 import ./fragment { Tag }
 import ./matching
 import ./samples {
@@ -1195,4 +1196,22 @@ test "picks in a burst do the same as picks that are typed slowly" (steps: Keys)
 
   expect without_scrollbars(quick.draw()) == without_scrollbars(slow.draw())
   expect quick.app == slow.app
+}
+
+test "the warning of a failed save and another message fit on the fullest screen" {
+  var desk = desk_with(["A-1"], colour_and_lip)
+  desk.press("1\r")
+  desk.on_disk = "Type,Colour,Stamp\n(question),,Which of these stamps can you see on the inside?"
+  for number in 1..=10 { desk.on_disk.add("\nT{number},red,s{number}") }
+  desk.press("r")
+  desk.app.note_failed_save(Unsaved {
+    cause: "excavations/2026/north field/finds.json: the disk is full",
+    is_undone: true,
+  })
+
+  fullest = ["requeued, was A", "9  s9", "?  can't tell", "Colour: red", "it couldn't be saved"]
+  expect shows(desk.press(""), fullest) and shows(desk.press(""), ["the disk is full"])
+  expect shows(desk.press("x"), fullest)
+    and shows(desk.press(""), ["A single sherd can't be split."])
+  expect shows(desk.press("jZ\r"), ["it couldn't be saved", "no bag has the label Z", "Which bag"])
 }
