@@ -61,6 +61,9 @@ pub type App {
       }
   }
 
+  // **Nothing that she does hides a failed save.** Only main notes how a save went.
+  claim every pub method except [note_failed_save, note_save] { @saves == old @saves }
+
   // **Nothing on the screen is stale.** A new App starts that way, and no action spoils it.
   claim every pub method {
     if has_right_prompt(old @prompt, old @in_hand, old @site.value) {

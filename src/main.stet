@@ -37,6 +37,13 @@ fn show_and_save(edit app: App, path: Path) {
   claim identical(app.site, old app.site)
     or (last folder.save(_, saved) returned _ and identical(saved, app.site.value))
 
+  // **A failed save is never forgotten.** The warning starts just when a save fails, and ends just
+  // when a later change is saved.
+  claim (app.saves is :all_saved) == (old app.saves is :all_saved and not (folder.save failed _))
+  claim (app.saves is :failing(_))
+    == (folder.save failed _
+      or (old app.saves is :failing(_) and app.site.value == (old app.site).value))
+
   before = copy app
   view.show(edit app, () => folder.read_types(path))
   if app.version == before.version { return }

@@ -16,6 +16,7 @@ pub fn show(edit app: App, read_types: fn() -> Typology fails Mistake) {
   // Main relies on the version to know when to save.
   claim app.version > old app.version
     or (app.version == old app.version and identical(app.site, old app.site))
+  claim app.saves == old app.saves
 
   // A notice lasts until the next key.
   ui.intercept_keys(_ => {
