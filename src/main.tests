@@ -861,3 +861,39 @@ test "a failed save doesn't bring back the message before it"
   Disk.failing_changes = [0]
   expect not desk.press("1").contains("Recorded")
 }
+
+const ditto_in_row_3 =
+  "row 3: a cell runs past the end of its line, and a ditto mark may be the cause"
+
+test "a tray whose ditto marks would swallow a row is refused" with scenarios {
+  text = each(
+    "label,layer,grams,note\nA,1,2,rim\nB,1,3,\"\nC,1,4,\"\n",
+    "label,layer,grams\nA,104,2\nB,\",3\nC,\",4\n",
+  )
+  with_pick_table(() => {
+    expect add_bags(text)
+      == CommandResult { exit_code: 1, stderr: "potsherd: tray.csv: {ditto_in_row_3}\n" }
+    expect read_file("dig/finds.json") is none
+  })
+}
+
+test "a table whose ditto marks would swallow a type is refused" with scenarios {
+  with_pick_table(() => {
+    add_bags(pick_tray)
+    process = open_dig()
+    write_file("dig/types.csv", "Type,Colour\nA,red\nB,\"\nC,\"\n")
+    press(process, "r", "The table wasn't reloaded: types.csv: row 3")
+    expect screen(process).contains("ditto mark") and screen(process).contains("Matches (4)")
+    quit(process)
+    expect run_command("dig --totals")
+      == CommandResult { exit_code: 1, stderr: "potsherd: types.csv: {ditto_in_row_3}\n" }
+  })
+}
+
+test "a note may have a line break, or a ditto mark that a spreadsheet has quoted" with scenarios {
+  with_pick_table(() => {
+    expect add_bags("label,layer,grams,note\nA,1,2,\"rim,\nsooted\"\nB,1,3,\"\"\"\"\n").stdout
+      == "Queued 2 fragments.\n"
+    expect_totals(["1,waiting,,2,5.00"])
+  })
+}
