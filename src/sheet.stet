@@ -33,15 +33,36 @@ fn separator_of(text: Str) -> csv.Separator {
   csv.guess_separator(outline.replace("|", " "))
 }
 
-// Trims each cell, and leaves out the rows that are blank.
-pub fn read(text: Str) -> Sheet {
-  var reader = csv.reader(text, separator_of(text))
+fn is_line_break(char: Char) -> Bool { char is '\n' | '\r' }
+
+// A lone quote opens a cell that runs on to the next one, and so takes in the rows between them.
+// Such a cell starts with what should have ended it.
+fn may_be_ditto(cell: Str, separator: csv.Separator) -> Bool {
+  for char in cell.chars {
+    if is_line_break(char) or char == Char(separator) { return cell.chars.any(is_line_break) }
+    if not char.is_space() { return false }
+  }
+
+  false
+}
+
+pub fn leave_alone(edit _cells: List<Text>) {}
+
+// Trims each cell, and leaves out the rows that are blank. Before that, `tidy` may change a row's
+// cells.
+pub fn read(text: Str, tidy: fn(edit List<Text>) = leave_alone) -> Sheet {
+  separator = separator_of(text)
+  var reader = csv.reader(text, separator)
   var rows = List<Row>()
   while (reader.next() catch e { fail Mistake { message: "{e}" } }) {
-    cells: List<Text> = reader.row.map(cell => Text(unicode.trim(cell)))
-    if cells.any(cell => not cell.is_empty()) {
-      rows.push(Row { number: reader.row_number, cells })
+    var row = Row { number: reader.row_number, cells: reader.row }
+    tidy(edit row.cells)
+    if row.cells.any(cell => may_be_ditto(cell, separator)) {
+      fail row.mistake("a cell runs past the end of its line, and a ditto mark may be the cause")
     }
+
+    for edit cell in row.cells { cell = Text(unicode.trim(cell)) }
+    if row.cells.any(cell => not cell.is_empty()) { rows.push(row) }
   }
 
   if rows.is_empty() { fail Mistake { message: "it's empty" } }

@@ -5,7 +5,7 @@ import ./sheet { Mistake, Row }
 import ./typology { Choice, PotType, Question, Typology }
 
 pub fn read(text: Str) -> Typology {
-  source = sheet.read(text)
+  source = sheet.read(text, empty_blank_cells)
   var questions = read_header(source.header), types = List<PotType>(), seen = Set<Text>()
   for row in source.rows {
     (name, cells) = (row.cells[0], row.cells[1..])
@@ -15,10 +15,10 @@ pub fn read(text: Str) -> Typology {
 
     match key {
       "(question)" => for column, cell in cells {
-        if not counts_as_blank(cell) { questions[column].prompt = cell }
+        if not cell.is_empty() { questions[column].prompt = cell }
       }
       "(needs)" => for column, cell in cells {
-        if not counts_as_blank(cell) { questions[column].needs = name_key(cell) }
+        if not cell.is_empty() { questions[column].needs = name_key(cell) }
       }
       _ if key.starts_with("(") and key.ends_with(")") => {
         fail row.mistake("{name} should be (question) or (needs)")
@@ -31,7 +31,15 @@ pub fn read(text: Str) -> Typology {
   Typology { questions, types }
 }
 
-// This isn't for a type's own row, where "none" or a dash is a value like any other.
+// This comes before any other rule, so that none can tell a blank cell from an empty one. In a
+// type's own row, "none" or a dash is a value like any other.
+fn empty_blank_cells(edit cells: List<Text>) {
+  if name_key(cells.first() else return) is not "(question)" | "(needs)" { return }
+  for edit cell in cells {
+    if counts_as_blank(cell) { cell = "" }
+  }
+}
+
 fn counts_as_blank(cell: Str) -> Bool {
   name_key(cell) is "none" | "n/a"
     or not cell.chars.any(char => unicode.is_letter(char) or unicode.is_digit(char))

@@ -62,7 +62,19 @@ fn signs_in(chars: [Char]) -> Text {
 
 test "a (needs) or (question) cell with no letter or digit is blank" (drawn: List<Char>) {
   row = each("(needs)", "(question)")
-  for cell in [signs_in(drawn)[..], "—", "…", "- -", "\"", ";,;", "|", "✗", "\u{200b}"] {
+  for cell in [
+    signs_in(drawn)[..],
+    "—",
+    "…",
+    "- -",
+    "\"",
+    ";,;",
+    "|",
+    "✗",
+    "\u{200b}",
+    "\n",
+    ",\n-",
+  ] {
     expect read_with(row, cell) == read_with(row, "")
   }
 }
@@ -147,4 +159,9 @@ test "a damaged table is read or refused, and never panics" (position: u8, byte:
   index = Int(position) % bytes.size
   if byte is some(new) { bytes[index] = new } else { bytes.truncate(index) }
   _ = mistake_in(bytes.utf8_lossy())
+}
+
+test "a ditto mark in the (needs) or (question) row is refused if it would swallow a type" {
+  expect mistake_in("Type,Colour\n{each("(needs)", "(question)")},\"\nA,\"\nB,red")
+    .starts_with("row 2: a cell runs past")
 }
