@@ -897,3 +897,29 @@ test "a note may have a line break, or a ditto mark that a spreadsheet has quote
     expect_totals(["1,waiting,,2,5.00"])
   })
 }
+
+test "a repeated --add is a wrong command line, and changes nothing" with scenarios {
+  command = each(
+    "dig --add t1.csv --add t2.csv",
+    "dig --add t1.csv --add t1.csv",
+    "--add=missing.csv dig --add t2.csv",
+  )
+  with_pick_table(() => {
+    add_bags(pick_tray)
+    before = read_file("dig/finds.json")
+    write_file("t1.csv", "label,layer,grams\nA,104,20")
+    write_file("t2.csv", "label,layer,grams\nB,109,3")
+    refusal = run_command(command)
+    expect refusal.exit_code == 2 and refusal.stdout == ""
+    expect refusal.stderr.contains("--add was given twice")
+    expect read_file("dig/finds.json") == before
+    expect_totals(["104,waiting,,19,245.50"])
+  })
+}
+
+test "a repeated --totals prints them once" with scenarios {
+  with_dig(() => {
+    expect run_command("dig --totals --totals")
+      == CommandResult { stdout: totals_header + "1,waiting,,2,12.50\n" }
+  })
+}
