@@ -23,6 +23,7 @@
 16. A pick changes only the answer against that type, and no other bag.
 17. A pick is saved whole or not at all.
 18. However fast I type, I'm told if a change couldn't be saved.
+19. A tray or a command line that's refused changes nothing in the dig.
 
 ## Other rules
 - Every choice in a column is offered, even one that no remaining type has, so that the list doesn't lead her and the keys stay the same.
@@ -65,4 +66,4 @@
 - One run at a time may change a dig. `--totals` can run beside it, and changes nothing.
 - `--totals` prints layer 1.10 and type 3-4 as they are, though a spreadsheet may take them for 1.1 and a date.
 - `--totals` puts a `'` before a name that a spreadsheet would run as a formula, such as the layer "+".
-- The exit code is 1 for a problem with a file or the terminal, 2 for a wrong command line and 130 after Ctrl-C. If `--add` only fails to print, the tray stays queued, and the error says so.
+- The exit code is 1 for a problem with a file or the terminal, 2 for a wrong command line, such as a repeated `--add`, and 130 after Ctrl-C. If `--add` only fails to print, the tray stays queued, and the error says so.

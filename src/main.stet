@@ -139,6 +139,6 @@ fn run(options: Options) -> u8 {
 }
 
 fn main() -> u8 {
-  options = cli.read<Options>("potsherd") catch e { return cli.report(e) }
+  options = cli.read<Options>("potsherd", reject_repeats: true) catch e { return cli.report(e) }
   run(options) catch e { io.report(1, "potsherd: {e}") }
 }
