@@ -923,3 +923,19 @@ test "a repeated --totals prints them once" with scenarios {
       == CommandResult { stdout: totals_header + "1,waiting,,2,12.50\n" }
   })
 }
+
+test "files with semicolons may have commas in their headings and their rows" with scenarios {
+  with_pick_table(() => {
+    text =
+      "label;layer;grams;part (rim, base, handle, spout, body)\nB1;104;12,5;rim\nB2;104;3,5;base"
+    expect add_bags(text) == CommandResult { stdout: "Queued 2 fragments.\n" }
+    expect_totals(["104,waiting,,2,16.00"])
+    write_file(
+      "dig/types.csv",
+      "Type;Colour (core, margin, surface)\nSamian, Dr 18;red\nSamian, Dr 27;orange",
+    )
+    process = open_dig()
+    for name in ["Samian, Dr 18", "Samian, Dr 27"] { expect screen(process).contains("│ {name} ") }
+    quit(process)
+  })
+}
