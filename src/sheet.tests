@@ -46,3 +46,39 @@ test "any other cell may have a line break, or begin with a separator" {
   cell = each("rim,\nsooted", " rim\n", ";\nrim", ",", " , rim", "\"\nrim")
   expect read("a,b\nc,\"{cell.replace("\"", "\"\"")}\"").rows[0].cells[1] == cell.trim()
 }
+
+table Sign  | text: Str {
+  comma     | ","
+  semicolon | ";"
+  tab       | "\t"
+}
+
+// How many of each sign a line has, in the order of `Sign.all`.
+type Few = Int where 0 <= it <= 3
+type Signs = (Few, Few, Few)
+type Body = List<Signs> where it.size <= 25
+
+test "a file is read as it was written, unless another separator would suit it too" (
+  heading: Signs,
+  body: Body,
+  has_uniform_rows: Bool,
+) {
+  (separator, columns) = (each(Sign.all), each(2, 4))
+  counts = ([heading] + body.map(signs => if has_uniform_rows { body[0] } else { signs })).map(
+    signs => [signs.0, signs.1, signs.2]
+  )
+  others = Sign.all.filter(sign => sign != separator)
+  written = counts.map(line => {
+    first = "a" + others.map(sign => "{sign.text}b".repeat(line[Int(sign)])).join("")
+    [first] + List.filled(columns - 1, Text("c"))
+  })
+
+  is_in_doubt = others.any(sign => {
+    counts[0][Int(sign)] > 0 and counts.all(line => line[Int(sign)] == counts[0][Int(sign)])
+  })
+
+  if is_in_doubt { return }
+
+  source = read(written.map(cells => cells.join(separator.text)).join("\n"))
+  expect ([source.header] + source.rows).map(row => copy row.cells) == written
+}
