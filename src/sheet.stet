@@ -22,9 +22,30 @@ pub fn Row.mistake(self, problem: Str) -> Mistake {
   Mistake { message: "row {@number}: {problem}" }
 }
 
+const separators: [csv.Separator] = [',', ';', '\t']
+
+fn separator_of(text: Str) -> csv.Separator {
+  [only] = separators.filter(separator => suits(text, separator)) else return guess_separator(text)
+  only
+}
+
+// True if it gives the header two or more cells, and every row as many.
+fn suits(text: Str, separator: csv.Separator) -> Bool {
+  var reader = csv.reader(text, separator), columns = 0
+  while (reader.next() catch _ { return false }) {
+    if is_blank(reader.row) { continue }
+    if columns == 0 { columns = reader.row.size }
+    if columns < 2 or reader.row.size != columns { return false }
+  }
+
+  columns > 0
+}
+
+fn is_blank(cells: [Text]) -> Bool { cells.all(cell => unicode.trim(cell).is_empty()) }
+
 // What's inside a cell mustn't be taken for the file's separator, so this hides all that's in
 // quotes, and the bars that separate a cell's values.
-fn separator_of(text: Str) -> csv.Separator {
+fn guess_separator(text: Str) -> csv.Separator {
   var outline = ""
   for at, piece in text.split('"').list() {
     outline.add(if at % 2 == 0 { piece } else { "x" })
@@ -62,7 +83,7 @@ pub fn read(text: Str, tidy: fn(edit List<Text>) = leave_alone) -> Sheet {
     }
 
     for edit cell in row.cells { cell = Text(unicode.trim(cell)) }
-    if row.cells.any(cell => not cell.is_empty()) { rows.push(row) }
+    if not is_blank(row.cells) { rows.push(row) }
   }
 
   if rows.is_empty() { fail Mistake { message: "it's empty" } }

@@ -82,3 +82,17 @@ test "a file is read as it was written, unless another separator would suit it t
   source = read(written.map(cells => cells.join(separator.text)).join("\n"))
   expect ([source.header] + source.rows).map(row => copy row.cells) == written
 }
+
+test "blank rows don't count for or against a separator" {
+  expect read(";\n\na;b, c, d\n;;;\n \ne, f;g\n;").rows == [Row { number: 6, cells: ["e, f", "g"] }]
+}
+
+test "the separator is guessed if several suit the file, or none does" {
+  expect read("a;b;c,d\ne;f;g,h").header.cells == ["a", "b", "c,d"]
+  expect read("a,b,c;d\ne,f,g;h").header.cells == ["a", "b", "c;d"]
+  expect mistake_in("a;b;c\nd;e;f\ng;h") == "row 3: it has 2 cells, and the header has 3"
+}
+
+test "a ditto mark is found in a file whose separator would be guessed wrongly" {
+  expect mistake_in("a;b, c, d;e\nf, g;\";h\ni, j;\";k").starts_with("row 2: a cell runs past")
+}
