@@ -165,3 +165,13 @@ test "a ditto mark in the (needs) or (question) row is refused if it would swall
   expect mistake_in("Type,Colour\n{each("(needs)", "(question)")},\"\nA,\"\nB,red")
     .starts_with("row 2: a cell runs past")
 }
+
+test "empty columns at the end of a table are ignored" {
+  [question] = read("Type,Colour,,\nA,red,,\nB,grey,,").questions else panic("it has one trait")
+  expect question.prompt == "Colour?"
+  expect question.choices.map(choice => choice.label) == ["red", "grey"]
+}
+
+test "a trait that has something in it and no name is refused, by its own column's number" {
+  expect mistake_in("Type,Colour,,\nA,red,,fine\nB,grey,,") == "row 1: column 4 has no name"
+}
