@@ -175,3 +175,21 @@ test "empty columns at the end of a table are ignored" {
 test "a trait that has something in it and no name is refused, by its own column's number" {
   expect mistake_in("Type,Colour,,\nA,red,,fine\nB,grey,,") == "row 1: column 4 has no name"
 }
+
+type Gap = Int where 0 <= it <= 2
+
+test "empty columns change nothing, wherever they are" (gaps: (Gap, Gap, Gap, Gap)) {
+  plain = "Type,Colour,Lip\n(question),What colour?,\n(needs),-,rim\nA,red,\nB,,"
+  (separator, empty) = (each(",", ";", "\t"), each("", " ", "\"\""))
+  lines = plain.lines().map(line => {
+    var cells = List<Text>()
+    for at, gap in [gaps.0, gaps.1, gaps.2, gaps.3] {
+      cells.grow_by(gap, Text(empty))
+      if line.split(',').get(at) is some(cell) { cells.push(cell) }
+    }
+
+    cells.join(separator)
+  })
+
+  expect read(lines.join("\n")) == read(plain)
+}
