@@ -1,7 +1,7 @@
 # Notes
 
 ## Open questions
-- Should the rule for ditto marks refuse a blank cell in the `(needs)` or `(question)` row, such as one with just a line break? For now rule 10 wins, and the cell is taken as empty.
+- Should a cell that counts as blank in the `(needs)` or `(question)` row ever refuse a table? A lone line break there meets the rule for ditto marks, and a `-` there is something in a column that may have no heading. For now rule 10 wins, and both are taken as empty.
 - Should a pick on a reopened bag first ask about a column that was added since it was recorded, if that would tell the picked type from another that fits? For now it's recorded at once, as ambiguous, and she can open it and press `c`.
 
 ## Rules that must always hold
@@ -49,6 +49,7 @@
 - An answer to a column that has left the table is kept, and rules out nothing.
 - An answer about a part that no column needs, such as "Has -: no", stays in her list until she takes it back, and holds back no question.
 - A table with a mistake, or with no types or no traits, is refused whole. At `r`, the old one stays in force.
+- An empty column is ignored even before the types' names, but it still counts in a message's column number.
 - In the rule for ditto marks, a space is anything that's trimmed from a cell, such as a no-break space, and a lone CR is a line break. The row is numbered as a spreadsheet would, so an earlier cell of two lines counts once.
 - A `types.csv` that's a link leading out of the dig's folder is refused.
 - A fragment is a bag of 1 to 999999 sherds. A count is in digits alone, and is 1 if it's blank or was never saved. The totals count sherds, but the title bar and messages count bags.

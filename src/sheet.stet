@@ -22,6 +22,22 @@ pub fn Row.mistake(self, problem: Str) -> Mistake {
   Mistake { message: "row {@number}: {problem}" }
 }
 
+// Returns the index of each column that has a heading, or something under it.
+pub fn Sheet.used_columns(self) -> List<Size> {
+  var columns = List<Size>()
+  for column, title in @header.cells {
+    if not title.is_empty() or @rows.any(row => not row.cells[column].is_empty()) {
+      columns.push(column)
+    }
+  }
+
+  columns
+}
+
+pub fn Row.with_only(self, columns: [Size]) -> Row {
+  Row { number: @number, cells: columns.map(column => copy @cells[column]) }
+}
+
 const separators: [csv.Separator] = [',', ';', '\t']
 
 fn separator_of(text: Str) -> csv.Separator {

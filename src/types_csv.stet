@@ -6,8 +6,10 @@ import ./typology { Choice, PotType, Question, Typology }
 
 pub fn read(text: Str) -> Typology {
   source = sheet.read(text, empty_blank_cells)
-  var questions = read_header(source.header), types = List<PotType>(), seen = Set<Text>()
-  for row in source.rows {
+  columns = source.used_columns()
+  var questions = read_header(source.header, columns), types = List<PotType>(), seen = Set<Text>()
+  for whole_row in source.rows {
+    row = whole_row.with_only(columns)
     (name, cells) = (row.cells[0], row.cells[1..])
     key = name_key(name)
     if key.is_empty() { fail row.mistake("the type has no name") }
@@ -34,7 +36,8 @@ pub fn read(text: Str) -> Typology {
 // This comes before any other rule, so that none can tell a blank cell from an empty one. In a
 // type's own row, "none" or a dash is a value like any other.
 fn empty_blank_cells(edit cells: List<Text>) {
-  if name_key(cells.first() else return) is not "(question)" | "(needs)" { return }
+  name = cells.first_where(cell => not name_key(cell).is_empty()) else return
+  if name_key(name) is not "(question)" | "(needs)" { return }
   for edit cell in cells {
     if counts_as_blank(cell) { cell = "" }
   }
@@ -45,17 +48,16 @@ fn counts_as_blank(cell: Str) -> Bool {
     or not cell.chars.any(char => unicode.is_letter(char) or unicode.is_digit(char))
 }
 
-fn read_header(header: Row) -> List<Question> {
-  if header.cells.size < 2 {
+fn read_header(header: Row, columns: [Size]) -> List<Question> {
+  if columns.size < 2 {
     fail header.mistake("it has no traits, which should follow commas, semicolons or tabs")
   }
 
   var questions = List<Question>(), seen = Set<Text>()
-  for title in header.cells[1..] {
+  for column in columns[1..] {
+    title = header.cells[column]
     key = name_key(title)
-    if key.is_empty() {
-      fail header.mistake("column {questions.size + 2} has no name")
-    }
+    if key.is_empty() { fail header.mistake("column {column + 1} has no name") }
 
     if not seen.add(key) { fail header.mistake("there are two columns called {title}") }
 

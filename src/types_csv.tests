@@ -193,3 +193,18 @@ test "empty columns change nothing, wherever they are" (gaps: (Gap, Gap, Gap, Ga
 
   expect read(lines.join("\n")) == read(plain)
 }
+
+test "a column with no name is ignored if it has only a blank (needs) or (question) cell" {
+  row = each("(needs)", "(question)")
+  expect read("Type,Colour,\n{row},,{each("-", "n/a")}\nA,red,") == read("Type,Colour\nA,red")
+  expect mistake_in("Type,Colour,\n{row},,rim\nA,red,") == "row 1: column 3 has no name"
+}
+
+test "a dash or a ? in a type's own row needs a heading, but the types' names don't" {
+  expect mistake_in(",Type,Colour,\n,A,red,{each("-", "?")}") == "row 1: column 4 has no name"
+  expect read(",Colour\nA,red") == read("Type,Colour\nA,red")
+}
+
+test "a table whose traits are all empty columns has no traits" {
+  expect mistake_in("Type,,\nA,,").starts_with("row 1: it has no traits")
+}
