@@ -100,10 +100,11 @@ pub fn Dig.retag(edit self, index: Size, take tag: Tag) {
   find.tag = tag
 }
 
-// True if the bag has the new tag, remembers just the tags that it has had, and keeps all else.
+// True if the bag has the new tag, remembers any that it replaced, and keeps all else.
 pub spec fn is_correction(was: Fragment, now: Fragment, new: Tag) -> Bool {
-  identical(now, Fragment { ..was, tag: new, former_tags: now.former_tags })
-    and every tag: Tag { has_had(now, tag) == (tag == new or has_had(was, tag)) }
+  identical(now, Fragment { ..was, tag: new, former_tags: now.former_tags }) and every tag: Tag {
+    now.former_tags.has(tag) == (was.former_tags.has(tag) or (tag == was.tag and tag != new))
+  }
 }
 
 pub fn Dig.remove(edit self, index: Size) {
