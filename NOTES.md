@@ -62,7 +62,8 @@
 - An ambiguous fragment's weight goes whole on the line for its set of types, such as "A / B", and is never shared out among them. There, a name that has " / " in it is bracketed, as in "(18 / 31) / 37".
 - A weight is in grams, with at most two decimal places after a point or a comma. It may be 0.
 - A change that can't be saved is undone, on the disk too, and she's told. Its form stays open as she typed it. If the disk fails that as well, she's told that the file may have the change, which lasts until the next save, even if another change fails meanwhile.
-- While another message is shown, the warning of a failed save is above it, cut to one row. Repeating an answer, or accepting a tag as it was, is no change, and leaves the warning.
+- While another message is shown, the warning of a failed save is above it, cut to one row. On the fullest screen, the two may cut the question short until the next key.
+- Repeating an answer, or accepting a tag as it was, is no change, so it leaves that warning on the screen.
 - Standard error gives the cause of the run's last failed save, even if a signal such as SIGTERM ended it.
 - One run at a time may change a dig. `--totals` can run beside it, and changes nothing.
 - `--totals` prints layer 1.10 and type 3-4 as they are, though a spreadsheet may take them for 1.1 and a date.
