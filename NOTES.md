@@ -1,9 +1,5 @@
 # Notes
 
-## Open questions
-- Should a cell that counts as blank in the `(needs)` or `(question)` row ever refuse a table? A lone line break there meets the rule for ditto marks, and a `-` there is something in a column that may have no heading. For now rule 10 wins, and both are taken as empty.
-- Should a pick on a reopened bag first ask about a column that was added since it was recorded, if that would tell the picked type from another that fits? For now it's recorded at once, as ambiguous, and she can open it and press `c`.
-
 ## Rules that must always hold
 1. Saying "can't tell" never rules out a type.
 2. If I get one answer wrong, the right type is still shown, as a match or as one answer away.
@@ -14,7 +10,7 @@
 7. Work that the screen shows as done is on the disk.
 8. If I answer a new question and press Backspace straight away, the fragment has just the answers that it had before.
 9. Backspace and `a` act on the answer that the screen highlights.
-10. A cell that counts as blank in the (needs) or (question) row gives me just the questions that an empty one would.
+10. A cell that counts as blank in the (needs) or (question) row gives me just the questions that an empty one would, and never refuses a table.
 11. While I answer, I can read the whole tag of the fragment in hand, up to 76 columns.
 12. Each fragment's lists of types start at the top.
 13. Splitting and joining never change a layer's count of sherds or its weight, and each is saved whole or not at all.
@@ -33,6 +29,7 @@
 - When nothing matches, the questions go on to divide the types that are one answer away.
 - Just while the screen says "No type fits every answer.", the first nine types that are one answer away are numbered, whether the bag is waiting, requeued or recorded. A number picks its type, and any other digit does nothing.
 - A pick makes the answer against that type its value, or "can't tell" if it has several, in the same place in her list. It records the bag, says as what, and brings up the next in the queue.
+- A pick on a reopened bag records it at once, even if a column that was added since would tell the picked type from another. She can open it again and press `c`.
 - If other types fit the corrected answers too, a pick records the bag as ambiguous, by rule 4. The message names them all, or just counts them if it would pass two rows of 80 columns.
 - She's asked whether there's a rim, or any other part, only when the best question needs it. "Can't tell" skips that part's questions, as "no" does.
 - Changing her answer about a part to anything but "yes" removes her answers that need that part. Taking it back removes only those that she gave after it.
