@@ -1,4 +1,4 @@
-import ./samples { bag_table, has_part, sample_table, saw, tag, typology_of }
+import ./tests/samples { lip_table, has_part, sample_table, saw, tag, typology_of }
 import ./tray
 
 fn app_with(labels: [Str], source: Str = sample_table) -> App {
@@ -151,7 +151,7 @@ test "bags are corrected, split, joined and left out of a tray as in a plain mod
   }
 
   var seen = shelf.bags.map(bag => bag.tag())
-  var site = Dig.new(typology_of(bag_table))
+  var site = Dig.new(typology_of(lip_table))
   site.add(seen)
   var app = App.new(site)
   for id, (choice, chore) in chores.first_items(40) {

@@ -1,4 +1,4 @@
-import ./samples { cant_tell, has_part, sample_table, saw, typology_of }
+import ./tests/samples { cant_tell, has_part, sample_table, saw, typology_of }
 
 fn next_title(source: Str, observations: [Observation]) -> Text {
   next_question(typology_of(source), observations)?.title else "done"

@@ -1,5 +1,5 @@
 import ./fragment { Status }
-import ./samples { add_recorded, cant_tell, has_part, sample_table, saw, tag, typology_of }
+import ./tests/samples { add_recorded, cant_tell, has_part, sample_table, saw, tag, typology_of }
 import ./tray
 
 fn sample_dig() -> Dig { Dig.new(typology_of(sample_table)) }

@@ -1,6 +1,6 @@
 import system { FakeDisk }
 import ./matching { Observation }
-import ./samples { add_recorded, cant_tell, has_part, sample_table, saw, tag }
+import ./tests/samples { add_recorded, cant_tell, has_part, sample_table, saw, tag }
 
 fn disk_with_table() -> FakeDisk {
   var disk = FakeDisk.new()

@@ -8,7 +8,11 @@ import server/scenarios {
 }
 import system { FakeDisk }
 import ./fragment { Fragment }
-import ./samples { bag_table, demo_table, pick_table, sample_table }
+import ./tests/keys { backspace, clear, down, end, escape, home, interrupt, open_first, up }
+import ./tests/samples {
+  table_where_colour_needs, tray_of_two, tray_of_three, lip_table, demo_table, fabric_table,
+  sample_table,
+}
 
 const two_finds = `[{"tag":{"label":"A-1","layer":"1","grams":10}},`
   + `{"tag":{"label":"A-2","layer":"1","grams":2.5}}]`
@@ -57,7 +61,7 @@ test "what the screen showed is still there after a kill" with scenarios {
     second = open_dig()
     press(second, "", "1 waiting, 1 recorded")
     press(second, "", "Temper: fine")
-    second.type_text("\x03")
+    second.type_text(interrupt)
     expect second.wait_for_exit(5s) == 130
   })
 }
@@ -67,7 +71,7 @@ test "four answers and four Backspaces in one burst leave nothing" with scenario
     write_file("dig/types.csv", demo_table())
     process = open_dig()
     unanswered = screen(process)
-    process.type_text("1111\x7f\x7f\x7f\x7f")
+    process.type_text("1111{backspace}{backspace}{backspace}{backspace}")
     quit(process)
 
     reopened = open_dig()
@@ -81,7 +85,7 @@ test "a Backspace is saved, and the last answer is highlighted at the next start
     write_file("dig/types.csv", demo_table())
     first = open_dig()
     press(first, "12c2", "Surface: matt slip")
-    first.type_text("\x7f")
+    first.type_text(backspace)
     quit(first)
 
     second = open_dig()
@@ -286,10 +290,6 @@ test "a fragment that's requeued at the start stays so, though she changes nothi
 
 const one_find = `[{"tag":{"label":"F1","layer":"1","grams":10}}]`
 
-fn table_where_colour_needs(cell: Str) -> Text {
-  "Type,Colour,Lip\n(needs),{cell},rim\nA,red,bead\nB,grey,bead\nC,black,flanged"
-}
-
 test "a dash in the (needs) row isn't taken for a part" with scenarios {
   cell = each("-", "?", "–", "--", "None", "N/A")
   with_dig(() => {
@@ -323,7 +323,7 @@ test "a saved answer about a dash keeps its record, and holds back no question" 
 
     // It stays until she takes it back.
     press(process, "f\r", "Has -: no")
-    press(process, "\x1b[H\x7f", "1 waiting, 0 recorded")
+    press(process, "{home}{backspace}", "1 waiting, 0 recorded")
     expect not screen(process).contains("Has -") and screen(process).contains("Colour: grey")
     quit(process)
   })
@@ -331,7 +331,7 @@ test "a saved answer about a dash keeps its record, and holds back no question" 
 
 // A-1 is in hand, and is ready to be recorded as Greyware. `saved` is the totals after the edit.
 table Edit    | keys: Str               | shown: Str                  | saved: Str {
-  take_back   | "\x7f"                  | "Matches (4)"               | "1,waiting,,2,12.50\n"
+  take_back   | backspace               | "Matches (4)"               | "1,waiting,,2,12.50\n"
   record      | "\r"                    | "Recorded A-1."             | "1,identified,Greyware,1,10.00\n1,waiting,,1,2.50\n"
   pick        | "c123"                  | "Recorded A-1 as Greyware." | "1,identified,Greyware,1,10.00\n1,waiting,,1,2.50\n"
   add         | "n4\r"                  | "Queued A-3."               | "1,waiting,,3,16.50\n"
@@ -379,22 +379,20 @@ fn Desk.is_saved(self) -> Bool {
   json.decode_saved<List<Fragment>>(io.read("dig/finds.json")) == @app.site.fragments
 }
 
-const escape = "\x1b"
-
 // Each of these starts and ends on the screen for identifying.
 table Action  | keys: List<Text> {
   answer      | ["2"]
   cant_tell   | ["?"]
-  take_back   | ["\x7f"]
+  take_back   | [backspace]
   record      | ["\r"]
   pick        | ["0", "?", "?", "1"]
   skip        | ["s"]
-  reopen      | ["f\x1b[H\r", "i"]
+  reopen      | [open_first, "i"]
   add         | ["n4\r", escape]
   correct_tag | ["fe\rb\r\r", escape, "i"]
   recount     | ["fe\t\t\t0\r", escape, "i"]
   split       | ["x\r0\r", escape]
-  join        | ["j\x15A-1\r", escape]
+  join        | ["j{clear}A-1\r", escape]
   remove      | ["fdy", escape, "i"]
   revise      | ["r"]
 }
@@ -449,20 +447,18 @@ test "an answer that wasn't saved leaves the matches scrolled, and one that was 
   for number in 10..40 { source.add("\nT{number},red") }
   io.save("dig/types.csv", source + "\nGreyware,grey")
   var desk = Desk.open()
-  desk.press("\t\x1b[F")
+  desk.press("\t{end}")
   Disk.failing_changes = [0]
   refused = desk.press("1")
   expect refused.contains("That wasn't done") and not refused.contains("T10")
   expect desk.press("1").contains("T10")
 }
 
-const bag_tray = "label,layer,grams,count\nB1,104,240,18\nS1,104,5.5,\nS2,109,7,1"
-
 fn with_bag_table(scene: fn()) {
-  scenarios.run(main, autostart: false, files: [("dig/types.csv", bag_table)], scene)
+  scenarios.run(main, autostart: false, files: [("dig/types.csv", lip_table)], scene)
 }
 
-fn add_bags(text: Str = bag_tray) -> ignorable CommandResult {
+fn add_bags(text: Str = tray_of_three) -> ignorable CommandResult {
   write_file("tray.csv", text)
   run_command("dig --add tray.csv")
 }
@@ -487,7 +483,7 @@ test "a tray's bags are totalled by the sherd, and queued by the bag" with scena
 test "a bad count refuses the tray" with scenarios {
   count = each("0", "-1", "2.5", `"1,000"`, "1000000", "many")
   with_bag_table(() => {
-    expect add_bags(bag_tray.replace("18", count)) == CommandResult {
+    expect add_bags(tray_of_three.replace("18", count)) == CommandResult {
       exit_code: 1,
       stderr: "potsherd: tray.csv: row 2: the count should be in digits, from 1 to 999999\n",
     }
@@ -497,11 +493,11 @@ test "a bad count refuses the tray" with scenarios {
 }
 
 // Splits B1 twice, and leaves B1/3 in hand.
-const split_twice = "1x3\r60.5\r12\r2\rf\x1b[A\rx\r9.5\r"
+const split_twice = "1x3\r60.5\r12\r2\rf{up}\rx\r9.5\r"
 
 fn remove_bag(row: Size, label: Str) {
   process = open_dig()
-  press(process, "f\x1b[H{"\x1b[B".repeat(row)}dy", "Removed {label}.")
+  press(process, "f{home}{down.repeat(row)}dy", "Removed {label}.")
   quit(process)
 }
 
@@ -529,7 +525,7 @@ test "a tray adds nothing again, while any bag that came of its bags is left" wi
     }
 
     expect add_bags() == nothing
-    expect add_bags(bag_tray.replace("18", "17"))
+    expect add_bags(tray_of_three.replace("18", "17"))
       == CommandResult { exit_code: 1, stderr: "potsherd: B1 is already in use as a label\n" }
     remove_bag(1, "B1")
     expect add_bags() == nothing
@@ -551,7 +547,7 @@ test "a dig that was saved with no counts opens with counts of 1, and can be giv
     expect_totals(["1,identified,C,1,10.00"])
     press(process, "n4\r30\t6\r2\r", "Queued F4.")
     expect_totals(["1,identified,C,1,10.00", "1,waiting,,8,36.00"])
-    press(process, "{escape}f\x1b[He\t\t\t\x7f999999\r", "999999")
+    press(process, "{escape}f{home}e\t\t\t{backspace}999999\r", "999999")
     expect_totals(["1,identified,C,999999,10.00", "1,waiting,,8,36.00"])
     press(process, "ijF1\r", "the count would be too large")
     process.type_text(escape)
@@ -565,8 +561,8 @@ test "a split or a join that can't be saved leaves the bags as they were, and ca
     ("1x3\r60.5", "B1, layer 104, 18 sherds, 240 g", "Split off B1/2."),
     (split_twice + "j", "B1/3, layer 104, 9.5 g", "Joined to B1."),
   )
-  io.save("dig/types.csv", bag_table)
-  io.save("dig/finds.json", json.encode(tray.read(bag_tray).map(tag => Fragment { tag })))
+  io.save("dig/types.csv", lip_table)
+  io.save("dig/finds.json", json.encode(tray.read(tray_of_three).map(tag => Fragment { tag })))
   var desk = Desk.open()
   desk.press(keys)
   before = copy desk.app
@@ -586,22 +582,20 @@ test "a split or a join that can't be saved leaves the bags as they were, and ca
   expect desk.press("\r").contains(news) and desk.is_saved()
 }
 
-const pick_tray = "label,layer,grams,count\nB1,104,240,18\nS1,104,5.5,"
-
 fn with_pick_table(scene: fn()) {
-  scenarios.run(main, autostart: false, files: [("dig/types.csv", pick_table)], scene)
+  scenarios.run(main, autostart: false, files: [("dig/types.csv", fabric_table)], scene)
 }
 
 test "a pick is totalled, and its answers are in order after a restart" with scenarios {
   with_pick_table(() => {
-    add_bags(pick_tray)
+    add_bags(tray_of_two)
     first = open_dig()
     press(first, "2321", "Recorded B1 as B.")
     expect_totals(["104,identified,B,18,240.00", "104,waiting,,1,5.50"])
     quit(first)
 
     second = open_dig()
-    press(second, "f\x1b[H\r", "That's how it's recorded.")
+    press(second, open_first, "That's how it's recorded.")
     for row, answer in ["Fabric: sandy", "Colour: red", "Surface: rough"] {
       expect screen(second).lines()[5 + row].contains(answer)
     }
@@ -612,7 +606,7 @@ test "a pick is totalled, and its answers are in order after a restart" with sce
 
 test "two bags that are picked as one type share its line in the totals" with scenarios {
   with_pick_table(() => {
-    add_bags(pick_tray)
+    add_bags(tray_of_two)
     process = open_dig()
     press(process, "011011", "The queue is empty.")
     expect_totals(["104,identified,A,19,245.50"])
@@ -622,11 +616,11 @@ test "two bags that are picked as one type share its line in the totals" with sc
 
 test "a pick moves an unidentified bag to its type's line in the totals" with scenarios {
   with_pick_table(() => {
-    add_bags(pick_tray)
+    add_bags(tray_of_two)
     process = open_dig()
     press(process, "232\r", "Recorded B1.")
     expect_totals(["104,unidentified,,18,240.00", "104,waiting,,1,5.50"])
-    press(process, "f\x1b[H\r2", "Recorded B1 as D.")
+    press(process, "{open_first}2", "Recorded B1 as D.")
     expect_totals(["104,identified,D,18,240.00", "104,waiting,,1,5.50"])
     quit(process)
   })
@@ -634,8 +628,8 @@ test "a pick moves an unidentified bag to its type's line in the totals" with sc
 
 test "a pick that can't be saved leaves the bag as it was, and can be tried again"
     with Fs, Disk, FileInfo, FileControl = disk_with_dig() {
-  io.save("dig/types.csv", pick_table)
-  io.save("dig/finds.json", json.encode(tray.read(pick_tray).map(tag => Fragment { tag })))
+  io.save("dig/types.csv", fabric_table)
+  io.save("dig/finds.json", json.encode(tray.read(tray_of_two).map(tag => Fragment { tag })))
   var desk = Desk.open()
   desk.press("232")
   before = copy desk.app.site
@@ -671,9 +665,9 @@ fn visit(keys: Str, expected: Str) {
 
 test "a bag whose label was corrected isn't added again, and its old label is free" with scenarios {
   with_pick_table(() => {
-    add_bags(pick_tray)
-    visit("fe\x15B7\r\r\r", "B7")
-    expect add_bags(pick_tray) == both_left_out
+    add_bags(tray_of_two)
+    visit("fe{clear}B7\r\r\r", "B7")
+    expect add_bags(tray_of_two) == both_left_out
     expect_totals(["104,waiting,,19,245.50"])
     expect add_bags("label,layer,grams,count\nB1,104,12,2").stdout == "Queued 1 fragment.\n"
     expect_totals(["104,waiting,,21,257.50"])
@@ -683,23 +677,23 @@ test "a bag whose label was corrected isn't added again, and its old label is fr
 test "a bag whose weight was corrected isn't added again, until all that came of it has gone"
     with scenarios {
   with_pick_table(() => {
-    add_bags(pick_tray)
-    visit("fe\r\r\x15204\r", "204.00")
-    expect add_bags(pick_tray) == both_left_out
+    add_bags(tray_of_two)
+    visit("fe\r\r{clear}204\r", "204.00")
+    expect add_bags(tray_of_two) == both_left_out
     visit("jS1\r", "Joined to S1.")
-    expect add_bags(pick_tray) == both_left_out
+    expect add_bags(tray_of_two) == both_left_out
     expect_totals(["104,waiting,,19,209.50"])
     remove_bag(0, "S1")
-    expect add_bags(pick_tray).stdout == "Queued 2 fragments.\n"
+    expect add_bags(tray_of_two).stdout == "Queued 2 fragments.\n"
     expect_totals(["104,waiting,,19,245.50"])
   })
 }
 
 test "n takes the very tag that a correction replaced" with scenarios {
   with_pick_table(() => {
-    add_bags(pick_tray)
+    add_bags(tray_of_two)
     process = open_dig()
-    press(process, "fe\x15B7\r\r\rn\t\t\x15B1\r\r240\t18\r", "Queued B1.")
+    press(process, "fe{clear}B7\r\r\rn\t\t{clear}B1\r\r240\t18\r", "Queued B1.")
     expect_totals(["104,waiting,,37,485.50"])
     process.type_text(escape)
     quit(process)
@@ -713,7 +707,7 @@ const disk_full = "couldn't be saved: dig/finds.json: the disk is full"
 
 // B1 is ready for a pick, which can't be saved.
 fn open_on_full_disk() -> HostProcess {
-  add_bags(pick_tray)
+  add_bags(tray_of_two)
   process = open_dig()
   press(process, "232", "No type fits every answer.")
   fill_disk()
@@ -721,7 +715,7 @@ fn open_on_full_disk() -> HostProcess {
 }
 
 test "she's told of a failed save when she leaves, however fast she types" with scenarios {
-  (key, code) = each(("q", 1), ("\x03", 130))
+  (key, code) = each(("q", 1), (interrupt, 130))
   is_slow = each(false, true)
   with_pick_table(() => {
     process = open_on_full_disk()
@@ -754,7 +748,7 @@ test "the warning stays until a later change is saved, and she's still told when
 // These change the dig, leave a message, move about, open a form or do nothing.
 table Stroke  | keys: Str {
   choose      | "1"
-  take_back   | "\x7f"
+  take_back   | backspace
   record      | "\r"
   same_answer | "a1"
   same_tag    | "fe\r\r\r"
@@ -798,7 +792,7 @@ test "she's told just if a change couldn't be saved, whatever she types" (
   quits: Bool,
 ) with scenarios {
   with_pick_table(() => {
-    add_bags(pick_tray)
+    add_bags(tray_of_two)
     process = open_dig()
     var has_failed = false, is_warned = false
     for spell in spells {
@@ -819,7 +813,10 @@ test "she's told just if a change couldn't be saved, whatever she types" (
     }
 
     fill_disk()
-    if send(process, keys_of(last) + if quits { "{escape}q" } else { "\x03" }) { has_failed = true }
+    if send(process, keys_of(last) + if quits { "{escape}q" } else { interrupt }) {
+      has_failed = true
+    }
+
     expect process.exit_code() == if not quits { 130 } else if has_failed { 1 } else { 0 }
     expect process.stderr() == if has_failed { "potsherd: a change {disk_full}\n" } else { "" }
   })
@@ -838,7 +835,7 @@ test "she's told of a failed save when a signal stops the program" with scenario
 test "she's told that the file may have a change, until a save has mended it" with scenarios {
   is_mended = each(false, true)
   with_pick_table(() => {
-    add_bags(pick_tray)
+    add_bags(tray_of_two)
     process = open_dig()
     main_host().edit_disk(disk => disk.syncs_before_failure = 1)
     press(process, "1", "finds.json may have it")
@@ -879,7 +876,7 @@ test "a tray whose ditto marks would swallow a row is refused" with scenarios {
 
 test "a table whose ditto marks would swallow a type is refused" with scenarios {
   with_pick_table(() => {
-    add_bags(pick_tray)
+    add_bags(tray_of_two)
     process = open_dig()
     write_file("dig/types.csv", "Type,Colour\nA,red\nB,\"\nC,\"\n")
     press(process, "r", "The table wasn't reloaded: types.csv: row 3")
@@ -905,7 +902,7 @@ test "a repeated --add is a wrong command line, and changes nothing" with scenar
     "--add=missing.csv dig --add t2.csv",
   )
   with_pick_table(() => {
-    add_bags(pick_tray)
+    add_bags(tray_of_two)
     before = read_file("dig/finds.json")
     write_file("t1.csv", "label,layer,grams\nA,104,20")
     write_file("t2.csv", "label,layer,grams\nB,109,3")

@@ -1,4 +1,4 @@
-import ./samples { cant_tell, sample_table, saw, typology_of }
+import ./tests/samples { cant_tell, sample_table, saw, typology_of }
 
 // Returns the matches, and after a bar the near misses.
 fn outcome(observations: [Observation], source: Str = sample_table) -> Text {

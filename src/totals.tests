@@ -1,5 +1,5 @@
 import ./fragment { Count }
-import ./samples { tag }
+import ./tests/samples { tag }
 
 fn recorded(layer: Str, grams: Str, take names: List<Text>, count: Int = 1) -> Fragment {
   Fragment { tag: tag("x", layer, grams, count), status: :recorded(Set.of(names)) }

@@ -1,4 +1,4 @@
-import ./samples { tag }
+import ./tests/samples { tag }
 import ./sheet { Mistake }
 
 test "a tray's columns are found by name" {

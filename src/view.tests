@@ -5,8 +5,10 @@ import ./dig { Dig }
 import ./folder { Unsaved }
 import ./fragment { Tag }
 import ./matching
-import ./samples {
-  add_recorded, bag_table, cant_tell, demo_table, pick_table, sample_table, saw, tag, typology_of,
+import ./tests/keys { backspace, clear, down, end, escape, home, interrupt, open_first, up }
+import ./tests/samples {
+  table_where_colour_needs, add_recorded, lip_table, cant_tell, demo_table, fabric_table,
+  sample_table, saw, tag, typology_of,
 }
 import ./typology { Topic }
 import ./wording
@@ -37,13 +39,6 @@ fn Desk.press(edit self, keys: Str) -> ignorable Text {
   @session.send_keys(keys, uses_alt: false)
   @draw().text()
 }
-
-const up = "\x1b[A"
-const down = "\x1b[B"
-const end = "\x1b[F"
-const escape = "\x1b"
-const backspace = "\x7f"
-const clear = "\x15"  // Ctrl-U
 
 fn shows(screen: Str, parts: [Str]) -> Bool { parts.all(part => screen.contains(part)) }
 
@@ -353,7 +348,7 @@ test "the highlight follows her answers, and Backspace and a act on it" (steps: 
 }
 
 test "after a pick, the next fragment's last answer is highlighted" {
-  var desk = pick_desk()
+  var desk = desk_of_two()
   desk.press("232s01{up}")
   desk.check_step(:first_choice)
   expect desk.app.in_hand == 0 and desk.highlighted() == "Surface: rough"
@@ -575,18 +570,18 @@ test "a part's name may have a dash in it, or be in any script" {
 
 const bag = "SILCHESTER-2026-TRENCH-4-BAG-0117"
 const first_sherd = "{bag}-SHERD-01, layer 1042 upper fill, 1234.56 g"
-const colour_and_lip = "Type,Colour,Lip\n(needs),-,rim\nA,red,bead\nB,grey,bead\nC,black,flanged"
 
 fn sherd(number: Str, grams: Str) -> Tag { tag("{bag}-SHERD-{number}", "1042 upper fill", grams) }
 
 test "two sherds from one bag each come up with their whole tag" {
-  var desk = desk_with_tags([sherd("01", "1234.56"), sherd("02", "5")], colour_and_lip)
+  var desk =
+    desk_with_tags([sherd("01", "1234.56"), sherd("02", "5")], table_where_colour_needs("-"))
   expect shows(desk.press(""), [first_sherd])
   expect shows(desk.press("s"), ["{bag}-SHERD-02, layer 1042 upper fill, 5 g"])
 }
 
 test "the whole tag pushes nothing off the fullest screen" {
-  var desk = desk_with_tags([sherd("01", "1234.56")], colour_and_lip)
+  var desk = desk_with_tags([sherd("01", "1234.56")], table_where_colour_needs("-"))
   desk.press("1\r")
   var source = "Type,Colour,Stamp\n(question),,Which of these stamps can you see on the inside?"
   for number in 1..=10 { source.add("\nT{number},red,s{number}") }
@@ -771,7 +766,7 @@ test "after Enter in Count, a label with no number has to be typed again" {
 
 test "a bad count stays in the form, with the focus" {
   var desk = desk_with(["A-1"])
-  opening = each("n5\t", "fe\t\t\t\x7f")
+  opening = each("n5\t", "fe\t\t\t{backspace}")
   expect shows(desk.press("{opening}6x\r"), ["the count should be in digits", "Count  6x"])
   expect desk.app.version == 0
   desk.press("{backspace}\r")
@@ -786,7 +781,7 @@ test "correcting a tag keeps its count, unless she changes that" {
   expect desk.tags() == [tag("B1b", "104", "240", 1)]
 }
 
-fn bag_desk(source: Str = bag_table) -> Desk {
+fn desk_of_three(source: Str = lip_table) -> Desk {
   desk_with_tags(
     [tag("B1", "104", "240", 18), tag("S1", "104", "5.5"), tag("S2", "109", "7")],
     source,
@@ -796,7 +791,7 @@ fn bag_desk(source: Str = bag_table) -> Desk {
 const rim_question = "Is any of the rim there?"
 
 test "what's split off comes up at once, and the rest comes up at the same question" {
-  var desk = bag_desk()
+  var desk = desk_of_three()
   expect shows(desk.press("1x3\r60.5\r"), [
     "B1/2, layer 104, 3 sherds, 60.5 g",
     "Colour: red",
@@ -815,7 +810,7 @@ test "what's split off comes up at once, and the rest comes up at the same quest
 
 // B1/2 is recorded as B. B1 is recorded as A or B, with 15 sherds and 179.5 g, and is in hand.
 fn split_desk() -> Desk {
-  var desk = bag_desk()
+  var desk = desk_of_three()
   desk.press("1x3\r60.5\r12\r2\rf{up}\r")
   desk
 }
@@ -857,7 +852,7 @@ test "the suggested label has the first number that's free in any capitals" {
 
 test "a requeued bag stays so when all of its weight is split off" {
   var desk = split_desk()
-  desk.on_disk = bag_table + "\nD,red,bead"
+  desk.on_disk = lip_table + "\nD,red,bead"
   expect shows(desk.press("r"), ["which requeued 1 fragment."])
   totals = rows_of(desk.press("t"))[3..8]
   expect totals[1..4] == ["B 3 60.50", "waiting 16 185.00", "109 all fragments 1 7.00"]
@@ -867,14 +862,14 @@ test "a requeued bag stays so when all of its weight is split off" {
 }
 
 test "a second split in the same burst of keys starts at Count too" {
-  var desk = bag_desk()
+  var desk = desk_of_three()
   desk.press("x9\r100\rx4\r30\r")
   expect desk.tags()[..3]
     == [tag("B1/2/2", "104", "30", 4), tag("B1/2", "104", "70", 5), tag("B1", "104", "140", 9)]
 }
 
 test "Esc leaves her at the same question, page, highlight and place in the lists" {
-  var desk = bag_desk(crowded_table("T"))
+  var desk = desk_of_three(crowded_table("T"))
   before = desk.press(each("", "m", "1a", "1?{up}", "\t{end}", "1\t\t{end}"))
   app = copy desk.app
   expect shows(desk.press(each("x3", "jS1")), ["esc close"])
@@ -919,9 +914,9 @@ test "x and j are named beside every other hint" {
     ("1", "a ask again  backspace take back  "),
     ("2", "enter record  c check  a ask again  backspace take back  "),
     ("2a", "escape never mind  a ask again  backspace take back  "),
-    ("2\rf\x1b[H\r", "c check  a ask again  backspace take back  "),
+    ("2\r{open_first}", "c check  a ask again  backspace take back  "),
   )
-  var desk = bag_desk()
+  var desk = desk_of_three()
   expect desk.press(keys).lines()[22..] == [
     "{hints}s skip  x split  j join",
     "i identify  f fragments  t totals  n new  r reload types  q quit  tab next list",
@@ -929,7 +924,7 @@ test "x and j are named beside every other hint" {
 }
 
 test "the bag that comes up after a split or a join has its lists at the top" {
-  var desk = bag_desk(crowded_table("T"))
+  var desk = desk_of_three(crowded_table("T"))
   desk.press("1s1s" + "\t".repeat(each(0..3)) + "s")
   _ = desk.scroll_down()
   for key in each("x3\r1\r", "jS1\r").chars { desk.press("{key}") }
@@ -938,7 +933,7 @@ test "the bag that comes up after a split or a join has its lists at the top" {
 
 test "the news of a split or a join pushes nothing off the fullest screen" {
   (first, second) = ("A".repeat(49), "B".repeat(49))
-  var desk = desk_with_tags([tag(first, count: 3), tag(second)], bag_table)
+  var desk = desk_with_tags([tag(first, count: 3), tag(second)], lip_table)
   desk.press("2\r")
   desk.on_disk = "Type,Colour,Stamp\n(question),,Which of these stamps can you see on the inside?"
   for number in 1..=10 { desk.on_disk.add("\nT{number},grey,s{number}") }
@@ -967,7 +962,7 @@ type Errands = List<Errand> where it.size <= 10
 test "forms that are filled in a burst do the same as when they're filled slowly" (
   errands: Errands,
 ) {
-  var slow = bag_desk(demo_table()), quick = bag_desk(demo_table())
+  var slow = desk_of_three(demo_table()), quick = desk_of_three(demo_table())
   for errand in errands {
     quick.session.send_keys(errand.keys, uses_alt: false)
     if errand is :to_end {
@@ -981,20 +976,19 @@ test "forms that are filled in a burst do the same as when they're filled slowly
   expect quick.app == slow.app
 }
 
-fn pick_desk(source: Str = pick_table) -> Desk {
+fn desk_of_two(source: Str = fabric_table) -> Desk {
   desk_with_tags([tag("B1", "104", "240", 18), tag("S1", "104", "5.5")], source)
 }
 
 const no_fit = "No type fits every answer."
 const pick_line = "Press a type's number to pick it."
-const open_first = "f\x1b[H\r"
 
 fn one_away(screen: Str) -> List<Text> {
   rows_under("One answer away (", screen.replace("┃", " ")).filter(row => not row.is_empty())
 }
 
 test "a type's number puts the answer right, records the bag and brings up the next" {
-  var desk = pick_desk(), quick = pick_desk()
+  var desk = desk_of_two(), quick = desk_of_two()
   screen = desk.press("232")
   expect one_away(screen) == ["1 B if Colour is red", "2 D if Fabric is shelly"]
   before = copy desk.app
@@ -1006,7 +1000,7 @@ test "a type's number puts the answer right, records the bag and brings up the n
 }
 
 test "the line about picking is just above her answers, and every hint stays" {
-  var desk = pick_desk()
+  var desk = desk_of_two()
   lines = desk.press("232").lines().map(line => Text(line))
   for row, text in [no_fit, "Press Enter to record that.", pick_line, "Your answers"] {
     expect lines[2 + row].contains(text)
@@ -1019,7 +1013,7 @@ test "the line about picking is just above her answers, and every hint stays" {
 }
 
 test "picking a type that has several values leaves a can't tell" {
-  var desk = pick_desk()
+  var desk = desk_of_two()
   expect one_away(desk.press("3c2c1"))
     == ["1 B if Fabric is sandy", "2 D if Colour is black or grey"]
   expect shows(desk.press("2"), ["Recorded B1 as D."])
@@ -1028,7 +1022,7 @@ test "picking a type that has several values leaves a can't tell" {
 }
 
 test "a pick puts right a none of these, and may empty the queue" {
-  var desk = pick_desk()
+  var desk = desk_of_two()
   expect one_away(desk.press("01")) == ["1 A if Fabric is fine"]
   expect shows(desk.press("1"), ["Recorded B1 as A."])
   expect shows(desk.press("011"), ["Recorded S1 as A.", "The queue is empty."])
@@ -1037,7 +1031,7 @@ test "a pick puts right a none of these, and may empty the queue" {
 }
 
 test "a type can be picked for a bag that was recorded as unidentified" {
-  var desk = pick_desk()
+  var desk = desk_of_two()
   expect shows(desk.press("232\r"), ["Recorded B1."])
   screen = desk.press(open_first)
   expect one_away(screen) == ["1 B if Colour is red", "2 D if Fabric is shelly"]
@@ -1046,7 +1040,7 @@ test "a type can be picked for a bag that was recorded as unidentified" {
 }
 
 test "there's nothing to pick while a type matches, a question waits or none is one answer away" {
-  var desk = pick_desk()
+  var desk = desk_of_two()
   matched = desk.press("1")
   expect one_away(matched)
     == ["B if Fabric is sandy", "C if Fabric is sandy", "D if Fabric is shelly"]
@@ -1060,14 +1054,14 @@ test "there's nothing to pick while a type matches, a question waits or none is 
 }
 
 test "a digit answers a question that's asked again, and picks once she has passed over it" {
-  var desk = pick_desk()
+  var desk = desk_of_two()
   expect one_away(desk.press("232a")) == ["B if Colour is red", "D if Fabric is shelly"]
   expect shows(desk.press("2"), ["B1, layer 104", "Surface: rough", pick_line])
   expect shows(desk.press("a{escape}2"), ["Recorded B1 as D."])
 }
 
 test "a digit that's typed into a form, or on another screen, picks nothing" {
-  var desk = pick_desk()
+  var desk = desk_of_two()
   desk.press("232")
   before = copy desk.app.site
   desk.press("{each("x", "j", "n", "f", "t")}1")
@@ -1075,9 +1069,9 @@ test "a digit that's typed into a form, or on another screen, picks nothing" {
 }
 
 test "a type can be picked for a bag that was requeued" {
-  var desk = pick_desk()
+  var desk = desk_of_two()
   expect shows(desk.press("2331"), ["Recorded B1 as C."])
-  desk.on_disk = pick_table.replace("C,grey", "C,buff")
+  desk.on_disk = fabric_table.replace("C,grey", "C,buff")
   expect shows(desk.press("r"), ["which requeued 1 fragment."])
   screen = desk.press(open_first)
   expect shows(screen, ["requeued, was C", "Colour: grey", pick_line])
@@ -1091,7 +1085,7 @@ test "only the first nine types are numbered, wherever the list is scrolled to" 
   for number in 1..=10 { source.add("\nT{number},s{number}") }
   for number in 1..=9 { rows.push("{number} T{number} if Stamp is s{number}") }
   rows.push("T10 if Stamp is s10")
-  var desk = pick_desk(source)
+  var desk = desk_of_two(source)
   expect one_away(desk.press("00")) == rows[..7]
   expect one_away(desk.press("\t\t{end}")) == rows[3..]
   key = each("9", "1")
@@ -1099,13 +1093,13 @@ test "only the first nine types are numbered, wherever the list is scrolled to" 
 }
 
 test "she's told if a pick leaves the bag ambiguous" {
-  var desk = pick_desk("Type,Colour\nA,red\nB,red\nC,grey")
+  var desk = desk_of_two("Type,Colour\nA,red\nB,red\nC,grey")
   expect shows(desk.press("02"), ["Recorded B1 as ambiguous: A / B.", "S1, layer 104"])
   expect rows_of(desk.press("t"))[4] == "ambiguous: A / B 18 240.00"
 }
 
 test "a pick records a reopened bag at once, and c asks about a column that's new since" {
-  var desk = pick_desk("Type,Colour\nA,red\nB,red\nC,grey")
+  var desk = desk_of_two("Type,Colour\nA,red\nB,red\nC,grey")
   desk.on_disk = "Type,Colour,Slip\nA,red,matt\nB,red,glossy\nC,grey,matt"
   expect shows(desk.press("0\rr"), ["which requeued 0 fragments."])
   expect shows(desk.press("{open_first}2"), ["Recorded B1 as ambiguous: A / B.", "S1, layer 104"])
@@ -1186,7 +1180,7 @@ test "each digit picks as in a plain model, whatever her answers" {
 type Keys = List<Step?> where it.size <= 15
 
 test "picks in a burst do the same as picks that are typed slowly" (steps: Keys) {
-  var slow = pick_desk(), quick = pick_desk()
+  var slow = desk_of_two(), quick = desk_of_two()
 
   // Both bags start with types to pick.
   for keys in ["2", "3", "2", "s", "0", "1"] + steps.map(step => step?.keys else "\r") {
@@ -1199,7 +1193,7 @@ test "picks in a burst do the same as picks that are typed slowly" (steps: Keys)
 }
 
 test "the warning of a failed save and another message fit on the fullest screen" {
-  var desk = desk_with(["A-1"], colour_and_lip)
+  var desk = desk_with(["A-1"], table_where_colour_needs("-"))
   desk.press("1\r")
   desk.on_disk = "Type,Colour,Stamp\n(question),,Which of these stamps can you see on the inside?"
   for number in 1..=10 { desk.on_disk.add("\nT{number},red,s{number}") }

@@ -1,9 +1,9 @@
-// A small type table and some shorthand, for the other tests.
-import ./dig { Dig }
-import ./fragment { Tag }
-import ./matching { Observation }
-import ./types_csv
-import ./typology { Typology }
+// Small type tables, trays and some shorthand, for the other tests.
+import ../dig { Dig }
+import ../fragment { Tag }
+import ../matching { Observation }
+import ../types_csv
+import ../typology { Typology }
 
 pub const sample_table = """
   Type,Colour,Temper,Rim form
@@ -13,9 +13,11 @@ pub const sample_table = """
   Shelly,grey,shell,?
   """
 
-pub const bag_table = "Type,Colour,Lip\n(needs),,rim\nA,red,bead\nB,red,plain\nC,grey,bead"
+// A and B differ only in their lip, which needs a rim.
+pub const lip_table = "Type,Colour,Lip\n(needs),,rim\nA,red,bead\nB,red,plain\nC,grey,bead"
 
-pub const pick_table = """
+// Fabric is asked first, and no column needs a part.
+pub const fabric_table = """
   Type,Colour,Fabric,Surface
   A,red,fine,glossy
   B,red,sandy,rough
@@ -23,9 +25,16 @@ pub const pick_table = """
   D,black|grey,shelly,rough
   """
 
-const demo_types: [u8] = embed "../demo/types.csv"
+pub fn table_where_colour_needs(cell: Str) -> Text {
+  "Type,Colour,Lip\n(needs),{cell},rim\nA,red,bead\nB,grey,bead\nC,black,flanged"
+}
+
+const demo_types: [u8] = embed "../../demo/types.csv"
 
 pub fn demo_table() -> Text { demo_types.utf8() else panic("the demo's table is UTF-8") }
+
+pub const tray_of_two = "label,layer,grams,count\nB1,104,240,18\nS1,104,5.5,"
+pub const tray_of_three = tray_of_two + "\nS2,109,7,1"
 
 pub fn typology_of(text: Str) -> Typology {
   types_csv.read(text) catch e { panic("the test's table is wrong: {e}") }
