@@ -8,6 +8,7 @@ import server/scenarios {
 }
 import system { FakeDisk }
 import ./fragment { Fragment }
+import ./tests/desk { Desk }
 import ./tests/keys { backspace, clear, down, end, escape, home, interrupt, open_first, up }
 import ./tests/samples {
   table_where_colour_needs, tray_of_two, tray_of_three, lip_table, demo_table, fabric_table,
@@ -353,9 +354,6 @@ test "each kind of edit that the screen showed survives a power cut" with scenar
   })
 }
 
-// The view as main runs it, but with no terminal, so that a test can see the App.
-type Desk { app: App, session: ui.Session }
-
 fn disk_with_dig() -> FakeDisk {
   var disk = FakeDisk.new()
   disk.files["dig/types.csv"] = copy sample_table.bytes
@@ -363,11 +361,8 @@ fn disk_with_dig() -> FakeDisk {
   disk
 }
 
-fn Desk.open() -> Desk {
-  Desk { app: App.new(folder.load("dig")), session: ui.Session.new((80, 24)) }
-}
-
-fn Desk.press(edit self, keys: Str) -> ignorable Text {
+// Runs the view as main does, with the table and the saves on the test's disk.
+fn Desk.press_and_save(edit self, keys: Str) -> ignorable Text {
   @session.send_keys(keys, uses_alt: false)
   @session
     .render((edit provider) => with ui.View = edit provider { show_and_save(edit @app, "dig") })
@@ -403,8 +398,8 @@ type Actions = List<(Action, Operations?)> where it.size <= 20
 
 test "the disk has just what the screen shows, whichever saves fail" (actions: Actions)
     with Fs, Disk, FileInfo, FileControl = disk_with_dig() {
-  var desk = Desk.open()
-  desk.press("2\rfe\t\t\t0\ri")  // A-1 is recorded, and A-2 has ten sherds.
+  var desk = Desk.new(folder.load("dig"))
+  desk.press_and_save("2\rfe\t\t\t0\ri")  // A-1 is recorded, and A-2 has ten sherds.
   for at, (action, fault) in actions {
     if action is :revise {
       io.save("dig/types.csv", sample_table + "\nNew {at},grey,sand,?")
@@ -412,7 +407,7 @@ test "the disk has just what the screen shows, whichever saves fail" (actions: A
 
     Disk.failing_changes = if fault is some(allowed) { [allowed] } else { [] }
     for keys in action.keys {
-      desk.press(keys)
+      desk.press_and_save(keys)
       expect desk.is_saved()
     }
 
@@ -425,20 +420,20 @@ test "the disk has just what the screen shows, whichever saves fail" (actions: A
 
 test "a removal that wasn't done is undone on the disk, though it had replaced the file"
     with Fs, Disk, FileInfo, FileControl = disk_with_dig() {
-  var desk = Desk.open()
+  var desk = Desk.new(folder.load("dig"))
   Disk.failing_changes = [5]  // That's the last step of a save, which syncs the folder.
-  expect desk.press("fdy").contains("That wasn't done")
+  expect desk.press_and_save("fdy").contains("That wasn't done")
   Disk.restart(0)
   expect desk.is_saved() and desk.app.site.fragments.size == 2
 }
 
 test "she's told if a failed save can't be undone, and the next save mends it"
     with Fs, Disk, FileInfo, FileControl = disk_with_dig() {
-  var desk = Desk.open()
+  var desk = Desk.new(folder.load("dig"))
   Disk.syncs_before_failure = 1
-  expect desk.press("2").contains("finds.json may have it")
+  expect desk.press_and_save("2").contains("finds.json may have it")
   Disk.syncs_before_failure = none
-  expect desk.press("1").contains("Temper: fine") and desk.is_saved()
+  expect desk.press_and_save("1").contains("Temper: fine") and desk.is_saved()
 }
 
 test "an answer that wasn't saved leaves the matches scrolled, and one that was doesn't"
@@ -446,12 +441,12 @@ test "an answer that wasn't saved leaves the matches scrolled, and one that was 
   var source = "Type,Colour"
   for number in 10..40 { source.add("\nT{number},red") }
   io.save("dig/types.csv", source + "\nGreyware,grey")
-  var desk = Desk.open()
-  desk.press("\t{end}")
+  var desk = Desk.new(folder.load("dig"))
+  desk.press_and_save("\t{end}")
   Disk.failing_changes = [0]
-  refused = desk.press("1")
+  refused = desk.press_and_save("1")
   expect refused.contains("That wasn't done") and not refused.contains("T10")
-  expect desk.press("1").contains("T10")
+  expect desk.press_and_save("1").contains("T10")
 }
 
 fn with_bag_table(scene: fn()) {
@@ -563,12 +558,12 @@ test "a split or a join that can't be saved leaves the bags as they were, and ca
   )
   io.save("dig/types.csv", lip_table)
   io.save("dig/finds.json", json.encode(tray.read(tray_of_three).map(tag => Fragment { tag })))
-  var desk = Desk.open()
-  desk.press(keys)
+  var desk = Desk.new(folder.load("dig"))
+  desk.press_and_save(keys)
   before = copy desk.app
   allowed = each(0..=5)
   Disk.failing_changes = [allowed]
-  shown = desk.press("\r")
+  shown = desk.press_and_save("\r")
   Disk.restart(0)
 
   // `io.save` can do without its second step.
@@ -579,7 +574,7 @@ test "a split or a join that can't be saved leaves the bags as they were, and ca
 
   expect shown.contains("it couldn't be saved") and shown.contains(tag_before)
   expect desk.app.site == before.site and desk.app.form == before.form and desk.is_saved()
-  expect desk.press("\r").contains(news) and desk.is_saved()
+  expect desk.press_and_save("\r").contains(news) and desk.is_saved()
 }
 
 fn with_pick_table(scene: fn()) {
@@ -630,12 +625,12 @@ test "a pick that can't be saved leaves the bag as it was, and can be tried agai
     with Fs, Disk, FileInfo, FileControl = disk_with_dig() {
   io.save("dig/types.csv", fabric_table)
   io.save("dig/finds.json", json.encode(tray.read(tray_of_two).map(tag => Fragment { tag })))
-  var desk = Desk.open()
-  desk.press("232")
+  var desk = Desk.new(folder.load("dig"))
+  desk.press_and_save("232")
   before = copy desk.app.site
   allowed = each(0..=5)
   Disk.failing_changes = [allowed]
-  shown = desk.press("1")
+  shown = desk.press_and_save("1")
   Disk.restart(0)
 
   // `io.save` can do without its second step.
@@ -649,7 +644,7 @@ test "a pick that can't be saved leaves the bag as it was, and can be tried agai
   }
 
   expect desk.app.site == before and desk.is_saved()
-  expect desk.press("1").contains("Recorded B1 as B.") and desk.is_saved()
+  expect desk.press_and_save("1").contains("Recorded B1 as B.") and desk.is_saved()
 }
 
 const both_left_out = CommandResult {
@@ -853,10 +848,10 @@ test "she's told that the file may have a change, until a save has mended it" wi
 
 test "a failed save doesn't bring back the message before it"
     with Fs, Disk, FileInfo, FileControl = disk_with_dig() {
-  var desk = Desk.open()
-  expect desk.press("2\r").contains("Recorded A-1.")
+  var desk = Desk.new(folder.load("dig"))
+  expect desk.press_and_save("2\r").contains("Recorded A-1.")
   Disk.failing_changes = [0]
-  expect not desk.press("1").contains("Recorded")
+  expect not desk.press_and_save("1").contains("Recorded")
 }
 
 const ditto_in_row_3 =

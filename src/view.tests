@@ -5,6 +5,10 @@ import ./dig { Dig }
 import ./folder { Unsaved }
 import ./fragment { Tag }
 import ./matching
+import ./tests/desk {
+  Desk, demo_desk, desk_of_three, desk_of_two, desk_with, desk_with_stamps, desk_with_tags, rows_of,
+  rows_under, shows,
+}
 import ./tests/keys { backspace, clear, down, end, escape, home, interrupt, open_first, up }
 import ./tests/samples {
   table_where_colour_needs, add_recorded, lip_table, cant_tell, demo_table, fabric_table,
@@ -12,35 +16,6 @@ import ./tests/samples {
 }
 import ./typology { Topic }
 import ./wording
-
-const revised_table = sample_table + "\nBurnished,black,sand,everted"
-
-// `on_disk` is the table that r loads.
-type Desk { app: App, session: ui.Session, on_disk: Text = revised_table }
-
-fn desk_with_tags(tags: [Tag], source: Str = sample_table) -> Desk {
-  var site = Dig.new(typology_of(source))
-  site.add(tags)
-  Desk { app: App.new(site), session: ui.Session.new((80, 24)) }
-}
-
-fn desk_with(labels: [Str], source: Str = sample_table) -> Desk {
-  desk_with_tags(labels.map(label => tag(label, "104", "12.5")), source)
-}
-
-fn Desk.draw(edit self) -> tui.Frame {
-  @session.render((edit provider) => with ui.View = edit provider {
-    show(edit @app, () => typology_of(@on_disk))
-  })
-}
-
-// Returns the text on the screen after these keys.
-fn Desk.press(edit self, keys: Str) -> ignorable Text {
-  @session.send_keys(keys, uses_alt: false)
-  @draw().text()
-}
-
-fn shows(screen: Str, parts: [Str]) -> Bool { parts.all(part => screen.contains(part)) }
 
 test "each key answers a question, and the matches narrow" {
   var desk = desk_with(["A-1"])
@@ -68,12 +43,6 @@ test "none of these leaves the near misses, and an earlier answer can be asked a
   expect shows(desk.press(escape), ["No type fits every answer."])
   expect shows(desk.press("{up}{up}a1"), ["Temper: fine", "Matches (1)", "Press Enter"])
   expect shows(desk.press("{down}{down}{backspace}"), ["Matches (2)"])
-}
-
-fn desk_with_stamps(count: Size) -> Desk {
-  var source = "Type,Stamp"
-  for number in 1..=count { source.add("\nPotter {number},stamp {number}") }
-  desk_with(["A-1"], source)
 }
 
 test "more than nine choices come in pages" {
@@ -120,11 +89,6 @@ test "any keys on a screen of any size leave true records" (
   }
 }
 
-// Returns the screen's lines with single spaces and no borders.
-fn rows_of(screen: Str) -> List<Text> {
-  screen.lines().map(line => line.replace("│", " ").words().list().join(" "))
-}
-
 test "the list shows every fragment, and opens one that's recorded" {
   var desk = desk_with(["A-1", "A-2", "A-3"])
   rows = rows_of(desk.press("2\r12?\rf"))
@@ -147,8 +111,6 @@ test "the totals follow a revision, and the requeued fragment comes up again" {
   expect shows(desk.press("i"), ["requeued, was Greyware", "Temper: sand", "Colour?"])
   expect shows(desk.press("r"), ["The type table hasn't changed."])
 }
-
-fn Desk.tags(self) -> List<Tag> { @app.site.fragments.map(find => copy find.tag) }
 
 test "after the first fragment of a tray, only the weights need typing" {
   var desk = desk_with([])
@@ -190,19 +152,6 @@ test "a fragment is removed only after y, and the one in hand stays in hand" {
   expect shows(desk.press("dyi"), ["2 waiting", "A-2, layer 104", "Temper: fine"])
   expect shows(desk.press("fdyi"), ["1 waiting", "A-3, layer 104"])
   expect shows(desk.press("fdydi"), ["0 waiting", "The queue is empty."])
-}
-
-fn demo_desk() -> Desk { desk_with(["A-1", "A-2", "A-3"], demo_table()) }
-
-fn Desk.answers(self) -> List<Text> {
-  find = @app.fragment() else return []
-  find.observations.map(made => wording.observation(made, @app.site.typology))
-}
-
-// Returns the answer that the screen highlights, which may wrap.
-fn Desk.highlighted(edit self) -> Text? {
-  (_title_bar, rows) = ui.highlighted_text(@draw()).cut('\n')
-  (try rows).lines().join(" ")
 }
 
 const clay_question = "What can you see in the clay?"
@@ -453,19 +402,6 @@ fn wares_off_by(count: Size, answers: [Text]) -> List<Text> {
     .map(ware => Text(ware.title))
 }
 
-// Returns the rows of the panel with this title, which is in the right half of the screen.
-fn rows_under(title: Str, screen: Str) -> List<Text> {
-  (_, some(below)) = screen.cut_text(title) else panic("there's no panel called {title}")
-  var rows = List<Text>()
-  for line in below.lines()[1..] {
-    right = line.char_list()[40..].map(char => "{char}").join("")
-    if right.starts_with("╰") { break }
-    rows.extend(rows_of(right))
-  }
-
-  rows
-}
-
 fn listed_under(title: Str, screen: Str) -> List<Text> {
   rows_under(title, screen).filter_map(
     row => Ware.all.first_where(ware => row.contains(ware.title)).map(ware => Text(ware.title))
@@ -530,7 +466,7 @@ test "every word of a question and its choices is shown, beside her last answer"
   var site = Dig.new(typology_of(sample_table))
   add_recorded(edit site, tag(label), [cant_tell("first")])
   site.revise(typology_of(source))
-  var desk = Desk { app: App.new(site), session: ui.Session.new((80, 24)) }
+  var desk = Desk.new(site)
   for _ in choice_lengths {
     screen = desk.press("m")
     expect shows(screen, prompt + ["0  none of these", "?  can't tell", "First: can't tell"])
@@ -585,7 +521,7 @@ test "the whole tag pushes nothing off the fullest screen" {
   desk.press("1\r")
   var source = "Type,Colour,Stamp\n(question),,Which of these stamps can you see on the inside?"
   for number in 1..=10 { source.add("\nT{number},red,s{number}") }
-  desk.on_disk = source
+  desk.next_table = source
 
   screen = desk.press("r")
   expect shows(screen, [first_sherd, "requeued, was A", "Colour: red"])
@@ -695,11 +631,11 @@ fn Desk.scroll_down(edit self) -> Text {
 fn check_scrolling(moves: [Move]) {
   var desk = desk_with(["F1", "F2"], crowded_table("T"))
   var quick = desk_with(["F1", "F2"], crowded_table("T"))
-  desk.on_disk = crowded_table("T")
+  desk.next_table = crowded_table("T")
   desk.press("")
   for at, move in moves {
-    if move is :revise { desk.on_disk = crowded_table("R{at}-") }
-    quick.on_disk = desk.on_disk
+    if move is :revise { desk.next_table = crowded_table("R{at}-") }
+    quick.next_table = desk.next_table
     typed = desk.scroll_down()
     (scrolled, answers, held) = (desk.press(""), desk.answers(), desk.app.in_hand)
     var screen = desk.press(move.keys)
@@ -781,13 +717,6 @@ test "correcting a tag keeps its count, unless she changes that" {
   expect desk.tags() == [tag("B1b", "104", "240", 1)]
 }
 
-fn desk_of_three(source: Str = lip_table) -> Desk {
-  desk_with_tags(
-    [tag("B1", "104", "240", 18), tag("S1", "104", "5.5"), tag("S2", "109", "7")],
-    source,
-  )
-}
-
 const rim_question = "Is any of the rim there?"
 
 test "what's split off comes up at once, and the rest comes up at the same question" {
@@ -852,7 +781,7 @@ test "the suggested label has the first number that's free in any capitals" {
 
 test "a requeued bag stays so when all of its weight is split off" {
   var desk = split_desk()
-  desk.on_disk = lip_table + "\nD,red,bead"
+  desk.next_table = lip_table + "\nD,red,bead"
   expect shows(desk.press("r"), ["which requeued 1 fragment."])
   totals = rows_of(desk.press("t"))[3..8]
   expect totals[1..4] == ["B 3 60.50", "waiting 16 185.00", "109 all fragments 1 7.00"]
@@ -935,8 +864,9 @@ test "the news of a split or a join pushes nothing off the fullest screen" {
   (first, second) = ("A".repeat(49), "B".repeat(49))
   var desk = desk_with_tags([tag(first, count: 3), tag(second)], lip_table)
   desk.press("2\r")
-  desk.on_disk = "Type,Colour,Stamp\n(question),,Which of these stamps can you see on the inside?"
-  for number in 1..=10 { desk.on_disk.add("\nT{number},grey,s{number}") }
+  desk.next_table =
+    "Type,Colour,Stamp\n(question),,Which of these stamps can you see on the inside?"
+  for number in 1..=10 { desk.next_table.add("\nT{number},grey,s{number}") }
   fullest = ["9  s9", "?  can't tell", "Colour: grey", "x split  j join", "tab next list"]
   screen = desk.press("rj{first}\r")
   expect shows(screen, fullest)
@@ -974,10 +904,6 @@ test "forms that are filled in a burst do the same as when they're filled slowly
 
   expect without_scrollbars(quick.draw()) == without_scrollbars(slow.draw())
   expect quick.app == slow.app
-}
-
-fn desk_of_two(source: Str = fabric_table) -> Desk {
-  desk_with_tags([tag("B1", "104", "240", 18), tag("S1", "104", "5.5")], source)
 }
 
 const no_fit = "No type fits every answer."
@@ -1071,7 +997,7 @@ test "a digit that's typed into a form, or on another screen, picks nothing" {
 test "a type can be picked for a bag that was requeued" {
   var desk = desk_of_two()
   expect shows(desk.press("2331"), ["Recorded B1 as C."])
-  desk.on_disk = fabric_table.replace("C,grey", "C,buff")
+  desk.next_table = fabric_table.replace("C,grey", "C,buff")
   expect shows(desk.press("r"), ["which requeued 1 fragment."])
   screen = desk.press(open_first)
   expect shows(screen, ["requeued, was C", "Colour: grey", pick_line])
@@ -1100,7 +1026,7 @@ test "she's told if a pick leaves the bag ambiguous" {
 
 test "a pick records a reopened bag at once, and c asks about a column that's new since" {
   var desk = desk_of_two("Type,Colour\nA,red\nB,red\nC,grey")
-  desk.on_disk = "Type,Colour,Slip\nA,red,matt\nB,red,glossy\nC,grey,matt"
+  desk.next_table = "Type,Colour,Slip\nA,red,matt\nB,red,glossy\nC,grey,matt"
   expect shows(desk.press("0\rr"), ["which requeued 0 fragments."])
   expect shows(desk.press("{open_first}2"), ["Recorded B1 as ambiguous: A / B.", "S1, layer 104"])
   expect shows(desk.press("{open_first}c"), ["Slip?"])
@@ -1118,7 +1044,7 @@ test "the news of a pick pushes nothing off the fullest screen, however many typ
   var source = "Type,Colour,Stamp\n(question),,Which of these stamps can you see on the inside?"
   for number in 1..=count { source.add("\nT{number},red,s{number % 10}") }
   site.revise(typology_of(source))
-  var desk = Desk { app: App.new(site), session: ui.Session.new((80, 24)) }
+  var desk = Desk.new(site)
   screen = desk.press("1")
   expect screen.lines()[21].ends_with(ending)
   expect shows(screen, ["S1, layer 1, 10 g", "requeued, was", "9  s9", "?  can't tell"])
@@ -1170,7 +1096,7 @@ test "each digit picks as in a plain model, whatever her answers" {
   for digit in 0..=4 {
     // The first bag is waiting, and the second is recorded.
     for opening in ["", "f{end}\r"] {
-      var desk = Desk { app: App.new(site), session: ui.Session.new((80, 24)) }
+      var desk = Desk.new(site)
       desk.press(opening)
       desk.check_digit(digit)
     }
@@ -1195,8 +1121,9 @@ test "picks in a burst do the same as picks that are typed slowly" (steps: Keys)
 test "the warning of a failed save and another message fit on the fullest screen" {
   var desk = desk_with(["A-1"], table_where_colour_needs("-"))
   desk.press("1\r")
-  desk.on_disk = "Type,Colour,Stamp\n(question),,Which of these stamps can you see on the inside?"
-  for number in 1..=10 { desk.on_disk.add("\nT{number},red,s{number}") }
+  desk.next_table =
+    "Type,Colour,Stamp\n(question),,Which of these stamps can you see on the inside?"
+  for number in 1..=10 { desk.next_table.add("\nT{number},red,s{number}") }
   desk.press("r")
   desk.app.note_failed_save(Unsaved {
     cause: "excavations/2026/north field/finds.json: the disk is full",
