@@ -1,7 +1,6 @@
 // These tests run the real main on a simulated machine.
 import json
 import tasks
-import extra/tui
 import server/scenarios {
   CommandResult, HostProcess, becomes_true, check_all_or_nothing, check_concurrent, main_host,
   power_loss, read_file, run_command, start_command, write_file,
@@ -10,50 +9,17 @@ import system { FakeDisk }
 import ./fragment { Fragment }
 import ./tests/desk { Desk }
 import ./tests/keys { backspace, clear, down, end, escape, home, interrupt, open_first, up }
+import ./tests/machine {
+  expect_totals, fill_disk, frame_of, free_disk, open_dig, press, quit, run_add, screen_of,
+  totals_header, visit, with_dig,
+}
 import ./tests/samples {
-  table_where_colour_needs, tray_of_two, tray_of_three, lip_table, demo_table, fabric_table,
-  sample_table,
-}
-
-const two_finds = `[{"tag":{"label":"A-1","layer":"1","grams":10}},`
-  + `{"tag":{"label":"A-2","layer":"1","grams":2.5}}]`
-
-fn with_dig(scene: fn()) {
-  scenarios.run(
-    main,
-    autostart: false,
-    files: [("dig/types.csv", sample_table), ("dig/finds.json", two_finds)],
-    scene,
-  )
-}
-
-fn frame(process: HostProcess) -> tui.Frame {
-  var pane = tui.Pane.new(80, 24, 0)
-  _ = pane.push(process.terminal_output().bytes)
-  pane.frame(0)
-}
-
-fn screen(process: HostProcess) -> Text { frame(process).text() }
-
-// Types the keys, and waits for the screen to show the text.
-fn press(process: HostProcess, keys: Str, expected: Str) {
-  process.type_text(keys)
-  expect becomes_true(5s, () => screen(process).contains(expected))
-}
-
-fn open_dig() -> HostProcess {
-  process = start_command("dig", has_terminal: true)
-  press(process, "", "waiting")
-  process
-}
-
-fn quit(process: HostProcess) {
-  process.type_text("q")
-  expect process.wait_for_exit(5s) == 0
+  two_finds, table_where_colour_needs, tray_of_two, tray_of_three, lip_table, demo_table,
+  fabric_table, sample_table,
 }
 
 test "what the screen showed is still there after a kill" with scenarios {
-  with_dig(() => {
+  with_dig(sample_table, two_finds, () => {
     first = open_dig()
     press(first, "2\r1", "Temper: fine")
     first.signal(:kill)
@@ -68,49 +34,46 @@ test "what the screen showed is still there after a kill" with scenarios {
 }
 
 test "four answers and four Backspaces in one burst leave nothing" with scenarios {
-  with_dig(() => {
-    write_file("dig/types.csv", demo_table())
+  with_dig(demo_table(), two_finds, () => {
     process = open_dig()
-    unanswered = screen(process)
+    unanswered = screen_of(process)
     process.type_text("1111{backspace}{backspace}{backspace}{backspace}")
     quit(process)
 
     reopened = open_dig()
-    expect screen(reopened) == unanswered
+    expect screen_of(reopened) == unanswered
     quit(reopened)
   })
 }
 
 test "a Backspace is saved, and the last answer is highlighted at the next start" with scenarios {
-  with_dig(() => {
-    write_file("dig/types.csv", demo_table())
+  with_dig(demo_table(), two_finds, () => {
     first = open_dig()
     press(first, "12c2", "Surface: matt slip")
     first.type_text(backspace)
     quit(first)
 
     second = open_dig()
-    expect screen(second).contains("Colour: red") and not screen(second).contains("Surface: ")
-    expect ui.highlighted_text(frame(second)).cut('\n').1 == "Inclusions: mica"
+    expect screen_of(second).contains("Colour: red") and not screen_of(second).contains("Surface: ")
+    expect ui.highlighted_text(frame_of(second)).cut('\n').1 == "Inclusions: mica"
     quit(second)
   })
 }
 
 test "an answer that can't be saved is refused, and can be given again" with scenarios {
-  with_dig(() => {
+  with_dig(sample_table, two_finds, () => {
     process = open_dig()
-    main_host().edit_disk(disk => disk.free_bytes = 0)
+    fill_disk()
     press(process, "2", "That wasn't done, because it couldn't be saved")
-    expect screen(process).contains("Matches (4)")
-    main_host().edit_disk(disk => disk.free_bytes = 1 << 30)
+    expect screen_of(process).contains("Matches (4)")
+    free_disk()
     press(process, "2", "Matches (1)")
-    process.type_text("q")
-    expect process.wait_for_exit(5s) == 1
+    quit(process, exit_code: 1)
   })
 }
 
 test "a dig can't be open twice at once" with scenarios {
-  with_dig(() => {
+  with_dig(sample_table, two_finds, () => {
     process = open_dig()
     expect run_command("dig") == CommandResult {
       exit_code: 1,
@@ -123,24 +86,21 @@ test "a dig can't be open twice at once" with scenarios {
 }
 
 test "damaged finds are left alone" with scenarios {
-  with_dig(() => {
-    write_file("dig/finds.json", "shopping list")
+  with_dig(sample_table, "shopping list", () => {
     expect run_command("dig").stderr.starts_with("potsherd: finds.json: ")
     expect read_file("dig/finds.json") == "shopping list"
   })
 }
 
 test "it says so if there's no folder or no terminal" with scenarios {
-  with_dig(() => {
+  with_dig(sample_table, two_finds, () => {
     expect run_command("nowhere").stderr.contains("no such file or folder")
     expect run_command("dig").stderr.contains("can't use the terminal")
   })
 }
 
-const totals_header = "layer,status,type,count,grams\n"
-
 test "a tray is queued once, however often it's added" with scenarios {
-  with_dig(() => {
+  with_dig(sample_table, two_finds, () => {
     write_file("tray.csv", "label,layer,grams\nA-1,1,10\nB-1,2,4")
     expect run_command("dig --add tray.csv")
       == CommandResult { stdout: "Queued 1 fragment.\nLeft out 1 that the dig already has.\n" }
@@ -151,7 +111,7 @@ test "a tray is queued once, however often it's added" with scenarios {
 }
 
 test "a tray that has a mistake or reuses a label adds nothing" with scenarios {
-  with_dig(() => {
+  with_dig(sample_table, two_finds, () => {
     write_file("tray.csv", "label,layer,grams\nB-1,2,4\nA-1,1,11")
     expect run_command("dig --add tray.csv")
       == CommandResult { exit_code: 1, stderr: "potsherd: A-1 is already in use as a label\n" }
@@ -164,19 +124,18 @@ test "a tray that has a mistake or reuses a label adds nothing" with scenarios {
 }
 
 test "the totals can be printed while the dig is open, but a tray can't be added" with scenarios {
-  with_dig(() => {
+  with_dig(sample_table, two_finds, () => {
     write_file("tray.csv", "label,layer,grams\nB-1,2,4")
     process = open_dig()
     press(process, "2\r", "Recorded A-1.")
-    expect run_command("dig --totals").stdout
-      == totals_header + "1,identified,Greyware,1,10.00\n1,waiting,,1,2.50\n"
+    expect_totals(["1,identified,Greyware,1,10.00", "1,waiting,,1,2.50"])
     expect run_command("dig --add tray.csv").stderr.contains("already open")
     quit(process)
   })
 }
 
 test "whatever fails, all of a tray is added or none of it" with scenarios {
-  with_dig(() => {
+  with_dig(sample_table, two_finds, () => {
     write_file("tray.csv", "label,layer,grams\nB-1,2,4\nB-2,3,5")
     check_all_or_nothing("dig --add tray.csv", reads: ["dig --totals"])
   })
@@ -184,16 +143,16 @@ test "whatever fails, all of a tray is added or none of it" with scenarios {
 
 test "a tray that couldn't be saved isn't in the dig, though it had replaced the file"
     with scenarios {
-  with_dig(() => {
+  with_dig(sample_table, two_finds, () => {
     write_file("tray.csv", "label,layer,grams\nB-1,2,4")
     main_host().edit_disk(disk => disk.failing_changes = [5])  // That step syncs the folder.
     expect run_command("dig --add tray.csv").exit_code == 1
-    expect run_command("dig --totals").stdout == totals_header + "1,waiting,,2,12.50\n"
+    expect_totals(["1,waiting,,2,12.50"])
   })
 }
 
 test "she's told if a tray that couldn't be saved may be in the dig" with scenarios {
-  with_dig(() => {
+  with_dig(sample_table, two_finds, () => {
     write_file("tray.csv", "label,layer,grams\nB-1,2,4")
     main_host().edit_disk(disk => disk.syncs_before_failure = 1)
     expect run_command("dig --add tray.csv") == CommandResult {
@@ -209,7 +168,7 @@ test "output that can't be written is reported, with exit code 1" with scenarios
     ("dig --totals", "the totals weren't printed"),
     ("dig --add tray.csv", "the tray was queued, but that wasn't printed"),
   )
-  with_dig(() => {
+  with_dig(sample_table, two_finds, () => {
     write_file("tray.csv", "label,layer,grams\nB-1,2,4")
     process = start_command(command)
     process.close_output()
@@ -223,8 +182,7 @@ const stale_find = `[{"tag":{"label":"A-1","layer":"1","grams":10},"status":{"re
 test "whichever call to the disk fails, a command that fails leaves the finds as they were"
     with scenarios {
   (command, allowed) = (each("dig --add tray.csv", "dig"), each(0..50))
-  with_dig(() => {
-    write_file("dig/finds.json", stale_find)
+  with_dig(sample_table, stale_find, () => {
     write_file("tray.csv", "label,layer,grams\nB-1,2,4")
     main_host().edit_disk(disk => disk.failing_calls = [allowed])
     process = start_command(command, has_terminal: true)
@@ -239,7 +197,7 @@ test "whichever call to the disk fails, a command that fails leaves the finds as
 
 test "two commands at once act as if one ran after the other" with scenarios {
   other = each("dig --add two.csv", "dig --totals")
-  with_dig(() => {
+  with_dig(sample_table, two_finds, () => {
     write_file("one.csv", "label,layer,grams\nB-1,2,4")
     write_file("two.csv", "label,layer,grams\nB-2,3,5")
     check_concurrent("dig --add one.csv", other, busy: ["already open"])
@@ -247,7 +205,7 @@ test "two commands at once act as if one ran after the other" with scenarios {
 }
 
 test "r reloads the table, unless it has a mistake" with scenarios {
-  with_dig(() => {
+  with_dig(sample_table, two_finds, () => {
     process = open_dig()
     press(process, "2\r", "1 waiting, 1 recorded")
     write_file("dig/types.csv", sample_table + "\nBurnished,black")
@@ -258,23 +216,23 @@ test "r reloads the table, unless it has a mistake" with scenarios {
 
     // The requeuing was saved, so putting the old table back doesn't undo it.
     write_file("dig/types.csv", sample_table)
-    expect run_command("dig --totals").stdout == totals_header + "1,waiting,,2,12.50\n"
+    expect_totals(["1,waiting,,2,12.50"])
   })
 }
 
 test "a table whose columns have run together requeues nothing" with scenarios {
-  with_dig(() => {
+  with_dig(sample_table, two_finds, () => {
     process = open_dig()
     press(process, "2\r", "1 waiting, 1 recorded")
     write_file("dig/types.csv", sample_table.replace(",", "|"))
     press(process, "r", "The table wasn't reloaded")
-    expect screen(process).contains("1 waiting, 1 recorded")
+    expect screen_of(process).contains("1 waiting, 1 recorded")
     quit(process)
   })
 }
 
 test "a fragment that's requeued at the start stays so, though she changes nothing" with scenarios {
-  with_dig(() => {
+  with_dig(sample_table, two_finds, () => {
     first = open_dig()
     press(first, "2\r", "1 waiting, 1 recorded")
     quit(first)
@@ -285,7 +243,7 @@ test "a fragment that's requeued at the start stays so, though she changes nothi
     quit(second)
 
     write_file("dig/types.csv", sample_table)
-    expect run_command("dig --totals").stdout == totals_header + "1,waiting,,2,12.50\n"
+    expect_totals(["1,waiting,,2,12.50"])
   })
 }
 
@@ -293,14 +251,12 @@ const one_find = `[{"tag":{"label":"F1","layer":"1","grams":10}}]`
 
 test "a dash in the (needs) row isn't taken for a part" with scenarios {
   cell = each("-", "?", "–", "--", "None", "N/A")
-  with_dig(() => {
-    write_file("dig/types.csv", table_where_colour_needs(cell))
-    write_file("dig/finds.json", one_find)
+  with_dig(table_where_colour_needs(cell), one_find, () => {
     process = open_dig()
     press(process, "", "Colour?")
     press(process, "2\r", "Recorded F1.")
     quit(process)
-    expect run_command("dig --totals").stdout == totals_header + "1,identified,B,1,10.00\n"
+    expect_totals(["1,identified,B,1,10.00"])
   })
 }
 
@@ -310,22 +266,20 @@ const find_with_no_dash = `[{"tag":{"label":"F1","layer":"1","grams":10.00},"obs
   + `"status":{"recorded":["A","B","C"]}}]`
 
 test "a saved answer about a dash keeps its record, and holds back no question" with scenarios {
-  with_dig(() => {
-    write_file("dig/types.csv", table_where_colour_needs("-"))
-    write_file("dig/finds.json", find_with_no_dash)
+  with_dig(table_where_colour_needs("-"), find_with_no_dash, () => {
     process = open_dig()
     press(process, "", "0 waiting, 1 recorded")
-    expect run_command("dig --totals").stdout == totals_header + "1,ambiguous,A / B / C,1,10.00\n"
+    expect_totals(["1,ambiguous,A / B / C,1,10.00"])
     press(process, "f\r", "Has -: no")
     press(process, "", "Has rim: no")
     press(process, "c", "Colour?")
     press(process, "2\r", "Recorded F1.")
-    expect run_command("dig --totals").stdout == totals_header + "1,identified,B,1,10.00\n"
+    expect_totals(["1,identified,B,1,10.00"])
 
     // It stays until she takes it back.
     press(process, "f\r", "Has -: no")
     press(process, "{home}{backspace}", "1 waiting, 0 recorded")
-    expect not screen(process).contains("Has -") and screen(process).contains("Colour: grey")
+    expect not screen_of(process).contains("Has -") and screen_of(process).contains("Colour: grey")
     quit(process)
   })
 }
@@ -344,7 +298,7 @@ table Edit    | keys: Str               | shown: Str                  | saved: S
 
 test "each kind of edit that the screen showed survives a power cut" with scenarios {
   made = each(Edit.all)
-  with_dig(() => {
+  with_dig(sample_table, two_finds, () => {
     process = open_dig()
     press(process, "2", "Temper: sand")
     press(process, made.keys, made.shown)
@@ -449,23 +403,9 @@ test "an answer that wasn't saved leaves the matches scrolled, and one that was 
   expect desk.press_and_save("1").contains("T10")
 }
 
-fn with_bag_table(scene: fn()) {
-  scenarios.run(main, autostart: false, files: [("dig/types.csv", lip_table)], scene)
-}
-
-fn add_bags(text: Str = tray_of_three) -> ignorable CommandResult {
-  write_file("tray.csv", text)
-  run_command("dig --add tray.csv")
-}
-
-fn expect_totals(lines: [Str]) {
-  expect run_command("dig --totals").stdout
-    == totals_header + lines.map(line => "{line}\n").join("")
-}
-
 test "a tray's bags are totalled by the sherd, and queued by the bag" with scenarios {
-  with_bag_table(() => {
-    expect add_bags() == CommandResult { stdout: "Queued 3 fragments.\n" }
+  with_dig(lip_table, () => {
+    expect run_add(tray_of_three) == CommandResult { stdout: "Queued 3 fragments.\n" }
     expect_totals(["104,waiting,,19,245.50", "109,waiting,,1,7.00"])
     process = open_dig()
     press(process, "", "3 waiting")
@@ -477,8 +417,8 @@ test "a tray's bags are totalled by the sherd, and queued by the bag" with scena
 
 test "a bad count refuses the tray" with scenarios {
   count = each("0", "-1", "2.5", `"1,000"`, "1000000", "many")
-  with_bag_table(() => {
-    expect add_bags(tray_of_three.replace("18", count)) == CommandResult {
+  with_dig(lip_table, () => {
+    expect run_add(tray_of_three.replace("18", count)) == CommandResult {
       exit_code: 1,
       stderr: "potsherd: tray.csv: row 2: the count should be in digits, from 1 to 999999\n",
     }
@@ -490,15 +430,9 @@ test "a bad count refuses the tray" with scenarios {
 // Splits B1 twice, and leaves B1/3 in hand.
 const split_twice = "1x3\r60.5\r12\r2\rf{up}\rx\r9.5\r"
 
-fn remove_bag(row: Size, label: Str) {
-  process = open_dig()
-  press(process, "f{home}{down.repeat(row)}dy", "Removed {label}.")
-  quit(process)
-}
-
 test "a tray adds nothing again, while any bag that came of its bags is left" with scenarios {
-  with_bag_table(() => {
-    add_bags()
+  with_dig(lip_table, () => {
+    run_add(tray_of_three)
     process = open_dig()
     press(process, split_twice, "B1/3, layer 104, 9.5 g")
     expect_totals([
@@ -519,13 +453,14 @@ test "a tray adds nothing again, while any bag that came of its bags is left" wi
       stdout: "Queued 0 fragments.\nLeft out 3 that the dig already has.\n",
     }
 
-    expect add_bags() == nothing
-    expect add_bags(tray_of_three.replace("18", "17"))
+    expect run_add(tray_of_three) == nothing
+    expect run_add(tray_of_three.replace("18", "17"))
       == CommandResult { exit_code: 1, stderr: "potsherd: B1 is already in use as a label\n" }
-    remove_bag(1, "B1")
-    expect add_bags() == nothing
-    remove_bag(0, "B1/2")
-    expect add_bags().stdout == "Queued 2 fragments.\nLeft out 1 that the dig already has.\n"
+    visit("f{home}{down}dy", "Removed B1.")
+    expect run_add(tray_of_three) == nothing
+    visit("f{home}dy", "Removed B1/2.")
+    expect run_add(tray_of_three).stdout
+      == "Queued 2 fragments.\nLeft out 1 that the dig already has.\n"
     expect_totals(["104,waiting,,19,245.50", "109,waiting,,1,7.00"])
   })
 }
@@ -536,8 +471,7 @@ const find_with_no_count = `[{"tag":{"label":"F1","layer":"1","grams":10.00},"ob
 
 test "a dig that was saved with no counts opens with counts of 1, and can be given more"
     with scenarios {
-  with_bag_table(() => {
-    write_file("dig/finds.json", find_with_no_count)
+  with_dig(lip_table, find_with_no_count, () => {
     process = open_dig()
     expect_totals(["1,identified,C,1,10.00"])
     press(process, "n4\r30\t6\r2\r", "Queued F4.")
@@ -577,13 +511,9 @@ test "a split or a join that can't be saved leaves the bags as they were, and ca
   expect desk.press_and_save("\r").contains(news) and desk.is_saved()
 }
 
-fn with_pick_table(scene: fn()) {
-  scenarios.run(main, autostart: false, files: [("dig/types.csv", fabric_table)], scene)
-}
-
 test "a pick is totalled, and its answers are in order after a restart" with scenarios {
-  with_pick_table(() => {
-    add_bags(tray_of_two)
+  with_dig(fabric_table, () => {
+    run_add(tray_of_two)
     first = open_dig()
     press(first, "2321", "Recorded B1 as B.")
     expect_totals(["104,identified,B,18,240.00", "104,waiting,,1,5.50"])
@@ -592,7 +522,7 @@ test "a pick is totalled, and its answers are in order after a restart" with sce
     second = open_dig()
     press(second, open_first, "That's how it's recorded.")
     for row, answer in ["Fabric: sandy", "Colour: red", "Surface: rough"] {
-      expect screen(second).lines()[5 + row].contains(answer)
+      expect screen_of(second).lines()[5 + row].contains(answer)
     }
 
     quit(second)
@@ -600,8 +530,8 @@ test "a pick is totalled, and its answers are in order after a restart" with sce
 }
 
 test "two bags that are picked as one type share its line in the totals" with scenarios {
-  with_pick_table(() => {
-    add_bags(tray_of_two)
+  with_dig(fabric_table, () => {
+    run_add(tray_of_two)
     process = open_dig()
     press(process, "011011", "The queue is empty.")
     expect_totals(["104,identified,A,19,245.50"])
@@ -610,8 +540,8 @@ test "two bags that are picked as one type share its line in the totals" with sc
 }
 
 test "a pick moves an unidentified bag to its type's line in the totals" with scenarios {
-  with_pick_table(() => {
-    add_bags(tray_of_two)
+  with_dig(fabric_table, () => {
+    run_add(tray_of_two)
     process = open_dig()
     press(process, "232\r", "Recorded B1.")
     expect_totals(["104,unidentified,,18,240.00", "104,waiting,,1,5.50"])
@@ -651,42 +581,35 @@ const both_left_out = CommandResult {
   stdout: "Queued 0 fragments.\nLeft out 2 that the dig already has.\n",
 }
 
-// Opens the dig, types the keys, waits for the text and quits.
-fn visit(keys: Str, expected: Str) {
-  process = open_dig()
-  press(process, keys, expected)
-  quit(process)
-}
-
 test "a bag whose label was corrected isn't added again, and its old label is free" with scenarios {
-  with_pick_table(() => {
-    add_bags(tray_of_two)
+  with_dig(fabric_table, () => {
+    run_add(tray_of_two)
     visit("fe{clear}B7\r\r\r", "B7")
-    expect add_bags(tray_of_two) == both_left_out
+    expect run_add(tray_of_two) == both_left_out
     expect_totals(["104,waiting,,19,245.50"])
-    expect add_bags("label,layer,grams,count\nB1,104,12,2").stdout == "Queued 1 fragment.\n"
+    expect run_add("label,layer,grams,count\nB1,104,12,2").stdout == "Queued 1 fragment.\n"
     expect_totals(["104,waiting,,21,257.50"])
   })
 }
 
 test "a bag whose weight was corrected isn't added again, until all that came of it has gone"
     with scenarios {
-  with_pick_table(() => {
-    add_bags(tray_of_two)
+  with_dig(fabric_table, () => {
+    run_add(tray_of_two)
     visit("fe\r\r{clear}204\r", "204.00")
-    expect add_bags(tray_of_two) == both_left_out
+    expect run_add(tray_of_two) == both_left_out
     visit("jS1\r", "Joined to S1.")
-    expect add_bags(tray_of_two) == both_left_out
+    expect run_add(tray_of_two) == both_left_out
     expect_totals(["104,waiting,,19,209.50"])
-    remove_bag(0, "S1")
-    expect add_bags(tray_of_two).stdout == "Queued 2 fragments.\n"
+    visit("f{home}dy", "Removed S1.")
+    expect run_add(tray_of_two).stdout == "Queued 2 fragments.\n"
     expect_totals(["104,waiting,,19,245.50"])
   })
 }
 
 test "n takes the very tag that a correction replaced" with scenarios {
-  with_pick_table(() => {
-    add_bags(tray_of_two)
+  with_dig(fabric_table, () => {
+    run_add(tray_of_two)
     process = open_dig()
     press(process, "fe{clear}B7\r\r\rn\t\t{clear}B1\r\r240\t18\r", "Queued B1.")
     expect_totals(["104,waiting,,37,485.50"])
@@ -695,14 +618,11 @@ test "n takes the very tag that a correction replaced" with scenarios {
   })
 }
 
-fn fill_disk() { main_host().edit_disk(disk => disk.free_bytes = 0) }
-fn free_disk() { main_host().edit_disk(disk => disk.free_bytes = 1 << 30) }
-
 const disk_full = "couldn't be saved: dig/finds.json: the disk is full"
 
 // B1 is ready for a pick, which can't be saved.
 fn open_on_full_disk() -> HostProcess {
-  add_bags(tray_of_two)
+  run_add(tray_of_two)
   process = open_dig()
   press(process, "232", "No type fits every answer.")
   fill_disk()
@@ -712,7 +632,7 @@ fn open_on_full_disk() -> HostProcess {
 test "she's told of a failed save when she leaves, however fast she types" with scenarios {
   (key, code) = each(("q", 1), (interrupt, 130))
   is_slow = each(false, true)
-  with_pick_table(() => {
+  with_dig(fabric_table, () => {
     process = open_on_full_disk()
     if is_slow { press(process, "1", disk_full) }
     process.type_text(if is_slow { key } else { "1{key}" })
@@ -724,18 +644,17 @@ test "she's told of a failed save when she leaves, however fast she types" with 
 
 test "the warning stays until a later change is saved, and she's still told when she quits"
     with scenarios {
-  with_pick_table(() => {
+  with_dig(fabric_table, () => {
     process = open_on_full_disk()
     for (keys, shown) in [("1s", "S1, layer 104"), ("t", "Totals by layer"), ("i", "Fabric?")] {
       press(process, keys, shown)
-      expect screen(process).contains(disk_full)
+      expect screen_of(process).contains(disk_full)
     }
 
     free_disk()
     press(process, "1", "Fabric: fine")
-    expect not screen(process).contains("saved")
-    process.type_text("q")
-    expect process.wait_for_exit(5s) == 1
+    expect not screen_of(process).contains("saved")
+    quit(process, exit_code: 1)
     expect process.stderr() == "potsherd: a change {disk_full}\n"
   })
 }
@@ -786,8 +705,8 @@ test "she's told just if a change couldn't be saved, whatever she types" (
   last: Burst,
   quits: Bool,
 ) with scenarios {
-  with_pick_table(() => {
-    add_bags(tray_of_two)
+  with_dig(fabric_table, () => {
+    run_add(tray_of_two)
     process = open_dig()
     var has_failed = false, is_warned = false
     for spell in spells {
@@ -804,7 +723,7 @@ test "she's told just if a change couldn't be saved, whatever she types" (
         }
       }
 
-      expect screen(process).contains(disk_full) == is_warned
+      expect screen_of(process).contains(disk_full) == is_warned
     }
 
     fill_disk()
@@ -818,7 +737,7 @@ test "she's told just if a change couldn't be saved, whatever she types" (
 }
 
 test "she's told of a failed save when a signal stops the program" with scenarios {
-  with_pick_table(() => {
+  with_dig(fabric_table, () => {
     process = open_on_full_disk()
     press(process, "1", disk_full)
     process.signal(:term)
@@ -829,15 +748,15 @@ test "she's told of a failed save when a signal stops the program" with scenario
 
 test "she's told that the file may have a change, until a save has mended it" with scenarios {
   is_mended = each(false, true)
-  with_pick_table(() => {
-    add_bags(tray_of_two)
+  with_dig(fabric_table, () => {
+    run_add(tray_of_two)
     process = open_dig()
     main_host().edit_disk(disk => disk.syncs_before_failure = 1)
     press(process, "1", "finds.json may have it")
     main_host().edit_disk(disk => disk.syncs_before_failure = none)
     fill_disk()
     press(process, "2", "disk is full")
-    expect screen(process).contains("finds.json may have it")
+    expect screen_of(process).contains("finds.json may have it")
     free_disk()
     process.type_text(if is_mended { "3q" } else { "q" })
     expect process.wait_for_exit(5s) == 1
@@ -862,20 +781,20 @@ test "a tray whose ditto marks would swallow a row is refused" with scenarios {
     "label,layer,grams,note\nA,1,2,rim\nB,1,3,\"\nC,1,4,\"\n",
     "label,layer,grams\nA,104,2\nB,\",3\nC,\",4\n",
   )
-  with_pick_table(() => {
-    expect add_bags(text)
+  with_dig(fabric_table, () => {
+    expect run_add(text)
       == CommandResult { exit_code: 1, stderr: "potsherd: tray.csv: {ditto_in_row_3}\n" }
     expect read_file("dig/finds.json") is none
   })
 }
 
 test "a table whose ditto marks would swallow a type is refused" with scenarios {
-  with_pick_table(() => {
-    add_bags(tray_of_two)
+  with_dig(fabric_table, () => {
+    run_add(tray_of_two)
     process = open_dig()
     write_file("dig/types.csv", "Type,Colour\nA,red\nB,\"\nC,\"\n")
     press(process, "r", "The table wasn't reloaded: types.csv: row 3")
-    expect screen(process).contains("ditto mark") and screen(process).contains("Matches (4)")
+    expect screen_of(process).contains("ditto mark") and screen_of(process).contains("Matches (4)")
     quit(process)
     expect run_command("dig --totals")
       == CommandResult { exit_code: 1, stderr: "potsherd: types.csv: {ditto_in_row_3}\n" }
@@ -883,8 +802,8 @@ test "a table whose ditto marks would swallow a type is refused" with scenarios 
 }
 
 test "a note may have a line break, or a ditto mark that a spreadsheet has quoted" with scenarios {
-  with_pick_table(() => {
-    expect add_bags("label,layer,grams,note\nA,1,2,\"rim,\nsooted\"\nB,1,3,\"\"\"\"\n").stdout
+  with_dig(fabric_table, () => {
+    expect run_add("label,layer,grams,note\nA,1,2,\"rim,\nsooted\"\nB,1,3,\"\"\"\"\n").stdout
       == "Queued 2 fragments.\n"
     expect_totals(["1,waiting,,2,5.00"])
   })
@@ -896,8 +815,8 @@ test "a repeated --add is a wrong command line, and changes nothing" with scenar
     "dig --add t1.csv --add t1.csv",
     "--add=missing.csv dig --add t2.csv",
   )
-  with_pick_table(() => {
-    add_bags(tray_of_two)
+  with_dig(fabric_table, () => {
+    run_add(tray_of_two)
     before = read_file("dig/finds.json")
     write_file("t1.csv", "label,layer,grams\nA,104,20")
     write_file("t2.csv", "label,layer,grams\nB,109,3")
@@ -910,24 +829,27 @@ test "a repeated --add is a wrong command line, and changes nothing" with scenar
 }
 
 test "a repeated --totals prints them once" with scenarios {
-  with_dig(() => {
+  with_dig(sample_table, two_finds, () => {
     expect run_command("dig --totals --totals")
       == CommandResult { stdout: totals_header + "1,waiting,,2,12.50\n" }
   })
 }
 
 test "files with semicolons may have commas in their headings and their rows" with scenarios {
-  with_pick_table(() => {
+  with_dig(fabric_table, () => {
     text =
       "label;layer;grams;part (rim, base, handle, spout, body)\nB1;104;12,5;rim\nB2;104;3,5;base"
-    expect add_bags(text) == CommandResult { stdout: "Queued 2 fragments.\n" }
+    expect run_add(text) == CommandResult { stdout: "Queued 2 fragments.\n" }
     expect_totals(["104,waiting,,2,16.00"])
     write_file(
       "dig/types.csv",
       "Type;Colour (core, margin, surface)\nSamian, Dr 18;red\nSamian, Dr 27;orange",
     )
     process = open_dig()
-    for name in ["Samian, Dr 18", "Samian, Dr 27"] { expect screen(process).contains("│ {name} ") }
+    for name in ["Samian, Dr 18", "Samian, Dr 27"] {
+      expect screen_of(process).contains("│ {name} ")
+    }
+
     quit(process)
   })
 }

@@ -36,6 +36,9 @@ pub fn demo_table() -> Text { demo_types.utf8() else panic("the demo's table is 
 pub const tray_of_two = "label,layer,grams,count\nB1,104,240,18\nS1,104,5.5,"
 pub const tray_of_three = tray_of_two + "\nS2,109,7,1"
 
+pub const two_finds = `[{"tag":{"label":"A-1","layer":"1","grams":10}},`
+  + `{"tag":{"label":"A-2","layer":"1","grams":2.5}}]`
+
 pub fn typology_of(text: Str) -> Typology {
   types_csv.read(text) catch e { panic("the test's table is wrong: {e}") }
 }
