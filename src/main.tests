@@ -1,11 +1,11 @@
 // These tests run the real main on a simulated machine.
 import json
+import system { FakeDisk }
 import tasks
 import server/scenarios {
-  CommandResult, HostProcess, becomes_true, check_all_or_nothing, check_concurrent, main_host,
-  power_loss, read_file, run_command, start_command, write_file,
+  CommandResult, HostProcess, check_all_or_nothing, check_concurrent, main_host, power_loss,
+  read_file, run_command, start_command, write_file,
 }
-import system { FakeDisk }
 import ./fragment { Fragment }
 import ./tests/desk { Desk }
 import ./tests/keys { backspace, clear, down, end, escape, home, interrupt, open_first, up }
@@ -14,8 +14,8 @@ import ./tests/machine {
   totals_header, visit, with_dig,
 }
 import ./tests/samples {
-  two_finds, table_where_colour_needs, tray_of_two, tray_of_three, lip_table, demo_table,
-  fabric_table, sample_table,
+  demo_table, fabric_table, lip_table, sample_table, table_where_colour_needs, tag, tray_of_three,
+  tray_of_two, two_finds,
 }
 
 test "what the screen showed is still there after a kill" with scenarios {

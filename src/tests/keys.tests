@@ -10,3 +10,18 @@ pub const interrupt = "\x03"  // Ctrl-C
 
 // Opens the first fragment in the list.
 pub const open_first = "f{home}\r"
+
+// A key that generated tests press while she is identifying.
+pub table Step  | keys: Str {
+  first_choice  | "1"
+  second_choice | "2"
+  none_of_these | "0"
+  cant_tell     | "?"
+  check         | "c"
+  ask_again     | "a"
+  take_back     | backspace
+  move_up       | up
+  move_down     | down
+  skip          | "s"
+  reopen        | "f\r"
+}
