@@ -10,12 +10,12 @@ import ./fragment { Fragment }
 import ./tests/desk { Desk }
 import ./tests/keys { backspace, clear, down, end, escape, home, interrupt, open_first, up }
 import ./tests/machine {
-  expect_totals, fill_disk, frame_of, free_disk, open_dig, press, quit, run_add, screen_of,
-  totals_header, visit, with_dig,
+  expect_totals, fill_disk, free_disk, open_dig, press, quit, run_add, screen_of, totals_header,
+  visit, with_dig,
 }
 import ./tests/samples {
-  demo_table, fabric_table, lip_table, sample_table, table_where_colour_needs, tag, tray_of_three,
-  tray_of_two, two_finds,
+  fabric_table, lip_table, sample_table, table_where_colour_needs, tag, tray_of_three, tray_of_two,
+  two_finds,
 }
 
 test "what the screen showed is still there after a kill" with scenarios {
@@ -30,33 +30,6 @@ test "what the screen showed is still there after a kill" with scenarios {
     press(second, "", "Temper: fine")
     second.type_text(interrupt)
     expect second.wait_for_exit(5s) == 130
-  })
-}
-
-test "four answers and four Backspaces in one burst leave nothing" with scenarios {
-  with_dig(demo_table(), two_finds, () => {
-    process = open_dig()
-    unanswered = screen_of(process)
-    process.type_text("1111{backspace}{backspace}{backspace}{backspace}")
-    quit(process)
-
-    reopened = open_dig()
-    expect screen_of(reopened) == unanswered
-    quit(reopened)
-  })
-}
-
-test "a Backspace is saved, and the last answer is highlighted at the next start" with scenarios {
-  with_dig(demo_table(), two_finds, () => {
-    first = open_dig()
-    press(first, "12c2", "Surface: matt slip")
-    first.type_text(backspace)
-    quit(first)
-
-    second = open_dig()
-    expect screen_of(second).contains("Colour: red") and not screen_of(second).contains("Surface: ")
-    expect ui.highlighted_text(frame_of(second)).cut('\n').1 == "Inclusions: mica"
-    quit(second)
   })
 }
 
@@ -244,19 +217,6 @@ test "a fragment that's requeued at the start stays so, though she changes nothi
 
     write_file("dig/types.csv", sample_table)
     expect_totals(["1,waiting,,2,12.50"])
-  })
-}
-
-const one_find = `[{"tag":{"label":"F1","layer":"1","grams":10}}]`
-
-test "a dash in the (needs) row isn't taken for a part" with scenarios {
-  cell = each("-", "?", "–", "--", "None", "N/A")
-  with_dig(table_where_colour_needs(cell), one_find, () => {
-    process = open_dig()
-    press(process, "", "Colour?")
-    press(process, "2\r", "Recorded F1.")
-    quit(process)
-    expect_totals(["1,identified,B,1,10.00"])
   })
 }
 

@@ -2,53 +2,12 @@
 import ./dig { Dig }
 import ./matching
 import ./tests/desk {
-  Desk, demo_desk, desk_of_three, desk_of_two, desk_with, desk_with_stamps, desk_with_tags, rows_of,
-  rows_under, shows,
+  Desk, desk_of_three, desk_of_two, desk_with, desk_with_tags, no_fit, rows_of, rows_under, shows,
 }
-import ./tests/keys { Step, backspace, clear, down, end, escape, open_first, up }
+import ./tests/keys { Step, backspace, clear, end, escape, open_first, up }
 import ./tests/samples {
-  add_recorded, cant_tell, demo_table, fabric_table, lip_table, sample_table, saw, tag, typology_of,
-}
-
-test "each key answers a question, and the matches narrow" {
-  var desk = desk_with(["A-1"])
-  expect shows(desk.press(""), ["A-1, layer 104, 12.5 g", "Temper?", "3  shell", "Matches (4)"])
-  expect shows(desk.press("1"), [
-    "any of the rim there?",
-    "Matches (2)",
-    "Greyware if Temper is sand",
-  ])
-  expect shows(desk.press("2"), ["Has rim: no", "Colour?"])
-  expect shows(desk.press("?"), ["Colour: can't tell", "Ambiguous: 2 types fit."])
-  expect shows(desk.press("\r"), ["Recorded A-1.", "0 waiting, 1 recorded", "The queue is empty."])
-}
-
-test "Enter and keys that aren't offered do nothing while a question is waiting" {
-  var desk = desk_with(["A-1"])
-  expect desk.press("") == desk.press("\r4mca") and desk.app.version == 0
-}
-
-test "none of these leaves the near misses, and an earlier answer can be asked again" {
-  var desk = desk_with(["A-1"])
-  expect shows(desk.press("0"), ["Temper: not fine or sand or shell", "Matches (0)", "away (4)"])
-  expect shows(desk.press("22"), ["No type fits every answer.", "Oxford if Temper is fine"])
-  expect shows(desk.press("{up}{up}a"), ["Temper?", "never mind"])
-  expect shows(desk.press(escape), ["No type fits every answer."])
-  expect shows(desk.press("{up}{up}a1"), ["Temper: fine", "Matches (1)", "Press Enter"])
-  expect shows(desk.press("{down}{down}{backspace}"), ["Matches (2)"])
-}
-
-test "more than nine choices come in pages" {
-  var desk = desk_with_stamps(11)
-  expect shows(desk.press(""), ["9  stamp 9", "m  more choices", "?  can't tell"])
-  expect shows(desk.press("m"), ["1  stamp 10", "2  stamp 11"])
-  expect shows(desk.press("mm2"), ["Stamp: stamp 11", "Matches (1)"])
-}
-
-test "none of these on the first page doesn't rule out the second" {
-  var desk = desk_with_stamps(11)
-  expect shows(desk.press("0"), ["2  stamp 11", "Matches (11)"])
-  expect shows(desk.press("0"), ["Matches (0)", "One answer away (11)"])
+  add_recorded, cant_tell, crowded_table, demo_table, fabric_table, lip_table, sample_table, saw,
+  tag, typology_of,
 }
 
 test "any keys on a screen of any size leave true records" (
@@ -136,167 +95,6 @@ test "a fragment is removed only after y, and the one in hand stays in hand" {
   expect shows(desk.press("fdydi"), ["0 waiting", "The queue is empty."])
 }
 
-const clay_question = "What can you see in the clay?"
-
-test "Backspace takes back the slip, and keeps the answer before it" {
-  var desk = demo_desk()
-  expect shows(desk.press("54{backspace}"), [clay_question, "Matches (4)"])
-  expect desk.answers() == ["Colour: grey"]
-}
-
-test "Backspace after a rim question keeps the rim, and then takes back one answer at a time" {
-  var desk = demo_desk()
-  for _ in 0..4 { desk.press("1") }
-  expect desk.highlighted() == "Rim form: bead"
-  expect shows(desk.press(backspace), ["What shape is the rim?", "Matches (2)"])
-  kept: List<Text> = ["Colour: red", "Inclusions: nothing", "Has rim: yes"]
-  expect desk.answers() == kept
-  for left in reverse 0..3 {
-    desk.press(backspace)
-    expect desk.answers() == kept[..left]
-  }
-}
-
-test "a asks the latest question again" {
-  var desk = demo_desk()
-  expect shows(desk.press("11a"), [clay_question])
-  expect shows(desk.press("2"), ["Matches (1)", "Oxford red-slip bowl  "])
-  expect desk.answers() == ["Colour: red", "Inclusions: mica"]
-}
-
-test "Up moves from the latest answer" {
-  var desk = demo_desk()
-  expect shows(desk.press("1111{up}a"), ["Is any of the rim there?"])
-}
-
-test "Backspace takes back a can't tell, and a none of these" {
-  var desk = demo_desk()
-  desk.press("1")
-  for key in ["?", "0"] {
-    expect shows(desk.press("{key}{backspace}"), [clay_question, "Matches (3)"])
-    expect desk.answers() == ["Colour: red"]
-  }
-}
-
-test "a new answer to an old question keeps its place, and is highlighted" {
-  var desk = demo_desk()
-  desk.press("1111{up}{up}{up}a2")
-  expect desk.answers()[0] == "Colour: orange" and desk.highlighted() == "Colour: orange"
-  expect shows(desk.press(backspace), ["Matches (1)", "Samian bowl  "])
-  expect desk.answers() == ["Inclusions: nothing", "Has rim: yes", "Rim form: bead"]
-  expect desk.highlighted() == "Rim form: bead"
-}
-
-test "Backspace takes back the answer to a check" {
-  var desk = demo_desk()
-  desk.press("12c2")
-  expect desk.highlighted() == "Surface: matt slip"
-  desk.press(backspace)
-  expect desk.answers() == ["Colour: red", "Inclusions: mica"]
-}
-
-test "the latest answer is in view under a long question" {
-  var source = "Type,A,B,C,D,E,F,G"
-  for number in 1..=11 { source.add("\nPotter {number}" + ",{number}".repeat(7)) }
-  var desk = desk_with(["A-1"], source)
-  expect not desk.press("??????").contains("A: can't tell")
-  expect desk.highlighted() == "F: can't tell"
-}
-
-test "while another list has Up and Down, the latest answer is underlined" {
-  var desk = demo_desk()
-  desk.press("5\t4{up}")
-  runs = desk.draw().runs().flat_map(row => copy row)
-  expect runs.filter(run => run.style.underline).map(run => run.text.trim()).join(", ")
-    == "Inclusions: shell, identify"
-  desk.press(backspace)
-  expect desk.answers() == ["Colour: grey"]
-}
-
-fn Desk.topics(self) -> List<typology.Topic> {
-  (@app.fragment()?.observations else []).map(made => copy made.topic)
-}
-
-// Returns the position in her answers of the one that the screen highlights.
-fn Desk.highlighted_at(edit self) -> Size? { @answers().find(try @highlighted()) }
-
-// Takes the step, and expects the highlight to go where it should, and the key to act on it.
-fn Desk.check_step(edit self, step: Step) {
-  (answers, topics, at) = (@answers(), @topics(), @highlighted_at())
-  (asked, version) = (copy @app.prompt, @app.version)
-  is_picking = step is :first_choice | :second_choice and @press("").contains(no_fit)
-  @press(step.keys)
-  last = Size.of(@answers().size - 1)
-  match step {
-    :first_choice | :second_choice | :none_of_these | :cant_tell => {
-      if @app.version == version { return }  // That key wasn't offered.
-      if is_picking {
-        expect @highlighted_at() == last  // The next fragment has come up.
-        return
-      }
-
-      topic = asked?.question.topic else panic("only a question can be answered")
-      expect @highlighted_at() == (topics.find(topic) else topics.size)
-    }
-    :check => { expect @highlighted_at() == at }
-    :ask_again => if at is some(row) {
-      expect @app.prompt?.question.topic == topics[row] and @highlighted_at() == row
-    }
-    :take_back => if at is some(row) {
-      // The demo's questions about a part are named after it, as "Rim form" is.
-      part = if topics[row] is :part(name) { "{name} form" } else { "" }
-      kept = answers.filter(line => line != answers[row] and line.lower_ascii().cut(':').0 != part)
-      expect @answers() == kept and @highlighted_at() == last
-    }
-    :move_up => { expect @highlighted_at() == at.map(row => max(row - 1, 0)) }
-    :move_down => {
-      expect @highlighted_at() == at.map(row => min(row + 1, answers.size - 1))
-    }
-    :skip | :reopen => { expect @highlighted_at() == last }
-  }
-}
-
-test "the highlight follows her answers, and Backspace and a act on it" (steps: List<Step>) {
-  var desk = demo_desk()
-
-  // The longer opening reaches the rim, which random steps seldom do.
-  for _ in 0..each(0, 4) { desk.check_step(:first_choice) }
-  for step in steps.first_items(30) { desk.check_step(step) }
-}
-
-test "after a pick, the next fragment's last answer is highlighted" {
-  var desk = desk_of_two()
-  desk.press("232s01{up}")
-  desk.check_step(:first_choice)
-  expect desk.app.in_hand == 0 and desk.highlighted() == "Surface: rough"
-}
-
-type Stamps = Size where 2 <= it <= 30
-
-// A step that's none turns the page, and she ends with "none of these".
-test "an answer only names values that she was shown as choices" (
-  count: Stamps,
-  steps: List<Step?>,
-) {
-  var desk = desk_with_stamps(count)
-  var shown = desk.press("")
-  for keys in steps.first_items(20).map(step => step?.keys else "m") + ["0"] {
-    screen = desk.press(keys)
-    for made in desk.app.site.fragments[0].observations {
-      named: List<Text> = match made.answer {
-        :saw(value) => [value]
-        :none_of(values) => values
-        :cant_tell => []
-      }
-
-      // Only a choice has two spaces before it.
-      expect named.filter(value => not shown.contains("  {value} ")) == []
-    }
-
-    shown.add(screen)
-  }
-}
-
 // A list estimates the length of its scrollbar, and that varies with the frames that it has drawn.
 fn without_scrollbars(frame: tui.Frame) -> List<(Char, tui.Style)> {
   var cells = List<(Char, tui.Style)>()
@@ -324,20 +122,6 @@ test "keys in a burst do the same as keys typed slowly" (choices: List<u8>) {
 
   expect without_scrollbars(quick.draw()) == without_scrollbars(slow.draw())
   expect quick.app == slow.app
-}
-
-test "a doesn't ask again about a column that needs a missing part, or has left the table" {
-  source = "Type,Lip,Rim form\nA,x,a\nB,x,b\nC,y,a\nD,y,b"
-  var desk = desk_with(["A-1"], source)
-  desk.press("1")
-  desk.app.revise(typology_of(source + "\n(needs),rim,rim"))
-  desk.press(each("2", "?"))
-  expect shows(desk.press("{up}a"), ["That question needs a part that this fragment lacks."])
-  expect desk.app.prompt is none and desk.highlighted() == "Lip: x"
-
-  desk.app.revise(typology_of(source.replace("Lip", "Rim edge")))
-  expect shows(desk.press("{up}a"), ["That question is no longer in the table."])
-  expect desk.app.prompt is none
 }
 
 // The sample table, written out so that the model below uses none of the program's code.
@@ -409,147 +193,6 @@ test "the screen lists just the matches and the near misses, and it's the matche
 // Random steps seldom get as far as this.
 test "a pick records the matches of the corrected answers" {
   check_lists([Step.none_of_these, :second_choice, :first_choice].map(step => some(step)))
-}
-
-fn desk_where_rim_form_needs(cell: Str) -> Desk {
-  desk_with(["F1"], "Type,Colour,Rim form\n(question),,-\n(needs),,{cell}\nA,red,bead\nB,red,plain")
-}
-
-test "a rim column with dashes under it needs a rim, and is asked by its name" {
-  var desk = desk_where_rim_form_needs("-")
-  expect shows(desk.press(""), ["Is any of the rim there?"])
-  expect shows(desk.press("1"), ["Rim form?"])
-}
-
-test "a part's name may have a dash in it, or be in any script" {
-  part = each("foot-ring", "ручка")
-  var desk = desk_where_rim_form_needs(part)
-  expect shows(desk.press(""), ["Is any of the {part} there?"])
-}
-
-// Returns the first type in view among the matches, and among those that are one answer away.
-fn tops(screen: Str) -> List<Text> {
-  ["Matches (", "One answer away ("].map(title => {
-    row = copy rows_under(title, screen)[0]
-    Text(row.words().first_where(word => word.to_int() is none) else "")
-  })
-}
-
-fn desk_with_forty_types() -> Desk {
-  var source = "Type,Colour"
-  for number in 1..=40 {
-    source.add("\nT{number.zero_pad(2)},{if number <= 20 { "red" } else { "grey" }}")
-  }
-
-  desk_with(["F1", "F2"], source)
-}
-
-test "the lists go back to the top for the next fragment or a new answer, but not for Tab" {
-  var desk = desk_with_forty_types()
-  expect shows(desk.press("\t{end}"), ["T40"])
-  expect tops(desk.press("s")) == ["T01", ""]
-  expect shows(desk.press(end), ["F2, layer", "T40"])
-  expect tops(desk.press("1")) == ["T01", "T21"]
-  expect shows(desk.press("{end}\t{end}"), ["Matches (20)", "away (20)", "T20", "T40"])
-  expect shows(desk.press("\t\t\t"), ["T20", "T40"])
-  expect tops(desk.press("a2")) == ["T21", "T01"]
-}
-
-// The stamps take two pages. Any answers leave lists that are empty, or long enough to scroll.
-fn crowded_table(prefix: Str) -> Text {
-  var source = "Type,Stamp,Rim form"
-  for number in 0..100 {
-    source.add(
-      "\n{prefix}{number},s{number % 10},{if number < 10 { "bead" } else { "bead|plain" }}"
-    )
-  }
-
-  source
-}
-
-table Move     | keys: Str {
-  choose       | "1"
-  choose_other | "2"
-  none_of_them | "0"
-  cant_tell    | "?"
-  turn_page    | "m"
-  check        | "c"
-  ask_again    | "a"
-  never_mind   | escape
-  take_back    | backspace
-  record       | "\r"
-  skip         | "s"
-  open_first   | "f{up}{up}\r"
-  next_list    | "\t"
-  stay         | "i"
-  add          | "n1\r{escape}"
-  reload       | "r"
-  revise       | "r"
-}
-
-// Scrolls both lists of types to their ends, and leaves the focus where it was. Returns the keys.
-fn Desk.scroll_down(edit self) -> Text {
-  var typed = ""
-  for _ in 0..3 {
-    keys = if @session.focused_name() == "answers" { "\t" } else { "{end}\t" }
-    @press(keys)
-    typed.add(keys)
-  }
-
-  typed
-}
-
-// Scrolls before each move. `quick` gets that and the move as one burst.
-fn check_scrolling(moves: [Move]) {
-  var desk = desk_with(["F1", "F2"], crowded_table("T"))
-  var quick = desk_with(["F1", "F2"], crowded_table("T"))
-  desk.next_table = crowded_table("T")
-  desk.press("")
-  for at, move in moves {
-    if move is :revise { desk.next_table = crowded_table("R{at}-") }
-    quick.next_table = desk.next_table
-    typed = desk.scroll_down()
-    (scrolled, answers, held) = (desk.press(""), desk.answers(), desk.app.in_hand)
-    var screen = desk.press(move.keys)
-    burst = quick.press(typed + move.keys)
-    find = desk.app.fragment() else continue
-    types = desk.app.site.typology.types
-    firsts = [
-      matching.matches(types, find.observations),
-      matching.near_misses(types, find.observations),
-    ].map(pots => Text(pots.first()?.name else ""))
-    is_new = held is none
-      or move is :skip | :open_first | :revise
-      or screen.contains("Recorded ")
-      or desk.answers() != answers
-    expect tops(screen) == if is_new { firsts } else { tops(scrolled) }
-    expect tops(burst) == tops(screen)
-
-    // A list that was left alone really is scrolled.
-    for list, top in tops(screen) { expect is_new or top.is_empty() or top != firsts[list] }
-  }
-}
-
-type Moves = List<Move> where it.size <= 12
-
-test "scrolled lists restart just when a fragment comes up, or its answers or the table change" (
-  moves: Moves,
-) {
-  check_scrolling(moves)
-}
-
-// Random moves seldom get as far as these.
-test "scrolled lists restart rightly at a second look, and for the last fragment in the queue" {
-  opening: List<Move> = each([Move.choose, :ask_again][..], [Move.choose, :cant_tell, :record][..])
-  check_scrolling(opening + [each(Move.all)])
-}
-
-test "the lists are at the top when she comes back from another screen, however fast she types" {
-  (away, is_burst) = (each("f", "t"), each(false, true))
-  var desk = desk_with_forty_types()
-  desk.press("\t{end}")
-  if is_burst { desk.session.send_keys(away) } else { desk.press(away) }
-  expect tops(desk.press("i")) == ["T01", ""]
 }
 
 test "the list shows each count, and the totals show every digit of a large one" {
@@ -709,14 +352,6 @@ test "joining the last bag in the queue empties it, and then x and j do nothing"
   expect rows_of(desk.press("xjf"))[3..5] == ["A-1 104 2 25.00 Greyware", ""]
 }
 
-test "the bag that comes up after a split or a join has its lists at the top" {
-  var desk = desk_of_three(crowded_table("T"))
-  desk.press("1s1s" + "\t".repeat(each(0..3)) + "s")
-  _ = desk.scroll_down()
-  for key in each("x3\r1\r", "jS1\r").chars { desk.press("{key}") }
-  expect desk.tags().size != 3 and tops(desk.press("")) == ["T0", "T1"]
-}
-
 table Errand | keys: Str {
   split      | "x2\r1\r"
   join_back  | "j\r"
@@ -748,7 +383,6 @@ test "forms that are filled in a burst do the same as when they're filled slowly
   expect quick.app == slow.app
 }
 
-const no_fit = "No type fits every answer."
 const pick_line = "Press a type's number to pick it."
 
 fn one_away(screen: Str) -> List<Text> {

@@ -71,6 +71,8 @@ pub fn Desk.highlighted(edit self) -> Text? {
   (try rows).lines().join(" ")
 }
 
+pub const no_fit = "No type fits every answer."
+
 pub fn shows(screen: Str, parts: [Str]) -> Bool { parts.all(part => screen.contains(part)) }
 
 // Returns the screen's lines with single spaces and no borders.

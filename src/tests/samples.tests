@@ -29,6 +29,18 @@ pub fn table_where_colour_needs(cell: Str) -> Text {
   "Type,Colour,Lip\n(needs),{cell},rim\nA,red,bead\nB,grey,bead\nC,black,flanged"
 }
 
+// The stamps take two pages. Any answers leave lists that are empty, or long enough to scroll.
+pub fn crowded_table(prefix: Str) -> Text {
+  var source = "Type,Stamp,Rim form"
+  for number in 0..100 {
+    source.add(
+      "\n{prefix}{number},s{number % 10},{if number < 10 { "bead" } else { "bead|plain" }}"
+    )
+  }
+
+  source
+}
+
 const demo_types: [u8] = embed "../../demo/types.csv"
 
 pub fn demo_table() -> Text { demo_types.utf8() else panic("the demo's table is UTF-8") }
