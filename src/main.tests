@@ -471,46 +471,6 @@ test "a split or a join that can't be saved leaves the bags as they were, and ca
   expect desk.press_and_save("\r").contains(news) and desk.is_saved()
 }
 
-test "a pick is totalled, and its answers are in order after a restart" with scenarios {
-  with_dig(fabric_table, () => {
-    run_add(tray_of_two)
-    first = open_dig()
-    press(first, "2321", "Recorded B1 as B.")
-    expect_totals(["104,identified,B,18,240.00", "104,waiting,,1,5.50"])
-    quit(first)
-
-    second = open_dig()
-    press(second, open_first, "That's how it's recorded.")
-    for row, answer in ["Fabric: sandy", "Colour: red", "Surface: rough"] {
-      expect screen_of(second).lines()[5 + row].contains(answer)
-    }
-
-    quit(second)
-  })
-}
-
-test "two bags that are picked as one type share its line in the totals" with scenarios {
-  with_dig(fabric_table, () => {
-    run_add(tray_of_two)
-    process = open_dig()
-    press(process, "011011", "The queue is empty.")
-    expect_totals(["104,identified,A,19,245.50"])
-    quit(process)
-  })
-}
-
-test "a pick moves an unidentified bag to its type's line in the totals" with scenarios {
-  with_dig(fabric_table, () => {
-    run_add(tray_of_two)
-    process = open_dig()
-    press(process, "232\r", "Recorded B1.")
-    expect_totals(["104,unidentified,,18,240.00", "104,waiting,,1,5.50"])
-    press(process, "{open_first}2", "Recorded B1 as D.")
-    expect_totals(["104,identified,D,18,240.00", "104,waiting,,1,5.50"])
-    quit(process)
-  })
-}
-
 test "a pick that can't be saved leaves the bag as it was, and can be tried again"
     with Fs, Disk, FileInfo, FileControl = disk_with_dig() {
   io.save("dig/types.csv", fabric_table)

@@ -1,14 +1,8 @@
 // A Session runs the view with no terminal.
-import ./dig { Dig }
 import ./matching
-import ./tests/desk {
-  Desk, desk_of_three, desk_of_two, desk_with, desk_with_tags, no_fit, rows_of, rows_under, shows,
-}
-import ./tests/keys { Step, backspace, clear, end, escape, open_first, up }
-import ./tests/samples {
-  add_recorded, cant_tell, crowded_table, demo_table, fabric_table, lip_table, sample_table, saw,
-  tag, typology_of,
-}
+import ./tests/desk { Desk, desk_of_three, desk_of_two, desk_with, desk_with_tags, rows_of, shows }
+import ./tests/keys { Step, backspace, clear, end, escape, up }
+import ./tests/samples { crowded_table, demo_table, lip_table, tag }
 
 test "any keys on a screen of any size leave true records" (
   choices: List<u8>,
@@ -122,77 +116,6 @@ test "keys in a burst do the same as keys typed slowly" (choices: List<u8>) {
 
   expect without_scrollbars(quick.draw()) == without_scrollbars(slow.draw())
   expect quick.app == slow.app
-}
-
-// The sample table, written out so that the model below uses none of the program's code.
-table Ware | title: Str | colour: Str  | temper: Str | rim: Str {
-  samian   | "Samian"   | "red"        | "fine"      | "bead"
-  oxford   | "Oxford"   | "red orange" | "fine"      | "flanged"
-  greyware | "Greyware" | "grey"       | "sand"      | "everted"
-  shelly   | "Shelly"   | "grey"       | "shell"     | ""
-}
-
-fn Ware.cell(self, column: Str) -> Text {
-  match column {
-    "Colour" => @colour
-    "Temper" => @temper
-    "Rim form" => @rim
-    else => ""
-  }
-}
-
-// Returns the types that are at odds with exactly this many answers, as the screen words them.
-fn wares_off_by(count: Size, answers: [Text]) -> List<Text> {
-  Ware.all
-    .filter(
-      ware => count == answers.count(line => {
-        (title, some(said)) = line.cut_text(": ") else panic("an answer has a title")
-        cell = ware.cell(title)
-        not cell.is_empty() and said != "can't tell" and not cell.words().has(said)
-      })
-    )
-    .map(ware => Text(ware.title))
-}
-
-fn listed_under(title: Str, screen: Str) -> List<Text> {
-  rows_under(title, screen).filter_map(
-    row => Ware.all.first_where(ware => row.contains(ware.title)).map(ware => Text(ware.title))
-  )
-}
-
-// Returns the answers that this step would record: hers, put right if it's a pick.
-fn Desk.answers_to_record(self, step: Step?) -> List<Text> {
-  answers = @answers()
-  number = (step?.keys else "").to_int() else return answers
-  near = wares_off_by(1, answers)
-  picked = Ware.all.first_where(ware => near.find(ware.title) == number - 1) else return answers
-  answers_after_picking(picked, answers)
-}
-
-fn check_lists(steps: [Step?]) {
-  var desk = desk_with(["A-1", "A-2"])
-  for step in steps {
-    (held, fitting) = (desk.app.in_hand, wares_off_by(0, desk.answers_to_record(step)))
-    screen = desk.press(step?.keys else "\r")
-    if held is some(index) and screen.contains("Recorded ") {
-      expect desk.app.site.fragments[index].status == :recorded(Set.of(fitting))
-    }
-
-    if desk.app.in_hand is none { continue }
-    expect listed_under("Matches (", screen) == wares_off_by(0, desk.answers())
-    expect listed_under("One answer away (", screen) == wares_off_by(1, desk.answers())
-  }
-}
-
-test "the screen lists just the matches and the near misses, and it's the matches that are recorded" (
-  steps: List<Step?>,
-) {
-  check_lists(steps.first_items(30))
-}
-
-// Random steps seldom get as far as this.
-test "a pick records the matches of the corrected answers" {
-  check_lists([Step.none_of_these, :second_choice, :first_choice].map(step => some(step)))
 }
 
 test "the list shows each count, and the totals show every digit of a large one" {
@@ -381,183 +304,6 @@ test "forms that are filled in a burst do the same as when they're filled slowly
 
   expect without_scrollbars(quick.draw()) == without_scrollbars(slow.draw())
   expect quick.app == slow.app
-}
-
-const pick_line = "Press a type's number to pick it."
-
-fn one_away(screen: Str) -> List<Text> {
-  rows_under("One answer away (", screen.replace("┃", " ")).filter(row => not row.is_empty())
-}
-
-test "a type's number puts the answer right, records the bag and brings up the next" {
-  var desk = desk_of_two(), quick = desk_of_two()
-  screen = desk.press("232")
-  expect one_away(screen) == ["1 B if Colour is red", "2 D if Fabric is shelly"]
-  before = copy desk.app
-  expect desk.press(each("3", "9", "0")) == screen and desk.app == before
-  expect shows(desk.press("1"), ["Recorded B1 as B.", "S1, layer 104"]) and desk.answers() == []
-  expect quick.press("2321") == desk.press("") and quick.app == desk.app
-  desk.press(open_first)
-  expect desk.answers() == ["Fabric: sandy", "Colour: red", "Surface: rough"]
-}
-
-test "the line about picking is just above her answers, and every hint stays" {
-  var desk = desk_of_two()
-  lines = desk.press("232").lines().map(line => Text(line))
-  for row, text in [no_fit, "Press Enter to record that.", pick_line, "Your answers"] {
-    expect lines[2 + row].contains(text)
-  }
-
-  expect lines[22..] == [
-    "enter record  c check  a ask again  backspace take back  s skip  x split  j join",
-    "i identify  f fragments  t totals  n new  r reload types  q quit  tab next list",
-  ]
-}
-
-test "picking a type that has several values leaves a can't tell" {
-  var desk = desk_of_two()
-  expect one_away(desk.press("3c2c1"))
-    == ["1 B if Fabric is sandy", "2 D if Colour is black or grey"]
-  expect shows(desk.press("2"), ["Recorded B1 as D."])
-  desk.press(open_first)
-  expect desk.answers() == ["Fabric: shelly", "Surface: rough", "Colour: can't tell"]
-}
-
-test "a pick puts right a none of these, and may empty the queue" {
-  var desk = desk_of_two()
-  expect one_away(desk.press("01")) == ["1 A if Fabric is fine"]
-  expect shows(desk.press("1"), ["Recorded B1 as A."])
-  expect shows(desk.press("011"), ["Recorded S1 as A.", "The queue is empty."])
-  desk.press(open_first)
-  expect desk.answers() == ["Fabric: fine", "Surface: glossy"]
-}
-
-test "a type can be picked for a bag that was recorded as unidentified" {
-  var desk = desk_of_two()
-  expect shows(desk.press("232\r"), ["Recorded B1."])
-  screen = desk.press(open_first)
-  expect one_away(screen) == ["1 B if Colour is red", "2 D if Fabric is shelly"]
-  expect shows(screen, ["That's how it's recorded.", pick_line])
-  expect shows(desk.press("2"), ["Recorded B1 as D.", "S1, layer 104"])
-}
-
-test "there's nothing to pick while a type matches, a question waits or none is one answer away" {
-  var desk = desk_of_two()
-  matched = desk.press("1")
-  expect one_away(matched)
-    == ["B if Fabric is sandy", "C if Fabric is sandy", "D if Fabric is shelly"]
-  expect desk.press("1") == matched and desk.app.version == 1
-  asked = desk.press("s23")
-  expect shows(asked, ["Matches (0)", "Surface?"])
-  expect one_away(asked) == ["B if Colour is red", "C if Colour is grey", "D if Fabric is shelly"]
-  hopeless = desk.press("1")
-  expect shows(hopeless, [no_fit, "Surface: glossy", "One answer away (0)"])
-  for screen in [matched, asked, hopeless] { expect not screen.contains(pick_line) }
-}
-
-test "a digit answers a question that's asked again, and picks once she has passed over it" {
-  var desk = desk_of_two()
-  expect one_away(desk.press("232a")) == ["B if Colour is red", "D if Fabric is shelly"]
-  expect shows(desk.press("2"), ["B1, layer 104", "Surface: rough", pick_line])
-  expect shows(desk.press("a{escape}2"), ["Recorded B1 as D."])
-}
-
-test "a digit that's typed into a form, or on another screen, picks nothing" {
-  var desk = desk_of_two()
-  desk.press("232")
-  before = copy desk.app.site
-  desk.press("{each("x", "j", "n", "f", "t")}1")
-  expect desk.app.site == before
-}
-
-test "a type can be picked for a bag that was requeued" {
-  var desk = desk_of_two()
-  expect shows(desk.press("2331"), ["Recorded B1 as C."])
-  desk.next_table = fabric_table.replace("C,grey", "C,buff")
-  expect shows(desk.press("r"), ["which requeued 1 fragment."])
-  screen = desk.press(open_first)
-  expect shows(screen, ["requeued, was C", "Colour: grey", pick_line])
-  expect one_away(screen) == ["1 C if Colour is buff"]
-  expect shows(desk.press("1"), ["Recorded B1 as C."])
-  expect shows(desk.press(open_first), ["That's how it's recorded.", "Colour: buff"])
-}
-
-test "only the first nine types are numbered, wherever the list is scrolled to" {
-  var source = "Type,Stamp", rows = List<Text>()
-  for number in 1..=10 { source.add("\nT{number},s{number}") }
-  for number in 1..=9 { rows.push("{number} T{number} if Stamp is s{number}") }
-  rows.push("T10 if Stamp is s10")
-  var desk = desk_of_two(source)
-  expect one_away(desk.press("00")) == rows[..7]
-  expect one_away(desk.press("\t\t{end}")) == rows[3..]
-  key = each("9", "1")
-  expect shows(desk.press(key), ["Recorded B1 as T{key}."])
-}
-
-test "she's told if a pick leaves the bag ambiguous" {
-  var desk = desk_of_two("Type,Colour\nA,red\nB,red\nC,grey")
-  expect shows(desk.press("02"), ["Recorded B1 as ambiguous: A / B.", "S1, layer 104"])
-  expect rows_of(desk.press("t"))[4] == "ambiguous: A / B 18 240.00"
-}
-
-test "a pick records a reopened bag at once, and c asks about a column that's new since" {
-  var desk = desk_of_two("Type,Colour\nA,red\nB,red\nC,grey")
-  desk.next_table = "Type,Colour,Slip\nA,red,matt\nB,red,glossy\nC,grey,matt"
-  expect shows(desk.press("0\rr"), ["which requeued 0 fragments."])
-  expect shows(desk.press("{open_first}2"), ["Recorded B1 as ambiguous: A / B.", "S1, layer 104"])
-  expect shows(desk.press("{open_first}c"), ["Slip?"])
-}
-
-// Returns her answers after picking this ware, as the screen words them.
-fn answers_after_picking(ware: Ware, answers: [Text]) -> List<Text> {
-  answers.map(line => {
-    if wares_off_by(0, [line]).has(ware.title) { return copy line }
-    title = line.cut(':').0
-    cell = ware.cell(title)
-    "{title}: {if cell.contains(" ") { "can't tell" } else { cell }}"
-  })
-}
-
-// Expects the screen's numbers, and what this digit does, to be as the plain model has them.
-fn Desk.check_digit(edit self, digit: Size) {
-  index = @app.in_hand else panic("a bag is in hand")
-  (screen, answers, before) = (@press(""), @answers(), copy @app.site.fragments)
-  offered: List<Text> = if screen.contains(no_fit) { wares_off_by(1, answers) } else { [] }
-  numbered = one_away(screen).filter(row => row[0].is_digit())
-  expect numbered.size == offered.size and screen.contains(pick_line) == (offered.size > 0)
-  for at, name in offered { expect numbered[at].starts_with("{at + 1} {name} if ") }
-  if @app.prompt is not none { return }
-
-  news = @press("{digit}")
-  ware = Ware.all.first_where(ware => offered.find(ware.title) == digit - 1) else {
-    expect @app.site.fragments == before and @app.in_hand == index
-    return
-  }
-
-  corrected = answers_after_picking(ware, answers)
-  fitting = wares_off_by(0, corrected)
-  find = @app.site.fragments[index]
-  expect find.observations.map(made => wording.observation(made, @app.site.typology)) == corrected
-  expect find.status == :recorded(Set.of(fitting)) and find.tag == before[index].tag
-  expect shows(news, ["Recorded {find.tag.label} as ", " {fitting.sorted().join(" / ")}."])
-  expect @app.site.fragments[1 - index] == before[1 - index]
-}
-
-test "each digit picks as in a plain model, whatever her answers" {
-  colour = each(saw("colour", "red"), saw("colour", "orange"), saw("colour", "grey"))
-  temper = each(saw("temper", "fine"), saw("temper", "sand"), saw("temper", "shell"))
-  rim = each(saw("rim form", "bead"), saw("rim form", "everted"), cant_tell("rim form"))
-  var site = Dig.new(typology_of(sample_table))
-  add_recorded(edit site, tag("A-1", count: 2), [colour, temper, rim])
-  site.split(0, "A-2", 1, 1)
-  for digit in 0..=4 {
-    // The first bag is waiting, and the second is recorded.
-    for opening in ["", "f{end}\r"] {
-      var desk = Desk.new(site)
-      desk.press(opening)
-      desk.check_digit(digit)
-    }
-  }
 }
 
 type Keys = List<Step?> where it.size <= 15

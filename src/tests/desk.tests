@@ -72,6 +72,7 @@ pub fn Desk.highlighted(edit self) -> Text? {
 }
 
 pub const no_fit = "No type fits every answer."
+pub const pick_line = "Press a type's number to pick it."
 
 pub fn shows(screen: Str, parts: [Str]) -> Bool { parts.all(part => screen.contains(part)) }
 
@@ -91,4 +92,8 @@ pub fn rows_under(title: Str, screen: Str) -> List<Text> {
   }
 
   rows
+}
+
+pub fn one_away(screen: Str) -> List<Text> {
+  rows_under("One answer away (", screen.replace("┃", " ")).filter(row => not row.is_empty())
 }
