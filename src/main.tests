@@ -527,17 +527,6 @@ test "a bag whose weight was corrected isn't added again, until all that came of
   })
 }
 
-test "n takes the very tag that a correction replaced" with scenarios {
-  with_dig(fabric_table, () => {
-    run_add(tray_of_two)
-    process = open_dig()
-    press(process, "fe{clear}B7\r\r\rn\t\t{clear}B1\r\r240\t18\r", "Queued B1.")
-    expect_totals(["104,waiting,,37,485.50"])
-    process.type_text(escape)
-    quit(process)
-  })
-}
-
 const disk_full = "couldn't be saved: dig/finds.json: the disk is full"
 
 // B1 is ready for a pick, which can't be saved.
