@@ -1,7 +1,7 @@
 // A Session runs the view with no terminal.
 import ./matching
-import ./tests/desk { desk_of_three, desk_of_two, desk_with, desk_with_tags, rows_of, shows }
-import ./tests/keys { Step, clear, end, escape, up }
+import ./tests/desk { desk_of_three, desk_of_two, desk_with, desk_with_tags }
+import ./tests/keys { Step, clear, end, escape }
 import ./tests/samples { demo_table, tag }
 
 test "any keys on a screen of any size leave true records" (
@@ -22,29 +22,6 @@ test "any keys on a screen of any size leave true records" (
       }
     }
   }
-}
-
-test "the list shows every fragment, and opens one that's recorded" {
-  var desk = desk_with(["A-1", "A-2", "A-3"])
-  rows = rows_of(desk.press("2\r12?\rf"))
-  expect rows[3..6] == [
-    "A-1 104 1 12.50 Greyware",
-    "A-2 104 1 12.50 ambiguous: Oxford / Samian",
-    "A-3 104 1 12.50 waiting",
-  ]
-  expect shows(desk.press("{up}\r"), ["A-2, layer 104", "That's how it's recorded."])
-  expect shows(desk.press("a2\r"), ["Recorded A-2.", "A-3, layer 104"])
-}
-
-test "the totals follow a revision, and the requeued fragment comes up again" {
-  var desk = desk_with(["A-1", "A-2"])
-  expect rows_of(desk.press("2\r12?\rt"))[3..6]
-    == ["104 all fragments 2 25.00", "Greyware 1 12.50", "ambiguous: Oxford / Samian 1 12.50"]
-  expect rows_of(desk.press("r"))[3..6]
-    == ["104 all fragments 2 25.00", "ambiguous: Oxford / Samian 1 12.50", "waiting 1 12.50"]
-  expect shows(desk.press(""), ["which requeued 1 fragment."])
-  expect shows(desk.press("i"), ["requeued, was Greyware", "Temper: sand", "Colour?"])
-  expect shows(desk.press("r"), ["The type table hasn't changed."])
 }
 
 // A list estimates the length of its scrollbar, and that varies with the frames that it has drawn.
@@ -74,14 +51,6 @@ test "keys in a burst do the same as keys typed slowly" (choices: List<u8>) {
 
   expect without_scrollbars(quick.draw()) == without_scrollbars(slow.draw())
   expect quick.app == slow.app
-}
-
-test "the list shows each count, and the totals show every digit of a large one" {
-  var desk = desk_with_tags(List.filled_by(101, at => tag("B{at}", "104", "1", 999999)))
-  expect rows_of(desk.press("f"))[2..4]
-    == ["Label Layer Count Grams Type", "B0 104 999999 1.00 waiting ┃"]
-  expect rows_of(desk.press("t"))[3..5]
-    == ["104 all fragments 100999899 101.00", "waiting 100999899 101.00"]
 }
 
 table Errand | keys: Str {

@@ -11,6 +11,9 @@ pub const interrupt = "\x03"  // Ctrl-C
 // Opens the first fragment in the list.
 pub const open_first = "f{home}\r"
 
+// With `lip_table`, this splits B1 twice, and leaves B1/3 in hand.
+pub const split_twice = "1x3\r60.5\r12\r2\rf{up}\rx\r9.5\r"
+
 // A key that generated tests press while she is identifying.
 pub table Step  | keys: Str {
   first_choice  | "1"

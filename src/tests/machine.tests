@@ -56,6 +56,9 @@ pub fn expect_totals(lines: [Str]) {
     == totals_header + lines.map(line => "{line}\n").join("")
 }
 
+pub const ditto_in_row_3 =
+  "row 3: a cell runs past the end of its line, and a ditto mark may be the cause"
+
 pub fn fill_disk() { main_host().edit_disk(disk => disk.free_bytes = 0) }
 
 pub fn free_disk() { main_host().edit_disk(disk => disk.free_bytes = 1 << 30) }
