@@ -1,6 +1,6 @@
-// A Session runs the view with no terminal.
+// Generated keys, at any speed and on a screen of any size. The tests of each key are in tests/.
 import ./matching
-import ./tests/desk { desk_of_three, desk_of_two, desk_with, desk_with_tags }
+import ./tests/desk { Desk, desk_of_three, desk_of_two, desk_with, desk_with_tags }
 import ./tests/keys { Step, clear, end, escape }
 import ./tests/samples { demo_table, tag }
 
@@ -36,21 +36,41 @@ fn without_scrollbars(frame: tui.Frame) -> List<(Char, tui.Style)> {
   cells
 }
 
+// Two desks that get the same keys. `slow` draws after each, and `quick` gets them in one burst.
+type Twins { slow: Desk, quick: Desk }
+
+fn Twins.new(desk: Desk) -> Twins {
+  Twins { slow: Desk.new(desk.app.site.value), quick: Desk.new(desk.app.site.value) }
+}
+
+fn Twins.press(edit self, keys: Str) {
+  @slow.press(keys)
+  @quick.session.send_keys(keys, uses_alt: false)
+}
+
+fn Twins.send(edit self, event: tui.Event) {
+  @slow.session.send_event(event)
+  @slow.press("")
+  @quick.session.send_event(event)
+}
+
+fn Twins.expect_same(edit self) {
+  expect without_scrollbars(@quick.draw()) == without_scrollbars(@slow.draw())
+  expect @quick.app == @slow.app
+}
+
 test "keys in a burst do the same as keys typed slowly" (choices: List<u8>) {
   count = each(1, 18)
-  bags = ["A-1", "A-2", "A-3"].map(label => tag(label, "104", "12.5", count))
-  var slow = desk_with_tags(bags, demo_table()), quick = desk_with_tags(bags, demo_table())
-  slow.press("11")
-  quick.session.send_keys("11")
+  tags = ["A-1", "A-2", "A-3"].map(label => tag(label, "104", "12.5", count))
+  var twins = Twins.new(desk_with_tags(tags, demo_table()))
+  twins.press("11")
   for choice in choices.first_items(30) {
-    keys = slow.session.active_events().filter(event => event is :key(key, _) and key != :char('q'))
-    slow.session.send_event(keys[choice % keys.size])
-    quick.session.send_event(keys[choice % keys.size])
-    slow.press("")
+    keys = twins.slow.session.active_events()
+      .filter(event => event is :key(key, _) and key != :char('q'))
+    twins.send(keys[choice % keys.size])
   }
 
-  expect without_scrollbars(quick.draw()) == without_scrollbars(slow.draw())
-  expect quick.app == slow.app
+  twins.expect_same()
 }
 
 table Errand | keys: Str {
@@ -70,31 +90,27 @@ type Errands = List<Errand> where it.size <= 10
 test "forms that are filled in a burst do the same as when they're filled slowly" (
   errands: Errands,
 ) {
-  var slow = desk_of_three(demo_table()), quick = desk_of_three(demo_table())
+  var twins = Twins.new(desk_of_three(demo_table()))
   for errand in errands {
-    quick.session.send_keys(errand.keys, uses_alt: false)
     if errand is :to_end {
-      slow.press(errand.keys)
+      twins.press(errand.keys)
     } else {
-      for key in errand.keys.chars { slow.press("{key}") }
+      for key in errand.keys.chars { twins.press("{key}") }
     }
   }
 
-  expect without_scrollbars(quick.draw()) == without_scrollbars(slow.draw())
-  expect quick.app == slow.app
+  twins.expect_same()
 }
 
 type Keys = List<Step?> where it.size <= 15
 
 test "picks in a burst do the same as picks that are typed slowly" (steps: Keys) {
-  var slow = desk_of_two(), quick = desk_of_two()
+  var twins = Twins.new(desk_of_two())
 
-  // Both bags start with types to pick.
+  // Both fragments start with types to pick.
   for keys in ["2", "3", "2", "s", "0", "1"] + steps.map(step => step?.keys else "\r") {
-    slow.press(keys)
-    quick.session.send_keys(keys, uses_alt: false)
+    twins.press(keys)
   }
 
-  expect without_scrollbars(quick.draw()) == without_scrollbars(slow.draw())
-  expect quick.app == slow.app
+  twins.expect_same()
 }
