@@ -154,6 +154,13 @@ test "a mistake in the table is reported with its row" {
   expect mistake_in("Type,Colour\nA,\"red").contains("line 2")
 }
 
+test "of several mistakes, one in the CSV is reported first, and then the topmost" {
+  expect mistake_in("Type,,Rim\nA\nB,\"red").contains("line 3")
+  expect mistake_in("Type,Colour\n(needs),\"\n\"\nA,\"red").contains("line 4")
+  expect mistake_in("Type,Colour\nA,red|\n(needs),\n(needs),").starts_with("row 2: Colour has a |")
+  expect mistake_in("Type,Colour,\n,(needs),-\nA,red,") == "row 2: the type has no name"
+}
+
 test "a damaged table is read or refused, and never panics" (position: u8, byte: u8?) {
   var bytes = copy "Type,Colour,Rim\n(needs),,rim\nA,red|grey,\"bead\"\nB,?,\n".bytes
   index = Int(position) % bytes.size

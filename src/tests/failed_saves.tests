@@ -3,9 +3,11 @@ import tasks
 import server/scenarios {
   CommandResult, HostProcess, main_host, read_file, run_command, start_command, write_file,
 }
-import ./keys { backspace, escape, interrupt }
+import ./desk { shows }
+import ./keys { backspace, clear, escape, interrupt }
 import ./machine {
-  expect_totals, fill_disk, free_disk, open_dig, press, quit, run_add, screen_of, with_dig,
+  both_left_out, expect_totals, fill_disk, free_disk, open_dig, press, quit, run_add, screen_of,
+  with_dig,
 }
 import ./samples { fabric_table, sample_table, tray_of_two, two_finds }
 
@@ -69,6 +71,21 @@ test "the warning stays until a later change is saved, and she's still told when
     expect not screen_of(process).contains("saved")
     quit(process, exit_code: 1)
     expect process.stderr() == "potsherd: a change {disk_full}\n"
+  })
+}
+
+test "a correction that can't be saved stays in its form, and can be tried again" with scenarios {
+  with_dig(fabric_table, () => {
+    run_add(tray_of_two)
+    process = open_dig()
+    fill_disk()
+    press(process, "fe{clear}B7\r\r\r", disk_full)
+    expect shows(screen_of(process), ["│ B1 ", "Label  B7 "])
+    free_disk()
+    press(process, "\r", "│ B7 ")
+    expect not screen_of(process).contains("saved")
+    quit(process, exit_code: 1)
+    expect run_add(tray_of_two) == both_left_out
   })
 }
 

@@ -1,8 +1,8 @@
 // Adding, correcting and removing a fragment on the screen.
-import server/scenarios
-import ./desk { desk_with, desk_with_tags, rows_of, shows }
+import server/scenarios { becomes_true }
+import ./desk { desk_of_two, desk_with, desk_with_tags, rows_of, shows }
 import ./keys { backspace, clear, escape, up }
-import ./machine { expect_totals, open_dig, press, quit, run_add, with_dig }
+import ./machine { expect_totals, open_dig, press, quit, run_add, screen_of, with_dig }
 import ./samples { fabric_table, tag, tray_of_two }
 
 test "after the first fragment of a tray, only the weights need typing" {
@@ -53,6 +53,33 @@ test "a bad count stays in the form, with the focus" {
   expect desk.tags().last()?.count == 6
 }
 
+test "a refusal takes her to a weight that she left empty" {
+  var desk = desk_of_two()
+  for keys in ["n\r", "\t3\r"] {
+    expect shows(desk.press(keys), ["the weight should be in grams"])
+  }
+
+  expect shows(desk.press("7"), ["Label  S2 ", "Grams  7 ", "Count  3 "])
+}
+
+test "a refusal takes her to a label that she left empty" {
+  var desk = desk_with([])
+  expect shows(desk.press("n\r104\r5\r"), ["the label is blank"])
+  expect shows(desk.press("Z"), ["Label  Z ", "Layer  104 ", "Grams  5 "])
+}
+
+test "a refused correction moves the focus only to an empty label, or else an empty weight" {
+  (keys, focused) = each(
+    ("{clear}\t\t{clear}\t", "Label"),
+    ("\t\t{clear}\t", "Grams"),
+    ("\t{clear}\t\t", "Count"),
+    ("{clear} \t\t\t", "Count"),
+  )
+  var desk = desk_of_two()
+  expect shows(desk.press("fe{keys}\r"), ["That wasn't done"])
+  expect desk.session.focused_name() == focused
+}
+
 test "correcting a tag keeps the fragment's record" {
   var desk = desk_with(["A-1"])
   rows = rows_of(desk.press("2\rfeb\r{backspace}9\r5\r"))
@@ -85,4 +112,22 @@ test "a fragment is removed only after y, and the one in hand stays in hand" {
   expect shows(desk.press("dyi"), ["2 waiting", "A-2, layer 104", "Temper: fine"])
   expect shows(desk.press("fdyi"), ["1 waiting", "A-3, layer 104"])
   expect shows(desk.press("fdydi"), ["0 waiting", "The queue is empty."])
+}
+
+test "other keys do nothing while she's asked about a removal, and Esc keeps the fragment"
+    with scenarios {
+  with_dig(fabric_table, () => {
+    run_add(tray_of_two)
+    process = open_dig()
+    press(process, "f", "edit the tag")
+    list = screen_of(process)
+    press(process, "d", "Remove this fragment and its answers?")
+    asked = screen_of(process)
+    process.type_text("q1\r")
+    expect process.wait_for_exit(1s) is none and screen_of(process) == asked
+    process.type_text(escape)
+    expect becomes_true(5s, () => screen_of(process) == list)
+    expect_totals(["104,waiting,,19,245.50"])
+    quit(process)
+  })
 }

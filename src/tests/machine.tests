@@ -49,6 +49,10 @@ pub fn run_add(text: Str) -> ignorable CommandResult {
   run_command("dig --add tray.csv")
 }
 
+pub const both_left_out = CommandResult {
+  stdout: "Queued 0 fragments.\nLeft out 2 that the dig already has.\n",
+}
+
 pub const totals_header = "layer,status,type,count,grams\n"
 
 pub fn expect_totals(lines: [Str]) {

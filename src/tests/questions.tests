@@ -2,8 +2,8 @@
 import server/scenarios
 import ./desk { Desk, desk_with, desk_with_stamps, shows }
 import ./keys { Step, backspace, down, escape, up }
-import ./machine { expect_totals, open_dig, press, quit, with_dig }
-import ./samples { table_where_colour_needs, typology_of }
+import ./machine { expect_totals, open_dig, press, quit, run_add, screen_of, with_dig }
+import ./samples { fabric_table, table_where_colour_needs, tray_of_two, typology_of }
 
 test "each key answers a question, and the matches narrow" {
   var desk = desk_with(["A-1"])
@@ -16,6 +16,23 @@ test "each key answers a question, and the matches narrow" {
   expect shows(desk.press("2"), ["Has rim: no", "Colour?"])
   expect shows(desk.press("?"), ["Colour: can't tell", "Ambiguous: 2 types fit."])
   expect shows(desk.press("\r"), ["Recorded A-1.", "0 waiting, 1 recorded", "The queue is empty."])
+}
+
+test "Space is can't tell, and a fragment that she can't tell about fits every type"
+    with scenarios {
+  with_dig(fabric_table, () => {
+    run_add(tray_of_two)
+    process = open_dig()
+    press(process, "   ", "Ambiguous: 4 types fit.")
+    for row, title in ["Fabric", "Surface", "Colour"] {
+      expect screen_of(process).lines()[5 + row].contains("{title}: can't tell")
+    }
+
+    press(process, "c", "No other question would tell these types apart.")
+    press(process, "\r", "Recorded B1.")
+    expect_totals(["104,ambiguous,A / B / C / D,18,240.00", "104,waiting,,1,5.50"])
+    quit(process)
+  })
 }
 
 test "Enter and keys that aren't offered do nothing while a question is waiting" {

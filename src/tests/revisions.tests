@@ -1,6 +1,7 @@
 // Revising the type table, with `r` or between runs.
 import server/scenarios { CommandResult, run_command, write_file }
-import ./desk { desk_with, rows_of, shows }
+import ./desk { desk_of_two, desk_with, rows_of, shows }
+import ./keys { open_first }
 import ./machine {
   ditto_in_row_3, expect_totals, open_dig, press, quit, run_add, screen_of, with_dig,
 }
@@ -15,6 +16,18 @@ test "the totals follow a revision, and the requeued fragment comes up again" {
   expect shows(desk.press(""), ["which requeued 1 fragment."])
   expect shows(desk.press("i"), ["requeued, was Greyware", "Temper: sand", "Colour?"])
   expect shows(desk.press("r"), ["The type table hasn't changed."])
+}
+
+test "renaming a column requeues a fragment, and its old answer rules out nothing" {
+  var desk = desk_of_two()
+  desk.next_table = fabric_table.replace("Fabric", "Temper")
+  expect shows(desk.press("1\rr"), ["which requeued 1 fragment."])
+  expect shows(desk.press(open_first), [
+    "requeued, was A",
+    "Temper?",
+    "Matches (4)",
+    "fabric (not in the table): fine",
+  ])
 }
 
 test "a fragment that's requeued at the start stays so, though she changes nothing" with scenarios {

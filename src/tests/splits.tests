@@ -1,6 +1,6 @@
 // Splitting and joining on the screen.
-import ./desk { Desk, desk_of_three, desk_with, desk_with_tags, rows_of, shows }
-import ./keys { clear, end, escape, up }
+import ./desk { Desk, desk_of_three, desk_of_two, desk_with, desk_with_tags, rows_of, shows }
+import ./keys { backspace, clear, end, escape, up }
 import ./samples { crowded_table, lip_table, tag }
 
 const rim_question = "Is any of the rim there?"
@@ -21,6 +21,15 @@ test "what's split off comes up at once, and the rest comes up at the same quest
     "109 all fragments 1 7.00",
     "waiting 1 7.00",
   ]
+}
+
+test "sherds that are split off have no rim either, until she takes that back" {
+  var desk = desk_of_two("Type,Colour,Rim form\nA,red,bead\nB,red,plain\nC,grey,bead")
+  asked = desk.press("1")
+  expect shows(asked, [rim_question]) and not asked.contains("none of these")
+  expect desk.press("0") == asked
+  expect shows(desk.press("2x3\r60\r"), ["B1/2, layer", "Has rim: no", "Ambiguous: 2 types fit."])
+  expect shows(desk.press(backspace), [rim_question])
 }
 
 // B1/2 is recorded as B. B1 is recorded as A or B, with 15 sherds and 179.5 g, and is in hand.
@@ -44,6 +53,12 @@ test "a split that's refused says why, and stays in the form" {
   screen = desk.press("x{up}{clear}{label}\r{count}\r{grams}\r")
   expect shows(screen, [reason, "Label  {label} ", "Count  {count} ", "Grams  {grams} "])
   expect desk.app.site == before
+}
+
+test "a split with several mistakes is refused for its label, or else its weight" {
+  (label, reason) = each(("", "the label is blank"), ("S1", "the weight should be in grams"))
+  var desk = desk_of_two()
+  expect shows(desk.press("x{up}{clear}{label}\r0\r\r"), [reason])
 }
 
 test "a recorded bag can be split, but a single sherd can't" {

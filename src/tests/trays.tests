@@ -2,8 +2,8 @@
 import server/scenarios { CommandResult, read_file, run_command, write_file }
 import ./keys { clear, down, home, split_twice }
 import ./machine {
-  ditto_in_row_3, expect_totals, open_dig, press, quit, run_add, screen_of, totals_header, visit,
-  with_dig,
+  both_left_out, ditto_in_row_3, expect_totals, open_dig, press, quit, run_add, screen_of,
+  totals_header, visit, with_dig,
 }
 import ./samples { fabric_table, lip_table, sample_table, tray_of_three, tray_of_two, two_finds }
 
@@ -16,6 +16,18 @@ test "a tray's bags are totalled by the sherd, and queued by the bag" with scena
     press(process, "", "B1, layer 104, 18 sherds, 240 g")
     press(process, "s", "S1, layer 104, 5.5 g")
     quit(process)
+  })
+}
+
+test "a tray may have no rows, or counts under another heading, but not one row twice"
+    with scenarios {
+  with_dig(fabric_table, () => {
+    run_add(tray_of_two)
+    expect run_add("label,layer,grams") == CommandResult { stdout: "Queued 0 fragments.\n" }
+    expect run_add("label,layer,grams\nN1,104,2\nN1,104,2")
+      == CommandResult { exit_code: 1, stderr: "potsherd: N1 is already in use as a label\n" }
+    expect run_add("label,layer,grams,Sherds\nN2,109,30,6").stdout == "Queued 1 fragment.\n"
+    expect_totals(["104,waiting,,19,245.50", "109,waiting,,1,30.00"])
   })
 }
 
@@ -127,10 +139,6 @@ test "a tray adds nothing again, while any bag that came of its bags is left" wi
       == "Queued 2 fragments.\nLeft out 1 that the dig already has.\n"
     expect_totals(["104,waiting,,19,245.50", "109,waiting,,1,7.00"])
   })
-}
-
-const both_left_out = CommandResult {
-  stdout: "Queued 0 fragments.\nLeft out 2 that the dig already has.\n",
 }
 
 test "a bag whose label was corrected isn't added again, and its old label is free" with scenarios {
