@@ -31,8 +31,8 @@ pub type Screen = key | fragments | totals(Frozen<List<Layer>>)
 
 pub type App {
   // This is shared, since the App is copied for each key.
-  pub readonly site: Frozen<Dig>,
-  // Goes up whenever `site` changes, so that main knows when to save.
+  pub readonly dig: Frozen<Dig>,
+  // Goes up whenever `dig` changes, so that main knows when to save.
   pub readonly version: Size = 0,
   pub readonly screen: Screen = :key,
   // The index of the fragment that she's looking at.
@@ -49,16 +49,15 @@ pub type App {
 }
   // **Every change is noticed.** `change` is proved along with each method that calls it.
   claim every method except [change] {
-    @version > old @version or (@version == old @version and identical(@site, old @site))
+    @version > old @version or (@version == old @version and identical(@dig, old @dig))
   }
 
   // **No fragment is lost or reweighed,** except by the form or by a removal.
   claim every pub method except [submit_form, remove_selected] {
-    @site.fragments.size == (old @site).fragments.size
-      and every index, was in (old @site).fragments {
-        @site.fragments[index].tag == was.tag
-          and identical(@site.fragments[index].former_tags, was.former_tags)
-      }
+    @dig.fragments.size == (old @dig).fragments.size and every index, was in (old @dig).fragments {
+      @dig.fragments[index].tag == was.tag
+        and identical(@dig.fragments[index].former_tags, was.former_tags)
+    }
   }
 
   // **Nothing that she does hides a failed save.** Only main notes how a save went.
@@ -66,13 +65,13 @@ pub type App {
 
   // **Nothing on the screen is stale.** A new App starts that way, and no action spoils it.
   claim every pub method {
-    if has_right_prompt(old @prompt, old @in_hand, old @site.value) {
-      has_right_prompt(@prompt, @in_hand, @site.value)
+    if has_right_prompt(old @prompt, old @in_hand, old @dig.value) {
+      has_right_prompt(@prompt, @in_hand, @dig.value)
     }
   }
 
   claim every pub method {
-    if has_current_totals(old @screen, old @site.value) { has_current_totals(@screen, @site.value) }
+    if has_current_totals(old @screen, old @dig.value) { has_current_totals(@screen, @dig.value) }
   }
 
   // **New lists start at the top.** Unless an action restarts them, they're for the same fragment,
@@ -80,25 +79,25 @@ pub type App {
   claim every pub method {
     @list_restarts > old @list_restarts
       or (@list_restarts == old @list_restarts
-        and has_same_lists(old @in_hand, old @site.value, @in_hand, @site.value))
+        and has_same_lists(old @in_hand, old @dig.value, @in_hand, @dig.value))
   }
 
 // The question on the screen never needs a part that the fragment in hand lacks. Unless she chose
 // it, it's the best one, and a queued fragment only goes without one when they've run out.
-spec fn has_right_prompt(prompt: Prompt?, in_hand: Size?, site: Dig) -> Bool {
+spec fn has_right_prompt(prompt: Prompt?, in_hand: Size?, dig: Dig) -> Bool {
   index = in_hand else return prompt is none
-  find = site.fragments.get(index) else return false
+  find = dig.fragments.get(index) else return false
   shown = prompt else return not find.is_queued()
-    or asking.is_next_question(none, site.typology, find.observations)
+    or asking.is_next_question(none, dig.typology, find.observations)
   not asking.needs_missing_part(shown.question, find.observations) and match shown.reason {
-    :needed => asking.is_next_question(shown.question, site.typology, find.observations)
-    :checking => asking.is_checking_question(shown.question, site.typology, find.observations)
+    :needed => asking.is_next_question(shown.question, dig.typology, find.observations)
+    :checking => asking.is_checking_question(shown.question, dig.typology, find.observations)
     :second_look => true
   }
 }
 
-spec fn has_current_totals(screen: Screen, site: Dig) -> Bool {
-  if screen is :totals(layers) { identical(layers.value, totals.by_layer(site.fragments)) }
+spec fn has_current_totals(screen: Screen, dig: Dig) -> Bool {
+  if screen is :totals(layers) { identical(layers.value, totals.by_layer(dig.fragments)) }
 }
 
 spec fn has_same_lists(was_in_hand: Size?, was: Dig, in_hand: Size?, now: Dig) -> Bool {
@@ -119,24 +118,24 @@ spec fn changes_only_answers_of(in_hand: Size?, was: Dig, now: Dig) -> Bool {
     }
 }
 
-pub fn App.new(take site: Dig) -> App {
-  claim has_right_prompt(result.prompt, result.in_hand, result.site.value)
-  claim result.screen is :key and identical(result.site.value, old site)
+pub fn App.new(take dig: Dig) -> App {
+  claim has_right_prompt(result.prompt, result.in_hand, result.dig.value)
+  claim result.screen is :key and identical(result.dig.value, old dig)
 
-  var app = App { site: Frozen.of(site) }
-  app.pick_up(app.site.next_queued(0))
+  var app = App { dig: Frozen.of(dig) }
+  app.bring_up(app.dig.next_queued(0))
   app
 }
 
-pub fn App.fragment(self) -> read Fragment? { @site.fragments[try @in_hand] }
+pub fn App.fragment(self) -> read Fragment? { @dig.fragments[try @in_hand] }
 
 fn App.change<E>(edit self, edit_dig: nonblocking fn(edit Dig) fails E) {
-  @site.edit_value(edit_dig)
+  @dig.edit_value(edit_dig)
   @version += 1
   if @screen is :totals(_) { @show_totals() }
 }
 
-fn App.pick_up(edit self, index: Size?) {
+fn App.bring_up(edit self, index: Size?) {
   @in_hand = index
   @list_restarts += 1
   @ask_next()
@@ -148,33 +147,33 @@ fn App.ask(edit self, question: Question?, reason: Reason) {
 
 // A recorded fragment is left as it is, unless she asks for more questions.
 pub fn App.ask_next(edit self) {
-  claim has_right_prompt(@prompt, @in_hand, @site.value)
+  claim has_right_prompt(@prompt, @in_hand, @dig.value)
 
   @prompt = none
-  find = @site.fragments[@in_hand else return]
+  find = @dig.fragments[@in_hand else return]
   @selected_answer = max(find.observations.size - 1, 0)
   if find.is_queued() {
-    @ask(asking.next_question(@site.typology, find.observations), :needed)
+    @ask(asking.next_question(@dig.typology, find.observations), :needed)
   }
 }
 
 pub fn App.answer(edit self, take answer: Answer) {
-  claim changes_only_answers_of(old @in_hand, old @site.value, @site.value)
+  claim changes_only_answers_of(old @in_hand, old @dig.value, @dig.value)
 
   // The answer that she has just given is the selected one, wherever it is in her list.
   claim if old @in_hand is some(index) and old @prompt is some(prompt) {
-    @site.fragments[index].observations.get(@selected_answer)
+    @dig.fragments[index].observations.get(@selected_answer)
       == Observation { topic: prompt.question.topic, answer: old answer }
   }
 
   (some(index), some(prompt)) = (@in_hand, @prompt) else return
   observation = Observation { topic: prompt.question.topic, answer }
-  before = copy @site.fragments[index].observations
-  @change((edit site) => site.answer(index, observation))
-  if @site.fragments[index].observations != before { @list_restarts += 1 }
+  before = copy @dig.fragments[index].observations
+  @change((edit dig) => dig.answer(index, observation))
+  if @dig.fragments[index].observations != before { @list_restarts += 1 }
   @ask_next()
   @selected_answer =
-    @site.fragments[index].observations.find(observation) else panic("her answer was kept")
+    @dig.fragments[index].observations.find(observation) else panic("her answer was kept")
 
   // A question about a part only leads up to the check that she asked for.
   if prompt.reason is :checking and observation.topic is :part(_) { @check() }
@@ -186,23 +185,23 @@ pub fn App.turn_page(edit self) {
 }
 
 pub fn App.take_back(edit self) {
-  claim changes_only_answers_of(old @in_hand, old @site.value, @site.value)
+  claim changes_only_answers_of(old @in_hand, old @dig.value, @dig.value)
 
   // It's the selected answer that goes, from the fragment in hand.
   claim if old @in_hand is some(index)
-      and old @selected_answer < (old @site).fragments[index].observations.size {
+      and old @selected_answer < (old @dig).fragments[index].observations.size {
     @in_hand == index
-      and @site.fragments[index].observations == without_answer(
-        (old @site).fragments[index].observations,
+      and @dig.fragments[index].observations == without_answer(
+        (old @dig).fragments[index].observations,
         old @selected_answer,
-        @site.typology,
+        @dig.typology,
       )
   }
 
   index = @in_hand else return
   at = @selected_answer
-  if at >= @site.fragments[index].observations.size { return }
-  @change((edit site) => site.take_back(index, at))
+  if at >= @dig.fragments[index].observations.size { return }
+  @change((edit dig) => dig.take_back(index, at))
   @list_restarts += 1
   @ask_next()
 }
@@ -213,18 +212,18 @@ pub fn new_answer_can_be_undone(take app: App, answer: Answer) -> Bool {
   claim result
 
   (some(index), some(prompt)) = (app.in_hand, copy app.prompt) else return true
-  before = copy app.site.fragments[index].observations
+  before = copy app.dig.fragments[index].observations
   if before.any(earlier => earlier.topic == prompt.question.topic) { return true }
   app.answer(answer)
   app.take_back()
-  app.site.fragments[index].observations == before
+  app.dig.fragments[index].observations == before
 }
 
 pub fn App.look_again(edit self) {
   // The selected answer's question is asked, unless it has left the table or needs a missing part.
-  claim identical(@site, old @site) and @selected_answer == old @selected_answer
+  claim identical(@dig, old @dig) and @selected_answer == old @selected_answer
   claim if @fragment() is some(find) and find.observations.get(@selected_answer) is some(selected) {
-    @prompt == match asking.question_about(selected.topic, @site.typology) {
+    @prompt == match asking.question_about(selected.topic, @dig.typology) {
       some(question) if not asking.needs_missing_part(question, find.observations) =>
         some(Prompt { question, reason: :second_look })
       else => old @prompt
@@ -233,7 +232,7 @@ pub fn App.look_again(edit self) {
 
   find = @fragment() else return
   observation = find.observations.get(@selected_answer) else return
-  question = asking.question_about(observation.topic, @site.typology)
+  question = asking.question_about(observation.topic, @dig.typology)
     else return @warn("That question is no longer in the table.")
 
   if asking.lacks_part_for(question, find.observations) {
@@ -245,7 +244,7 @@ pub fn App.look_again(edit self) {
 
 pub fn App.check(edit self) {
   find = @fragment() else return
-  question = asking.checking_question(@site.typology, find.observations)
+  question = asking.checking_question(@dig.typology, find.observations)
     else return @inform("No other question would tell these types apart.")
 
   @ask(question, :checking)
@@ -253,8 +252,8 @@ pub fn App.check(edit self) {
 
 pub fn App.can_record(self) -> Bool {
   // Enter records nothing while a question could still divide the remaining types.
-  claim if result and has_right_prompt(@prompt, @in_hand, @site.value) {
-    @fragment() is some(find) and asking.is_next_question(none, @site.typology, find.observations)
+  claim if result and has_right_prompt(@prompt, @in_hand, @dig.value) {
+    @fragment() is some(find) and asking.is_next_question(none, @dig.typology, find.observations)
   }
 
   @prompt is none and @fragment() is some(find) and find.is_queued()
@@ -263,14 +262,14 @@ pub fn App.can_record(self) -> Bool {
 pub fn App.record(edit self) {
   require @can_record()
 
-  claim old @in_hand is some(index) and not @site.fragments[index].is_queued()
+  claim old @in_hand is some(index) and not @dig.fragments[index].is_queued()
   claim old @in_hand is some(index)
-    and changes_only(index, old @site.value, @site.value)
-    and @site.fragments[index].observations == (old @site).fragments[index].observations
+    and changes_only(index, old @dig.value, @dig.value)
+    and @dig.fragments[index].observations == (old @dig).fragments[index].observations
 
   index = @in_hand else panic("there's a fragment to record")
-  @change((edit site) => site.record(index))
-  @inform("Recorded {@site.fragments[index].tag.label}.")
+  @change((edit dig) => dig.record(index))
+  @inform("Recorded {@dig.fragments[index].tag.label}.")
   @skip()
 }
 
@@ -279,19 +278,19 @@ pub fn App.can_pick(self) -> Bool {
   claim result
     == (@prompt is none
       and @fragment() is some(find)
-      and every pot in @site.typology.types { not fits(pot, find.observations) })
+      and every pot in @dig.typology.types { not fits(pot, find.observations) })
 
   // A pick takes nothing off the queue while a question could still divide the near misses.
-  claim if result and has_right_prompt(@prompt, @in_hand, @site.value) {
+  claim if result and has_right_prompt(@prompt, @in_hand, @dig.value) {
     @fragment() is some(find)
       and if find.is_queued() {
-        asking.is_next_question(none, @site.typology, find.observations)
+        asking.is_next_question(none, @dig.typology, find.observations)
       }
   }
 
   @prompt is none
     and @fragment() is some(find)
-    and matching.match_names(@site.typology.types, find.observations).is_empty()
+    and matching.match_names(@dig.typology.types, find.observations).is_empty()
 }
 
 // `pot` has to be one answer away from the fragment in hand.
@@ -299,14 +298,14 @@ pub fn App.pick(edit self, pot: PotType) {
   require @can_pick()
 
   claim old @in_hand is some(index)
-    and changes_only(index, old @site.value, @site.value)
-    and is_pick((old @site).fragments[index], @site.fragments[index], pot)
+    and changes_only(index, old @dig.value, @dig.value)
+    and is_pick((old @dig).fragments[index], @dig.fragments[index], pot)
 
   index = @in_hand else panic("there's a fragment to pick a type for")
 
   // allow(slow-guard): it reads the table once for each pick, and the save takes far longer.
-  @change((edit site) => site.pick(index, pot))
-  @inform(wording.recorded_as(@site.fragments[index]))
+  @change((edit dig) => dig.pick(index, pot))
+  @inform(wording.recorded_as(@dig.fragments[index]))
   @skip()
 }
 
@@ -315,26 +314,26 @@ pub fn App.skip(edit self) {
   // The lists restart even if the same fragment comes up again.
   claim @list_restarts > old @list_restarts
 
-  @pick_up(@site.next_queued(if @in_hand is some(index) { index + 1 } else { 0 }))
+  @bring_up(@dig.next_queued(if @in_hand is some(index) { index + 1 } else { 0 }))
 }
 
 pub fn App.revise(edit self, typology: Typology) {
-  claim @site.typology == typology and @site.fragments.size == (old @site).fragments.size
-  claim every index, was in (old @site).fragments {
-    is_reconciled(was, @site.fragments[index], @site.typology.types)
+  claim @dig.typology == typology and @dig.fragments.size == (old @dig).fragments.size
+  claim every index, was in (old @dig).fragments {
+    is_reconciled(was, @dig.fragments[index], @dig.typology.types)
   }
 
-  if typology == @site.typology { return @inform("The type table hasn't changed.") }
+  if typology == @dig.typology { return @inform("The type table hasn't changed.") }
   queued_before = @queued_count()
-  @change((edit site) => site.revise(typology))
+  @change((edit dig) => dig.revise(typology))
   requeued = @queued_count() - queued_before
   @inform(
     "The type table is revised, which requeued {requeued.with_noun("fragment", "fragments")}."
   )
-  @pick_up(@in_hand else @site.next_queued(0))
+  @bring_up(@in_hand else @dig.next_queued(0))
 }
 
-pub fn App.queued_count(self) -> Size { @site.fragments.count(find => find.is_queued()) }
+pub fn App.queued_count(self) -> Size { @dig.fragments.count(find => find.is_queued()) }
 
 pub fn App.show_key(edit self) { @screen = :key }
 
@@ -344,47 +343,47 @@ pub fn App.show_fragments(edit self) {
 }
 
 pub fn App.show_totals(edit self) {
-  claim @screen is :totals(_) and has_current_totals(@screen, @site.value)
+  claim @screen is :totals(_) and has_current_totals(@screen, @dig.value)
 
-  @screen = :totals(Frozen.of(totals.by_layer(@site.fragments)))
+  @screen = :totals(Frozen.of(totals.by_layer(@dig.fragments)))
 }
 
 pub fn App.open_selected(edit self) {
-  require @selected_fragment < @site.fragments.size
+  require @selected_fragment < @dig.fragments.size
 
   claim @list_restarts > old @list_restarts
 
-  @pick_up(@selected_fragment)
+  @bring_up(@selected_fragment)
   @show_key()
 }
 
-pub fn App.start_adding(edit self) { @form = Form.following(@site.fragments) }
+pub fn App.start_adding(edit self) { @form = Form.following(@dig.fragments) }
 
 pub fn App.start_correcting(edit self) {
-  require @selected_fragment < @site.fragments.size
+  require @selected_fragment < @dig.fragments.size
 
-  @form = Form.correcting(@selected_fragment, @site.fragments[@selected_fragment].tag)
+  @form = Form.correcting(@selected_fragment, @dig.fragments[@selected_fragment].tag)
 }
 
 pub fn App.start_splitting(edit self) {
   index = @in_hand else return
-  if @site.fragments[index].tag.count == 1 { return @warn("A single sherd can't be split.") }
-  @form = Form.splitting(index, @site.fragments)
+  if @dig.fragments[index].tag.count == 1 { return @warn("A single sherd can't be split.") }
+  @form = Form.splitting(index, @dig.fragments)
 }
 
 pub fn App.start_joining(edit self) {
   index = @in_hand else return
-  @form = Form.joining(index, @site.fragments[index].tag)
+  @form = Form.joining(index, @dig.fragments[index].tag)
 }
 
 // A form that has a mistake stays as it was typed.
 pub fn App.submit_form(edit self) {
   // **No form lets a tray in twice,** whatever she has typed. So only a removal can.
-  claim forgets_no_tag((old @site).fragments, @site.fragments)
+  claim forgets_no_tag((old @dig).fragments, @dig.fragments)
 
   // A split or a join keeps each layer's totals.
   claim if old @form is some(open) and open.purpose is :splitting(_) | :joining(_) {
-    has_same_layer_totals((old @site).fragments, @site.fragments)
+    has_same_layer_totals((old @dig).fragments, @dig.fragments)
   }
 
   typed = copy @form else return
@@ -401,22 +400,22 @@ pub fn App.submit_form(edit self) {
 }
 
 fn App.correct(edit self, index: Size, tag: Tag) {
-  claim changes_only(index, old @site.value, @site.value)
+  claim changes_only(index, old @dig.value, @dig.value)
   claim if succeeds {
-    is_correction((old @site).fragments[index], @site.fragments[index], tag)
+    is_correction((old @dig).fragments[index], @dig.fragments[index], tag)
   }
 
-  @change((edit site) => site.retag(index, tag))
+  @change((edit dig) => dig.retag(index, tag))
   @form = none
 }
 
 // The form stays open for the next fragment in the tray.
 fn App.add(edit self, tag: Tag) {
   claim if succeeds {
-    identical(@site.fragments, (old @site).fragments + [Fragment { tag }])
+    identical(@dig.fragments, (old @dig).fragments + [Fragment { tag }])
   }
 
-  @change((edit site) => site.add([tag]))
+  @change((edit dig) => dig.add([tag]))
   @inform("Queued {tag.label}.")
   @start_adding()
   if @in_hand is none { @skip() }
@@ -424,51 +423,51 @@ fn App.add(edit self, tag: Tag) {
 
 fn App.split(edit self, index: Size, taken: Tag) {
   // It's the new bag that comes up.
-  claim if succeeds and (old @site).fragments.get(index) is some(bag) {
-    @in_hand == index and is_split((old @site).fragments, @site.fragments, index, Tag {
+  claim if succeeds and (old @dig).fragments.get(index) is some(bag) {
+    @in_hand == index and is_split((old @dig).fragments, @dig.fragments, index, Tag {
       ..taken,
       layer: bag.tag.layer,
     })
   }
 
-  @change((edit site) => site.split(index, taken.label, taken.count, taken.grams))
+  @change((edit dig) => dig.split(index, taken.label, taken.count, taken.grams))
   @form = none
   @inform("Split off {taken.label}.")
-  @pick_up(index)
+  @bring_up(index)
 }
 
 fn App.join(edit self, index: Size, label: Str) {
   claim if succeeds {
-    (old @site).find_label(label) is some(other)
-      and is_join((old @site).fragments, @site.fragments, index, other)
+    (old @dig).find_label(label) is some(other)
+      and is_join((old @dig).fragments, @dig.fragments, index, other)
   }
 
-  into = @site.find_label(label) else fail Mistake { message: "no bag has the label {label}" }
-  message = "Joined to {@site.fragments[into].tag.label}."
-  @change((edit site) => site.join(index, into))
+  into = @dig.find_label(label) else fail Mistake { message: "no bag has the label {label}" }
+  message = "Joined to {@dig.fragments[into].tag.label}."
+  @change((edit dig) => dig.join(index, into))
   @form = none
   @inform(message)
-  @pick_up(@site.next_queued(index))
+  @bring_up(@dig.next_queued(index))
 }
 
 pub fn App.remove_selected(edit self) {
-  require @selected_fragment < @site.fragments.size
+  require @selected_fragment < @dig.fragments.size
 
-  claim identical(@site.fragments, (old @site).fragments.without(old @selected_fragment))
+  claim identical(@dig.fragments, (old @dig).fragments.without(old @selected_fragment))
 
   // Her next answer mustn't go to the neighbour of the fragment that she's holding.
   claim if old @in_hand is some(was)
       and was != old @selected_fragment
-      and was < (old @site).fragments.size {
-    @in_hand is some(now) and identical(@site.fragments[now], (old @site).fragments[was])
+      and was < (old @dig).fragments.size {
+    @in_hand is some(now) and identical(@dig.fragments[now], (old @dig).fragments[was])
   }
 
   removed = @selected_fragment
   @is_confirming_removal = false
-  @inform("Removed {@site.fragments[removed].tag.label}.")
-  @change((edit site) => site.remove(removed))
+  @inform("Removed {@dig.fragments[removed].tag.label}.")
+  @change((edit dig) => dig.remove(removed))
   held = @in_hand else return
-  if held == removed { @pick_up(@site.next_queued(removed)) }
+  if held == removed { @bring_up(@dig.next_queued(removed)) }
   if held > removed { @in_hand = held - 1 }
 }
 
@@ -484,5 +483,5 @@ pub fn App.note_failed_save(edit self, failure: Unsaved) {
 
 // Repeating an answer is saved too, but it's no change, so it leaves the warning.
 pub fn App.note_save(edit self, before: Dig) {
-  if @saves is :failing(failure) and @site.value != before { @saves = :recovered(failure.cause) }
+  if @saves is :failing(failure) and @dig.value != before { @saves = :recovered(failure.cause) }
 }

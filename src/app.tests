@@ -2,9 +2,9 @@ import ./tests/samples { lip_table, has_part, sample_table, saw, tag, typology_o
 import ./tray
 
 fn app_with(labels: [Str], source: Str = sample_table) -> App {
-  var site = Dig.new(typology_of(source))
-  site.add(labels.map(label => tag(label)))
-  App.new(site)
+  var dig = Dig.new(typology_of(source))
+  dig.add(labels.map(label => tag(label)))
+  App.new(dig)
 }
 
 fn App.asked(self) -> Text { @prompt?.question.title else "nothing" }
@@ -39,7 +39,7 @@ test "a check can expose a mistake, and a second look corrects it" {
   expect app.asked() == "Temper"
   app.answer(:saw("fine"))
   app.record()
-  expect app.site.fragments[0].status == :recorded(Set.of(["Oxford"])) and app.in_hand is none
+  expect app.dig.fragments[0].status == :recorded(Set.of(["Oxford"])) and app.in_hand is none
 }
 
 test "a check goes on past the question about the rim" {
@@ -151,9 +151,9 @@ test "bags are corrected, split, joined and left out of a tray as in a plain mod
   }
 
   var seen = shelf.bags.map(bag => bag.tag())
-  var site = Dig.new(typology_of(lip_table))
-  site.add(seen)
-  var app = App.new(site)
+  var dig = Dig.new(typology_of(lip_table))
+  dig.add(seen)
+  var app = App.new(dig)
   for id, (choice, chore) in chores.first_items(40) {
     if shelf.bags.is_empty() { break }
     at = choice % shelf.bags.size
@@ -196,10 +196,10 @@ test "bags are corrected, split, joined and left out of a tray as in a plain mod
       }
     }
 
-    expect app.site.fragments.map(find => (copy find.tag, copy find.observations.first()?.answer))
+    expect app.dig.fragments.map(find => (copy find.tag, copy find.observations.first()?.answer))
       == shelf.bags.map(bag => (bag.tag(), copy bag.colour))
     for bag in shelf.bags { seen.push_unique(bag.tag()) }
-    expect tray.new_tags(seen, app.site.fragments) == seen.filter(row => not shelf.leaves_out(row))
+    expect tray.new_tags(seen, app.dig.fragments) == seen.filter(row => not shelf.leaves_out(row))
   }
 }
 

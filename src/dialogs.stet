@@ -74,7 +74,7 @@ fn field(name: Str, edit value: Text) -> Bool {
 
 fn removal_dialog(edit app: App) {
   ui.dialog("remove", "Remove this fragment and its answers?", () => {
-    ui.text(wording.tag(app.site.fragments[app.selected_fragment].tag))
+    ui.text(wording.tag(app.dig.fragments[app.selected_fragment].tag))
     ui.label("")
     ui.key_help()
     if ui.is_pressed(:char('y'), help: "remove") { app.remove_selected() }

@@ -7,119 +7,119 @@ fn sample_dig() -> Dig { Dig.new(typology_of(sample_table)) }
 fn recorded_as(take names: List<Text>) -> Status { :recorded(Set.of(names)) }
 
 test "a fragment is recorded as one type, several or none" {
-  var site = sample_dig()
-  add_recorded(edit site, tag("a"), [saw("temper", "sand")])
-  add_recorded(edit site, tag("b"), [saw("colour", "red"), cant_tell("temper")])
-  add_recorded(edit site, tag("c"), [saw("colour", "red"), saw("temper", "sand")])
-  expect site.fragments.map(find => find.status)
+  var dig = sample_dig()
+  add_recorded(edit dig, tag("a"), [saw("temper", "sand")])
+  add_recorded(edit dig, tag("b"), [saw("colour", "red"), cant_tell("temper")])
+  add_recorded(edit dig, tag("c"), [saw("colour", "red"), saw("temper", "sand")])
+  expect dig.fragments.map(find => find.status)
     == [recorded_as(["Greyware"]), recorded_as(["Oxford", "Samian"]), recorded_as([])]
 }
 
 test "a label can't be used twice, in any capitals" {
-  var site = sample_dig()
-  site.add([tag("a"), tag("b")])
-  expect site.add([tag("c"), tag("A")]) fails Mistake { message: "A is already in use as a label" }
-  expect site.add([tag("c"), tag("c")]) fails Mistake { .. }
-  expect site.retag(1, tag("a")) fails Mistake { .. }
-  site.retag(1, tag("B", "2", "5"))
-  site.remove(0)
-  expect site.fragments == [Fragment { tag: tag("B", "2", "5"), former_tags: Set.of([tag("b")]) }]
+  var dig = sample_dig()
+  dig.add([tag("a"), tag("b")])
+  expect dig.add([tag("c"), tag("A")]) fails Mistake { message: "A is already in use as a label" }
+  expect dig.add([tag("c"), tag("c")]) fails Mistake { .. }
+  expect dig.retag(1, tag("a")) fails Mistake { .. }
+  dig.retag(1, tag("B", "2", "5"))
+  dig.remove(0)
+  expect dig.fragments == [Fragment { tag: tag("B", "2", "5"), former_tags: Set.of([tag("b")]) }]
 }
 
 test "accepting a tag as it is changes nothing" {
-  var site = sample_dig()
-  site.add([tag("a")])
-  site.retag(0, tag("a"))
-  expect site.fragments == [Fragment { tag: tag("a") }]
+  var dig = sample_dig()
+  dig.add([tag("a")])
+  dig.retag(0, tag("a"))
+  expect dig.fragments == [Fragment { tag: tag("a") }]
 }
 
 test "a new answer replaces the old one, and puts the fragment back in the queue" {
-  var site = sample_dig()
-  add_recorded(edit site, tag("a"), [saw("colour", "red"), saw("temper", "sand")])
-  site.answer(0, saw("colour", "red"))
-  expect not site.fragments[0].is_queued()
-  site.answer(0, saw("colour", "grey"))
-  expect site.fragments[0]
+  var dig = sample_dig()
+  add_recorded(edit dig, tag("a"), [saw("colour", "red"), saw("temper", "sand")])
+  dig.answer(0, saw("colour", "red"))
+  expect not dig.fragments[0].is_queued()
+  dig.answer(0, saw("colour", "grey"))
+  expect dig.fragments[0]
     == Fragment { tag: tag("a"), observations: [saw("colour", "grey"), saw("temper", "sand")] }
 }
 
 test "what she said about the rim goes when the rim does" {
-  var site = sample_dig()
+  var dig = sample_dig()
   for label in ["a", "b", "c"] {
-    add_recorded(edit site, tag(label), [
+    add_recorded(edit dig, tag(label), [
       has_part("rim", "yes"),
       saw("rim form", "bead"),
       saw("colour", "red"),
     ])
   }
 
-  site.answer(0, has_part("rim", "no"))
-  site.take_back(1, 0)
-  site.answer(2, has_part("rim", "yes"))
-  expect site.fragments[0].observations == [has_part("rim", "no"), saw("colour", "red")]
-  expect site.fragments[1].observations == [saw("colour", "red")]
-  expect site.fragments[2].observations.size == 3
+  dig.answer(0, has_part("rim", "no"))
+  dig.take_back(1, 0)
+  dig.answer(2, has_part("rim", "yes"))
+  expect dig.fragments[0].observations == [has_part("rim", "no"), saw("colour", "red")]
+  expect dig.fragments[1].observations == [saw("colour", "red")]
+  expect dig.fragments[2].observations.size == 3
 }
 
 test "what she said about the base stays when the rim goes" {
-  var site = Dig.new(typology_of("Type,Lip,Foot\n(needs),rim,base\nA,bead,ring\nB,plain,flat"))
+  var dig = Dig.new(typology_of("Type,Lip,Foot\n(needs),rim,base\nA,bead,ring\nB,plain,flat"))
   about_base: List<Observation> = [has_part("base", "yes"), saw("foot", "ring")]
   for label in ["a", "b", "c"] {
-    add_recorded(edit site, tag(label), [has_part("rim", "yes"), saw("lip", "bead")] + about_base)
+    add_recorded(edit dig, tag(label), [has_part("rim", "yes"), saw("lip", "bead")] + about_base)
   }
 
   unsure = Observation { topic: :part("rim"), answer: :cant_tell }
-  site.answer(0, has_part("rim", "no"))
-  site.answer(1, unsure)
-  site.take_back(2, 0)
-  expect site.fragments[0].observations == [has_part("rim", "no")] + about_base
-  expect site.fragments[1].observations == [unsure] + about_base
-  expect site.fragments[2].observations == about_base
+  dig.answer(0, has_part("rim", "no"))
+  dig.answer(1, unsure)
+  dig.take_back(2, 0)
+  expect dig.fragments[0].observations == [has_part("rim", "no")] + about_base
+  expect dig.fragments[1].observations == [unsure] + about_base
+  expect dig.fragments[2].observations == about_base
 }
 
 test "a first no rim leaves an answer from before its column needed one, and that still counts" {
   source = "Type,Lip\nA,bead\nB,plain"
-  var site = Dig.new(typology_of(source))
-  add_recorded(edit site, tag("a"), [saw("lip", "bead")])
-  site.revise(typology_of(source + "\n(needs),rim"))
-  site.answer(0, has_part("rim", "no"))
-  site.record(0)
-  expect site.fragments[0].observations == [saw("lip", "bead"), has_part("rim", "no")]
-  expect site.fragments[0].status == recorded_as(["A"])
+  var dig = Dig.new(typology_of(source))
+  add_recorded(edit dig, tag("a"), [saw("lip", "bead")])
+  dig.revise(typology_of(source + "\n(needs),rim"))
+  dig.answer(0, has_part("rim", "no"))
+  dig.record(0)
+  expect dig.fragments[0].observations == [saw("lip", "bead"), has_part("rim", "no")]
+  expect dig.fragments[0].status == recorded_as(["A"])
 }
 
 test "saying again that there's no rim keeps an answer from before its column needed one" {
   source = "Type,Lip\nA,bead\nB,plain"
-  var site = Dig.new(typology_of(source))
-  add_recorded(edit site, tag("a"), [saw("lip", "bead"), has_part("rim", "no")])
-  site.revise(typology_of(source + "\n(needs),rim"))
-  site.answer(0, has_part("rim", "no"))
-  expect site.fragments[0].observations == [saw("lip", "bead"), has_part("rim", "no")]
-  expect site.fragments[0].status == recorded_as(["A"])
+  var dig = Dig.new(typology_of(source))
+  add_recorded(edit dig, tag("a"), [saw("lip", "bead"), has_part("rim", "no")])
+  dig.revise(typology_of(source + "\n(needs),rim"))
+  dig.answer(0, has_part("rim", "no"))
+  expect dig.fragments[0].observations == [saw("lip", "bead"), has_part("rim", "no")]
+  expect dig.fragments[0].status == recorded_as(["A"])
 }
 
 test "the queue goes round, and passes over what's recorded" {
-  var site = sample_dig()
-  site.add([tag("a"), tag("b"), tag("c")])
-  site.record(1)
-  expect [0, 1, 2, 3].map(start => site.next_queued(start) else -1) == [0, 2, 2, 0]
-  site.record(0)
-  site.record(2)
-  expect site.next_queued(0) is none
+  var dig = sample_dig()
+  dig.add([tag("a"), tag("b"), tag("c")])
+  dig.record(1)
+  expect [0, 1, 2, 3].map(start => dig.next_queued(start) else -1) == [0, 2, 2, 0]
+  dig.record(0)
+  dig.record(2)
+  expect dig.next_queued(0) is none
 }
 
 // Returns the labels that are requeued when this edit is made to the sample table.
 fn requeued_by(before: Str, after: Str) -> Text {
-  var site = sample_dig()
-  add_recorded(edit site, tag("sandy"), [saw("temper", "sand")])
-  add_recorded(edit site, tag("red"), [saw("colour", "red")])
-  add_recorded(edit site, tag("odd"), [saw("colour", "orange"), saw("temper", "shell")])
-  saved = site.fragments
+  var dig = sample_dig()
+  add_recorded(edit dig, tag("sandy"), [saw("temper", "sand")])
+  add_recorded(edit dig, tag("red"), [saw("colour", "red")])
+  add_recorded(edit dig, tag("odd"), [saw("colour", "orange"), saw("temper", "shell")])
+  saved = dig.fragments
   expect sample_table.contains(before)
   revised = typology_of(sample_table.replace(before, after))
-  site.revise(revised)
-  expect site == (Dig.restore(revised, saved) catch e { panic("{e}") })
-  site.fragments.filter(find => find.is_queued()).map(find => find.tag.label).join(" ")
+  dig.revise(revised)
+  expect dig == (Dig.restore(revised, saved) catch e { panic("{e}") })
+  dig.fragments.filter(find => find.is_queued()).map(find => find.tag.label).join(" ")
 }
 
 test "a revision requeues a fragment that gains, loses or swaps a match" {
@@ -140,18 +140,18 @@ test "a revision that leaves the matches alone requeues nothing" {
 }
 
 test "a requeued fragment keeps its answers and its old record, until it's recorded again" {
-  var site = sample_dig()
-  add_recorded(edit site, tag("a"), [saw("temper", "sand")])
-  site.revise(typology_of(sample_table + "\nBurnished,black,sand,everted"))
-  site.revise(typology_of(sample_table))
-  expect site.fragments[0] == Fragment {
+  var dig = sample_dig()
+  add_recorded(edit dig, tag("a"), [saw("temper", "sand")])
+  dig.revise(typology_of(sample_table + "\nBurnished,black,sand,everted"))
+  dig.revise(typology_of(sample_table))
+  expect dig.fragments[0] == Fragment {
     tag: tag("a"),
     observations: [saw("temper", "sand")],
     status: :requeued(Set.of(["Greyware"])),
   }
 
-  site.record(0)
-  expect site.fragments[0].status == recorded_as(["Greyware"])
+  dig.record(0)
+  expect dig.fragments[0].status == recorded_as(["Greyware"])
 }
 
 test "saved fragments that share a label are refused" {
@@ -160,76 +160,76 @@ test "saved fragments that share a label are refused" {
 }
 
 test "a split leaves the old bag its record, and queues the new one before it with its answers" {
-  var site = sample_dig()
-  add_recorded(edit site, tag("a", "7", "10", 5), [saw("temper", "sand")])
-  site.split(0, "b", 4, 2.5)
-  expect site.fragments.map(find => find.tag) == [tag("b", "7", "2.5", 4), tag("a", "7", "7.5")]
-  expect site.fragments.map(find => find.status) == [:waiting, recorded_as(["Greyware"])]
-  expect site.fragments.all(find => find.observations == [saw("temper", "sand")])
+  var dig = sample_dig()
+  add_recorded(edit dig, tag("a", "7", "10", 5), [saw("temper", "sand")])
+  dig.split(0, "b", 4, 2.5)
+  expect dig.fragments.map(find => find.tag) == [tag("b", "7", "2.5", 4), tag("a", "7", "7.5")]
+  expect dig.fragments.map(find => find.status) == [:waiting, recorded_as(["Greyware"])]
+  expect dig.fragments.all(find => find.observations == [saw("temper", "sand")])
 }
 
 test "a split needs a free label, a sherd to leave and the weight to take" {
-  var site = sample_dig()
-  site.add([tag("a", "1", "10", 5), tag("b")])
-  before = copy site
-  expect site.split(0, each("A", "B"), 1, 1) fails Mistake { .. }
-  expect site.split(0, "c", each(5, 6), 1) fails Mistake { .. }
-  expect site.split(0, "c", 1, 10.01) fails Mistake { .. }
-  expect site == before
-  expect site.split(0, "c", 1, 0) succeeds
-  expect site.split(1, "d", 1, 10) succeeds
+  var dig = sample_dig()
+  dig.add([tag("a", "1", "10", 5), tag("b")])
+  before = copy dig
+  expect dig.split(0, each("A", "B"), 1, 1) fails Mistake { .. }
+  expect dig.split(0, "c", each(5, 6), 1) fails Mistake { .. }
+  expect dig.split(0, "c", 1, 10.01) fails Mistake { .. }
+  expect dig == before
+  expect dig.split(0, "c", 1, 0) succeeds
+  expect dig.split(1, "d", 1, 10) succeeds
 }
 
 test "a split bag's row is left out of a tray until both halves have gone" {
   rows = [tag("a", "1", "10", 5)]
-  var site = sample_dig()
-  site.add(rows)
-  site.split(0, "b", 2, 4)
-  site.remove(each(0, 1))
-  site.retag(0, tag("corrected"))
-  expect tray.new_tags(rows, site.fragments).is_empty()
-  site.remove(0)
-  expect tray.new_tags(rows, site.fragments) == rows
+  var dig = sample_dig()
+  dig.add(rows)
+  dig.split(0, "b", 2, 4)
+  dig.remove(each(0, 1))
+  dig.retag(0, tag("corrected"))
+  expect tray.new_tags(rows, dig.fragments).is_empty()
+  dig.remove(0)
+  expect tray.new_tags(rows, dig.fragments) == rows
 }
 
 test "a join adds the count and the weight to the other bag, which keeps all else" {
-  var site = sample_dig()
-  site.add([tag("a", "PIT 9", "0.25", 2)])
-  add_recorded(edit site, tag("b", "pit 9", "10", 5), [saw("temper", "sand")])
-  site.add([tag("c", "Pit 9", "1")])
-  rows = site.fragments.map(find => copy find.tag)
-  site.join(2, 1)
-  site.join(0, 1)
-  expect site.fragments.map(find => find.tag) == [tag("b", "pit 9", "11.25", 8)]
-  expect site.fragments[0].status == recorded_as(["Greyware"])
-  expect site.fragments[0].observations == [saw("temper", "sand")]
-  expect tray.new_tags(rows + [tag("b", "pit 9", "11", 6)], site.fragments).is_empty()
+  var dig = sample_dig()
+  dig.add([tag("a", "PIT 9", "0.25", 2)])
+  add_recorded(edit dig, tag("b", "pit 9", "10", 5), [saw("temper", "sand")])
+  dig.add([tag("c", "Pit 9", "1")])
+  rows = dig.fragments.map(find => copy find.tag)
+  dig.join(2, 1)
+  dig.join(0, 1)
+  expect dig.fragments.map(find => find.tag) == [tag("b", "pit 9", "11.25", 8)]
+  expect dig.fragments[0].status == recorded_as(["Greyware"])
+  expect dig.fragments[0].observations == [saw("temper", "sand")]
+  expect tray.new_tags(rows + [tag("b", "pit 9", "11", 6)], dig.fragments).is_empty()
 }
 
 test "a join needs another bag in the layer, and sums that could be entered" {
-  var site = sample_dig()
-  site.add([
+  var dig = sample_dig()
+  dig.add([
     tag("a", "1", "0.02", 2),
     tag("elsewhere", "2"),
     tag("full", "1", "1", 999998),
     tag("heavy", "1", "92233720368547758.06"),
     tag("roomy", "1", "92233720368547758.05", 999997),
   ])
-  before = copy site
-  expect site.join(0, 0) fails Mistake { message: "a bag can't be joined to itself" }
-  expect site.join(0, 1) fails Mistake { message: "elsewhere is in another layer" }
-  expect site.join(0, 2) fails Mistake { message: "the count would be too large" }
-  expect site.join(0, 3) fails Mistake { message: "the weight would be too large" }
-  expect site == before
-  site.join(0, 4)
-  expect site.fragments[3].tag == tag("roomy", "1", "92233720368547758.07", 999999)
+  before = copy dig
+  expect dig.join(0, 0) fails Mistake { message: "a bag can't be joined to itself" }
+  expect dig.join(0, 1) fails Mistake { message: "elsewhere is in another layer" }
+  expect dig.join(0, 2) fails Mistake { message: "the count would be too large" }
+  expect dig.join(0, 3) fails Mistake { message: "the weight would be too large" }
+  expect dig == before
+  dig.join(0, 4)
+  expect dig.fragments[3].tag == tag("roomy", "1", "92233720368547758.07", 999999)
 }
 
 fn can_join(in_hand: [Observation], other: [Observation]) -> Bool {
-  var site = sample_dig()
-  add_recorded(edit site, tag("a"), in_hand)
-  add_recorded(edit site, tag("b"), other)
-  site.join(0, 1) catch _ { return false }
+  var dig = sample_dig()
+  add_recorded(edit dig, tag("a"), in_hand)
+  add_recorded(edit dig, tag("b"), other)
+  dig.join(0, 1) catch _ { return false }
   true
 }
 
@@ -261,15 +261,15 @@ fn Dig.pot(self, name: Str) -> PotType {
 
 test "a pick gives the answer against a type its value, in the same place, and records that bag" {
   slip = each(saw("rim form", "bead"), none_of("rim form", ["bead", "flanged", "everted"]))
-  var site = sample_dig()
+  var dig = sample_dig()
   for label in ["a", "b"] {
-    add_recorded(edit site, tag(label), [has_part("rim", "yes"), slip, saw("temper", "sand")])
+    add_recorded(edit dig, tag(label), [has_part("rim", "yes"), slip, saw("temper", "sand")])
   }
 
-  twin = copy site.fragments[0]
-  site.pick(1, site.pot("Greyware"))
-  expect site.fragments[0] == twin
-  expect site.fragments[1] == Fragment {
+  twin = copy dig.fragments[0]
+  dig.pick(1, dig.pot("Greyware"))
+  expect dig.fragments[0] == twin
+  expect dig.fragments[1] == Fragment {
     tag: tag("b"),
     observations: [has_part("rim", "yes"), saw("rim form", "everted"), saw("temper", "sand")],
     status: recorded_as(["Greyware"]),
@@ -282,18 +282,18 @@ test "a pick says can't tell for a type with several values, and records every t
     ("B", cant_tell("colour"), "A B C"),
     ("C", saw("colour", "grey"), "C"),
   )
-  var site = Dig.new(typology_of("Type,Colour\nA,red\nB,red|buff\nC,grey|Grey"))
-  add_recorded(edit site, tag("a"), [none_of("colour", ["red", "buff", "grey"])])
-  site.pick(0, site.pot(name))
-  expect site.fragments[0].observations == [colour]
-  expect site.fragments[0].status == recorded_as(names.words().map(word => Text(word)))
+  var dig = Dig.new(typology_of("Type,Colour\nA,red\nB,red|buff\nC,grey|Grey"))
+  add_recorded(edit dig, tag("a"), [none_of("colour", ["red", "buff", "grey"])])
+  dig.pick(0, dig.pot(name))
+  expect dig.fragments[0].observations == [colour]
+  expect dig.fragments[0].status == recorded_as(names.words().map(word => Text(word)))
 }
 
 test "a pick puts right an answer from before its column needed a rim, though there's none" {
-  var site = Dig.new(typology_of("Type,Lip\nA,bead\nB,plain"))
-  add_recorded(edit site, tag("a"), [saw("lip", "bead"), has_part("rim", "no")])
-  site.revise(typology_of("Type,Lip\n(needs),rim\nB,plain"))
-  site.pick(0, site.pot("B"))
-  expect site.fragments[0].observations == [saw("lip", "plain"), has_part("rim", "no")]
-  expect site.fragments[0].status == recorded_as(["B"])
+  var dig = Dig.new(typology_of("Type,Lip\nA,bead\nB,plain"))
+  add_recorded(edit dig, tag("a"), [saw("lip", "bead"), has_part("rim", "no")])
+  dig.revise(typology_of("Type,Lip\n(needs),rim\nB,plain"))
+  dig.pick(0, dig.pot("B"))
+  expect dig.fragments[0].observations == [saw("lip", "plain"), has_part("rim", "no")]
+  expect dig.fragments[0].status == recorded_as(["B"])
 }

@@ -54,11 +54,11 @@ pub Unsaved is Shown {
   }
 }
 
-pub fn save(folder: Path, site: Dig) {
+pub fn save(folder: Path, dig: Dig) {
   // It only succeeds once these very fragments have been written and synced.
   claim if succeeds {
     any io.save(_, contents, is_durable) returned _ {
-      is_durable and json.spells(contents, site.fragments)
+      is_durable and json.spells(contents, dig.fragments)
     }
   }
 
@@ -66,7 +66,7 @@ pub fn save(folder: Path, site: Dig) {
   claim if succeeds { io.save.calls.size == 1 }
 
   before = read_finds(folder) catch e { fail Unsaved { cause: "{e.unquoted()}", is_undone: true } }
-  io.save("{folder}/finds.json", json.encode(site.fragments)) catch e {
+  io.save("{folder}/finds.json", json.encode(dig.fragments)) catch e {
     fail Unsaved { cause: "{e.unquoted()}", is_undone: put_back(folder, before) }
   }
 }

@@ -19,23 +19,23 @@ const saved_finds = `[{"tag":{"label":"a","layer":"1","grams":2.50},"observation
   + `"status":{"recorded":["Samian","Oxford"]}}]`
 
 test "a new dig is empty, and what's saved is read back" {
-  var site = load("dig")
-  expect site.fragments.is_empty()
+  var dig = load("dig")
+  expect dig.fragments.is_empty()
   unglazed = Observation { topic: :feature("glaze"), answer: :none_of(["green"]) }
-  add_recorded(edit site, tag("a", "1", "2.5"), [
+  add_recorded(edit dig, tag("a", "1", "2.5"), [
     saw("colour", "red"),
     has_part("rim", "no"),
     cant_tell("temper"),
     unglazed,
   ])
-  save("dig", site)
+  save("dig", dig)
   expect io.read_text("dig/finds.json") == saved_finds
     .replace("2.50", `2.50,"count":1`)
     .replace(`"Oxford"]}`, `"Oxford"]},"former_tags":[]`)
-  expect load("dig") == site
+  expect load("dig") == dig
 
   io.save("dig/finds.json", saved_finds)
-  expect load("dig") == site
+  expect load("dig") == dig
 }
 
 test "a table that was revised between runs requeues too" {
@@ -69,7 +69,7 @@ test "a mistake names its file" {
 test "any fragments are read back as they were saved" (fragments: List<Fragment>) {
   var numbered = copy fragments
   for at, edit find in numbered { find.tag.label = "{at}: {find.tag.label}" }
-  site = Dig.restore(read_types("dig"), numbered)
-  save("dig", site)
-  expect load("dig") == site
+  dig = Dig.restore(read_types("dig"), numbered)
+  save("dig", dig)
+  expect load("dig") == dig
 }

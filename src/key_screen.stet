@@ -34,8 +34,8 @@ pub fn show(edit app: App) {
     ui.scroll_to("near misses", 0)
   }
 
-  matches = matching.matches(app.site.typology.types, find.observations)
-  near_misses = matching.near_misses(app.site.typology.types, find.observations)
+  matches = matching.matches(app.dig.typology.types, find.observations)
+  near_misses = matching.near_misses(app.dig.typology.types, find.observations)
   picks = near_misses.first_items(if app.can_pick() { max_picks } else { 0 })
   ui.row(padding: (2, 0), () => ui.label(wording.tag(find.tag), style: accent))
   ui.row(height: :fill, () => {
@@ -59,7 +59,7 @@ pub fn show(edit app: App) {
 
     ui.column(width: :fill, () => {
       match_list(matches)
-      near_miss_list(near_misses, picks.size, find.observations, app.site.typology)
+      near_miss_list(near_misses, picks.size, find.observations, app.dig.typology)
     })
   })
 
@@ -139,7 +139,7 @@ fn answer_list(edit app: App) {
   observations = copy (app.fragment() else panic("a fragment is in hand")).observations
   ui.panel("Your answers", height: :fill, padding: (1, 0), () => {
     app.selected_answer = ui.list("answers", observations.size, app.selected_answer, at => {
-      ui.text(wording.observation(observations[at], app.site.typology))
+      ui.text(wording.observation(observations[at], app.dig.typology))
     })
   })
 }

@@ -14,7 +14,7 @@ const fragment_columns = [
 ]
 
 pub fn fragments(edit app: App) {
-  count = app.site.fragments.size
+  count = app.dig.fragments.size
   ui.panel("Fragments", height: :fill, padding: (1, 0), () => {
     app.selected_fragment = ui.table_list(
       "fragments",
@@ -22,7 +22,7 @@ pub fn fragments(edit app: App) {
       count,
       app.selected_fragment,
       (row, column) => {
-        find = app.site.fragments[row]
+        find = app.dig.fragments[row]
         match column {
           0 => ui.text(find.tag.label)
           1 => ui.text(find.tag.layer)

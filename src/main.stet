@@ -34,25 +34,25 @@ claim before folder.save(_, _) { folder.lock returned _ }
 // Each change is saved before it's drawn. If that fails, it's undone, so that the screen never
 // shows work that could be lost.
 fn show_and_save(edit app: App, path: Path) {
-  claim identical(app.site, old app.site)
-    or (last folder.save(_, saved) returned _ and identical(saved, app.site.value))
+  claim identical(app.dig, old app.dig)
+    or (last folder.save(_, saved) returned _ and identical(saved, app.dig.value))
 
   // **A failed save is never forgotten.** The warning starts just when a save fails, and ends just
   // when a later change is saved.
   claim (app.saves is :all_saved) == (old app.saves is :all_saved and not (folder.save failed _))
   claim (app.saves is :failing(_))
     == (folder.save failed _
-      or (old app.saves is :failing(_) and app.site.value == (old app.site).value))
+      or (old app.saves is :failing(_) and app.dig.value == (old app.dig).value))
 
   before = copy app
   view.show(edit app, () => folder.read_types(path))
   if app.version == before.version { return }
-  folder.save(path, app.site.value) catch e {
+  folder.save(path, app.dig.value) catch e {
     app = before
     return app.note_failed_save(e)
   }
 
-  app.note_save(before.site.value)
+  app.note_save(before.dig.value)
 }
 
 // She may have left before the warning was drawn, and it goes with the screen.
@@ -70,7 +70,7 @@ fn identify(path: Path) -> u8 {
   var app = App.new(folder.load(path))
 
   // This keeps any requeuing that loading did, and finds a folder that can't be written to.
-  folder.save(path, app.site.value)
+  folder.save(path, app.dig.value)
 
   // The mouse is left to the terminal, for copying text.
   options = ui.Options { uses_mouse: false, uses_alt: false }
@@ -102,10 +102,10 @@ fn add_tray(path: Path, tray_path: Path) {
   tags = tray.read(text) catch e { fail e.within("{tray_path.display()}") }
 
   _lock = folder.lock(path)
-  var site = folder.load(path)
-  added = tray.new_tags(tags, site.fragments)
-  site.add(added)
-  folder.save(path, site)
+  var dig = folder.load(path)
+  added = tray.new_tags(tags, dig.fragments)
+  dig.add(added)
+  folder.save(path, dig)
 
   var report = "Queued {added.size.with_noun("fragment", "fragments")}.\n"
   if added.size < tags.size {

@@ -26,7 +26,7 @@ fn Desk.press_and_save(edit self, keys: Str) -> ignorable Text {
 
 // This reads the file itself, since loading it would hide a requeuing that wasn't saved.
 fn Desk.is_saved(self) -> Bool {
-  json.decode_saved<List<Fragment>>(io.read("dig/finds.json")) == @app.site.fragments
+  json.decode_saved<List<Fragment>>(io.read("dig/finds.json")) == @app.dig.fragments
 }
 
 // Each of these starts and ends on the screen for identifying.
@@ -79,7 +79,7 @@ test "a removal that wasn't done is undone on the disk, though it had replaced t
   Disk.failing_changes = [5]  // That's the last step of a save, which syncs the folder.
   expect desk.press_and_save("fdy").contains("That wasn't done")
   Disk.restart(0)
-  expect desk.is_saved() and desk.app.site.fragments.size == 2
+  expect desk.is_saved() and desk.app.dig.fragments.size == 2
 }
 
 test "she's told if a failed save can't be undone, and the next save mends it"
@@ -127,7 +127,7 @@ test "a split or a join that can't be saved leaves the bags as they were, and ca
   }
 
   expect shown.contains("it couldn't be saved") and shown.contains(tag_before)
-  expect desk.app.site == before.site and desk.app.form == before.form and desk.is_saved()
+  expect desk.app.dig == before.dig and desk.app.form == before.form and desk.is_saved()
   expect desk.press_and_save("\r").contains(news) and desk.is_saved()
 }
 
@@ -137,7 +137,7 @@ test "a pick that can't be saved leaves the bag as it was, and can be tried agai
   io.save("dig/finds.json", json.encode(tray.read(tray_of_two).map(tag => Fragment { tag })))
   var desk = Desk.new(folder.load("dig"))
   desk.press_and_save("232")
-  before = copy desk.app.site
+  before = copy desk.app.dig
   allowed = each(0..=5)
   Disk.failing_changes = [allowed]
   shown = desk.press_and_save("1")
@@ -153,7 +153,7 @@ test "a pick that can't be saved leaves the bag as it was, and can be tried agai
     expect shown.contains(part)
   }
 
-  expect desk.app.site == before and desk.is_saved()
+  expect desk.app.dig == before and desk.is_saved()
   expect desk.press_and_save("1").contains("Recorded B1 as B.") and desk.is_saved()
 }
 

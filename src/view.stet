@@ -15,7 +15,7 @@ const alarm = Style { color: :red, bold: true }
 pub fn show(edit app: App, read_types: fn() -> Typology fails Mistake) {
   // Main relies on the version to know when to save.
   claim app.version > old app.version
-    or (app.version == old app.version and identical(app.site, old app.site))
+    or (app.version == old app.version and identical(app.dig, old app.dig))
   claim app.saves == old app.saves
 
   // A notice lasts until the next key.
@@ -72,7 +72,7 @@ fn title_bar(app: App) {
   ui.row(padding: (1, 0), style: Style { reverse: true }, () => {
     ui.label("Key Out the Potsherd", style: Style { bold: true })
     ui.spacer()
-    ui.label("{waiting} waiting, {app.site.fragments.size - waiting} recorded")
+    ui.label("{waiting} waiting, {app.dig.fragments.size - waiting} recorded")
   })
 }
 

@@ -16,9 +16,9 @@ test "any keys on a screen of any size leave true records" (
     events = desk.session.active_events().filter(event => event is not :key(:char('q'), _))
     desk.session.send_event(events[choice % events.size])
     desk.press("")
-    for find in desk.app.site.fragments {
+    for find in desk.app.dig.fragments {
       if find.status is :recorded(names) {
-        expect names == matching.match_names(desk.app.site.typology.types, find.observations)
+        expect names == matching.match_names(desk.app.dig.typology.types, find.observations)
       }
     }
   }
@@ -40,7 +40,7 @@ fn without_scrollbars(frame: tui.Frame) -> List<(Char, tui.Style)> {
 type Twins { slow: Desk, quick: Desk }
 
 fn Twins.new(desk: Desk) -> Twins {
-  Twins { slow: Desk.new(desk.app.site.value), quick: Desk.new(desk.app.site.value) }
+  Twins { slow: Desk.new(desk.app.dig.value), quick: Desk.new(desk.app.dig.value) }
 }
 
 fn Twins.press(edit self, keys: Str) {

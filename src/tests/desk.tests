@@ -13,14 +13,14 @@ const revised_table = sample_table + "\nBurnished,black,sand,everted"
 // `next_table` is the one that r loads.
 pub data Desk { app: App, session: ui.Session, next_table: Text = revised_table }
 
-pub fn Desk.new(take site: Dig) -> Desk {
-  Desk { app: App.new(site), session: ui.Session.new((80, 24)) }
+pub fn Desk.new(take dig: Dig) -> Desk {
+  Desk { app: App.new(dig), session: ui.Session.new((80, 24)) }
 }
 
 pub fn desk_with_tags(tags: [Tag], source: Str = sample_table) -> Desk {
-  var site = Dig.new(typology_of(source))
-  site.add(tags)
-  Desk.new(site)
+  var dig = Dig.new(typology_of(source))
+  dig.add(tags)
+  Desk.new(dig)
 }
 
 pub fn desk_with(labels: [Str], source: Str = sample_table) -> Desk {
@@ -58,11 +58,11 @@ pub fn Desk.press(edit self, keys: Str) -> ignorable Text {
   @draw().text()
 }
 
-pub fn Desk.tags(self) -> List<Tag> { @app.site.fragments.map(find => copy find.tag) }
+pub fn Desk.tags(self) -> List<Tag> { @app.dig.fragments.map(find => copy find.tag) }
 
 pub fn Desk.answers(self) -> List<Text> {
   find = @app.fragment() else return []
-  find.observations.map(made => wording.observation(made, @app.site.typology))
+  find.observations.map(made => wording.observation(made, @app.dig.typology))
 }
 
 // Returns the answer that the screen highlights, which may wrap.

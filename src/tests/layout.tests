@@ -41,10 +41,10 @@ test "every word of a question and its choices is shown, beside her last answer"
 
   // A requeued fragment with a tag of 76 columns has the least room.
   label = "A".repeat(61)
-  var site = Dig.new(typology_of(sample_table))
-  add_recorded(edit site, tag(label), [cant_tell("first")])
-  site.revise(typology_of(source))
-  var desk = Desk.new(site)
+  var dig = Dig.new(typology_of(sample_table))
+  add_recorded(edit dig, tag(label), [cant_tell("first")])
+  dig.revise(typology_of(source))
+  var desk = Desk.new(dig)
   for _ in choice_lengths {
     screen = desk.press("m")
     expect shows(screen, prompt + ["0  none of these", "?  can't tell", "First: can't tell"])
@@ -159,11 +159,11 @@ test "the news of a pick pushes nothing off the fullest screen, however many typ
     (25, "Recorded B1 as ambiguous: 25 types fit."),
     (400, "Recorded B1 as ambiguous: 400 types fit."),
   )
-  var site = Dig.new(typology_of(sample_table))
-  add_recorded(edit site, tag("B1"), [cant_tell("stamp"), saw("colour", "orange")])
-  add_recorded(edit site, tag("S1"), [cant_tell("colour")])
-  site.revise(typology_of(fullest_table("red", count)))
-  var desk = Desk.new(site)
+  var dig = Dig.new(typology_of(sample_table))
+  add_recorded(edit dig, tag("B1"), [cant_tell("stamp"), saw("colour", "orange")])
+  add_recorded(edit dig, tag("S1"), [cant_tell("colour")])
+  dig.revise(typology_of(fullest_table("red", count)))
+  var desk = Desk.new(dig)
   screen = desk.press("1")
   expect screen.lines()[21].ends_with(ending)
   expect shows(screen, ["S1, layer 1, 10 g", "requeued, was", "9  s9", "?  can't tell"])

@@ -93,9 +93,9 @@ test "a digit answers a question that's asked again, and picks once she has pass
 test "a digit that's typed into a form, or on another screen, picks nothing" {
   var desk = desk_of_two()
   desk.press("232")
-  before = copy desk.app.site
+  before = copy desk.app.dig
   desk.press("{each("x", "j", "n", "f", "t")}1")
-  expect desk.app.site == before
+  expect desk.app.dig == before
 }
 
 test "only the first nine types are numbered, wherever the list is scrolled to" {

@@ -88,7 +88,7 @@ test "an answer only names values that she was shown as choices" (
   var shown = desk.press("")
   for keys in steps.first_items(20).map(step => step?.keys else "m") + ["0"] {
     screen = desk.press(keys)
-    for made in desk.app.site.fragments[0].observations {
+    for made in desk.app.dig.fragments[0].observations {
       named: List<Text> = match made.answer {
         :saw(value) => [value]
         :none_of(values) => values

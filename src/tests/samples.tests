@@ -72,9 +72,9 @@ pub fn tag(label: Str, layer: Str = "1", grams: Str = "10", count: Int = 1) -> T
 }
 
 // Adds a fragment with these answers, and records it.
-pub fn add_recorded(edit site: Dig, new: Tag, observations: [Observation]) {
-  site.add([new]) catch e { panic("the test's label is wrong: {e}") }
-  index = site.fragments.size - 1
-  for observation in observations { site.answer(index, observation) }
-  site.record(index)
+pub fn add_recorded(edit dig: Dig, new: Tag, observations: [Observation]) {
+  dig.add([new]) catch e { panic("the test's label is wrong: {e}") }
+  index = dig.fragments.size - 1
+  for observation in observations { dig.answer(index, observation) }
+  dig.record(index)
 }

@@ -86,7 +86,7 @@ fn check_scrolling(moves: [Move]) {
     var screen = desk.press(move.keys)
     burst = quick.press(typed + move.keys)
     find = desk.app.fragment() else continue
-    types = desk.app.site.typology.types
+    types = desk.app.dig.typology.types
     firsts = [
       matching.matches(types, find.observations),
       matching.near_misses(types, find.observations),

@@ -49,10 +49,10 @@ test "a split that's refused says why, and stays in the form" {
     ("", "1", "9.5", "the label is blank"),
   )
   var desk = split_desk()
-  before = copy desk.app.site
+  before = copy desk.app.dig
   screen = desk.press("x{up}{clear}{label}\r{count}\r{grams}\r")
   expect shows(screen, [reason, "Label  {label} ", "Count  {count} ", "Grams  {grams} "])
-  expect desk.app.site == before
+  expect desk.app.dig == before
 }
 
 test "a split with several mistakes is refused for its label, or else its weight" {
@@ -121,7 +121,7 @@ test "a join that's refused says why, and stays in the form" {
   desk.press("f{to_bag}\r")
   before = copy desk.app
   expect shows(desk.press("j{clear}{label}\r"), [reason, "Label  {label} "])
-  expect desk.app.site == before.site and desk.app.in_hand == before.in_hand
+  expect desk.app.dig == before.dig and desk.app.in_hand == before.in_hand
 }
 
 test "joining the last bag in the queue empties it, and then x and j do nothing" {

@@ -66,7 +66,7 @@ fn check_lists(steps: [Step?]) {
     (held, fitting) = (desk.app.in_hand, wares_off_by(0, desk.answers_to_record(step)))
     screen = desk.press(step?.keys else "\r")
     if held is some(index) and screen.contains("Recorded ") {
-      expect desk.app.site.fragments[index].status == :recorded(Set.of(fitting))
+      expect desk.app.dig.fragments[index].status == :recorded(Set.of(fitting))
     }
 
     if desk.app.in_hand is none { continue }
@@ -89,7 +89,7 @@ test "a pick records the matches of the corrected answers" {
 // Expects the screen's numbers, and what this digit does, to be as the plain model has them.
 fn Desk.check_digit(edit self, digit: Size) {
   index = @app.in_hand else panic("a bag is in hand")
-  (screen, answers, before) = (@press(""), @answers(), copy @app.site.fragments)
+  (screen, answers, before) = (@press(""), @answers(), copy @app.dig.fragments)
   offered: List<Text> = if screen.contains(no_fit) { wares_off_by(1, answers) } else { [] }
   numbered = one_away(screen).filter(row => row[0].is_digit())
   expect numbered.size == offered.size and screen.contains(pick_line) == (offered.size > 0)
@@ -98,30 +98,30 @@ fn Desk.check_digit(edit self, digit: Size) {
 
   news = @press("{digit}")
   ware = Ware.all.first_where(ware => offered.find(ware.title) == digit - 1) else {
-    expect @app.site.fragments == before and @app.in_hand == index
+    expect @app.dig.fragments == before and @app.in_hand == index
     return
   }
 
   corrected = answers_after_picking(ware, answers)
   fitting = wares_off_by(0, corrected)
-  find = @app.site.fragments[index]
-  expect find.observations.map(made => wording.observation(made, @app.site.typology)) == corrected
+  find = @app.dig.fragments[index]
+  expect find.observations.map(made => wording.observation(made, @app.dig.typology)) == corrected
   expect find.status == :recorded(Set.of(fitting)) and find.tag == before[index].tag
   expect shows(news, ["Recorded {find.tag.label} as ", " {fitting.sorted().join(" / ")}."])
-  expect @app.site.fragments[1 - index] == before[1 - index]
+  expect @app.dig.fragments[1 - index] == before[1 - index]
 }
 
 test "each digit picks as in a plain model, whatever her answers" {
   colour = each(saw("colour", "red"), saw("colour", "orange"), saw("colour", "grey"))
   temper = each(saw("temper", "fine"), saw("temper", "sand"), saw("temper", "shell"))
   rim = each(saw("rim form", "bead"), saw("rim form", "everted"), cant_tell("rim form"))
-  var site = Dig.new(typology_of(sample_table))
-  add_recorded(edit site, tag("A-1", count: 2), [colour, temper, rim])
-  site.split(0, "A-2", 1, 1)
+  var dig = Dig.new(typology_of(sample_table))
+  add_recorded(edit dig, tag("A-1", count: 2), [colour, temper, rim])
+  dig.split(0, "A-2", 1, 1)
   for digit in 0..=4 {
     // The first bag is waiting, and the second is recorded.
     for opening in ["", "f{end}\r"] {
-      var desk = Desk.new(site)
+      var desk = Desk.new(dig)
       desk.press(opening)
       desk.check_digit(digit)
     }
