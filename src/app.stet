@@ -86,12 +86,12 @@ pub type App {
 // it, it's the best one, and a queued fragment only goes without one when they've run out.
 spec fn has_right_prompt(prompt: Prompt?, in_hand: Size?, dig: Dig) -> Bool {
   index = in_hand else return prompt is none
-  find = dig.fragments.get(index) else return false
-  shown = prompt else return not find.is_queued()
-    or asking.is_next_question(none, dig.typology, find.observations)
-  not asking.needs_missing_part(shown.question, find.observations) and match shown.reason {
-    :needed => asking.is_next_question(shown.question, dig.typology, find.observations)
-    :checking => asking.is_checking_question(shown.question, dig.typology, find.observations)
+  fragment = dig.fragments.get(index) else return false
+  shown = prompt else return not fragment.is_queued()
+    or asking.is_next_question(none, dig.typology, fragment.observations)
+  not asking.needs_missing_part(shown.question, fragment.observations) and match shown.reason {
+    :needed => asking.is_next_question(shown.question, dig.typology, fragment.observations)
+    :checking => asking.is_checking_question(shown.question, dig.typology, fragment.observations)
     :second_look => true
   }
 }
@@ -105,9 +105,9 @@ spec fn has_same_lists(was_in_hand: Size?, was: Dig, in_hand: Size?, now: Dig) -
   held = was.fragments.get(index) else return true
   identical(now.typology, was.typology)
     and in_hand is some(at)
-    and now.fragments.get(at) is some(find)
-    and find.observations == held.observations
-    and if now.fragments.size < was.fragments.size { find.tag == held.tag } else { at == index }
+    and now.fragments.get(at) is some(fragment)
+    and fragment.observations == held.observations
+    and if now.fragments.size < was.fragments.size { fragment.tag == held.tag } else { at == index }
 }
 
 spec fn changes_only_answers_of(in_hand: Size?, was: Dig, now: Dig) -> Bool {
@@ -150,10 +150,10 @@ pub fn App.ask_next(edit self) {
   claim has_right_prompt(@prompt, @in_hand, @dig.value)
 
   @prompt = none
-  find = @dig.fragments[@in_hand else return]
-  @selected_answer = max(find.observations.size - 1, 0)
-  if find.is_queued() {
-    @ask(asking.next_question(@dig.typology, find.observations), :needed)
+  fragment = @dig.fragments[@in_hand else return]
+  @selected_answer = max(fragment.observations.size - 1, 0)
+  if fragment.is_queued() {
+    @ask(asking.next_question(@dig.typology, fragment.observations), :needed)
   }
 }
 
@@ -222,20 +222,21 @@ pub fn new_answer_can_be_undone(take app: App, answer: Answer) -> Bool {
 pub fn App.look_again(edit self) {
   // The selected answer's question is asked, unless it has left the table or needs a missing part.
   claim identical(@dig, old @dig) and @selected_answer == old @selected_answer
-  claim if @fragment() is some(find) and find.observations.get(@selected_answer) is some(selected) {
+  claim if @fragment() is some(fragment)
+      and fragment.observations.get(@selected_answer) is some(selected) {
     @prompt == match asking.question_about(selected.topic, @dig.typology) {
-      some(question) if not asking.needs_missing_part(question, find.observations) =>
+      some(question) if not asking.needs_missing_part(question, fragment.observations) =>
         some(Prompt { question, reason: :second_look })
       else => old @prompt
     }
   }
 
-  find = @fragment() else return
-  observation = find.observations.get(@selected_answer) else return
+  fragment = @fragment() else return
+  observation = fragment.observations.get(@selected_answer) else return
   question = asking.question_about(observation.topic, @dig.typology)
     else return @warn("That question is no longer in the table.")
 
-  if asking.lacks_part_for(question, find.observations) {
+  if asking.lacks_part_for(question, fragment.observations) {
     return @warn("That question needs a part that this fragment lacks.")
   }
 
@@ -243,8 +244,8 @@ pub fn App.look_again(edit self) {
 }
 
 pub fn App.check(edit self) {
-  find = @fragment() else return
-  question = asking.checking_question(@dig.typology, find.observations)
+  fragment = @fragment() else return
+  question = asking.checking_question(@dig.typology, fragment.observations)
     else return @inform("No other question would tell these types apart.")
 
   @ask(question, :checking)
@@ -253,10 +254,11 @@ pub fn App.check(edit self) {
 pub fn App.can_record(self) -> Bool {
   // Enter records nothing while a question could still divide the remaining types.
   claim if result and has_right_prompt(@prompt, @in_hand, @dig.value) {
-    @fragment() is some(find) and asking.is_next_question(none, @dig.typology, find.observations)
+    @fragment() is some(fragment)
+      and asking.is_next_question(none, @dig.typology, fragment.observations)
   }
 
-  @prompt is none and @fragment() is some(find) and find.is_queued()
+  @prompt is none and @fragment() is some(fragment) and fragment.is_queued()
 }
 
 pub fn App.record(edit self) {
@@ -277,20 +279,20 @@ pub fn App.record(edit self) {
 pub fn App.can_pick(self) -> Bool {
   claim result
     == (@prompt is none
-      and @fragment() is some(find)
-      and every pot in @dig.typology.types { not fits(pot, find.observations) })
+      and @fragment() is some(fragment)
+      and every pot in @dig.typology.types { not fits(pot, fragment.observations) })
 
   // A pick takes nothing off the queue while a question could still divide the near misses.
   claim if result and has_right_prompt(@prompt, @in_hand, @dig.value) {
-    @fragment() is some(find)
-      and if find.is_queued() {
-        asking.is_next_question(none, @dig.typology, find.observations)
+    @fragment() is some(fragment)
+      and if fragment.is_queued() {
+        asking.is_next_question(none, @dig.typology, fragment.observations)
       }
   }
 
   @prompt is none
-    and @fragment() is some(find)
-    and matching.match_names(@dig.typology.types, find.observations).is_empty()
+    and @fragment() is some(fragment)
+    and matching.match_names(@dig.typology.types, fragment.observations).is_empty()
 }
 
 // `pot` has to be one answer away from the fragment in hand.
@@ -333,7 +335,7 @@ pub fn App.revise(edit self, typology: Typology) {
   @bring_up(@in_hand else @dig.next_queued(0))
 }
 
-pub fn App.queued_count(self) -> Size { @dig.fragments.count(find => find.is_queued()) }
+pub fn App.queued_count(self) -> Size { @dig.fragments.count(fragment => fragment.is_queued()) }
 
 pub fn App.show_key(edit self) { @screen = :key }
 
@@ -422,11 +424,11 @@ fn App.add(edit self, tag: Tag) {
 }
 
 fn App.split(edit self, index: Size, taken: Tag) {
-  // It's the new bag that comes up.
-  claim if succeeds and (old @dig).fragments.get(index) is some(bag) {
+  // It's the new fragment that comes up.
+  claim if succeeds and (old @dig).fragments.get(index) is some(whole) {
     @in_hand == index and is_split((old @dig).fragments, @dig.fragments, index, Tag {
       ..taken,
-      layer: bag.tag.layer,
+      layer: whole.tag.layer,
     })
   }
 

@@ -72,56 +72,67 @@ test "taking back a new answer about the rim keeps one from before its column ne
   expect app.observations() == [saw("lip", "x")]
 }
 
-// A plain model of the bags. Where the program has each bag remember its past, this keeps a
-// register of old tags, each with the ids of the bags that have come of it.
-data Bag { id: Int, label: Text, layer: Text, count: Int, grams: Int, colour: Answer? = none }
+// A plain model of the fragments. Where the program has each fragment remember its past, this keeps
+// a register of old tags, each with the ids of the fragments that have come of it.
+data PlainFragment {
+  id: Int,
+  label: Text,
+  layer: Text,
+  count: Int,
+  grams: Int,
+  colour: Answer? = none,
+}
+
 data Entry { was: Tag, heirs: List<Int> }
-data Shelf { bags: List<Bag>, register: List<Entry> = [] }
+data Shelf { fragments: List<PlainFragment>, register: List<Entry> = [] }
 
-fn Bag.tag(self) -> Tag { tag(@label, @layer, "{@grams}", @count) }
+fn PlainFragment.tag(self) -> Tag { tag(@label, @layer, "{@grams}", @count) }
 
-fn Shelf.pass_on(edit self, bag: Bag, heir: Int) {
-  @register.push(Entry { was: bag.tag(), heirs: [bag.id] })
+fn Shelf.pass_on(edit self, fragment: PlainFragment, heir: Int) {
+  @register.push(Entry { was: fragment.tag(), heirs: [fragment.id] })
   for edit entry in @register {
-    if entry.heirs.has(bag.id) { entry.heirs.push(heir) }
+    if entry.heirs.has(fragment.id) { entry.heirs.push(heir) }
   }
 }
 
 fn Shelf.split(edit self, at: Size, id: Int, label: Str, count: Int, grams: Int) {
-  bag = copy @bags[at]
-  if @bags.any(other => other.label == label) or not (0 < count < bag.count) or grams > bag.grams {
+  fragment = copy @fragments[at]
+  if @fragments.any(other => other.label == label)
+      or not (0 < count < fragment.count)
+      or grams > fragment.grams {
     return
   }
 
-  @pass_on(bag, id)
-  @bags[at].count -= count
-  @bags[at].grams -= grams
-  @bags.insert(at, Bag { ..bag, id, label, count, grams })
+  @pass_on(fragment, id)
+  @fragments[at].count -= count
+  @fragments[at].grams -= grams
+  @fragments.insert(at, PlainFragment { ..fragment, id, label, count, grams })
 }
 
 fn Shelf.join(edit self, at: Size, label: Str) {
-  into = @bags.find_where(other => other.label == label) else return
-  (held, other) = (copy @bags[at], copy @bags[into])
+  into = @fragments.find_where(other => other.label == label) else return
+  (held, other) = (copy @fragments[at], copy @fragments[into])
   if into == at or held.layer != other.layer { return }
   if held.colour is some(:saw(_)) and held.colour != other.colour { return }
   @pass_on(held, other.id)
   @pass_on(other, other.id)
-  @bags[into].count += held.count
-  @bags[into].grams += held.grams
-  @bags.remove(at)
+  @fragments[into].count += held.count
+  @fragments[into].grams += held.grams
+  @fragments.remove(at)
 }
 
-fn Shelf.correct(edit self, at: Size, corrected: Bag) {
-  bag = copy @bags[at]
-  is_taken = @bags.any(other => other.id != bag.id and other.label == corrected.label)
+fn Shelf.correct(edit self, at: Size, corrected: PlainFragment) {
+  fragment = copy @fragments[at]
+  is_taken = @fragments.any(other => other.id != fragment.id and other.label == corrected.label)
   if is_taken or corrected.count == 0 { return }
-  @pass_on(bag, bag.id)
-  @bags[at] = corrected
+  @pass_on(fragment, fragment.id)
+  @fragments[at] = corrected
 }
 
 fn Shelf.leaves_out(self, row: Tag) -> Bool {
-  @bags.any(bag => {
-    bag.tag() == row or @register.any(entry => entry.was == row and entry.heirs.has(bag.id))
+  @fragments.any(fragment => {
+    fragment.tag() == row
+      or @register.any(entry => entry.was == row and entry.heirs.has(fragment.id))
   })
 }
 
@@ -143,20 +154,20 @@ test "bags are corrected, split, joined and left out of a tray as in a plain mod
   chores: List<(u8, Chore)>,
 ) {
   var shelf = Shelf {
-    bags: [
-      Bag { id: -1, label: "a", layer: "1", count: 9, grams: 9 },
-      Bag { id: -2, label: "b", layer: "1", count: 4, grams: 4 },
-      Bag { id: -3, label: "c", layer: "2", count: 4, grams: 6 },
+    fragments: [
+      PlainFragment { id: -1, label: "a", layer: "1", count: 9, grams: 9 },
+      PlainFragment { id: -2, label: "b", layer: "1", count: 4, grams: 4 },
+      PlainFragment { id: -3, label: "c", layer: "2", count: 4, grams: 6 },
     ],
   }
 
-  var seen = shelf.bags.map(bag => bag.tag())
+  var seen = shelf.fragments.map(fragment => fragment.tag())
   var dig = Dig.new(typology_of(lip_table))
   dig.add(seen)
   var app = App.new(dig)
   for id, (choice, chore) in chores.first_items(40) {
-    if shelf.bags.is_empty() { break }
-    at = choice % shelf.bags.size
+    if shelf.fragments.is_empty() { break }
+    at = choice % shelf.fragments.size
     app.selected_fragment = at
     app.open_selected()
     match chore {
@@ -171,34 +182,35 @@ test "bags are corrected, split, joined and left out of a tray as in a plain mod
         app.fill_in(label.name)
       }
       :correct(change) => {
-        var bag = copy shelf.bags[at]
-        if change.label is some(label) { bag.label = label.name }
-        if change.layer is some(layer) { bag.layer = "{layer}" }
-        if change.count is some(count) { bag.count = count }
-        if change.grams is some(grams) { bag.grams = grams }
-        shelf.correct(at, bag)
+        var fragment = copy shelf.fragments[at]
+        if change.label is some(label) { fragment.label = label.name }
+        if change.layer is some(layer) { fragment.layer = "{layer}" }
+        if change.count is some(count) { fragment.count = count }
+        if change.grams is some(grams) { fragment.grams = grams }
+        shelf.correct(at, fragment)
         app.start_correcting()
-        app.form = app.form.map(typed => Form { ..typed, layer: bag.layer })
-        app.fill_in(bag.label, "{bag.count}", "{bag.grams}")
+        app.form = app.form.map(typed => Form { ..typed, layer: fragment.layer })
+        app.fill_in(fragment.label, "{fragment.count}", "{fragment.grams}")
       }
-      :see(_) | :cant_tell => if shelf.bags[at].colour is none {
+      :see(_) | :cant_tell => if shelf.fragments[at].colour is none {
         answer: Answer = match chore {
           :see(is_red) => :saw(if is_red { "red" } else { "grey" })
           else => :cant_tell
         }
 
-        shelf.bags[at].colour = answer
+        shelf.fragments[at].colour = answer
         app.answer(answer)
       }
       :remove => {
-        shelf.bags.remove(at)
+        shelf.fragments.remove(at)
         app.remove_selected()
       }
     }
 
-    expect app.dig.fragments.map(find => (copy find.tag, copy find.observations.first()?.answer))
-      == shelf.bags.map(bag => (bag.tag(), copy bag.colour))
-    for bag in shelf.bags { seen.push_unique(bag.tag()) }
+    expect app.dig.fragments.map(
+      fragment => (copy fragment.tag, copy fragment.observations.first()?.answer)
+    ) == shelf.fragments.map(fragment => (fragment.tag(), copy fragment.colour))
+    for fragment in shelf.fragments { seen.push_unique(fragment.tag()) }
     expect tray.new_tags(seen, app.dig.fragments) == seen.filter(row => not shelf.leaves_out(row))
   }
 }

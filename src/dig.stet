@@ -8,22 +8,22 @@ import ./typology { PotType, Topic, Typology }
 
 pub type Dig { pub readonly typology: Typology, pub readonly fragments: List<Fragment> }
   // **True records.** A recorded fragment names exactly the types that fit its answers.
-  claim every find in @fragments {
-    if find.status is :recorded(names) {
-      are_the_matches(names, @typology.types, find.observations)
+  claim every fragment in @fragments {
+    if fragment.status is :recorded(names) {
+      are_the_matches(names, @typology.types, fragment.observations)
     }
   }
 
   // **One label each.** So no fragment can be entered, and counted, twice.
   claim has_distinct_labels(@fragments)
 
-spec fn has_label(find: Fragment, label: Str) -> Bool {
-  name_key(find.tag.label) == name_key(label)
+spec fn has_label(fragment: Fragment, label: Str) -> Bool {
+  name_key(fragment.tag.label) == name_key(label)
 }
 
 spec fn has_distinct_labels(fragments: [Fragment]) -> Bool {
-  every later, find in fragments {
-    every earlier in 0..later { not has_label(fragments[earlier], find.tag.label) }
+  every later, fragment in fragments {
+    every earlier in 0..later { not has_label(fragments[earlier], fragment.tag.label) }
   }
 }
 
@@ -40,8 +40,8 @@ spec fn are_the_matches(names: Set<Text>, types: [PotType], observations: [Obser
 pub spec fn changes_only(index: Int, was: Dig, now: Dig) -> Bool {
   identical(now.typology, was.typology)
     and now.fragments.size == was.fragments.size
-    and every other, find in was.fragments {
-      other == index or identical(now.fragments[other], find)
+    and every other, fragment in was.fragments {
+      other == index or identical(now.fragments[other], fragment)
     }
 }
 
@@ -73,15 +73,19 @@ pub fn Dig.add(edit self, tags: [Tag]) {
   claim identical(@typology, old @typology)
   claim identical(@fragments, if succeeds { extended } else { old @fragments })
 
-  check_distinct(@fragments.map(find => find.tag.label[..]) + tags.map(tag => tag.label[..]))
+  check_distinct(
+    @fragments.map(fragment => fragment.tag.label[..]) + tags.map(tag => tag.label[..])
+  )
   for tag in tags { @fragments.push(Fragment { tag }) }
 }
 
 pub fn Dig.retag(edit self, index: Size, take tag: Tag) {
   require index < @fragments.size
 
-  claim fails
-    == any other, find in old @fragments { other != index and has_label(find, (old tag).label) }
+  claim fails == any other, fragment in old @fragments {
+    other != index and has_label(fragment, (old tag).label)
+  }
+
   claim if fails { identical(self, old self) }
   claim changes_only(index, old self, self)
   claim if succeeds {
@@ -92,15 +96,15 @@ pub fn Dig.retag(edit self, index: Size, take tag: Tag) {
   claim forgets_no_tag(old @fragments, @fragments)
 
   if tag == @fragments[index].tag { return }
-  var labels = @fragments.map(find => find.tag.label[..])
+  var labels = @fragments.map(fragment => fragment.tag.label[..])
   labels[index] = tag.label
   check_distinct(labels)
-  edit find = @fragments[index]
-  find.former_tags = find.all_tags()
-  find.tag = tag
+  edit fragment = @fragments[index]
+  fragment.former_tags = fragment.all_tags()
+  fragment.tag = tag
 }
 
-// True if the bag has the new tag, remembers any that it replaced, and keeps all else.
+// True if the fragment has the new tag, remembers any that it replaced, and keeps all else.
 pub spec fn is_correction(was: Fragment, now: Fragment, new: Tag) -> Bool {
   identical(now, Fragment { ..was, tag: new, former_tags: now.former_tags }) and every tag: Tag {
     now.former_tags.has(tag) == (was.former_tags.has(tag) or (tag == was.tag and tag != new))
@@ -116,7 +120,7 @@ pub fn Dig.remove(edit self, index: Size) {
   @fragments.remove(index)
 }
 
-// Takes some sherds out of a bag, and puts them in a new one just before it.
+// Takes some sherds out of a fragment, and puts them in a new one just before it.
 pub fn Dig.split(edit self, index: Size, label: Name, count: Count, grams: Grams) {
   require index < @fragments.size
 
@@ -124,7 +128,7 @@ pub fn Dig.split(edit self, index: Size, label: Name, count: Count, grams: Grams
   claim succeeds
     == (count < was.tag.count
       and grams <= was.tag.grams
-      and every find in old @fragments { not has_label(find, label) })
+      and every fragment in old @fragments { not has_label(fragment, label) })
   claim if fails { identical(self, old self) }
   claim identical(@typology, old @typology)
   claim if succeeds {
@@ -134,7 +138,8 @@ pub fn Dig.split(edit self, index: Size, label: Name, count: Count, grams: Grams
   // **No sherd or gram is made or lost.**
   claim has_same_layer_totals(old @fragments, @fragments)
 
-  // **No row of a tray becomes new again.** Each half remembers just the tags that the bag has had.
+  // **No row of a tray becomes new again.** Each half remembers just the tags that the fragment has
+  // had.
   claim forgets_no_tag(old @fragments, @fragments)
   claim if succeeds {
     every tag: Tag {
@@ -143,37 +148,37 @@ pub fn Dig.split(edit self, index: Size, label: Name, count: Count, grams: Grams
     }
   }
 
-  bag = copy @fragments[index]
-  check_distinct(@fragments.map(find => find.tag.label[..]) + [label[..]])
-  if count >= bag.tag.count {
+  whole = copy @fragments[index]
+  check_distinct(@fragments.map(fragment => fragment.tag.label[..]) + [label[..]])
+  if count >= whole.tag.count {
     fail Mistake { message: "at least one sherd has to stay in the bag" }
   }
 
-  if grams > bag.tag.grams {
+  if grams > whole.tag.grams {
     fail Mistake { message: "the weight is more than the bag's" }
   }
 
-  former_tags = bag.all_tags()
-  left = Tag { ..bag.tag, count: bag.tag.count - count, grams: bag.tag.grams - grams }
-  taken = Tag { label, layer: bag.tag.layer, grams, count }
-  @fragments[index] = Fragment { ..bag, tag: left, former_tags }
-  @fragments.insert(index, Fragment { tag: taken, observations: bag.observations, former_tags })
+  former_tags = whole.all_tags()
+  left = Tag { ..whole.tag, count: whole.tag.count - count, grams: whole.tag.grams - grams }
+  taken = Tag { label, layer: whole.tag.layer, grams, count }
+  @fragments[index] = Fragment { ..whole, tag: left, former_tags }
+  @fragments.insert(index, Fragment { tag: taken, observations: whole.observations, former_tags })
 }
 
-// True if `taken` has come out of the bag at `index`, which keeps all else, and waits just before
-// it with the same answers. The other bags are as they were.
+// True if `taken` has come out of the fragment at `index`, which keeps all else, and waits just
+// before it with the same answers. The other fragments are as they were.
 pub spec fn is_split(was: [Fragment], now: [Fragment], index: Int, taken: Tag) -> Bool {
-  (some(bag), some(new), some(rest)) =
+  (some(whole), some(new), some(rest)) =
     (was.get(index), now.get(index), now.get(index + 1)) else return false
   identical(now[..index], was[..index])
     and identical(now[index + 2..], was[index + 1..])
     and new.tag == taken
-    and new.observations == bag.observations
+    and new.observations == whole.observations
     and new.status is :waiting
-    and differs_by(bag, rest, taken)
+    and differs_by(whole, rest, taken)
 }
 
-// True if the two are one bag, with and without the count and the weight of `part`.
+// True if the two are one fragment, with and without the count and the weight of `part`.
 spec fn differs_by(whole: Fragment, rest: Fragment, part: Tag) -> Bool {
   whole.tag.count == rest.tag.count + part.count
     and whole.tag.grams.units == rest.tag.grams.units + part.grams.units
@@ -183,7 +188,7 @@ spec fn differs_by(whole: Fragment, rest: Fragment, part: Tag) -> Bool {
     and identical(whole.status, rest.status)
 }
 
-// Tips the bag at `from` into the one at `into`.
+// Tips the fragment at `from` into the one at `into`.
 pub fn Dig.join(edit self, from: Size, into: Size) {
   require from < @fragments.size and into < @fragments.size
 
@@ -197,14 +202,15 @@ pub fn Dig.join(edit self, from: Size, into: Size) {
   // **No sherd or gram is made or lost.**
   claim has_same_layer_totals(old @fragments, @fragments)
 
-  // **Nothing that she saw is overridden,** in either bag.
+  // **Nothing that she saw is overridden,** in either fragment.
   claim if succeeds {
     every made in tipped.observations + old @fragments[into].observations {
       if made.answer is :saw(_) { @fragments[place].observations.has(made) }
     }
   }
 
-  // **No row of a tray becomes new again.** The bag remembers just the tags that either has had.
+  // **No row of a tray becomes new again.** The fragment remembers just the tags that either has
+  // had.
   claim forgets_no_tag(old @fragments, @fragments)
   claim if succeeds {
     every tag: Tag {
@@ -218,12 +224,12 @@ pub fn Dig.join(edit self, from: Size, into: Size) {
   @fragments.remove(from)
 }
 
-spec fn can_be_joined(tipped: Fragment, bag: Fragment) -> Bool {
-  name_key(tipped.tag.layer) == name_key(bag.tag.layer)
-    and tipped.tag.count + bag.tag.count <= 999_999
-    and tipped.tag.grams.units + bag.tag.grams.units <= Int.max_value()
+spec fn can_be_joined(tipped: Fragment, target: Fragment) -> Bool {
+  name_key(tipped.tag.layer) == name_key(target.tag.layer)
+    and tipped.tag.count + target.tag.count <= 999_999
+    and tipped.tag.grams.units + target.tag.grams.units <= Int.max_value()
     and every made in tipped.observations {
-      made.answer is :cant_tell or any other in bag.observations { is_same_answer(made, other) }
+      made.answer is :cant_tell or any other in target.observations { is_same_answer(made, other) }
     }
 }
 
@@ -235,24 +241,24 @@ spec fn is_same_answer(one: Observation, other: Observation) -> Bool {
   }
 }
 
-// True if the bag at `from` has gone, and the one at `into` has gained its count and its weight.
-// The other bags are as they were.
+// True if the fragment at `from` has gone, and the one at `into` has gained its count and its
+// weight. The other fragments are as they were.
 pub spec fn is_join(was: [Fragment], now: [Fragment], from: Int, into: Int) -> Bool {
   tipped = was.get(from) else return false
-  now.size == was.size - 1 and every at, find in now {
+  now.size == was.size - 1 and every at, fragment in now {
     place = if at < from { at } else { at + 1 }
     if place == into {
-      differs_by(find, was[place], tipped.tag)
+      differs_by(fragment, was[place], tipped.tag)
     } else {
-      identical(find, was[place])
+      identical(fragment, was[place])
     }
   }
 }
 
-fn joined(tipped: Fragment, bag: Fragment) -> Fragment {
+fn joined(tipped: Fragment, target: Fragment) -> Fragment {
   claim if succeeds {
     every tag: Tag {
-      result.former_tags.has(tag) == (has_had(tipped, tag) or has_had(bag, tag))
+      result.former_tags.has(tag) == (has_had(tipped, tag) or has_had(target, tag))
     }
   }
 
@@ -263,22 +269,22 @@ fn joined(tipped: Fragment, bag: Fragment) -> Fragment {
     }
   }
 
-  if name_key(tipped.tag.layer) != name_key(bag.tag.layer) {
-    fail Mistake { message: "{bag.tag.label} is in another layer" }
+  if name_key(tipped.tag.layer) != name_key(target.tag.layer) {
+    fail Mistake { message: "{target.tag.label} is in another layer" }
   }
 
-  if not tipped.observations.all(made => is_matched(made, bag.observations)) {
-    fail Mistake { message: "{bag.tag.label} doesn't have all of this bag's answers" }
+  if not tipped.observations.all(made => is_matched(made, target.observations)) {
+    fail Mistake { message: "{target.tag.label} doesn't have all of this bag's answers" }
   }
 
-  count = Count.of(bag.tag.count + tipped.tag.count)
+  count = Count.of(target.tag.count + tipped.tag.count)
     else fail Mistake { message: "the count would be too large" }
-  grams = bag.tag.grams.checked_add(tipped.tag.grams)
+  grams = target.tag.grams.checked_add(tipped.tag.grams)
     else fail Mistake { message: "the weight would be too large" }
   Fragment {
-    ..bag,
-    tag: Tag { ..bag.tag, count, grams },
-    former_tags: bag.all_tags().union(tipped.all_tags()),
+    ..target,
+    tag: Tag { ..target.tag, count, grams },
+    former_tags: target.all_tags().union(tipped.all_tags()),
   }
 }
 
@@ -399,10 +405,10 @@ fn drop_dependents(edit observations: List<Observation>, topic: Topic, typology:
 fn Dig.set_observations(edit self, index: Size, take observations: List<Observation>) {
   require index < @fragments.size
 
-  edit find = @fragments[index]
-  if observations == find.observations { return }
-  if find.status is :recorded(_) { find.status = :waiting }
-  find.observations = observations
+  edit fragment = @fragments[index]
+  if observations == fragment.observations { return }
+  if fragment.status is :recorded(_) { fragment.status = :waiting }
+  fragment.observations = observations
 }
 
 // Records the fragment as all of the types that match it, which takes it off the queue.
@@ -453,10 +459,10 @@ pub spec fn is_pick(was: Fragment, now: Fragment, pot: PotType) -> Bool {
 }
 
 pub fn Dig.find_label(self, label: Str) -> Size? {
-  claim result == @fragments.find_where(find => has_label(find, label))
+  claim result == @fragments.find_where(fragment => has_label(fragment, label))
 
   key = name_key(label)
-  @fragments.find_where(find => name_key(find.tag.label) == key)
+  @fragments.find_where(fragment => name_key(fragment.tag.label) == key)
 }
 
 // Returns the first fragment in the queue from `start` on, going round to the top if need be.
@@ -464,26 +470,26 @@ pub fn Dig.next_queued(self, start: Size) -> Size? {
   require start <= @fragments.size
 
   claim if result is some(index) { index < @fragments.size and @fragments[index].is_queued() }
-  claim (result is none) == every find in @fragments { not find.is_queued() }
+  claim (result is none) == every fragment in @fragments { not fragment.is_queued() }
 
   // No queued fragment is passed over, so skipping reaches them all.
   claim if result is some(index) {
-    every other, find in @fragments {
+    every other, fragment in @fragments {
       is_passed = if start <= index {
         start <= other < index
       } else {
         start <= other or other < index
       }
 
-      not (is_passed and find.is_queued())
+      not (is_passed and fragment.is_queued())
     }
   }
 
-  if @fragments[start..].find_where(find => find.is_queued()) is some(offset) {
+  if @fragments[start..].find_where(fragment => fragment.is_queued()) is some(offset) {
     return start + offset
   }
 
-  @fragments.find_where(find => find.is_queued())
+  @fragments.find_where(fragment => fragment.is_queued())
 }
 
 // Puts a revised table in force, and requeues each recorded fragment whose matches it changes.
@@ -516,7 +522,7 @@ pub fn Dig.restore(take typology: Typology, take fragments: List<Fragment>) -> D
     }
   }
 
-  check_distinct(fragments.map(find => find.tag.label[..]))
+  check_distinct(fragments.map(fragment => fragment.tag.label[..]))
   Dig.reconciled(typology, fragments)
 }
 
@@ -528,7 +534,7 @@ fn Dig.reconciled(take typology: Typology, take fragments: List<Fragment>) -> Di
     is_reconciled(was, result.fragments[index], result.typology.types)
   }
 
-  for edit find in fragments { requeue_if_changed(edit find, typology.types) }
+  for edit fragment in fragments { requeue_if_changed(edit fragment, typology.types) }
   Dig { typology, fragments }
 }
 
@@ -543,10 +549,10 @@ pub spec fn is_reconciled(was: Fragment, now: Fragment, types: [PotType]) -> Boo
     }
 }
 
-fn requeue_if_changed(edit find: Fragment, types: [PotType]) {
-  claim is_reconciled(old find, find, types)
+fn requeue_if_changed(edit fragment: Fragment, types: [PotType]) {
+  claim is_reconciled(old fragment, fragment, types)
 
-  if find.status is :recorded(names) and names != match_names(types, find.observations) {
-    find.status = :requeued(names)
+  if fragment.status is :recorded(names) and names != match_names(types, fragment.observations) {
+    fragment.status = :requeued(names)
   }
 }

@@ -11,7 +11,7 @@ test "a fragment is recorded as one type, several or none" {
   add_recorded(edit dig, tag("a"), [saw("temper", "sand")])
   add_recorded(edit dig, tag("b"), [saw("colour", "red"), cant_tell("temper")])
   add_recorded(edit dig, tag("c"), [saw("colour", "red"), saw("temper", "sand")])
-  expect dig.fragments.map(find => find.status)
+  expect dig.fragments.map(fragment => fragment.status)
     == [recorded_as(["Greyware"]), recorded_as(["Oxford", "Samian"]), recorded_as([])]
 }
 
@@ -119,7 +119,10 @@ fn requeued_by(before: Str, after: Str) -> Text {
   revised = typology_of(sample_table.replace(before, after))
   dig.revise(revised)
   expect dig == (Dig.restore(revised, saved) catch e { panic("{e}") })
-  dig.fragments.filter(find => find.is_queued()).map(find => find.tag.label).join(" ")
+  dig.fragments
+    .filter(fragment => fragment.is_queued())
+    .map(fragment => fragment.tag.label)
+    .join(" ")
 }
 
 test "a revision requeues a fragment that gains, loses or swaps a match" {
@@ -163,9 +166,10 @@ test "a split leaves the old bag its record, and queues the new one before it wi
   var dig = sample_dig()
   add_recorded(edit dig, tag("a", "7", "10", 5), [saw("temper", "sand")])
   dig.split(0, "b", 4, 2.5)
-  expect dig.fragments.map(find => find.tag) == [tag("b", "7", "2.5", 4), tag("a", "7", "7.5")]
-  expect dig.fragments.map(find => find.status) == [:waiting, recorded_as(["Greyware"])]
-  expect dig.fragments.all(find => find.observations == [saw("temper", "sand")])
+  expect dig.fragments.map(fragment => fragment.tag)
+    == [tag("b", "7", "2.5", 4), tag("a", "7", "7.5")]
+  expect dig.fragments.map(fragment => fragment.status) == [:waiting, recorded_as(["Greyware"])]
+  expect dig.fragments.all(fragment => fragment.observations == [saw("temper", "sand")])
 }
 
 test "a split needs a free label, a sherd to leave and the weight to take" {
@@ -197,10 +201,10 @@ test "a join adds the count and the weight to the other bag, which keeps all els
   dig.add([tag("a", "PIT 9", "0.25", 2)])
   add_recorded(edit dig, tag("b", "pit 9", "10", 5), [saw("temper", "sand")])
   dig.add([tag("c", "Pit 9", "1")])
-  rows = dig.fragments.map(find => copy find.tag)
+  rows = dig.fragments.map(fragment => copy fragment.tag)
   dig.join(2, 1)
   dig.join(0, 1)
-  expect dig.fragments.map(find => find.tag) == [tag("b", "pit 9", "11.25", 8)]
+  expect dig.fragments.map(fragment => fragment.tag) == [tag("b", "pit 9", "11.25", 8)]
   expect dig.fragments[0].status == recorded_as(["Greyware"])
   expect dig.fragments[0].observations == [saw("temper", "sand")]
   expect tray.new_tags(rows + [tag("b", "pit 9", "11", 6)], dig.fragments).is_empty()

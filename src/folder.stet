@@ -10,7 +10,7 @@ import ./typology { Typology }
 
 fn file_mistake(error: io.Error) -> Mistake { Mistake { message: "{error.unquoted()}" } }
 
-// Keeps out any other run that might change the finds, until the result is dropped.
+// Keeps out any other run that might change the dig, until the result is dropped.
 pub fn lock(folder: Path) -> io.Lock {
   io.lock("{folder}/", 0s) catch e {
     if e.reason is :busy {
@@ -27,12 +27,12 @@ pub fn read_types(folder: Path) -> Typology {
 }
 
 // A new dig has no file yet, which is the same as an empty list.
-fn read_finds(folder: Path) -> List<u8> {
+fn read_saved(folder: Path) -> List<u8> {
   io.read("{folder}/finds.json") catch io.Error { reason: :missing, .. } { copy "[]".bytes }
 }
 
 fn read_fragments(folder: Path) -> List<Fragment> {
-  bytes = read_finds(folder) catch e { fail file_mistake(e) }
+  bytes = read_saved(folder) catch e { fail file_mistake(e) }
   json.decode_saved<List<Fragment>>(bytes) catch e { fail Mistake { message: "finds.json: {e}" } }
 }
 
@@ -65,7 +65,7 @@ pub fn save(folder: Path, dig: Dig) {
   // And then nothing is written over them.
   claim if succeeds { io.save.calls.size == 1 }
 
-  before = read_finds(folder) catch e { fail Unsaved { cause: "{e.unquoted()}", is_undone: true } }
+  before = read_saved(folder) catch e { fail Unsaved { cause: "{e.unquoted()}", is_undone: true } }
   io.save("{folder}/finds.json", json.encode(dig.fragments)) catch e {
     fail Unsaved { cause: "{e.unquoted()}", is_undone: put_back(folder, before) }
   }
@@ -75,7 +75,7 @@ pub fn save(folder: Path, dig: Dig) {
 // if that fails too.
 fn put_back(folder: Path, before: [u8]) -> Bool {
   {
-    if read_finds(folder) != before { io.save("{folder}/finds.json", before) }
+    if read_saved(folder) != before { io.save("{folder}/finds.json", before) }
     true
   } catch _ {
     false

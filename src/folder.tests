@@ -10,8 +10,8 @@ fn disk_with_table() -> FakeDisk {
 
 with Fs, Disk, FileInfo, FileControl = disk_with_table()
 
-// This was saved before bags had counts. Later versions have to read it too.
-const saved_finds = `[{"tag":{"label":"a","layer":"1","grams":2.50},"observations":[`
+// This was saved before fragments had counts. Later versions have to read it too.
+const saved_answers = `[{"tag":{"label":"a","layer":"1","grams":2.50},"observations":[`
   + `{"topic":{"feature":"colour"},"answer":{"saw":"red"}},`
   + `{"topic":{"part":"rim"},"answer":{"saw":"no"}},`
   + `{"topic":{"feature":"temper"},"answer":"cant_tell"},`
@@ -29,17 +29,17 @@ test "a new dig is empty, and what's saved is read back" {
     unglazed,
   ])
   save("dig", dig)
-  expect io.read_text("dig/finds.json") == saved_finds
+  expect io.read_text("dig/finds.json") == saved_answers
     .replace("2.50", `2.50,"count":1`)
     .replace(`"Oxford"]}`, `"Oxford"]},"former_tags":[]`)
   expect load("dig") == dig
 
-  io.save("dig/finds.json", saved_finds)
+  io.save("dig/finds.json", saved_answers)
   expect load("dig") == dig
 }
 
 test "a table that was revised between runs requeues too" {
-  io.save("dig/finds.json", saved_finds)
+  io.save("dig/finds.json", saved_answers)
   io.save("dig/types.csv", sample_table.replace("Samian,red", "Samian,orange"))
   expect load("dig").fragments[0].status == :requeued(Set.of(["Samian", "Oxford"]))
 }
@@ -48,9 +48,9 @@ test "a damaged file is refused, and isn't taken for an empty one" {
   damaged = each(
     "",
     "[",
-    saved_finds.replace("2.50", "-1"),
-    saved_finds.replace("2.50", `2.50,"count":0`),
-    saved_finds.replace("status", "state"),
+    saved_answers.replace("2.50", "-1"),
+    saved_answers.replace("2.50", `2.50,"count":0`),
+    saved_answers.replace("status", "state"),
   )
   io.save("dig/finds.json", damaged)
   expect load("dig") fails Mistake { .. }
@@ -68,7 +68,7 @@ test "a mistake names its file" {
 
 test "any fragments are read back as they were saved" (fragments: List<Fragment>) {
   var numbered = copy fragments
-  for at, edit find in numbered { find.tag.label = "{at}: {find.tag.label}" }
+  for at, edit fragment in numbered { fragment.tag.label = "{at}: {fragment.tag.label}" }
   dig = Dig.restore(read_types("dig"), numbered)
   save("dig", dig)
   expect load("dig") == dig

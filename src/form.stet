@@ -38,11 +38,11 @@ pub fn Form.correcting(index: Size, tag: Tag) -> Form {
 pub fn Form.splitting(index: Size, fragments: [Fragment]) -> Form {
   require index < fragments.size
 
-  bag = fragments[index].tag
-  used = Set.of(fragments.map(find => name_key(find.tag.label)))
+  tag = fragments[index].tag
+  used = Set.of(fragments.map(fragment => name_key(fragment.tag.label)))
   var number = 2
-  while used.has(name_key("{bag.label}/{number}")) { number += 1 }
-  Form { purpose: :splitting(index), label: "{bag.label}/{number}", layer: bag.layer }
+  while used.has(name_key("{tag.label}/{number}")) { number += 1 }
+  Form { purpose: :splitting(index), label: "{tag.label}/{number}", layer: tag.layer }
 }
 
 pub fn Form.joining(index: Size, tag: Tag) -> Form {

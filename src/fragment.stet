@@ -1,4 +1,4 @@
-// A bag of one or more sherds, and how far its identification has got.
+// A fragment is a bag of one or more sherds, with how far its identification has got.
 import json { Json }
 import unicode
 import ./matching { Observation }
@@ -12,7 +12,7 @@ pub type Grams = Hundredths where 0 <= it
 const max_count = 999_999
 pub type Count = Int where 1 <= it <= max_count
 
-// What's written on the bag. Its sherds are weighed together.
+// What's written on a fragment's bag. Its sherds are weighed together.
 pub data Tag { label: Name, layer: Name, grams: Grams, count: Count = 1 }
 
 // A record names every type that matched: one, several if it's ambiguous, or none. A fragment that
@@ -23,8 +23,8 @@ pub data Fragment {
   tag: Tag,
   observations: List<Observation> = [],
   status: Status = :waiting,
-  // The tags that this bag, and every bag that it came of, had just before a correction, a split
-  // or a join.
+  // The tags that this fragment, and every fragment that it came of, had just before a correction,
+  // a split or a join.
   former_tags: Set<Tag> = Set(),
 }
 
@@ -32,19 +32,19 @@ pub Fragment is Json { is_saved = true }
 
 pub fn Fragment.is_queued(self) -> Bool { @status is not :recorded(_) }
 
-// A bag that comes of this one takes these as its former tags.
+// A fragment that comes of this one takes these as its former tags.
 pub fn Fragment.all_tags(self) -> Set<Tag> {
   claim every tag: Tag { result.has(tag) == has_had(self, tag) }
 
   @former_tags.union(Set.of([@tag]))
 }
 
-pub spec fn has_had(find: Fragment, tag: Tag) -> Bool {
-  find.tag == tag or find.former_tags.has(tag)
+pub spec fn has_had(fragment: Fragment, tag: Tag) -> Bool {
+  fragment.tag == tag or fragment.former_tags.has(tag)
 }
 
 pub spec fn accounts_for(fragments: [Fragment], tag: Tag) -> Bool {
-  any find in fragments { has_had(find, tag) }
+  any fragment in fragments { has_had(fragment, tag) }
 }
 
 pub spec fn forgets_no_tag(was: [Fragment], now: [Fragment]) -> Bool {

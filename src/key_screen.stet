@@ -18,7 +18,7 @@ const muted = Style { dim: true }
 const max_picks = 9
 
 pub fn show(edit app: App) {
-  find = copy app.fragment() else {
+  fragment = copy app.fragment() else {
     ui.panel(
       "Queue",
       height: :fill,
@@ -34,22 +34,22 @@ pub fn show(edit app: App) {
     ui.scroll_to("near misses", 0)
   }
 
-  matches = matching.matches(app.dig.typology.types, find.observations)
-  near_misses = matching.near_misses(app.dig.typology.types, find.observations)
+  matches = matching.matches(app.dig.typology.types, fragment.observations)
+  near_misses = matching.near_misses(app.dig.typology.types, fragment.observations)
   picks = near_misses.first_items(if app.can_pick() { max_picks } else { 0 })
-  ui.row(padding: (2, 0), () => ui.label(wording.tag(find.tag), style: accent))
+  ui.row(padding: (2, 0), () => ui.label(wording.tag(fragment.tag), style: accent))
   ui.row(height: :fill, () => {
     ui.column(width: :fill, () => {
       // At 80 by 24, a full page of choices leaves no room for a border.
       ui.column(padding: (2, 0), () => {
-        if find.status is :requeued(_) {
-          ui.label(wording.status(find.status), style: Style { color: :yellow })
+        if fragment.status is :requeued(_) {
+          ui.label(wording.status(fragment.status), style: Style { color: :yellow })
         }
 
         if app.prompt is some(prompt) {
           question(edit app, prompt)
         } else {
-          conclusion(find, matches)
+          conclusion(fragment, matches)
           if not picks.is_empty() { ui.text("Press a type's number to pick it.") }
         }
       })
@@ -59,22 +59,22 @@ pub fn show(edit app: App) {
 
     ui.column(width: :fill, () => {
       match_list(matches)
-      near_miss_list(near_misses, picks.size, find.observations, app.dig.typology)
+      near_miss_list(near_misses, picks.size, fragment.observations, app.dig.typology)
     })
   })
 
-  shortcuts(edit app, find, picks)
+  shortcuts(edit app, fragment, picks)
 }
 
 fn digit_for(at: Size) -> Char { Char(u8('1' + at)) }
 
-fn shortcuts(edit app: App, find: Fragment, picks: [PotType]) {
+fn shortcuts(edit app: App, fragment: Fragment, picks: [PotType]) {
   for at, pot in picks {
     // allow(slow-guard): it reads the table once for each pick, and not for each pass.
     if ui.is_pressed(:char(digit_for(at))) { app.pick(pot) }
   }
 
-  has_answers = not find.observations.is_empty()
+  has_answers = not fragment.observations.is_empty()
   if app.can_record() and ui.is_pressed(:enter, help: "record") { app.record() }
   if app.prompt is none and ui.is_pressed(:char('c'), help: "check") { app.check() }
   is_optional = app.prompt is some(prompt) and prompt.reason is not :needed
@@ -84,7 +84,7 @@ fn shortcuts(edit app: App, find: Fragment, picks: [PotType]) {
   if ui.is_pressed(:char('s'), help: "skip") { app.skip() }
 
   // A single sherd has no hint, but the key still says why it can't be split.
-  split_help = if find.tag.count > 1 { "split" } else { "" }
+  split_help = if fragment.tag.count > 1 { "split" } else { "" }
   if ui.is_pressed(:char('x'), help: split_help) { app.start_splitting() }
   if ui.is_pressed(:char('j'), help: "join") { app.start_joining() }
 }
@@ -120,7 +120,7 @@ fn option(key: Char, label: Str) -> Bool {
   ui.is_pressed(:char(key))
 }
 
-fn conclusion(find: Fragment, matches: [PotType]) {
+fn conclusion(fragment: Fragment, matches: [PotType]) {
   match matches {
     [] => ui.text("No type fits every answer.", style: Style { color: :red, bold: true })
     [only] => ui.text(only.name, style: Style { color: :green, bold: true })
@@ -129,7 +129,7 @@ fn conclusion(find: Fragment, matches: [PotType]) {
   }
 
   ui.text(
-    if find.is_queued() { "Press Enter to record that." } else { "That's how it's recorded." }
+    if fragment.is_queued() { "Press Enter to record that." } else { "That's how it's recorded." }
   )
 }
 

@@ -22,14 +22,14 @@ pub fn fragments(edit app: App) {
       count,
       app.selected_fragment,
       (row, column) => {
-        find = app.dig.fragments[row]
+        fragment = app.dig.fragments[row]
         match column {
-          0 => ui.text(find.tag.label)
-          1 => ui.text(find.tag.layer)
-          2 => ui.label("{find.tag.count}", align: :right)
-          3 => ui.label(find.tag.grams.text(), align: :right)
-          else => ui.label(wording.status(find.status), style: Style {
-            color: if find.is_queued() { :yellow } else { :usual },
+          0 => ui.text(fragment.tag.label)
+          1 => ui.text(fragment.tag.layer)
+          2 => ui.label("{fragment.tag.count}", align: :right)
+          3 => ui.label(fragment.tag.grams.text(), align: :right)
+          else => ui.label(wording.status(fragment.status), style: Style {
+            color: if fragment.is_queued() { :yellow } else { :usual },
           })
         }
       },
@@ -50,7 +50,7 @@ pub fn totals(layers: [Layer]) {
     for line in 0..layer.lines.size { rows.push((at, line)) }
   }
 
-  // A few full bags make a count that needs more than the usual room.
+  // A few full fragments make a count that needs more than the usual room.
   count_width = max(7, layers.map(layer => "{layer.total.count}".size).max() else 0)
   ui.panel("Totals by layer", height: :fill, padding: (1, 0), () => {
     ui.row(() => {

@@ -6,13 +6,13 @@ import ./fragment { Fragment }
 import ./tests/desk { Desk }
 import ./tests/keys { backspace, clear, end, escape, open_first, split_twice }
 import ./tests/samples {
-  fabric_table, lip_table, sample_table, tag, tray_of_three, tray_of_two, two_finds,
+  fabric_table, lip_table, sample_table, tag, tray_of_three, tray_of_two, saved_pair,
 }
 
 fn disk_with_dig() -> FakeDisk {
   var disk = FakeDisk.new()
   disk.files["dig/types.csv"] = copy sample_table.bytes
-  disk.files["dig/finds.json"] = copy two_finds.bytes
+  disk.files["dig/finds.json"] = copy saved_pair.bytes
   disk
 }
 

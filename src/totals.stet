@@ -52,15 +52,18 @@ pub fn Tally.grams(self) -> Text { "{@weight / 100}.{Int(@weight % 100).zero_pad
 pub data Line { verdict: Verdict, tally: Tally }
 pub data Layer { name: Text, lines: List<Line>, total: Tally }
 
-spec fn sherds_in(fragments: [Fragment]) -> Int { fragments.sum(find => find.tag.count) }
-spec fn weight_of(fragments: [Fragment]) -> Int { fragments.sum(find => find.tag.grams.units) }
+spec fn sherds_in(fragments: [Fragment]) -> Int { fragments.sum(fragment => fragment.tag.count) }
+
+spec fn weight_of(fragments: [Fragment]) -> Int {
+  fragments.sum(fragment => fragment.tag.grams.units)
+}
 
 fn tally_of(fragments: [Fragment]) -> Tally {
   claim is_tally_of(result, fragments)
 
   Tally {
-    count: fragments.sum(find => find.tag.count),
-    weight: fragments.sum(find => i128(find.tag.grams.units)),
+    count: fragments.sum(fragment => fragment.tag.count),
+    weight: fragments.sum(fragment => i128(fragment.tag.grams.units)),
   }
 }
 
@@ -74,11 +77,11 @@ spec fn adds_up_to(lines: [Line], total: Tally) -> Bool {
 }
 
 spec fn with_verdict(fragments: [Fragment], verdict: Verdict) -> [Fragment] {
-  fragments.filter(find => verdict_of(find.status) == verdict)
+  fragments.filter(fragment => verdict_of(fragment.status) == verdict)
 }
 
 spec fn in_layer(fragments: [Fragment], name: Str) -> [Fragment] {
-  fragments.filter(find => name_key(find.tag.layer) == name_key(name))
+  fragments.filter(fragment => name_key(fragment.tag.layer) == name_key(name))
 }
 
 pub spec fn has_same_layer_totals(was: [Fragment], now: [Fragment]) -> Bool {
@@ -94,8 +97,8 @@ spec fn is_layer_of(layer: Layer, fragments: [Fragment]) -> Bool {
     and (every line in layer.lines {
       is_tally_of(line.tally, with_verdict(fragments, line.verdict))
     })
-    and every find in fragments {
-      any line in layer.lines { line.verdict == verdict_of(find.status) }
+    and every fragment in fragments {
+      any line in layer.lines { line.verdict == verdict_of(fragment.status) }
     }
 }
 
@@ -106,7 +109,7 @@ fn layer_of(fragments: [Fragment]) -> Layer {
   claim is_layer_of(result, fragments) and adds_up_to(result.lines, result.total)
 
   var tallies = Map<Verdict, Tally>()
-  for at, find in fragments {
+  for at, fragment in fragments {
     invariant tallies.values().sum(tally => tally.count) == sherds_in(fragments[..at])
     invariant tallies.values().sum(tally => tally.weight) == weight_of(fragments[..at])
     invariant every done in fragments[..at] { tallies.has(verdict_of(done.status)) }
@@ -114,9 +117,9 @@ fn layer_of(fragments: [Fragment]) -> Layer {
       is_tally_of(tallies.get(verdict) else Tally {}, with_verdict(fragments[..at], verdict))
     }
 
-    edit tally = tallies.get_or_insert(verdict_of(find.status), Tally {})
-    tally.count += find.tag.count
-    tally.weight += i128(find.tag.grams.units)
+    edit tally = tallies.get_or_insert(verdict_of(fragment.status), Tally {})
+    tally.count += fragment.tag.count
+    tally.weight += i128(fragment.tag.grams.units)
   }
 
   var lines = tallies.map((verdict, tally) => Line { verdict, tally })
@@ -139,17 +142,22 @@ pub fn by_layer(fragments: [Fragment]) -> List<Layer> {
 
   // **In its own layer.** A layer counts just its own fragments, and every fragment has a layer.
   claim every layer in result { is_layer_of(layer, in_layer(fragments, layer.name)) }
-  claim every find in fragments {
-    any layer in result { name_key(layer.name) == name_key(find.tag.layer) }
+  claim every fragment in fragments {
+    any layer in result { name_key(layer.name) == name_key(fragment.tag.layer) }
   }
 
-  groups = fragments.group_by(find => name_key(find.tag.layer))
-  proof sum_by_groups(fragments, find => name_key(find.tag.layer), groups, find => find.tag.count)
+  groups = fragments.group_by(fragment => name_key(fragment.tag.layer))
   proof sum_by_groups(
     fragments,
-    find => name_key(find.tag.layer),
+    fragment => name_key(fragment.tag.layer),
     groups,
-    find => find.tag.grams.units,
+    fragment => fragment.tag.count,
+  )
+  proof sum_by_groups(
+    fragments,
+    fragment => name_key(fragment.tag.layer),
+    groups,
+    fragment => fragment.tag.grams.units,
   )
   prove every key, group in groups {
     name_key(group[0].tag.layer) == key
@@ -160,8 +168,8 @@ pub fn by_layer(fragments: [Fragment]) -> List<Layer> {
   prove layers.sum(layer => layer.total.count) == sherds_in(fragments)
   prove layers.sum(layer => layer.total.weight) == weight_of(fragments)
   prove every layer in layers { is_layer_of(layer, in_layer(fragments, layer.name)) }
-  prove every find in fragments {
-    any layer in layers { name_key(layer.name) == name_key(find.tag.layer) }
+  prove every fragment in fragments {
+    any layer in layers { name_key(layer.name) == name_key(fragment.tag.layer) }
   }
 
   layers.sort_by(layer => natural_order(layer.name))

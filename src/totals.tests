@@ -62,9 +62,9 @@ test "the largest weights add up exactly" {
 
 type Letter = a | b | c
 
-test "each line agrees with a count by hand" (finds: List<(Letter, List<Letter>, u16, Count)>) {
+test "each line agrees with a count by hand" (fragments: List<(Letter, List<Letter>, u16, Count)>) {
   layers = by_layer(
-    finds.map(
+    fragments.map(
       ((layer, types, grams, count)) => recorded(
         layer.name,
         "{grams}",
@@ -73,16 +73,17 @@ test "each line agrees with a count by hand" (finds: List<(Letter, List<Letter>,
       )
     )
   )
-  expect layers.sum(layer => layer.lines.sum(line => line.tally.count)) == finds.sum(find => find.3)
+  expect layers.sum(layer => layer.lines.sum(line => line.tally.count))
+    == fragments.sum(fragment => fragment.3)
   for layer in layers {
     for line in layer.lines {
-      counted = finds.filter(
+      counted = fragments.filter(
         ((home, types, _, _)) => home.name == layer.name
           and Letter.all.all(pot => types.has(pot) == line.verdict.type_names().contains(pot.name))
       )
       expect line.tally == Tally {
-        count: counted.sum(find => find.3),
-        weight: counted.sum(find => i128(find.2) * 100),
+        count: counted.sum(fragment => fragment.3),
+        weight: counted.sum(fragment => i128(fragment.2) * 100),
       }
     }
   }

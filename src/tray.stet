@@ -36,11 +36,11 @@ pub fn new_tags(tags: [Tag], fragments: [Fragment]) -> List<Tag> {
   claim result == tags.filter(tag => not accounts_for(fragments, tag))
 
   var known = Set<Tag>()
-  for at, find in fragments {
+  for at, fragment in fragments {
     invariant every tag: Tag { known.has(tag) == accounts_for(fragments[..at], tag) }
 
-    known.add(find.tag)
-    known.add_all(find.former_tags)
+    known.add(fragment.tag)
+    known.add_all(fragment.former_tags)
   }
 
   tags.filter(tag => not known.has(tag))

@@ -16,9 +16,9 @@ test "any keys on a screen of any size leave true records" (
     events = desk.session.active_events().filter(event => event is not :key(:char('q'), _))
     desk.session.send_event(events[choice % events.size])
     desk.press("")
-    for find in desk.app.dig.fragments {
-      if find.status is :recorded(names) {
-        expect names == matching.match_names(desk.app.dig.typology.types, find.observations)
+    for fragment in desk.app.dig.fragments {
+      if fragment.status is :recorded(names) {
+        expect names == matching.match_names(desk.app.dig.typology.types, fragment.observations)
       }
     }
   }

@@ -35,11 +35,11 @@ pub fn status(of: Status) -> Text {
 }
 
 // Gives just the number of types, if their names would crowd out the next question.
-pub fn recorded_as(find: Fragment) -> Text {
-  :recorded(names) = find.status else panic("the fragment is recorded")
-  message = "Recorded {find.tag.label} as {status(find.status)}."
+pub fn recorded_as(fragment: Fragment) -> Text {
+  :recorded(names) = fragment.status else panic("the fragment is recorded")
+  message = "Recorded {fragment.tag.label} as {status(fragment.status)}."
   if names.size > 1 and paging.rows_for(message, message_columns) > message_rows {
-    return "Recorded {find.tag.label} as ambiguous: {names.size} types fit."
+    return "Recorded {fragment.tag.label} as ambiguous: {names.size} types fit."
   }
 
   message

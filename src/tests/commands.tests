@@ -3,10 +3,10 @@ import server/scenarios {
   CommandResult, check_concurrent, read_file, run_command, start_command, write_file,
 }
 import ./machine { expect_totals, open_dig, press, quit, run_add, totals_header, with_dig }
-import ./samples { fabric_table, sample_table, tray_of_two, two_finds }
+import ./samples { fabric_table, sample_table, tray_of_two, saved_pair }
 
 test "it says so if there's no folder or no terminal" with scenarios {
-  with_dig(sample_table, two_finds, () => {
+  with_dig(sample_table, saved_pair, () => {
     expect run_command("nowhere").stderr.contains("no such file or folder")
     expect run_command("dig").stderr.contains("can't use the terminal")
   })
@@ -32,7 +32,7 @@ test "a repeated --add is a wrong command line, and changes nothing" with scenar
 }
 
 test "a repeated --totals prints them once" with scenarios {
-  with_dig(sample_table, two_finds, () => {
+  with_dig(sample_table, saved_pair, () => {
     expect run_command("dig --totals --totals")
       == CommandResult { stdout: totals_header + "1,waiting,,2,12.50\n" }
   })
@@ -43,7 +43,7 @@ test "output that can't be written is reported, with exit code 1" with scenarios
     ("dig --totals", "the totals weren't printed"),
     ("dig --add tray.csv", "the tray was queued, but that wasn't printed"),
   )
-  with_dig(sample_table, two_finds, () => {
+  with_dig(sample_table, saved_pair, () => {
     write_file("tray.csv", "label,layer,grams\nB-1,2,4")
     process = start_command(command)
     process.close_output()
@@ -52,7 +52,7 @@ test "output that can't be written is reported, with exit code 1" with scenarios
 }
 
 test "a dig can't be open twice at once" with scenarios {
-  with_dig(sample_table, two_finds, () => {
+  with_dig(sample_table, saved_pair, () => {
     process = open_dig()
     expect run_command("dig") == CommandResult {
       exit_code: 1,
@@ -65,7 +65,7 @@ test "a dig can't be open twice at once" with scenarios {
 }
 
 test "the totals can be printed while the dig is open, but a tray can't be added" with scenarios {
-  with_dig(sample_table, two_finds, () => {
+  with_dig(sample_table, saved_pair, () => {
     write_file("tray.csv", "label,layer,grams\nB-1,2,4")
     process = open_dig()
     press(process, "2\r", "Recorded A-1.")
@@ -77,7 +77,7 @@ test "the totals can be printed while the dig is open, but a tray can't be added
 
 test "two commands at once act as if one ran after the other" with scenarios {
   other = each("dig --add two.csv", "dig --totals")
-  with_dig(sample_table, two_finds, () => {
+  with_dig(sample_table, saved_pair, () => {
     write_file("one.csv", "label,layer,grams\nB-1,2,4")
     write_file("two.csv", "label,layer,grams\nB-2,3,5")
     check_concurrent("dig --add one.csv", other, busy: ["already open"])

@@ -58,11 +58,11 @@ pub fn Desk.press(edit self, keys: Str) -> ignorable Text {
   @draw().text()
 }
 
-pub fn Desk.tags(self) -> List<Tag> { @app.dig.fragments.map(find => copy find.tag) }
+pub fn Desk.tags(self) -> List<Tag> { @app.dig.fragments.map(fragment => copy fragment.tag) }
 
 pub fn Desk.answers(self) -> List<Text> {
-  find = @app.fragment() else return []
-  find.observations.map(made => wording.observation(made, @app.dig.typology))
+  fragment = @app.fragment() else return []
+  fragment.observations.map(made => wording.observation(made, @app.dig.typology))
 }
 
 // Returns the answer that the screen highlights, which may wrap.

@@ -9,10 +9,10 @@ import ./machine {
   both_left_out, expect_totals, fill_disk, free_disk, open_dig, press, quit, run_add, screen_of,
   with_dig,
 }
-import ./samples { fabric_table, sample_table, tray_of_two, two_finds }
+import ./samples { fabric_table, sample_table, tray_of_two, saved_pair }
 
 test "an answer that can't be saved is refused, and can be given again" with scenarios {
-  with_dig(sample_table, two_finds, () => {
+  with_dig(sample_table, saved_pair, () => {
     process = open_dig()
     fill_disk()
     press(process, "2", "That wasn't done, because it couldn't be saved")
@@ -187,7 +187,7 @@ test "she's told just if a change couldn't be saved, whatever she types" (
 
 test "a tray that couldn't be saved isn't in the dig, though it had replaced the file"
     with scenarios {
-  with_dig(sample_table, two_finds, () => {
+  with_dig(sample_table, saved_pair, () => {
     write_file("tray.csv", "label,layer,grams\nB-1,2,4")
     main_host().edit_disk(disk => disk.failing_changes = [5])  // That step syncs the folder.
     expect run_command("dig --add tray.csv").exit_code == 1
@@ -196,7 +196,7 @@ test "a tray that couldn't be saved isn't in the dig, though it had replaced the
 }
 
 test "she's told if a tray that couldn't be saved may be in the dig" with scenarios {
-  with_dig(sample_table, two_finds, () => {
+  with_dig(sample_table, saved_pair, () => {
     write_file("tray.csv", "label,layer,grams\nB-1,2,4")
     main_host().edit_disk(disk => disk.syncs_before_failure = 1)
     expect run_command("dig --add tray.csv") == CommandResult {
@@ -208,12 +208,13 @@ test "she's told if a tray that couldn't be saved may be in the dig" with scenar
 }
 
 // Loading requeues this, so even starting the program has something to save.
-const stale_find = `[{"tag":{"label":"A-1","layer":"1","grams":10},"status":{"recorded":["Gone"]}}]`
+const saved_stale_record =
+  `[{"tag":{"label":"A-1","layer":"1","grams":10},"status":{"recorded":["Gone"]}}]`
 
 test "whichever call to the disk fails, a command that fails leaves the finds as they were"
     with scenarios {
   (command, allowed) = (each("dig --add tray.csv", "dig"), each(0..50))
-  with_dig(sample_table, stale_find, () => {
+  with_dig(sample_table, saved_stale_record, () => {
     write_file("tray.csv", "label,layer,grams\nB-1,2,4")
     main_host().edit_disk(disk => disk.failing_calls = [allowed])
     process = start_command(command, has_terminal: true)
@@ -221,7 +222,7 @@ test "whichever call to the disk fails, a command that fails leaves the finds as
     if process.exit_code() == 0 {
       expect read_file("dig/finds.json")?.contains(`{"requeued":["Gone"]}`) == true
     } else {
-      expect process.exit_code() == 1 and read_file("dig/finds.json") == stale_find
+      expect process.exit_code() == 1 and read_file("dig/finds.json") == saved_stale_record
     }
   })
 }

@@ -4,7 +4,7 @@ import server/scenarios
 import ./desk { Desk, demo_desk, desk_of_two, desk_with, no_fit, shows }
 import ./keys { Step, backspace, up }
 import ./machine { frame_of, open_dig, press, quit, screen_of, with_dig }
-import ./samples { demo_table, two_finds }
+import ./samples { demo_table, saved_pair }
 import ../typology
 
 const clay_question = "What can you see in the clay?"
@@ -143,7 +143,7 @@ test "after a pick, the next fragment's last answer is highlighted" {
 }
 
 test "four answers and four Backspaces in one burst leave nothing" with scenarios {
-  with_dig(demo_table(), two_finds, () => {
+  with_dig(demo_table(), saved_pair, () => {
     process = open_dig()
     unanswered = screen_of(process)
     process.type_text("1111{backspace}{backspace}{backspace}{backspace}")
@@ -156,7 +156,7 @@ test "four answers and four Backspaces in one burst leave nothing" with scenario
 }
 
 test "a Backspace is saved, and the last answer is highlighted at the next start" with scenarios {
-  with_dig(demo_table(), two_finds, () => {
+  with_dig(demo_table(), saved_pair, () => {
     first = open_dig()
     press(first, "12c2", "Surface: matt slip")
     first.type_text(backspace)

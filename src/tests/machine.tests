@@ -5,10 +5,10 @@ import server/scenarios {
 }
 import ../main
 
-// With no `finds`, the dig is new.
-pub fn with_dig(types: Str, finds: Str? = none, scene: fn()) {
+// With no `saved`, the dig is new.
+pub fn with_dig(types: Str, saved: Str? = none, scene: fn()) {
   var files: List<(Str, [u8])> = [("dig/types.csv", types.bytes)]
-  if finds is some(saved) { files.push(("dig/finds.json", saved.bytes)) }
+  if saved is some(contents) { files.push(("dig/finds.json", contents.bytes)) }
   scenarios.run(main.main, autostart: false, files: files, scene)
 }
 

@@ -119,11 +119,11 @@ test "a part's name may have a dash in it, or be in any script" {
   expect shows(desk.press(""), ["Is any of the {part} there?"])
 }
 
-const one_find = `[{"tag":{"label":"F1","layer":"1","grams":10}}]`
+const saved_single = `[{"tag":{"label":"F1","layer":"1","grams":10}}]`
 
 test "a dash in the (needs) row isn't taken for a part" with scenarios {
   cell = each("-", "?", "–", "--", "None", "N/A")
-  with_dig(table_where_colour_needs(cell), one_find, () => {
+  with_dig(table_where_colour_needs(cell), saved_single, () => {
     process = open_dig()
     press(process, "", "Colour?")
     press(process, "2\r", "Recorded F1.")

@@ -5,7 +5,7 @@ import ./keys { open_first }
 import ./machine {
   ditto_in_row_3, expect_totals, open_dig, press, quit, run_add, screen_of, with_dig,
 }
-import ./samples { fabric_table, sample_table, tray_of_two, two_finds }
+import ./samples { fabric_table, sample_table, tray_of_two, saved_pair }
 
 test "the totals follow a revision, and the requeued fragment comes up again" {
   var desk = desk_with(["A-1", "A-2"])
@@ -31,7 +31,7 @@ test "renaming a column requeues a fragment, and its old answer rules out nothin
 }
 
 test "a fragment that's requeued at the start stays so, though she changes nothing" with scenarios {
-  with_dig(sample_table, two_finds, () => {
+  with_dig(sample_table, saved_pair, () => {
     first = open_dig()
     press(first, "2\r", "1 waiting, 1 recorded")
     quit(first)
@@ -47,7 +47,7 @@ test "a fragment that's requeued at the start stays so, though she changes nothi
 }
 
 test "r reloads the table, unless it has a mistake" with scenarios {
-  with_dig(sample_table, two_finds, () => {
+  with_dig(sample_table, saved_pair, () => {
     process = open_dig()
     press(process, "2\r", "1 waiting, 1 recorded")
     write_file("dig/types.csv", sample_table + "\nBurnished,black")
@@ -63,7 +63,7 @@ test "r reloads the table, unless it has a mistake" with scenarios {
 }
 
 test "a table whose columns have run together requeues nothing" with scenarios {
-  with_dig(sample_table, two_finds, () => {
+  with_dig(sample_table, saved_pair, () => {
     process = open_dig()
     press(process, "2\r", "1 waiting, 1 recorded")
     write_file("dig/types.csv", sample_table.replace(",", "|"))

@@ -48,7 +48,8 @@ pub fn demo_table() -> Text { demo_types.utf8() else panic("the demo's table is 
 pub const tray_of_two = "label,layer,grams,count\nB1,104,240,18\nS1,104,5.5,"
 pub const tray_of_three = tray_of_two + "\nS2,109,7,1"
 
-pub const two_finds = `[{"tag":{"label":"A-1","layer":"1","grams":10}},`
+// A finds.json in which A-1 and A-2 are waiting.
+pub const saved_pair = `[{"tag":{"label":"A-1","layer":"1","grams":10}},`
   + `{"tag":{"label":"A-2","layer":"1","grams":2.5}}]`
 
 pub fn typology_of(text: Str) -> Typology {

@@ -2,10 +2,10 @@
 import server/scenarios { check_all_or_nothing, power_loss, read_file, run_command, write_file }
 import ./keys { backspace, escape, home, interrupt }
 import ./machine { expect_totals, open_dig, press, quit, screen_of, totals_header, with_dig }
-import ./samples { lip_table, sample_table, table_where_colour_needs, two_finds }
+import ./samples { lip_table, sample_table, table_where_colour_needs, saved_pair }
 
 test "what the screen showed is still there after a kill" with scenarios {
-  with_dig(sample_table, two_finds, () => {
+  with_dig(sample_table, saved_pair, () => {
     first = open_dig()
     press(first, "2\r1", "Temper: fine")
     first.signal(:kill)
@@ -33,7 +33,7 @@ table Edit    | keys: Str               | shown: Str                  | saved: S
 
 test "each kind of edit that the screen showed survives a power cut" with scenarios {
   made = each(Edit.all)
-  with_dig(sample_table, two_finds, () => {
+  with_dig(sample_table, saved_pair, () => {
     process = open_dig()
     press(process, "2", "Temper: sand")
     press(process, made.keys, made.shown)
@@ -44,7 +44,7 @@ test "each kind of edit that the screen showed survives a power cut" with scenar
 }
 
 test "whatever fails, all of a tray is added or none of it" with scenarios {
-  with_dig(sample_table, two_finds, () => {
+  with_dig(sample_table, saved_pair, () => {
     write_file("tray.csv", "label,layer,grams\nB-1,2,4\nB-2,3,5")
     check_all_or_nothing("dig --add tray.csv", reads: ["dig --totals"])
   })
@@ -58,12 +58,12 @@ test "damaged finds are left alone" with scenarios {
 }
 
 // As it was saved when a dash could name a part.
-const find_with_no_dash = `[{"tag":{"label":"F1","layer":"1","grams":10.00},"observations":[`
+const saved_dash_answer = `[{"tag":{"label":"F1","layer":"1","grams":10.00},"observations":[`
   + `{"topic":{"part":"-"},"answer":{"saw":"no"}},{"topic":{"part":"rim"},"answer":{"saw":"no"}}],`
   + `"status":{"recorded":["A","B","C"]}}]`
 
 test "a saved answer about a dash keeps its record, and holds back no question" with scenarios {
-  with_dig(table_where_colour_needs("-"), find_with_no_dash, () => {
+  with_dig(table_where_colour_needs("-"), saved_dash_answer, () => {
     process = open_dig()
     press(process, "", "0 waiting, 1 recorded")
     expect_totals(["1,ambiguous,A / B / C,1,10.00"])
@@ -81,13 +81,13 @@ test "a saved answer about a dash keeps its record, and holds back no question" 
   })
 }
 
-// As it was saved before bags had counts.
-const find_with_no_count = `[{"tag":{"label":"F1","layer":"1","grams":10.00},"observations":[`
+// As it was saved before fragments had counts.
+const saved_without_count = `[{"tag":{"label":"F1","layer":"1","grams":10.00},"observations":[`
   + `{"topic":{"feature":"colour"},"answer":{"saw":"grey"}}],"status":{"recorded":["C"]}}]`
 
 test "a dig that was saved with no counts opens with counts of 1, and can be given more"
     with scenarios {
-  with_dig(lip_table, find_with_no_count, () => {
+  with_dig(lip_table, saved_without_count, () => {
     process = open_dig()
     expect_totals(["1,identified,C,1,10.00"])
     press(process, "n4\r30\t6\r2\r", "Queued F4.")

@@ -85,11 +85,11 @@ fn check_scrolling(moves: [Move]) {
     (scrolled, answers, held) = (desk.press(""), desk.answers(), desk.app.in_hand)
     var screen = desk.press(move.keys)
     burst = quick.press(typed + move.keys)
-    find = desk.app.fragment() else continue
+    fragment = desk.app.fragment() else continue
     types = desk.app.dig.typology.types
     firsts = [
-      matching.matches(types, find.observations),
-      matching.near_misses(types, find.observations),
+      matching.matches(types, fragment.observations),
+      matching.near_misses(types, fragment.observations),
     ].map(pots => Text(pots.first()?.name else ""))
     is_new = held is none
       or move is :skip | :open_first | :revise

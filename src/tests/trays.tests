@@ -5,7 +5,7 @@ import ./machine {
   both_left_out, ditto_in_row_3, expect_totals, open_dig, press, quit, run_add, screen_of,
   totals_header, visit, with_dig,
 }
-import ./samples { fabric_table, lip_table, sample_table, tray_of_three, tray_of_two, two_finds }
+import ./samples { fabric_table, lip_table, sample_table, tray_of_three, tray_of_two, saved_pair }
 
 test "a tray's bags are totalled by the sherd, and queued by the bag" with scenarios {
   with_dig(lip_table, () => {
@@ -59,7 +59,7 @@ test "files with semicolons may have commas in their headings and their rows" wi
 }
 
 test "a tray that has a mistake or reuses a label adds nothing" with scenarios {
-  with_dig(sample_table, two_finds, () => {
+  with_dig(sample_table, saved_pair, () => {
     write_file("tray.csv", "label,layer,grams\nB-1,2,4\nA-1,1,11")
     expect run_command("dig --add tray.csv")
       == CommandResult { exit_code: 1, stderr: "potsherd: A-1 is already in use as a label\n" }
@@ -67,7 +67,7 @@ test "a tray that has a mistake or reuses a label adds nothing" with scenarios {
     expect run_command("dig --add tray.csv")
       == CommandResult { exit_code: 1, stderr: "potsherd: tray.csv: row 3: the label is blank\n" }
     expect run_command("dig --add tray.csv --totals").exit_code == 2
-    expect read_file("dig/finds.json") == two_finds
+    expect read_file("dig/finds.json") == saved_pair
   })
 }
 
@@ -96,7 +96,7 @@ test "a tray whose ditto marks would swallow a row is refused" with scenarios {
 }
 
 test "a tray is queued once, however often it's added" with scenarios {
-  with_dig(sample_table, two_finds, () => {
+  with_dig(sample_table, saved_pair, () => {
     write_file("tray.csv", "label,layer,grams\nA-1,1,10\nB-1,2,4")
     expect run_command("dig --add tray.csv")
       == CommandResult { stdout: "Queued 1 fragment.\nLeft out 1 that the dig already has.\n" }

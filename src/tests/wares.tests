@@ -88,7 +88,7 @@ test "a pick records the matches of the corrected answers" {
 
 // Expects the screen's numbers, and what this digit does, to be as the plain model has them.
 fn Desk.check_digit(edit self, digit: Size) {
-  index = @app.in_hand else panic("a bag is in hand")
+  index = @app.in_hand else panic("a fragment is in hand")
   (screen, answers, before) = (@press(""), @answers(), copy @app.dig.fragments)
   offered: List<Text> = if screen.contains(no_fit) { wares_off_by(1, answers) } else { [] }
   numbered = one_away(screen).filter(row => row[0].is_digit())
@@ -104,10 +104,11 @@ fn Desk.check_digit(edit self, digit: Size) {
 
   corrected = answers_after_picking(ware, answers)
   fitting = wares_off_by(0, corrected)
-  find = @app.dig.fragments[index]
-  expect find.observations.map(made => wording.observation(made, @app.dig.typology)) == corrected
-  expect find.status == :recorded(Set.of(fitting)) and find.tag == before[index].tag
-  expect shows(news, ["Recorded {find.tag.label} as ", " {fitting.sorted().join(" / ")}."])
+  fragment = @app.dig.fragments[index]
+  expect fragment.observations.map(made => wording.observation(made, @app.dig.typology))
+    == corrected
+  expect fragment.status == :recorded(Set.of(fitting)) and fragment.tag == before[index].tag
+  expect shows(news, ["Recorded {fragment.tag.label} as ", " {fitting.sorted().join(" / ")}."])
   expect @app.dig.fragments[1 - index] == before[1 - index]
 }
 
@@ -119,7 +120,7 @@ test "each digit picks as in a plain model, whatever her answers" {
   add_recorded(edit dig, tag("A-1", count: 2), [colour, temper, rim])
   dig.split(0, "A-2", 1, 1)
   for digit in 0..=4 {
-    // The first bag is waiting, and the second is recorded.
+    // The first fragment is waiting, and the second is recorded.
     for opening in ["", "f{end}\r"] {
       var desk = Desk.new(dig)
       desk.press(opening)
