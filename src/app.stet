@@ -6,7 +6,7 @@ import ./dig {
 }
 import ./folder { Unsaved }
 import ./form { Form }
-import ./fragment { Fragment, Tag, forgets_no_tag, read_label }
+import ./fragment { Fragment, Tag, forgets_no_tag, keeps_its_tags, read_label }
 import ./matching { Answer, Observation, fits }
 import ./paging
 import ./sheet { Mistake }
@@ -54,10 +54,8 @@ pub type App {
 
   // **No fragment is lost or reweighed,** except by the form or by a removal.
   claim every pub method except [submit_form, remove_selected] {
-    @dig.fragments.size == (old @dig).fragments.size and every index, was in (old @dig).fragments {
-      @dig.fragments[index].tag == was.tag
-        and identical(@dig.fragments[index].former_tags, was.former_tags)
-    }
+    @dig.fragments.size == (old @dig).fragments.size
+      and every index, was in (old @dig).fragments { keeps_its_tags(was, @dig.fragments[index]) }
   }
 
   // **Nothing that she does hides a failed save.** Only main notes how a save went.

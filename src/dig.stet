@@ -1,6 +1,6 @@
 // The type table and every fragment. All changes to them go through here.
 import unicode { name_key }
-import ./fragment { Count, Fragment, Grams, Name, Tag, forgets_no_tag, has_had }
+import ./fragment { Count, Fragment, Grams, Name, Tag, forgets_no_tag, has_had, keeps_its_tags }
 import ./matching { Observation, fits, is_put_right, match_names, objections, put_right, rules_out }
 import ./sheet { Mistake }
 import ./totals { has_same_layer_totals }
@@ -382,8 +382,7 @@ spec fn depends_on(observation: Observation, topic: Topic, typology: Typology) -
 // True if the tags are the same, and so is the status, except that other answers lose it its
 // record.
 pub spec fn changes_only_answers(was: Fragment, now: Fragment) -> Bool {
-  now.tag == was.tag
-    and identical(now.former_tags, was.former_tags)
+  keeps_its_tags(was, now)
     and if was.status is :recorded(_) and now.observations != was.observations {
       now.status is :waiting
     } else {
@@ -416,8 +415,7 @@ pub fn Dig.record(edit self, index: Size) {
   require index < @fragments.size
 
   claim changes_only(index, old self, self) and @fragments[index].status is :recorded(_)
-  claim @fragments[index].tag == old @fragments[index].tag
-  claim identical(@fragments[index].former_tags, old @fragments[index].former_tags)
+  claim keeps_its_tags(old @fragments[index], @fragments[index])
   claim @fragments[index].observations == old @fragments[index].observations
 
   names = match_names(@typology.types, @fragments[index].observations)
@@ -449,8 +447,7 @@ pub fn Dig.pick(edit self, index: Size, pot: PotType) {
 // True if just one answer was against the type, that one is put right where it stood, and the
 // fragment's record names the type.
 pub spec fn is_pick(was: Fragment, now: Fragment, pot: PotType) -> Bool {
-  now.tag == was.tag
-    and identical(now.former_tags, was.former_tags)
+  keeps_its_tags(was, now)
     and now.status is :recorded(names)
     and names.has(pot.name)
     and objections(pot, was.observations) == 1
@@ -496,14 +493,7 @@ pub fn Dig.next_queued(self, start: Size) -> Size? {
 pub fn Dig.revise(edit self, take typology: Typology) {
   claim identical(@typology, old typology) and @fragments.size == old @fragments.size
   claim every index, was in old @fragments {
-    @fragments[index].tag == was.tag and @fragments[index].observations == was.observations
-  }
-
-  // A record names exactly the old matches, so it's lost just when the new ones are different.
-  claim every index, was in old @fragments {
-    @fragments[index].is_queued()
-      == not (was.status is :recorded(names)
-        and are_the_matches(names, @typology.types, was.observations))
+    is_reconciled(was, @fragments[index], @typology.types)
   }
 
   self = Dig.reconciled(typology, replace(edit @fragments, []))
@@ -538,15 +528,14 @@ fn Dig.reconciled(take typology: Typology, take fragments: List<Fragment>) -> Di
   Dig { typology, fragments }
 }
 
+// True if the fragment is as it was, except that it's requeued if its record no longer names just
+// the matches.
 pub spec fn is_reconciled(was: Fragment, now: Fragment, types: [PotType]) -> Bool {
-  now.tag == was.tag
-    and identical(now.former_tags, was.former_tags)
-    and now.observations == was.observations
-    and match was.status {
-      :recorded(names) if not are_the_matches(names, types, was.observations) =>
-        now.status is :requeued(_)
-      else => identical(now.status, was.status)
-    }
+  keeps_its_tags(was, now) and now.observations == was.observations and match was.status {
+    :recorded(names) if not are_the_matches(names, types, was.observations) =>
+      now.status is :requeued(_)
+    else => identical(now.status, was.status)
+  }
 }
 
 fn requeue_if_changed(edit fragment: Fragment, types: [PotType]) {

@@ -43,6 +43,10 @@ pub spec fn has_had(fragment: Fragment, tag: Tag) -> Bool {
   fragment.tag == tag or fragment.former_tags.has(tag)
 }
 
+pub spec fn keeps_its_tags(was: Fragment, now: Fragment) -> Bool {
+  now.tag == was.tag and identical(now.former_tags, was.former_tags)
+}
+
 pub spec fn accounts_for(fragments: [Fragment], tag: Tag) -> Bool {
   any fragment in fragments { has_had(fragment, tag) }
 }

@@ -37,10 +37,6 @@ pub spec fn objections(pot: PotType, observations: [Observation]) -> Int {
 // Returns the types that no answer rules out.
 pub fn matches(types: [PotType], observations: [Observation]) -> List<PotType> {
   claim identical(result, types.filter(pot => fits(pot, observations)))
-  claim every pot in result { types.has(pot) and fits(pot, observations) }
-  claim every pot in types {
-    if fits(pot, observations) { result.has(pot) }
-  }
 
   types.filter(pot => not observations.any(observation => rules_out(observation, pot)))
 }
