@@ -8,8 +8,8 @@ import ./folder { Unsaved }
 import ./form { Form }
 import ./fragment { Fragment, Tag, forgets_no_tag, keeps_its_tags, read_label }
 import ./matching { Answer, Observation, fits }
+import ./mistake { Mistake }
 import ./paging
-import ./sheet { Mistake }
 import ./totals { Layer, has_same_layer_totals }
 import ./typology { PotType, Question, Typology }
 import ./wording

@@ -4,7 +4,7 @@ part dig/answers, dig/records, dig/revisions, dig/splits, dig/tags
 import unicode { name_key }
 import ./fragment { Count, Fragment, Grams, Name, Tag, forgets_no_tag, has_had, keeps_its_tags }
 import ./matching { Observation, fits, is_put_right, match_names, objections, put_right, rules_out }
-import ./sheet { Mistake }
+import ./mistake { Mistake }
 import ./totals { has_same_layer_totals }
 import ./typology { PotType, Topic, Typology }
 

@@ -4,11 +4,11 @@ import json
 import system
 import ./dig { Dig }
 import ./fragment { Fragment }
-import ./sheet { Mistake }
+import ./mistake { Mistake }
 import ./types_csv
 import ./typology { Typology }
 
-fn file_mistake(error: io.Error) -> Mistake { Mistake { message: "{error.unquoted()}" } }
+pub fn file_mistake(error: io.Error) -> Mistake { Mistake { message: "{error.unquoted()}" } }
 
 // Keeps out any other run that might change the dig, until the result is dropped.
 pub fn lock(folder: Path) -> io.Lock {

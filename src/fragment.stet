@@ -2,7 +2,7 @@
 import json { Json }
 import unicode
 import ./matching { Observation }
-import ./sheet { Mistake }
+import ./mistake { Mistake }
 
 pub type Name = Text where not it.is_blank(), "can't be blank"
 

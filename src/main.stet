@@ -9,7 +9,7 @@ import terminal
 import extra/term_ui as ui
 import ./app { App, Saves }
 import ./folder
-import ./sheet { Mistake }
+import ./mistake { Mistake }
 import ./totals
 import ./tray
 import ./view
@@ -98,7 +98,7 @@ fn add_tray(path: Path, tray_path: Path) {
   claim before io.write_stdout(_) { folder.save returned _ }
   claim Console.print never called
 
-  text = io.read_text(tray_path) catch e { fail Mistake { message: "{e.unquoted()}" } }
+  text = io.read_text(tray_path) catch e { fail folder.file_mistake(e) }
   tags = tray.read(text) catch e { fail e.within("{tray_path.display()}") }
 
   _lock = folder.lock(path)

@@ -1,22 +1,13 @@
 // Reads a CSV file that a person keeps in a spreadsheet.
 import csv
-import system
 import unicode
+import ./mistake { Mistake }
 
 // `number` is the one that a spreadsheet shows beside the row.
 pub data Row { number: Size, cells: List<Text> }
 
 // Every row has as many cells as the header.
 pub data Sheet { header: Row, rows: List<Row> }
-
-// Something that the user has to correct.
-pub data Mistake { message: Text }
-
-pub Mistake is Shown {
-  fn text(self) -> LogLine { system.unquoted_line(@message) }
-}
-
-pub fn Mistake.within(self, place: Str) -> Mistake { Mistake { message: "{place}: {@message}" } }
 
 pub fn Row.mistake(self, problem: Str) -> Mistake {
   Mistake { message: "row {@number}: {problem}" }

@@ -1,5 +1,5 @@
+import ./mistake { Mistake }
 import ./tests/samples { tag }
-import ./sheet { Mistake }
 
 test "a tray's columns are found by name" {
   expect read("Grams;Note;Label;Layer\n2,5;burnt;A-1;104\n7;;A-2;105")

@@ -1,7 +1,8 @@
 // Reads the type table, which has a row for each type and a column for each trait. README.md
 // describes its format.
 import unicode { name_key }
-import ./sheet { Mistake, Row }
+import ./mistake { Mistake }
+import ./sheet { Row }
 import ./typology { Choice, PotType, Question, Typology }
 
 pub fn read(text: Str) -> Typology {

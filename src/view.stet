@@ -5,7 +5,7 @@ import ./app { App }
 import ./dialogs
 import ./key_screen
 import ./list_screens
-import ./sheet { Mistake }
+import ./mistake { Mistake }
 import ./typology { Typology }
 import ./wording
 
