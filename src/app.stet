@@ -4,12 +4,12 @@ import ./dig {
   Dig, changes_only, changes_only_answers, is_correction, is_join, is_pick, is_reconciled, is_split,
   without_answer,
 }
-import ./folder { Unsaved }
 import ./form { Form }
 import ./fragment { Fragment, Tag, forgets_no_tag, keeps_its_tags, read_label }
 import ./matching { Answer, Observation, fits }
 import ./mistake { Mistake }
 import ./paging
+import ./saves { Saves, Unsaved }
 import ./totals { Layer, has_same_layer_totals }
 import ./typology { PotType, Question, Typology }
 import ./wording
@@ -22,10 +22,6 @@ pub data Prompt { question: Question, reason: Reason, page: Size = 0 }
 pub fn Prompt.is_on_last_page(self) -> Bool { @page == paging.pages(@question).size - 1 }
 
 pub type Notice = info(Text) | warning(Text)
-
-// How this run's saves have gone. They're `failing` until a later change is saved, and `recovered`
-// keeps the cause for when she quits.
-pub type Saves = all_saved | failing(Unsaved) | recovered(Text)
 
 pub type Screen = key | fragments | totals(Frozen<List<Layer>>)
 
@@ -475,13 +471,11 @@ pub fn App.inform(edit self, message: Str) { @notice = :info(message) }
 pub fn App.warn(edit self, message: Str) { @notice = :warning(message) }
 
 pub fn App.note_failed_save(edit self, failure: Unsaved) {
-  // Undoing this change doesn't take an earlier one out of the file.
-  is_file_in_doubt = @saves is :failing(earlier) and not earlier.is_undone
-  @saves = :failing(Unsaved { ..failure, is_undone: failure.is_undone and not is_file_in_doubt })
+  @saves = @saves.after_failure(failure)
   @notice = none
 }
 
 // Repeating an answer is saved too, but it's no change, so it leaves the warning.
 pub fn App.note_save(edit self, before: Dig) {
-  if @saves is :failing(failure) and @dig.value != before { @saves = :recovered(failure.cause) }
+  if @saves is :failing(_) and @dig.value != before { @saves = @saves.after_saved_change() }
 }

@@ -1,10 +1,10 @@
 // A dig's folder. types.csv belongs to the project and is only read, and finds.json is ours.
 import io
 import json
-import system
 import ./dig { Dig }
 import ./fragment { Fragment }
 import ./mistake { Mistake }
+import ./saves { Unsaved }
 import ./types_csv
 import ./typology { Typology }
 
@@ -41,17 +41,6 @@ pub fn load(folder: Path) -> Dig {
   typology = read_types(folder)
   fragments = read_fragments(folder)
   Dig.restore(typology, fragments) catch e { fail e.within("finds.json") }
-}
-
-// A save that failed. If it `is_undone`, finds.json has what it had before.
-pub data Unsaved { cause: Text, is_undone: Bool }
-
-pub Unsaved is Shown {
-  fn text(self) -> LogLine {
-    system.unquoted_line(
-      if @is_undone { @cause } else { "{@cause}, and the file may have the change" }
-    )
-  }
 }
 
 pub fn save(folder: Path, dig: Dig) {

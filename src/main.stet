@@ -4,10 +4,9 @@
 import cli
 import io
 import screen_io { ScreenIo }
-import system
 import terminal
 import extra/term_ui as ui
-import ./app { App, Saves }
+import ./app { App }
 import ./folder
 import ./mistake { Mistake }
 import ./totals
@@ -55,14 +54,8 @@ fn show_and_save(edit app: App, path: Path) {
   app.note_save(before.dig.value)
 }
 
-// She may have left before the warning was drawn, and it goes with the screen.
-fn report_failed_save(saves: Saves) {
-  match saves {
-    :all_saved => {}
-    :failing(failure) => Log.line("potsherd: a change couldn't be saved: {failure}")
-    :recovered(cause) =>
-      Log.line("potsherd: a change couldn't be saved: {system.unquoted_line(cause)}")
-  }
+fn report_failed_save(app: App) {
+  if app.saves.report() is some(report) { Log.line("potsherd: {report}") }
 }
 
 fn identify(path: Path) -> u8 {
@@ -79,11 +72,11 @@ fn identify(path: Path) -> u8 {
       show_and_save(edit draft, path)
     })
   }) catch e {
-    report_failed_save(app.saves)
+    report_failed_save(app)
     fail Mistake { message: "can't use the terminal: {e}" }
   }
 
-  report_failed_save(app.saves)
+  report_failed_save(app)
 
   // If a signal stopped the program, it exits by that signal once main has returned.
   if received is some(signal) { Signals.exit_with_signal(signal) }

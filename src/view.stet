@@ -7,7 +7,6 @@ import ./key_screen
 import ./list_screens
 import ./mistake { Mistake }
 import ./typology { Typology }
-import ./wording
 
 const alarm = Style { color: :red, bold: true }
 
@@ -77,8 +76,7 @@ fn title_bar(app: App) {
 }
 
 fn messages(app: App) {
-  if app.saves is :failing(failure) {
-    warning = wording.failed_save(failure)
+  if app.saves.warning() is some(warning) {
     if app.notice is none { return ui.text(warning, style: alarm) }
 
     // It's cut to one row, to leave room for the notice.

@@ -1,6 +1,5 @@
-// How tags, answers, records and failed saves are put into words.
+// How tags, answers and records are put into words.
 import ./asking
-import ./folder { Unsaved }
 import ./fragment { Fragment, Grams, Status, Tag }
 import ./matching { Observation, rules_out }
 import ./paging
@@ -43,14 +42,6 @@ pub fn recorded_as(fragment: Fragment) -> Text {
   }
 
   message
-}
-
-pub fn failed_save(failure: Unsaved) -> Text {
-  if failure.is_undone {
-    return "That wasn't done, because it couldn't be saved: {failure.cause}"
-  }
-
-  "That couldn't be saved or undone, so finds.json may have it: {failure.cause}"
 }
 
 pub fn observation(made: Observation, typology: Typology) -> Text {

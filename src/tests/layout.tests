@@ -1,8 +1,8 @@
 // What has to fit on a screen of 80 by 24.
 import unicode
 import ../dig { Dig }
-import ../folder { Unsaved }
 import ../fragment { Tag }
+import ../saves { Unsaved }
 import ./desk { Desk, desk_of_three, desk_with, desk_with_tags, shows }
 import ./keys { Step, escape, open_first }
 import ./samples {
