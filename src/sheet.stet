@@ -6,8 +6,52 @@ import ./mistake { Mistake }
 // `number` is the one that a spreadsheet shows beside the row.
 pub data Row { number: Size, cells: List<Text> }
 
+// A file's rows as they were typed, with nothing trimmed or checked. If it stops being CSV, these
+// are the rows before that `csv_mistake`.
+pub type Draft { pub rows: List<Row> = [], separator: csv.Separator, csv_mistake: Mistake? = none }
+
 // Every row has as many cells as the header.
 pub data Sheet { header: Row, rows: List<Row> }
+
+pub fn read(text: Str) -> Sheet { Draft.read(text).into_sheet() }
+
+pub fn Draft.read(text: Str) -> Draft {
+  var draft = Draft { separator: separator_of(text) }
+  var reader = csv.reader(text, draft.separator)
+  while (reader.next() catch e {
+    return Draft { ..draft, csv_mistake: Mistake { message: "{e}" } }
+  }) {
+    draft.rows.push(Row { number: reader.row_number, cells: reader.row })
+  }
+
+  draft
+}
+
+// Trims each cell, leaves out the rows that are blank, and checks the rest.
+pub fn Draft.into_sheet(take self) -> Sheet {
+  var rows = take @rows
+  for edit row in rows {
+    if row.cells.any(cell => may_be_ditto(cell, @separator)) {
+      fail row.mistake("a cell runs past the end of its line, and a ditto mark may be the cause")
+    }
+
+    for edit cell in row.cells { cell = Text(unicode.trim(cell)) }
+  }
+
+  // A ditto mark is reported first, since it may be what spoiled the CSV.
+  if @csv_mistake is some(mistake) { fail mistake }
+
+  rows.retain(row => not is_blank_row(row.cells))
+  if rows.is_empty() { fail Mistake { message: "it's empty" } }
+  header = rows.remove(0)
+  if rows.first_where(row => row.cells.size != header.cells.size) is some(row) {
+    fail row.mistake(
+      "it has {row.cells.size.with_noun("cell", "cells")}, and the header has {header.cells.size}"
+    )
+  }
+
+  Sheet { header, rows }
+}
 
 pub fn Row.mistake(self, problem: Str) -> Mistake {
   Mistake { message: "row {@number}: {problem}" }
@@ -40,7 +84,7 @@ fn separator_of(text: Str) -> csv.Separator {
 fn suits(text: Str, separator: csv.Separator) -> Bool {
   var reader = csv.reader(text, separator), columns = 0
   while (reader.next() catch _ { return false }) {
-    if is_blank(reader.row) { continue }
+    if is_blank_row(reader.row) { continue }
     if columns == 0 { columns = reader.row.size }
     if columns < 2 or reader.row.size != columns { return false }
   }
@@ -48,7 +92,7 @@ fn suits(text: Str, separator: csv.Separator) -> Bool {
   columns > 0
 }
 
-fn is_blank(cells: [Text]) -> Bool { cells.all(cell => unicode.trim(cell).is_empty()) }
+fn is_blank_row(cells: [Text]) -> Bool { cells.all(cell => unicode.trim(cell).is_empty()) }
 
 // What's inside a cell mustn't be taken for the file's separator, so this hides all that's in
 // quotes, and the bars that separate a cell's values.
@@ -72,34 +116,4 @@ fn may_be_ditto(cell: Str, separator: csv.Separator) -> Bool {
   }
 
   false
-}
-
-pub fn leave_alone(edit _cells: List<Text>) {}
-
-// Trims each cell, and leaves out the rows that are blank. Before that, `tidy` may change a row's
-// cells.
-pub fn read(text: Str, tidy: fn(edit List<Text>) = leave_alone) -> Sheet {
-  separator = separator_of(text)
-  var reader = csv.reader(text, separator)
-  var rows = List<Row>()
-  while (reader.next() catch e { fail Mistake { message: "{e}" } }) {
-    var row = Row { number: reader.row_number, cells: reader.row }
-    tidy(edit row.cells)
-    if row.cells.any(cell => may_be_ditto(cell, separator)) {
-      fail row.mistake("a cell runs past the end of its line, and a ditto mark may be the cause")
-    }
-
-    for edit cell in row.cells { cell = Text(unicode.trim(cell)) }
-    if not is_blank(row.cells) { rows.push(row) }
-  }
-
-  if rows.is_empty() { fail Mistake { message: "it's empty" } }
-  header = rows.remove(0)
-  if rows.first_where(row => row.cells.size != header.cells.size) is some(row) {
-    fail row.mistake(
-      "it has {row.cells.size.with_noun("cell", "cells")}, and the header has {header.cells.size}"
-    )
-  }
-
-  Sheet { header, rows }
 }

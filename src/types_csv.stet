@@ -2,11 +2,20 @@
 // describes its format.
 import unicode { name_key }
 import ./mistake { Mistake }
-import ./sheet { Row }
+import ./sheet { Draft, Row }
 import ./typology { Choice, PotType, Question, Typology }
 
+type RowKind = question | needs | pot_type
+
 pub fn read(text: Str) -> Typology {
-  source = sheet.read(text, empty_blank_cells)
+  // This comes before any check, so that none can tell a placeholder from an empty cell. In a
+  // type's own row, "none" or a dash is a value like any other.
+  var draft = Draft.read(text)
+  for edit row in draft.rows {
+    if kind_of(row) is not :pot_type { empty_placeholders(edit row) }
+  }
+
+  source = draft.into_sheet()
   columns = source.used_columns()
   var questions = read_header(source.header, columns), types = List<PotType>(), seen = Set<Text>()
   for whole_row in source.rows {
@@ -16,17 +25,17 @@ pub fn read(text: Str) -> Typology {
     if key.is_empty() { fail row.mistake("the type has no name") }
     if not seen.add(key) { fail row.mistake("{name} is in the table twice") }
 
-    match key {
-      "(question)" => for column, cell in cells {
+    match kind_of(row) {
+      :question => for column, cell in cells {
         if not cell.is_empty() { questions[column].prompt = cell }
       }
-      "(needs)" => for column, cell in cells {
+      :needs => for column, cell in cells {
         if not cell.is_empty() { questions[column].needs = name_key(cell) }
       }
-      _ if key.starts_with("(") and key.ends_with(")") => {
+      :pot_type if key.starts_with("(") and key.ends_with(")") => {
         fail row.mistake("{name} should be (question) or (needs)")
       }
-      else => types.push(read_type(row, edit questions))
+      :pot_type => types.push(read_type(row, edit questions))
     }
   }
 
@@ -34,17 +43,24 @@ pub fn read(text: Str) -> Typology {
   Typology { questions, types }
 }
 
-// This comes before any other rule, so that none can tell a blank cell from an empty one. In a
-// type's own row, "none" or a dash is a value like any other.
-fn empty_blank_cells(edit cells: List<Text>) {
-  name = cells.first_where(cell => not name_key(cell).is_empty()) else return
-  if name_key(name) is not "(question)" | "(needs)" { return }
-  for edit cell in cells {
-    if counts_as_blank(cell) { cell = "" }
+// A row is named by its first cell that isn't blank, since empty columns may come before that.
+fn kind_of(row: Row) -> RowKind {
+  name = row.cells.first_where(cell => not name_key(cell).is_empty()) else return :pot_type
+  match name_key(name) {
+    "(question)" => :question
+    "(needs)" => :needs
+    else => :pot_type
   }
 }
 
-fn counts_as_blank(cell: Str) -> Bool {
+fn empty_placeholders(edit row: Row) {
+  for edit cell in row.cells {
+    if is_placeholder(cell) { cell = "" }
+  }
+}
+
+// True for what people type in a cell that doesn't apply, such as a dash.
+fn is_placeholder(cell: Str) -> Bool {
   name_key(cell) is "none" | "n/a"
     or not cell.chars.any(char => unicode.is_letter(char) or unicode.is_digit(char))
 }
