@@ -10,8 +10,9 @@ pub data Row { number: Size, cells: List<Text> }
 // are the rows before that `csv_mistake`.
 pub type Draft { pub rows: List<Row> = [], separator: csv.Separator, csv_mistake: Mistake? = none }
 
-// Every row has as many cells as the header.
-pub data Sheet { header: Row, rows: List<Row> }
+// Every row has as many cells as the header. `column_numbers` has each column's place in the file,
+// from 1.
+pub data Sheet { header: Row, rows: List<Row>, column_numbers: List<Int> }
 
 pub fn read(text: Str) -> Sheet { Draft.read(text).into_sheet() }
 
@@ -50,27 +51,31 @@ pub fn Draft.into_sheet(take self) -> Sheet {
     )
   }
 
-  Sheet { header, rows }
+  Sheet { column_numbers: List.filled_by(header.cells.size, column => column + 1), header, rows }
+}
+
+// Keeps each column that has a heading, or something under it.
+pub fn Sheet.without_empty_columns(self) -> Sheet {
+  var used = List<Size>()
+  for column, title in @header.cells {
+    if not title.is_empty() or @rows.any(row => not row.cells[column].is_empty()) {
+      used.push(column)
+    }
+  }
+
+  Sheet {
+    header: @header.with_only(used),
+    rows: @rows.map(row => row.with_only(used)),
+    column_numbers: used.map(column => @column_numbers[column]),
+  }
+}
+
+fn Row.with_only(self, columns: [Size]) -> Row {
+  Row { number: @number, cells: columns.map(column => copy @cells[column]) }
 }
 
 pub fn Row.mistake(self, problem: Str) -> Mistake {
   Mistake { message: "row {@number}: {problem}" }
-}
-
-// Returns the index of each column that has a heading, or something under it.
-pub fn Sheet.used_columns(self) -> List<Size> {
-  var columns = List<Size>()
-  for column, title in @header.cells {
-    if not title.is_empty() or @rows.any(row => not row.cells[column].is_empty()) {
-      columns.push(column)
-    }
-  }
-
-  columns
-}
-
-pub fn Row.with_only(self, columns: [Size]) -> Row {
-  Row { number: @number, cells: columns.map(column => copy @cells[column]) }
 }
 
 const separators: [csv.Separator] = [',', ';', '\t']

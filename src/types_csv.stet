@@ -2,7 +2,7 @@
 // describes its format.
 import unicode { name_key }
 import ./mistake { Mistake }
-import ./sheet { Draft, Row }
+import ./sheet { Draft, Row, Sheet }
 import ./typology { Choice, PotType, Question, Typology }
 
 type RowKind = question | needs | pot_type
@@ -15,11 +15,9 @@ pub fn read(text: Str) -> Typology {
     if kind_of(row) is not :pot_type { empty_placeholders(edit row) }
   }
 
-  source = draft.into_sheet()
-  columns = source.used_columns()
-  var questions = read_header(source.header, columns), types = List<PotType>(), seen = Set<Text>()
-  for whole_row in source.rows {
-    row = whole_row.with_only(columns)
+  source = draft.into_sheet().without_empty_columns()
+  var questions = read_header(source), types = List<PotType>(), seen = Set<Text>()
+  for row in source.rows {
     (name, cells) = (row.cells[0], row.cells[1..])
     key = name_key(name)
     if key.is_empty() { fail row.mistake("the type has no name") }
@@ -65,16 +63,19 @@ fn is_placeholder(cell: Str) -> Bool {
     or not cell.chars.any(char => unicode.is_letter(char) or unicode.is_digit(char))
 }
 
-fn read_header(header: Row, columns: [Size]) -> List<Question> {
-  if columns.size < 2 {
+fn read_header(source: Sheet) -> List<Question> {
+  header = source.header
+  if header.cells.size < 2 {
     fail header.mistake("it has no traits, which should follow commas, semicolons or tabs")
   }
 
   var questions = List<Question>(), seen = Set<Text>()
-  for column in columns[1..] {
+  for column in 1..header.cells.size {
     title = header.cells[column]
     key = name_key(title)
-    if key.is_empty() { fail header.mistake("column {column + 1} has no name") }
+    if key.is_empty() {
+      fail header.mistake("column {source.column_numbers[column]} has no name")
+    }
 
     if not seen.add(key) { fail header.mistake("there are two columns called {title}") }
 
