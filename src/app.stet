@@ -4,7 +4,7 @@ import ./dig {
   Dig, changes_only, changes_only_answers, is_correction, is_join, is_pick, is_reconciled, is_split,
   without_answer,
 }
-import ./form { Form }
+import ./form { JoinForm, Portion, SplitForm, TagForm }
 import ./fragment { Fragment, Tag, forgets_no_tag, keeps_its_tags, read_label }
 import ./matching { Answer, Observation, fits }
 import ./mistake { Mistake }
@@ -25,6 +25,15 @@ pub type Notice = info(Text) | warning(Text)
 
 pub type Screen = key | fragments | totals(Frozen<List<Layer>>)
 
+// Each number is the index of the fragment that the form is about. A removal is of the one that's
+// selected in the list.
+pub type Dialog =
+  | adding(TagForm)
+  | correcting(Size, TagForm)
+  | splitting(Size, SplitForm)
+  | joining(Size, JoinForm)
+  | removing
+
 pub type App {
   // This is shared, since the App is copied for each key.
   pub readonly dig: Frozen<Dig>,
@@ -39,8 +48,7 @@ pub type App {
   pub readonly saves: Saves = :all_saved,
   pub selected_answer: Size = 0,
   pub selected_fragment: Size = 0,
-  pub form: Form? = none,
-  pub is_confirming_removal: Bool = false,
+  pub dialog: Dialog? = none,
   pub notice: Notice? = none,
 }
   // **Every change is noticed.** `change` is proved along with each method that calls it.
@@ -353,24 +361,26 @@ pub fn App.open_selected(edit self) {
   @show_key()
 }
 
-pub fn App.start_adding(edit self) { @form = Form.following(@dig.fragments) }
+pub fn App.start_adding(edit self) { @dialog = :adding(TagForm.following(@dig.fragments)) }
 
 pub fn App.start_correcting(edit self) {
   require @selected_fragment < @dig.fragments.size
 
-  @form = Form.correcting(@selected_fragment, @dig.fragments[@selected_fragment].tag)
+  @dialog = :correcting(@selected_fragment, TagForm.of(@dig.fragments[@selected_fragment].tag))
 }
 
 pub fn App.start_splitting(edit self) {
   index = @in_hand else return
   if @dig.fragments[index].tag.count == 1 { return @warn("A single sherd can't be split.") }
-  @form = Form.splitting(index, @dig.fragments)
+  @dialog = :splitting(index, SplitForm.of(@dig.fragments[index].tag, @dig.fragments))
 }
 
 pub fn App.start_joining(edit self) {
   index = @in_hand else return
-  @form = Form.joining(index, @dig.fragments[index].tag)
+  @dialog = :joining(index, JoinForm.of(@dig.fragments[index].tag))
 }
+
+pub fn App.start_removing(edit self) { @dialog = :removing }
 
 // A form that has a mistake stays as it was typed.
 pub fn App.submit_form(edit self) {
@@ -378,17 +388,17 @@ pub fn App.submit_form(edit self) {
   claim forgets_no_tag((old @dig).fragments, @dig.fragments)
 
   // A split or a join keeps each layer's totals.
-  claim if old @form is some(open) and open.purpose is :splitting(_) | :joining(_) {
+  claim if old @dialog is some(:splitting(_, _) | :joining(_, _)) {
     has_same_layer_totals((old @dig).fragments, @dig.fragments)
   }
 
-  typed = copy @form else return
   {
-    match typed.purpose {
-      :adding => @add(typed.tag())
-      :correcting(index) => @correct(index, typed.tag())
-      :splitting(index) => @split(index, typed.tag())
-      :joining(index) => @join(index, read_label(typed.label))
+    match copy @dialog {
+      some(:adding(form)) => @add(form.tag())
+      some(:correcting(index, form)) => @correct(index, form.tag())
+      some(:splitting(index, form)) => @split(index, form.portion())
+      some(:joining(index, form)) => @join(index, read_label(form.label))
+      some(:removing) | none => {}
     }
   } catch mistake {
     @warn("That wasn't done, because {mistake.message}.")
@@ -402,7 +412,7 @@ fn App.correct(edit self, index: Size, tag: Tag) {
   }
 
   @change((edit dig) => dig.retag(index, tag))
-  @form = none
+  @dialog = none
 }
 
 // The form stays open for the next fragment in the tray.
@@ -417,17 +427,19 @@ fn App.add(edit self, tag: Tag) {
   if @in_hand is none { @skip() }
 }
 
-fn App.split(edit self, index: Size, taken: Tag) {
+fn App.split(edit self, index: Size, taken: Portion) {
   // It's the new fragment that comes up.
   claim if succeeds and (old @dig).fragments.get(index) is some(whole) {
     @in_hand == index and is_split((old @dig).fragments, @dig.fragments, index, Tag {
-      ..taken,
+      label: taken.label,
       layer: whole.tag.layer,
+      grams: taken.grams,
+      count: taken.count,
     })
   }
 
   @change((edit dig) => dig.split(index, taken.label, taken.count, taken.grams))
-  @form = none
+  @dialog = none
   @inform("Split off {taken.label}.")
   @bring_up(index)
 }
@@ -441,7 +453,7 @@ fn App.join(edit self, index: Size, label: Str) {
   into = @dig.find_label(label) else fail Mistake { message: "no bag has the label {label}" }
   message = "Joined to {@dig.fragments[into].tag.label}."
   @change((edit dig) => dig.join(index, into))
-  @form = none
+  @dialog = none
   @inform(message)
   @bring_up(@dig.next_queued(index))
 }
@@ -459,7 +471,7 @@ pub fn App.remove_selected(edit self) {
   }
 
   removed = @selected_fragment
-  @is_confirming_removal = false
+  @dialog = none
   @inform("Removed {@dig.fragments[removed].tag.label}.")
   @change((edit dig) => dig.remove(removed))
   held = @in_hand else return

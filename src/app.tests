@@ -189,8 +189,7 @@ test "bags are corrected, split, joined and left out of a tray as in a plain mod
         if change.grams is some(grams) { fragment.grams = grams }
         shelf.correct(at, fragment)
         app.start_correcting()
-        app.form = app.form.map(typed => Form { ..typed, layer: fragment.layer })
-        app.fill_in(fragment.label, "{fragment.count}", "{fragment.grams}")
+        app.fill_in(fragment.label, "{fragment.count}", "{fragment.grams}", fragment.layer)
       }
       :see(_) | :cant_tell => if shelf.fragments[at].colour is none {
         answer: Answer = match chore {
@@ -216,8 +215,14 @@ test "bags are corrected, split, joined and left out of a tray as in a plain mod
 }
 
 // Submits the form, if one is open, and closes it.
-fn App.fill_in(edit self, label: Str, count: Str = "", grams: Str = "") {
-  @form = @form.map(typed => Form { ..typed, label, count, grams })
+fn App.fill_in(edit self, label: Str, count: Str = "", grams: Str = "", layer: Str = "") {
+  match edit @dialog {
+    some(:adding(form) | :correcting(_, form)) => form = TagForm { label, layer, grams, count }
+    some(:splitting(_, form)) => form = SplitForm { label, grams, count }
+    some(:joining(_, form)) => form = JoinForm { label }
+    some(:removing) | none => {}
+  }
+
   @submit_form()
-  @form = none
+  @dialog = none
 }

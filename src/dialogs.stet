@@ -4,20 +4,19 @@ import ./app { App }
 import ./wording
 
 pub fn show(edit app: App) {
-  match copy app.form?.purpose {
-    some(:adding) => tag_dialog(edit app, "New fragment")
-    some(:correcting(_)) => tag_dialog(edit app, "Correct the tag")
-    some(:splitting(_)) => split_dialog(edit app)
-    some(:joining(_)) => join_dialog(edit app)
+  match copy app.dialog {
+    some(:adding(_)) => tag_dialog(edit app, "New fragment")
+    some(:correcting(_, _)) => tag_dialog(edit app, "Correct the tag")
+    some(:splitting(_, _)) => split_dialog(edit app)
+    some(:joining(_, _)) => join_dialog(edit app)
+    some(:removing) => removal_dialog(edit app)
     none => {}
   }
-
-  if app.is_confirming_removal { removal_dialog(edit app) }
 }
 
 fn tag_dialog(edit app: App, title: Str) {
   ui.dialog("tag", title, () => {
-    edit form = app.form else return
+    some(:adding(form) | :correcting(_, form)) = edit app.dialog else return
     ui.autofocus(if form.starts_at_grams { "Grams" } else { "Label" })
     if field("Label", edit form.label) { ui.focus("Layer") }
     if field("Layer", edit form.layer) { ui.focus("Grams") }
@@ -25,10 +24,8 @@ fn tag_dialog(edit app: App, title: Str) {
     is_entered_at_count = field("Count", edit form.count)
     if is_entered_at_grams or is_entered_at_count {
       app.submit_form()
-      if app.form?.label == "" {
-        ui.focus("Label")
-      } else if app.form?.grams == "" {
-        ui.focus("Grams")
+      if app.dialog is some(:adding(open) | :correcting(_, open)) {
+        if open.label == "" { ui.focus("Label") } else if open.grams == "" { ui.focus("Grams") }
       }
     }
 
@@ -38,7 +35,7 @@ fn tag_dialog(edit app: App, title: Str) {
 
 fn split_dialog(edit app: App) {
   ui.dialog("split", "What are you taking out?", () => {
-    edit form = app.form else return
+    some(:splitting(_, form)) = edit app.dialog else return
     ui.autofocus("Count")
     if field("Label", edit form.label) { ui.focus("Count") }
     if field("Count", edit form.count) { ui.focus("Grams") }
@@ -49,14 +46,14 @@ fn split_dialog(edit app: App) {
 
 fn join_dialog(edit app: App) {
   ui.dialog("join", "Which bag does this go into?", () => {
-    edit form = app.form else return
+    some(:joining(_, form)) = edit app.dialog else return
     if field("Label", edit form.label) { app.submit_form() }
     form_footer(edit app, "enter accept  esc close")
   })
 }
 
 fn form_footer(edit app: App, hints: Str = "enter accept  tab next field  esc close") {
-  if ui.is_pressed(:escape) { app.form = none }
+  if ui.is_pressed(:escape) { app.dialog = none }
   ui.label("")
   ui.label(hints, style: ui.theme().muted)
 }
@@ -78,8 +75,6 @@ fn removal_dialog(edit app: App) {
     ui.label("")
     ui.key_help()
     if ui.is_pressed(:char('y'), help: "remove") { app.remove_selected() }
-    if ui.is_pressed(:char('n'), help: "keep") or ui.is_pressed(:escape) {
-      app.is_confirming_removal = false
-    }
+    if ui.is_pressed(:char('n'), help: "keep") or ui.is_pressed(:escape) { app.dialog = none }
   })
 }

@@ -1,13 +1,9 @@
-// A fragment's tag, or a part of one, while it's being typed.
+// What she has typed into a form, and what it starts with.
 import unicode { name_key }
-import ./fragment { Fragment, Tag }
+import ./fragment { Count, Fragment, Grams, Name, Tag, read_count, read_grams, read_label }
 import ./wording
 
-// Each number is the index of the fragment that the form is about.
-pub type Purpose = adding | correcting(Size) | splitting(Size) | joining(Size)
-
-pub data Form {
-  purpose: Purpose = :adding,
+pub data TagForm {
   label: Text = "",
   layer: Text = "",
   grams: Text = "",
@@ -16,18 +12,15 @@ pub data Form {
   starts_at_grams: Bool = false,
 }
 
-pub fn Form.tag(self) -> Tag { Tag.read(@label, @layer, @grams, @count) }
-
 // A tray is usually all from one layer, with labels that count up.
-pub fn Form.following(fragments: [Fragment]) -> Form {
-  last = fragments.last() else return Form {}
-  label = next_label(last.tag.label) else return Form { layer: last.tag.layer }
-  Form { label, layer: last.tag.layer, starts_at_grams: true }
+pub fn TagForm.following(fragments: [Fragment]) -> TagForm {
+  last = fragments.last() else return TagForm {}
+  label = next_label(last.tag.label) else return TagForm { layer: last.tag.layer }
+  TagForm { label, layer: last.tag.layer, starts_at_grams: true }
 }
 
-pub fn Form.correcting(index: Size, tag: Tag) -> Form {
-  Form {
-    purpose: :correcting(index),
+pub fn TagForm.of(tag: Tag) -> TagForm {
+  TagForm {
     label: tag.label,
     layer: tag.layer,
     grams: wording.grams(tag.grams),
@@ -35,18 +28,28 @@ pub fn Form.correcting(index: Size, tag: Tag) -> Form {
   }
 }
 
-pub fn Form.splitting(index: Size, fragments: [Fragment]) -> Form {
-  require index < fragments.size
+pub fn TagForm.tag(self) -> Tag { Tag.read(@label, @layer, @grams, @count) }
 
-  tag = fragments[index].tag
+pub data SplitForm { label: Text, grams: Text = "", count: Text = "" }
+
+// The sherds that a split takes out. They stay in their layer, so this is less than a tag.
+pub data Portion { label: Name, grams: Grams, count: Count }
+
+pub fn SplitForm.of(whole: Tag, fragments: [Fragment]) -> SplitForm {
   used = Set.of(fragments.map(fragment => name_key(fragment.tag.label)))
   var number = 2
-  while used.has(name_key("{tag.label}/{number}")) { number += 1 }
-  Form { purpose: :splitting(index), label: "{tag.label}/{number}", layer: tag.layer }
+  while used.has(name_key("{whole.label}/{number}")) { number += 1 }
+  SplitForm { label: "{whole.label}/{number}" }
 }
 
-pub fn Form.joining(index: Size, tag: Tag) -> Form {
-  Form { purpose: :joining(index), label: label_before_split(tag.label) else "" }
+pub fn SplitForm.portion(self) -> Portion {
+  Portion { label: read_label(@label), grams: read_grams(@grams), count: read_count(@count) }
+}
+
+pub data JoinForm { label: Text }
+
+pub fn JoinForm.of(tipped: Tag) -> JoinForm {
+  JoinForm { label: label_before_split(tipped.label) else "" }
 }
 
 // Drops the slash and the digits at the end of the label, if it has them.

@@ -62,10 +62,8 @@ pub fn Tag.read(label: Str, layer: Str, weight: Str, count: Str = "") -> Tag {
   Tag {
     label: read_label(label),
     layer: Name.of(Text(unicode.trim(layer))) else fail Mistake { message: "the layer is blank" },
-    grams: read_grams(unicode.trim(weight))
-      else fail Mistake { message: "the weight should be in grams, such as 12 or 0.25" },
-    count: read_count(unicode.trim(count))
-      else fail Mistake { message: "the count should be in digits, from 1 to {max_count}" },
+    grams: read_grams(weight),
+    count: read_count(count),
   }
 }
 
@@ -73,12 +71,22 @@ pub fn read_label(text: Str) -> Name {
   Name.of(Text(unicode.trim(text))) else fail Mistake { message: "the label is blank" }
 }
 
-fn read_count(text: Str) -> Count? {
+pub fn read_count(text: Str) -> Count {
+  parse_count(unicode.trim(text))
+    else fail Mistake { message: "the count should be in digits, from 1 to {max_count}" }
+}
+
+pub fn read_grams(text: Str) -> Grams {
+  parse_grams(unicode.trim(text))
+    else fail Mistake { message: "the weight should be in grams, such as 12 or 0.25" }
+}
+
+fn parse_count(text: Str) -> Count? {
   if text.is_empty() { return 1 }
   Count.of(try text.parse_digits(10))
 }
 
-fn read_grams(text: Str) -> Grams? {
+fn parse_grams(text: Str) -> Grams? {
   // A decimal comma is fine. Three places may be a mark for thousands, so 1,200 isn't read as 1.2.
   number = text.replace(",", ".")
   if number.cut('.').1 is some(fraction) and fraction.size > 2 { return none }

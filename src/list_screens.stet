@@ -39,7 +39,7 @@ pub fn fragments(edit app: App) {
   if count == 0 { return }
   if ui.is_pressed(:enter, help: "open") { app.open_selected() }
   if ui.is_pressed(:char('e'), help: "edit the tag") { app.start_correcting() }
-  if ui.is_pressed(:char('d'), help: "remove") { app.is_confirming_removal = true }
+  if ui.is_pressed(:char('d'), help: "remove") { app.start_removing() }
 }
 
 pub fn totals(layers: [Layer]) {

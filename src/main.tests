@@ -127,7 +127,7 @@ test "a split or a join that can't be saved leaves the bags as they were, and ca
   }
 
   expect shown.contains("it couldn't be saved") and shown.contains(tag_before)
-  expect desk.app.dig == before.dig and desk.app.form == before.form and desk.is_saved()
+  expect desk.app.dig == before.dig and desk.app.dialog == before.dialog and desk.is_saved()
   expect desk.press_and_save("\r").contains(news) and desk.is_saved()
 }
 

@@ -65,7 +65,7 @@ test "a recorded bag can be split, but a single sherd can't" {
   var desk = split_desk()
   expect shows(desk.press("x"), ["Label  B1/3 "])
   expect shows(desk.press("\r9.5\r"), ["B1/3, layer 104, 9.5 g", "Colour: red", "Has rim: no"])
-  expect shows(desk.press("x"), ["A single sherd can't be split."]) and desk.app.form is none
+  expect shows(desk.press("x"), ["A single sherd can't be split."]) and desk.app.dialog is none
   expect rows_of(desk.press("f"))[3..8] == [
     "B1/2 104 3 60.50 B",
     "B1/3 104 1 9.50 waiting",
