@@ -382,8 +382,8 @@ pub fn App.start_joining(edit self) {
 
 pub fn App.start_removing(edit self) { @dialog = :removing }
 
-// A form that has a mistake stays as it was typed.
-pub fn App.submit_form(edit self) {
+// Returns true if a form was accepted. One that has a mistake stays as it was typed.
+pub fn App.submit_form(edit self) -> ignorable Bool {
   // **No form lets a tray in twice,** whatever she has typed. So only a removal can.
   claim forgets_no_tag((old @dig).fragments, @dig.fragments)
 
@@ -398,11 +398,14 @@ pub fn App.submit_form(edit self) {
       some(:correcting(index, form)) => @correct(index, form.tag())
       some(:splitting(index, form)) => @split(index, form.portion())
       some(:joining(index, form)) => @join(index, read_label(form.label))
-      some(:removing) | none => {}
+      some(:removing) | none => return false
     }
   } catch mistake {
     @warn("That wasn't done, because {mistake.message}.")
+    return false
   }
+
+  true
 }
 
 fn App.correct(edit self, index: Size, tag: Tag) {

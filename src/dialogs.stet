@@ -1,6 +1,7 @@
 // The dialogs in which a fragment is entered, corrected, split, joined or removed.
 import extra/term_ui as ui
 import ./app { App }
+import ./form { Field }
 import ./wording
 
 pub fn show(edit app: App) {
@@ -17,29 +18,34 @@ pub fn show(edit app: App) {
 fn tag_dialog(edit app: App, title: Str) {
   ui.dialog("tag", title, () => {
     some(:adding(form) | :correcting(_, form)) = edit app.dialog else return
-    ui.autofocus(if form.starts_at_grams { "Grams" } else { "Label" })
-    if field("Label", edit form.label) { ui.focus("Layer") }
-    if field("Layer", edit form.layer) { ui.focus("Grams") }
-    is_entered_at_grams = field("Grams", edit form.grams)
-    is_entered_at_count = field("Count", edit form.count)
-    if is_entered_at_grams or is_entered_at_count {
-      app.submit_form()
-      if app.dialog is some(:adding(open) | :correcting(_, open)) {
-        if open.label == "" { ui.focus("Label") } else if open.grams == "" { ui.focus("Grams") }
-      }
-    }
-
+    ui.autofocus(form.first_field.title)
+    if input(:label, edit form.label) { focus(:layer) }
+    if input(:layer, edit form.layer) { focus(:grams) }
+    is_entered_at_grams = input(:grams, edit form.grams)
+    is_entered_at_count = input(:count, edit form.count)
+    if is_entered_at_grams or is_entered_at_count { submit_tag(edit app) }
     form_footer(edit app)
   })
+}
+
+fn submit_tag(edit app: App) {
+  is_accepted = app.submit_form()
+  some(:adding(form) | :correcting(_, form)) = app.dialog else return
+  if is_accepted {
+    // This is the next fragment's form. The dialog has stayed open, so autofocus won't act again.
+    focus(form.first_field)
+  } else if form.field_to_fill() is some(field) {
+    focus(field)
+  }
 }
 
 fn split_dialog(edit app: App) {
   ui.dialog("split", "What are you taking out?", () => {
     some(:splitting(_, form)) = edit app.dialog else return
-    ui.autofocus("Count")
-    if field("Label", edit form.label) { ui.focus("Count") }
-    if field("Count", edit form.count) { ui.focus("Grams") }
-    if field("Grams", edit form.grams) { app.submit_form() }
+    ui.autofocus(Field.count.title)
+    if input(:label, edit form.label) { focus(:count) }
+    if input(:count, edit form.count) { focus(:grams) }
+    if input(:grams, edit form.grams) { app.submit_form() }
     form_footer(edit app)
   })
 }
@@ -47,7 +53,7 @@ fn split_dialog(edit app: App) {
 fn join_dialog(edit app: App) {
   ui.dialog("join", "Which bag does this go into?", () => {
     some(:joining(_, form)) = edit app.dialog else return
-    if field("Label", edit form.label) { app.submit_form() }
+    if input(:label, edit form.label) { app.submit_form() }
     form_footer(edit app, "enter accept  esc close")
   })
 }
@@ -59,15 +65,17 @@ fn form_footer(edit app: App, hints: Str = "enter accept  tab next field  esc cl
 }
 
 // Returns true when Enter is pressed in the field.
-fn field(name: Str, edit value: Text) -> Bool {
+fn input(field: Field, edit value: Text) -> Bool {
   var is_entered = false
   ui.row(gap: 2, () => {
-    ui.label(name)
-    is_entered = ui.text_input(name, edit value)
+    ui.label(field.title)
+    is_entered = ui.text_input(field.title, edit value)
   })
 
   is_entered
 }
+
+fn focus(field: Field) { ui.focus(field.title) }
 
 fn removal_dialog(edit app: App) {
   ui.dialog("remove", "Remove this fragment and its answers?", () => {

@@ -3,20 +3,27 @@ import unicode { name_key }
 import ./fragment { Count, Fragment, Grams, Name, Tag, read_count, read_grams, read_label }
 import ./wording
 
+pub table Field | title: Str {
+  label         | "Label"
+  layer         | "Layer"
+  grams         | "Grams"
+  count         | "Count"
+}
+
 pub data TagForm {
   label: Text = "",
   layer: Text = "",
   grams: Text = "",
   count: Text = "",
-  // True if the label and the layer were filled in for her.
-  starts_at_grams: Bool = false,
+  // She starts past the label and the layer, if both were suggested for her.
+  first_field: Field = :label,
 }
 
 // A tray is usually all from one layer, with labels that count up.
 pub fn TagForm.following(fragments: [Fragment]) -> TagForm {
   last = fragments.last() else return TagForm {}
   label = next_label(last.tag.label) else return TagForm { layer: last.tag.layer }
-  TagForm { label, layer: last.tag.layer, starts_at_grams: true }
+  TagForm { label, layer: last.tag.layer, first_field: :grams }
 }
 
 pub fn TagForm.of(tag: Tag) -> TagForm {
@@ -29,6 +36,11 @@ pub fn TagForm.of(tag: Tag) -> TagForm {
 }
 
 pub fn TagForm.tag(self) -> Tag { Tag.read(@label, @layer, @grams, @count) }
+
+// Returns the field that a refusal takes her back to. With none, she stays where she is.
+pub fn TagForm.field_to_fill(self) -> Field? {
+  if @label.is_empty() { :label } else if @grams.is_empty() { :grams } else { none }
+}
 
 pub data SplitForm { label: Text, grams: Text = "", count: Text = "" }
 
