@@ -54,8 +54,8 @@ pub fn Draft.into_sheet(take self) -> Sheet {
   Sheet { column_numbers: List.filled_by(header.cells.size, column => column + 1), header, rows }
 }
 
-// Keeps each column that has a heading, or something under it.
-pub fn Sheet.without_empty_columns(self) -> Sheet {
+// A column is empty if it has no heading, and nothing under it.
+pub fn Sheet.drop_empty_columns(edit self) {
   var used = List<Size>()
   for column, title in @header.cells {
     if not title.is_empty() or @rows.any(row => not row.cells[column].is_empty()) {
@@ -63,15 +63,13 @@ pub fn Sheet.without_empty_columns(self) -> Sheet {
     }
   }
 
-  Sheet {
-    header: @header.with_only(used),
-    rows: @rows.map(row => row.with_only(used)),
-    column_numbers: used.map(column => @column_numbers[column]),
-  }
+  @column_numbers = used.map(column => @column_numbers[column])
+  @header.keep_only(used)
+  for edit row in @rows { row.keep_only(used) }
 }
 
-fn Row.with_only(self, columns: [Size]) -> Row {
-  Row { number: @number, cells: columns.map(column => copy @cells[column]) }
+fn Row.keep_only(edit self, columns: [Size]) {
+  @cells = columns.map(column => replace(edit @cells[column], ""))
 }
 
 pub fn Row.mistake(self, problem: Str) -> Mistake {

@@ -15,7 +15,8 @@ pub fn read(text: Str) -> Typology {
     if kind_of(row) is not :pot_type { empty_placeholders(edit row) }
   }
 
-  source = draft.into_sheet().without_empty_columns()
+  var source = draft.into_sheet()
+  source.drop_empty_columns()
   var questions = read_header(source), types = List<PotType>(), seen = Set<Text>()
   for row in source.rows {
     (name, cells) = (row.cells[0], row.cells[1..])
