@@ -1,9 +1,28 @@
-// Command lines that are refused, and two runs at once.
+// The README's example, command lines that are refused, and two runs at once.
 import server/scenarios {
   CommandResult, check_concurrent, read_file, run_command, start_command, write_file,
 }
 import ./machine { expect_totals, open_dig, press, quit, run_add, totals_header, with_dig }
-import ./samples { fabric_table, sample_table, tray_of_two, saved_pair }
+import ./samples { demo_table, demo_tray, fabric_table, sample_table, saved_pair, tray_of_two }
+
+test "the README's example runs as it's shown" with scenarios {
+  with_dig(demo_table(), () => {
+    expect run_add(demo_tray()) == CommandResult { stdout: "Queued 6 fragments.\n" }
+    process = open_dig()
+    press(process, "", "What colour is a fresh break?")
+    press(process, "1", "What can you see in the clay?")
+    press(process, "1", "Is any of the rim there?")
+    press(process, "1", "What shape is the rim?")
+    press(process, "1", "Press Enter to record that.")
+    press(process, "\r", "Recorded A-1.")
+    quit(process)
+    expect_totals([
+      "104,identified,Samian bowl,18,240.00",
+      "104,waiting,,9,183.20",
+      "109,waiting,,4,29.80",
+    ])
+  })
+}
 
 test "it says so if there's no folder or no terminal" with scenarios {
   with_dig(sample_table, saved_pair, () => {

@@ -45,6 +45,10 @@ const demo_types: [u8] = embed "../../demo/types.csv"
 
 pub fn demo_table() -> Text { demo_types.utf8() else panic("the demo's table is UTF-8") }
 
+const demo_rows: [u8] = embed "../../demo/tray.csv"
+
+pub fn demo_tray() -> Text { demo_rows.utf8() else panic("the demo's tray is UTF-8") }
+
 pub const tray_of_two = "label,layer,grams,count\nB1,104,240,18\nS1,104,5.5,"
 pub const tray_of_three = tray_of_two + "\nS2,109,7,1"
 
