@@ -60,7 +60,7 @@ fn signs_in(chars: [Char]) -> Text {
     .join("")
 }
 
-test "a (needs) or (question) cell with no letter or digit is blank" (drawn: List<Char>) {
+test "a (needs) or (question) cell with no letter or digit is a placeholder" (drawn: List<Char>) {
   row = each("(needs)", "(question)")
   for cell in [
     signs_in(drawn)[..],
@@ -79,14 +79,14 @@ test "a (needs) or (question) cell with no letter or digit is blank" (drawn: Lis
   }
 }
 
-test "a (needs) or (question) cell that says none or n/a is blank, in any capitals" {
+test "a (needs) or (question) cell that says none or n/a is a placeholder, in any capitals" {
   (row, word) = (each("(needs)", "(question)"), each("none", "n/a"))
   var cell = ""
   for char in word.chars { cell.push_char(each(char, unicode.upper_char(char))) }
   expect read_with(row, " {cell} ") == read_with(row, "")
 }
 
-test "no other (needs) or (question) cell is blank" (drawn: List<Char>) {
+test "no other (needs) or (question) cell is a placeholder" (drawn: List<Char>) {
   cells: List<Text> = ["na", "n.a.", "none?", "(none)", "none left", "n / a"]
   signs = signs_in(drawn)
   for cell in cells + ["x", "0", "é", "底", "٣"].map(core => "-{signs}{core}{signs}-") {
@@ -95,7 +95,7 @@ test "no other (needs) or (question) cell is blank" (drawn: List<Char>) {
   }
 }
 
-test "a dash, none or n/a in a type's own row is a value, and isn't blank" {
+test "a dash, none or n/a in a type's own row is a value, and not a placeholder" {
   typology = read("Type,Slip\nA,-\nB,None\nC,n/a\nD,?")
   expect typology.questions[0].choices.map(choice => choice.label) == ["-", "None", "n/a"]
 }
@@ -201,7 +201,7 @@ test "empty columns change nothing, wherever they are" (gaps: (Gap, Gap, Gap, Ga
   expect read(lines.join("\n")) == read(plain)
 }
 
-test "a column with no name is ignored if it has only a blank (needs) or (question) cell" {
+test "a column with no name is ignored if it has only a placeholder" {
   row = each("(needs)", "(question)")
   expect read("Type,Colour,\n{row},,{each("-", "n/a")}\nA,red,") == read("Type,Colour\nA,red")
   expect mistake_in("Type,Colour,\n{row},,rim\nA,red,") == "row 1: column 3 has no name"
